@@ -1,0 +1,13 @@
+# Notes
+
+## Open questions about the spec
+- **Who states the tolerance?** The spec speaks of how much noise the package can survive, and also of ambiguous readings, which can't occur below that amount. So the caller states each sensor's tolerance, and the package states the largest one that can never be ambiguous. A larger one is allowed.
+- **What makes two answers separate?** Here, a value between them that doesn't fit the readings. One such value is enough, however close the two are.
+- **Are readings whole numbers?** The spec speaks of integer operations, so they are. The caller chooses a unit that's fine enough, such as cm/s.
+
+## Rules that must always hold
+1. If the true value is in range and every error is within its tolerance, I'm never told that the readings conflict, and any range that I get contains the true value.
+2. If the readings fit separate answers, I'm told that they're ambiguous, and never handed one of the answers.
+3. I get a range whenever there's just one answer, and every value in it is in range and fits all the readings.
+4. Listing the sensors in another order never changes the result.
+5. At or below the noise limit that the package states, no readings are ambiguous.
