@@ -22,3 +22,33 @@ pub fn resolve_by_values(sensors: [Sensor], range: Range, readings: [Int]) -> An
   found = Range { low: values[0], high: values[values.size - 1] }
   if values.size == found.high - found.low + 1 { :within(found) } else { :ambiguous }
 }
+
+// Goes through every window of the sensor with the longest period, and within those, through every
+// window of the others. It takes numbers of any size, if they don't wrap too often.
+pub fn resolve_by_windows(sensors: [Sensor], range: Range, readings: [Int]) -> Answer {
+  var parts: List<Range> = [range]
+  for i in List.filled_by(sensors.size, i => i).sorted_by(i => -sensors[i].period) {
+    parts = parts.flat_map(part => parts_that_fit(sensors[i], readings[i], part))
+  }
+
+  match parts {
+    [] => :conflict
+    [only] => :within(only)
+    else => :ambiguous
+  }
+}
+
+fn parts_that_fit(sensor: Sensor, reading: Int, range: Range) -> List<Range> {
+  if 2 * sensor.tolerance + 1 >= sensor.period { return [range] }
+
+  var parts = List<Range>()
+  var center = reading + (i128(range.low) - reading).floor_div(sensor.period) * sensor.period
+  while center - sensor.tolerance <= range.high {
+    low = max(center - sensor.tolerance, i128(range.low))
+    high = min(center + sensor.tolerance, i128(range.high))
+    if low <= high { parts.push(Range { low: Int(low), high: Int(high) }) }
+    center += sensor.period
+  }
+
+  parts
+}

@@ -1,0 +1,88 @@
+// Tries numbers up to the package's limits, and ranges that wrap far too often to scan.
+import random
+import ../unfold { Range, Sensor, Unfolder, max_magnitude }
+import ./plain
+
+const widest_range = Range { low: -max_magnitude, high: max_magnitude }
+
+// Half the time this returns one of the ends, where mistakes are likeliest.
+fn pick(edit rng: random.Rng, low: Int, high: Int) -> Int {
+  match rng.below(4) {
+    0 => low
+    1 => high
+    else => low + rng.below(high - low + 1)
+  }
+}
+
+fn noisy_readings(edit rng: random.Rng, sensors: [Sensor], value: Int) -> List<Int> {
+  sensors.map(sensor => {
+    (value + pick(edit rng, -sensor.tolerance, sensor.tolerance)).floor_mod(sensor.period)
+  })
+}
+
+test "huge periods and readings agree with the plain version" (seed: u64) {
+  var rng = random.new(seed)
+  for _ in 0..20 {
+    factor = pick(edit rng, max_magnitude / 64, max_magnitude / 16)
+    low = pick(edit rng, -max_magnitude, max_magnitude)
+    range = Range { low, high: pick(edit rng, low, max_magnitude) }
+    sensors = List.filled_by(1 + rng.below(4), _ => {
+      period = factor * pick(edit rng, 1, 16) - Int(rng.chance(0.3)) * rng.below(1000)
+      Sensor { period, tolerance: pick(edit rng, 0, (period / 2 - 1) >> rng.below(64)) }
+    })
+
+    var readings = noisy_readings(edit rng, sensors, pick(edit rng, range.low, range.high))
+    if rng.chance(0.3) {
+      readings[0] = [Int.min_value(), Int.max_value(), Int.wrap(rng.next())][rng.below(3)]
+    }
+
+    expect Unfolder.new(sensors, range).resolve(readings)
+      == plain.resolve_by_windows(sensors, range, readings)
+  }
+}
+
+test "unrelated periods that wrap a hundred times agree with the plain version" (seed: u64) {
+  var rng = random.new(seed)
+  for _ in 0..10 {
+    scale = 1 << (4 + rng.below(50))
+    sensors = List.filled_by(2 + rng.below(3), _ => {
+      Sensor { period: scale + rng.below(scale), tolerance: rng.below(30) }
+    })
+
+    range = Range { low: -rng.below(100 * scale), high: rng.below(100 * scale) }
+    var readings = noisy_readings(edit rng, sensors, pick(edit rng, range.low, range.high))
+    if rng.chance(0.3) { readings[0] += rng.below(100) }
+    expect Unfolder.new(sensors, range).resolve(readings)
+      == plain.resolve_by_windows(sensors, range, readings)
+  }
+}
+
+// The robust Chinese remainder theorem says that errors under a quarter of the common factor leave
+// just one answer, so it has to be the one near the true value.
+test "the widest range is unfolded from coprime multiples of a factor" (seed: u64) {
+  var rng = random.new(seed)
+  multiples: List<List<Int>> = [
+    [(1 << 27) - 1, 1 << 27],
+    [1_000_003, 1_000_033, 1_000_037],
+    [2, 3, 5, 7, 11, 13, 17, 19, 23, 29, 31, 37, 41, 43],
+  ]
+
+  for list in multiples {
+    sensors = list.map(multiple => Sensor { period: 201 * multiple, tolerance: 50 })
+    value = pick(edit rng, widest_range.low, widest_range.high)
+    readings = noisy_readings(edit rng, sensors, value)
+    near = Range {
+      low: max(value - 100, widest_range.low),
+      high: min(value + 100, widest_range.high),
+    }
+
+    expect Unfolder.new(sensors, widest_range).resolve(readings)
+      == plain.resolve_by_values(sensors, near, readings)
+  }
+}
+
+test "short periods in the widest range don't need a visit to each repeat" {
+  unfolder = Unfolder.new(List.filled(4, Sensor { period: 10, tolerance: 3 }), widest_range)
+  expect unfolder.resolve([0, 3, 6, 8]) == :conflict
+  expect unfolder.resolve([0, 3, 3, 3]) == :ambiguous
+}
