@@ -45,12 +45,14 @@ fn Source.max_overlaps(self, base: Source, spacing: Int) -> Int {
   (base.width() + @width()) / spacing + 1
 }
 
+// Windows that leave no gap allow every value, and aren't separate answers.
+fn has_gaps(sensor: Sensor) -> Bool { sensor.tolerance < sensor.period / 2 }
+
 // Returns none if no sensor can rule out any value.
 pub fn prepare(sensors: [Sensor], range: Range) -> Plan? {
   var rest = List<Source>()
   for index, sensor in sensors {
-    // Windows that leave no gap allow every value, and aren't separate answers.
-    if sensor.tolerance < sensor.period / 2 {
+    if has_gaps(sensor) {
       rest.push(Source { index, period: sensor.period, tolerance: sensor.tolerance })
     }
   }
@@ -148,4 +150,18 @@ fn overlap(window: Range, source: Source, end: Int) -> Range {
 
 fn moved_up(window: Range, distance: Int) -> Range {
   Range { low: window.low + distance, high: window.high + distance }
+}
+
+// Two values can fit the same reading if one is within twice the tolerance of the other, give or
+// take whole periods. They can have a gap between them if they're far enough apart to be in
+// different windows of some sensor. Only their distance matters, so put one at the bottom of the
+// range, and search for the other.
+pub fn can_be_ambiguous(sensors: [Sensor], range: Range) -> Bool {
+  useful = sensors.filter(has_gaps)
+  nearest = useful.map(sensor => sensor.period - 2 * sensor.tolerance).min() else return false
+  if nearest > range.high - range.low { return false }
+
+  doubled = useful.map(sensor => Sensor { ..sensor, tolerance: 2 * sensor.tolerance })
+  plan = prepare(doubled, Range { low: range.low + nearest, high: range.high }) else return true
+  plan.resolve(List.filled(doubled.size, range.low)) is not :conflict
 }

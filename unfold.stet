@@ -53,6 +53,29 @@ pub fn Unfolder.resolve(self, readings: [Int]) -> Answer {
   plan.resolve(readings)
 }
 
+// Whether any readings at all would be ambiguous. This is a search, so ask it once.
+pub fn Unfolder.can_be_ambiguous(self) -> Bool { search.can_be_ambiguous(@sensors, @range) }
+
+// Returns the largest tolerance, the same for every sensor, up to which no readings are ambiguous.
+// Returns none if even exact readings can be, because the range is longer than the common period.
+pub fn noise_limit(periods: [Int], range: Range) -> Int? fails SetupError {
+  check_setup(with_tolerance(periods, 0), range)
+
+  // Past these tolerances, the shortest sensor would rule out nothing. Among them, more noise never
+  // removes an ambiguity, so the safe ones come first.
+  tolerances = (try periods.min()) / 2
+  safe = tolerances.partition_point(tolerance => {
+    not search.can_be_ambiguous(with_tolerance(periods, tolerance), range)
+  })
+
+  if safe == 0 { none } else { safe - 1 }
+}
+
+// Returns a sensor for each period.
+pub fn with_tolerance(periods: [Int], tolerance: Int) -> List<Sensor> {
+  periods.map(period => Sensor { period, tolerance })
+}
+
 fn check_setup(sensors: [Sensor], range: Range) fails SetupError {
   if sensors.is_empty() { fail :no_sensors }
   for index, sensor in sensors {

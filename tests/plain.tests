@@ -52,3 +52,13 @@ fn parts_that_fit(sensor: Sensor, reading: Int, range: Range) -> List<Range> {
 
   parts
 }
+
+// Tries every set of readings.
+pub fn can_be_ambiguous(sensors: [Sensor], range: Range) -> Bool {
+  var sets: List<List<Int>> = [[]]
+  for sensor in sensors {
+    sets = sets.flat_map(set => List.filled_by(sensor.period, reading => set + [reading]))
+  }
+
+  sets.any(readings => resolve_by_windows(sensors, range, readings) is :ambiguous)
+}
