@@ -1,0 +1,33 @@
+// A weather radar that measures the wind with three pulse rates. Speeds are in cm/s.
+import ../unfold { Answer, Range, Unfolder }
+
+fn describe(answer: Answer) -> Text {
+  match answer {
+    :within(speeds) => "the wind is from {speeds.low} to {speeds.high} cm/s"
+    :ambiguous => "they fit separate speeds"
+    :conflict => "no speed fits them"
+  }
+}
+
+fn report(radar: Unfolder, readings: [Int]) {
+  Console.print("  {readings}: {describe(radar.resolve(readings))}")
+}
+
+fn main() {
+  // A radar that reads up to 6 m/s either way wraps around every 12 m/s.
+  periods = [1200, 1600, 2000]
+  winds = Range { low: -9000, high: 9000 }
+  limit = unfold.noise_limit(periods, winds) else panic("these periods cover the range")
+  Console.print("Errors of up to {limit} cm/s are never ambiguous.")
+
+  Console.print("Allowing for errors of 60 cm/s:")
+  radar = Unfolder.new(unfold.with_tolerance(periods, 60), winds)
+  report(radar, [-55, -139, 745])  // The true speed is 4,700.
+  report(radar, [-130, 720, 715])  // The true speed is -7,300.
+  report(radar, [-55, -139, 945])  // The third reading is 245 off.
+
+  Console.print("Allowing for errors of 150 cm/s:")
+  noisy_radar = Unfolder.new(unfold.with_tolerance(periods, 150), winds)
+  report(noisy_radar, [-55, -139, 745])
+  report(noisy_radar, [-55, -139, 845])
+}

@@ -1,0 +1,18 @@
+import system { FakeLog, FakeStdout }
+
+test "the demo shows a limit and each kind of answer" {
+  var stdout = FakeStdout.new()
+  code = with Console = edit stdout, Log = FakeLog.new() { main() }
+  expect code == 0
+  expect stdout.out.utf8_lossy() == """
+    Errors of up to 99 cm/s are never ambiguous.
+    Allowing for errors of 60 cm/s:
+      [-55, -139, 745]: the wind is from 4685 to 4721 cm/s
+      [-130, 720, 715]: the wind is from -7340 to -7270 cm/s
+      [-55, -139, 945]: no speed fits them
+    Allowing for errors of 150 cm/s:
+      [-55, -139, 745]: the wind is from 4595 to 4811 cm/s
+      [-55, -139, 845]: they fit separate speeds
+
+    """
+}
