@@ -12,37 +12,55 @@
 // - After the joins, each repeat that's in range has a known place, and a check just compares it
 //   with the sensor's windows there.
 
-import ./modular
-import ./unfold { Answer, Range, Sensor }
+import hint
+import ./modular { Divisor, Multiplier }
+import ./unfold { Answer, Range, Sensor, max_magnitude }
 
-// What the search knows of a sensor. `index` is the position of its reading.
-type Source { index: Size, period: Int, tolerance: Int }
+// What the search knows of a sensor.
+type Source {
+  index: Size,  // The position of its reading.
+  period: Divisor,
+  width: Int,  // A window's last value minus its first.
+  lead: Int,   // The tolerance, plus enough periods to take any reading to the top of any range.
+}
 
 // Joins a sensor to a window that repeats every `stride`.
 type Join {
   source: Source,
   stride: Int,
-  spacing: Int,      // The greatest common divisor of the stride and the sensor's period.
-  cycle: Int,        // After this many strides, the two line up as they did at first.
-  inverse: Int,      // This many strides come to one spacing, modulo the sensor's period.
-  max_strides: Int,  // Any more would leave the range.
+  spacing: Divisor,     // The greatest common divisor of the stride and the sensor's period.
+  inverse: Multiplier,  // Turns a count of spacings into the strides that cover it.
+  max_strides: Int,     // Any more would leave the range.
 }
 
 // `stride` is how often a window repeats after all the joins.
 pub type Plan { range: Range, base: Source, joins: List<Join>, stride: Int, checks: List<Source> }
 
-// A window's last value minus its first.
-fn Source.width(self) -> Int { 2 * @tolerance }
+fn Source.new(index: Size, sensor: Sensor) -> Source {
+  lead = sensor.tolerance + (2 * max_magnitude).round_up(sensor.period)
+  Source { index, period: Divisor.new(sensor.period), width: 2 * sensor.tolerance, lead }
+}
 
-// How far it is from `value` to the end of the first window that doesn't end before it.
-fn Source.distance_to_end(self, readings: [Int], value: Int) -> Int {
-  (readings[@index].floor_mod(@period) + @tolerance - value).floor_mod(@period)
+// How far it is from `value` up to the end of some window, which may be many periods away.
+inline fn Source.distance_to_an_end(self, readings: [Int], value: Int) -> Int {
+  var reading = readings[@index]
+  if not (-max_magnitude <= reading <= max_magnitude) {
+    hint.cold_path()
+    reading %= @period.value
+  }
+
+  reading + @lead - value
+}
+
+// Where the first window ends that doesn't end below `value`.
+inline fn Source.next_end(self, readings: [Int], value: Int) -> Int {
+  value + @period.divide(@distance_to_an_end(readings, value)).1
 }
 
 // The most ways for this sensor's window to overlap one of the base's, if their offsets come in
 // steps of `spacing`.
 fn Source.max_overlaps(self, base: Source, spacing: Int) -> Int {
-  (base.width() + @width()) / spacing + 1
+  (base.width + @width) / spacing + 1
 }
 
 // Windows that leave no gap allow every value, and aren't separate answers.
@@ -52,29 +70,28 @@ fn has_gaps(sensor: Sensor) -> Bool { sensor.tolerance < sensor.period / 2 }
 pub fn prepare(sensors: [Sensor], range: Range) -> Plan? {
   var rest = List<Source>()
   for index, sensor in sensors {
-    if has_gaps(sensor) {
-      rest.push(Source { index, period: sensor.period, tolerance: sensor.tolerance })
-    }
+    if has_gaps(sensor) { rest.push(Source.new(index, sensor)) }
   }
 
   if rest.is_empty() { return none }
 
   // Starting from the narrowest window means that it overlaps at most two of any other sensor's.
-  rest.sort_by(source => (source.tolerance, -source.period))
+  rest.sort_by(source => (source.width, -source.period.value))
   base = rest.remove(0)
 
   // A window that moves farther than this from where it started is past the range.
-  reach = range.high - range.low + base.width()
-  var joins = List<Join>(), stride = base.period
+  reach = range.high - range.low + base.width
+  var joins = List<Join>(), stride = base.period.value
   while stride <= reach {
-    best =
-      rest.find_min_by(source => source.max_overlaps(base, stride.gcd(source.period))) else break
+    best = rest.find_min_by(source => source.max_overlaps(base, stride.gcd(source.period.value)))
+      else break
     join = Join.new(rest[best], stride, reach)
-    common_period = i128(stride) * join.cycle
+    common_period = i128(stride) * join.inverse.modulus
 
     // If the common period outruns the range, some overlaps lie past its end, and visiting the
     // repeats may be quicker than trying the overlaps.
-    if common_period > reach and join.source.max_overlaps(base, join.spacing) > join.max_strides {
+    if common_period > reach
+        and join.source.max_overlaps(base, join.spacing.value) > join.max_strides {
       break
     }
 
@@ -87,16 +104,23 @@ pub fn prepare(sensors: [Sensor], range: Range) -> Plan? {
 }
 
 fn Join.new(source: Source, stride: Int, reach: Int) -> Join {
-  spacing = stride.gcd(source.period)
-  cycle = source.period / spacing
-  inverse = modular.inverse(stride / spacing, cycle)
-  Join { source, stride, spacing, cycle, inverse, max_strides: reach / stride }
+  spacing = stride.gcd(source.period.value)
+  cycle = source.period.value / spacing  // After this many strides, the two line up again.
+  inverse = Multiplier.new(modular.inverse(stride / spacing, cycle), cycle)
+  Join { source, stride, spacing: Divisor.new(spacing), inverse, max_strides: reach / stride }
+}
+
+// Each stride changes where the sensor's window ends, seen from ours, by a multiple of the spacing.
+// This returns the first such place that isn't below `value`, and the strides that put it there.
+inline fn Join.next_end(self, readings: [Int], value: Int) -> (Int, Int) {
+  (spacings, rest) = @spacing.divide(@source.distance_to_an_end(readings, value))
+  (value + rest, @inverse.times(spacings))
 }
 
 pub fn Plan.resolve(self, readings: [Int]) -> Answer {
   var answer = Answer.conflict
-  end = @range.low + @base.distance_to_end(readings, @range.low)
-  @join(@joins, readings, Range { low: end - @base.width(), high: end }, edit answer)
+  end = @base.next_end(readings, @range.low)
+  @join(@joins, readings, Range { low: end - @base.width, high: end }, edit answer)
   answer
 }
 
@@ -104,19 +128,16 @@ pub fn Plan.resolve(self, readings: [Int]) -> Answer {
 fn Plan.join(self, joins: [Join], readings: [Int], window: Range, edit answer: Answer) {
   join = joins.first() else return @visit_repeats(readings, window, edit answer)
 
-  // Each stride changes where the sensor's window ends, seen from ours, by a multiple of the
-  // spacing. So try each such place that overlaps, and solve for the strides that put it there.
-  distance = join.source.distance_to_end(readings, window.low)
-  var end = window.low + distance % join.spacing
-  var strides = Int(i128(distance / join.spacing) * join.inverse % join.cycle)
-  while end - join.source.width() <= window.high and answer is not :ambiguous {
+  var (end, strides) = join.next_end(readings, window.low)
+  while end - join.source.width <= window.high and answer is not :ambiguous {
     if strides <= join.max_strides {
       moved = moved_up(overlap(window, join.source, end), strides * join.stride)
       if moved.low <= @range.high { @join(joins[1..], readings, moved, edit answer) }
     }
 
-    end += join.spacing
-    strides = (strides - join.inverse).floor_mod(join.cycle)
+    end += join.spacing.value
+    strides -= join.inverse.factor
+    strides += Int(strides < 0) * join.inverse.modulus
   }
 }
 
@@ -136,16 +157,16 @@ fn check(checks: [Source], readings: [Int], window: Range, edit answer: Answer) 
     return
   }
 
-  var end = window.low + source.distance_to_end(readings, window.low)
-  while end - source.width() <= window.high and answer is not :ambiguous {
+  var end = source.next_end(readings, window.low)
+  while end - source.width <= window.high and answer is not :ambiguous {
     check(checks[1..], readings, overlap(window, source, end), edit answer)
-    end += source.period
+    end += source.period.value
   }
 }
 
 // The part of `window` that's also in the sensor's window that ends at `end`.
 fn overlap(window: Range, source: Source, end: Int) -> Range {
-  Range { low: max(window.low, end - source.width()), high: min(window.high, end) }
+  Range { low: max(window.low, end - source.width), high: min(window.high, end) }
 }
 
 fn moved_up(window: Range, distance: Int) -> Range {
