@@ -33,8 +33,21 @@ type Join {
   max_strides: Int,     // Any more would leave the range.
 }
 
-// `stride` is how often a window repeats after all the joins.
-pub type Plan { range: Range, base: Source, joins: List<Join>, stride: Int, checks: List<Source> }
+pub type Plan {
+  range: Range,
+  base: Source,
+  joins: List<Join>,
+  stride: Int,  // How often a window repeats after all the joins.
+  checks: List<Source>,
+  formula: Formula?,
+}
+
+// The joins in closed form, for a plan that never has a second overlap to try. The number of base
+// periods to move up is the sum of a term for each joined sensor, modulo `cycle`. No term depends
+// on another, so the processor works on them all at once.
+type Formula { terms: List<Term>, cycle: Int, max_periods: Int }
+
+type Term { source: Source, spacing: Divisor, weight: Multiplier }
 
 fn Source.new(index: Size, sensor: Sensor) -> Source {
   lead = sensor.tolerance + (2 * max_magnitude).round_up(sensor.period)
@@ -100,7 +113,33 @@ pub fn prepare(sensors: [Sensor], range: Range) -> Plan? {
     stride = Int(min(common_period, i128(reach + 1)))  // Any longer stride has the same effect.
   }
 
-  Plan { range, base, joins, stride, checks: rest }
+  formula = Formula.new(base, joins, rest, reach)
+  Plan { range, base, joins, stride, checks: rest, formula }
+}
+
+// Returns none if the plan needs a search, or its cycle doesn't fit in an Int.
+fn Formula.new(base: Source, joins: [Join], checks: [Source], reach: Int) -> Formula? {
+  if checks.any(source => source.max_overlaps(base, source.period.value) > 1) { return none }
+
+  var cycle = 1
+  for join in joins {
+    if join.source.max_overlaps(base, join.spacing.value) > 1 { return none }
+
+    // Otherwise, where this sensor overlaps would depend on how far the earlier joins had moved.
+    if base.period.value % join.spacing.value != 0 { return none }
+    cycle = try cycle.checked_mul(join.inverse.modulus)
+  }
+
+  // A weight moves its own sensor's window by one spacing, and the others' by whole periods.
+  terms = joins.map(join => {
+    own_cycle = join.inverse.modulus
+    others = cycle / own_cycle
+    spacings = Int(i128(base.period.value / join.spacing.value) * others % own_cycle)
+    weight = Multiplier.new(others * modular.inverse(spacings, own_cycle), cycle)
+    Term { source: join.source, spacing: join.spacing, weight }
+  })
+
+  Formula { terms, cycle, max_periods: reach / base.period.value }
 }
 
 fn Join.new(source: Source, stride: Int, reach: Int) -> Join {
@@ -117,10 +156,43 @@ inline fn Join.next_end(self, readings: [Int], value: Int) -> (Int, Int) {
   (value + rest, @inverse.times(spacings))
 }
 
-pub fn Plan.resolve(self, readings: [Int]) -> Answer {
-  var answer = Answer.conflict
+pub inline fn Plan.resolve(self, readings: [Int]) -> Answer {
   end = @base.next_end(readings, @range.low)
-  @join(@joins, readings, Range { low: end - @base.width, high: end }, edit answer)
+  window = Range { low: end - @base.width, high: end }
+  if @formula is some(formula) { return @resolve_directly(formula, readings, window) }
+
+  var answer = Answer.conflict
+  @join(@joins, readings, window, edit answer)
+  answer
+}
+
+inline fn Plan.resolve_directly(self, formula: Formula, readings: [Int], first: Range) -> Answer {
+  var window = first, periods = 0
+  for term in formula.terms {
+    (spacings, rest) = term.spacing.divide(term.source.distance_to_an_end(readings, first.low))
+    window = overlap(window, term.source, first.low + rest)
+    periods += term.weight.times(spacings) - formula.cycle
+    periods += (periods >> 63) & formula.cycle
+  }
+
+  if window.low > window.high or periods > formula.max_periods { return :conflict }
+  window = moved_up(window, periods * @base.period.value)
+
+  var answer = Answer.conflict
+  while window.low <= @range.high {
+    var part = intersection(window, @range)
+    for source in @checks {
+      part = overlap(part, source, source.next_end(readings, window.low))
+    }
+
+    if part.low <= part.high {
+      if answer is not :conflict { return :ambiguous }
+      answer = :within(part)
+    }
+
+    window = moved_up(window, @stride)
+  }
+
   answer
 }
 
@@ -144,7 +216,7 @@ fn Plan.join(self, joins: [Join], readings: [Int], window: Range, edit answer: A
 fn Plan.visit_repeats(self, readings: [Int], first: Range, edit answer: Answer) {
   var window = first
   while window.low <= @range.high and answer is not :ambiguous {
-    inside = Range { low: max(window.low, @range.low), high: min(window.high, @range.high) }
+    inside = intersection(window, @range)
     if inside.low <= inside.high { check(@checks, readings, inside, edit answer) }
     window = moved_up(window, @stride)
   }
@@ -166,7 +238,12 @@ fn check(checks: [Source], readings: [Int], window: Range, edit answer: Answer) 
 
 // The part of `window` that's also in the sensor's window that ends at `end`.
 fn overlap(window: Range, source: Source, end: Int) -> Range {
-  Range { low: max(window.low, end - source.width), high: min(window.high, end) }
+  intersection(window, Range { low: end - source.width, high: end })
+}
+
+// If they have nothing in common, the result's low is above its high.
+fn intersection(a: Range, b: Range) -> Range {
+  Range { low: max(a.low, b.low), high: min(a.high, b.high) }
 }
 
 fn moved_up(window: Range, distance: Int) -> Range {
