@@ -1,31 +1,49 @@
 // Arithmetic on remainders.
 
-// Returns the number that undoes a multiplication by `number`, modulo `modulus`.
-pub fn inverse(number: Int, modulus: Int) -> Int {
-  require number >= 0, modulus >= 1, number.gcd(modulus) == 1
+pub type Natural = Int where it >= 0
+pub type Positive = Int where it >= 1
 
-  tested claim 0 <= result < modulus and (result * number - 1) % modulus == 0
+// Returns the number that undoes a multiplication by `number`, modulo `modulus`.
+pub fn inverse(number: Natural, modulus: Positive) -> Natural {
+  require number.gcd(modulus) == 1
+
+  claim result < modulus and (result * number - 1) % modulus == 0
 
   // This is the extended Euclidean algorithm. Each remainder is `number` times its factor, modulo
   // `modulus`.
   var remainder = number, factor = 1
   var next_remainder = modulus, next_factor = 0
+  spec var wraps = (0, 1)
   while next_remainder > 0 {
+    invariant remainder >= 0 and next_remainder >= 0
+    invariant remainder == factor * number + wraps.0 * modulus
+    invariant next_remainder == next_factor * number + wraps.1 * modulus
+    invariant remainder.gcd(next_remainder) == 1
+
+    proof stays_coprime(remainder, next_remainder)
     quotient = remainder / next_remainder
     (remainder, next_remainder) = (next_remainder, remainder % next_remainder)
     (factor, next_factor) = (next_factor, factor - quotient * next_factor)
+    spec wraps = (wraps.1, wraps.0 - quotient * wraps.1)
   }
 
+  prove remainder % remainder == 0 and 1 % remainder == 0
+  prove remainder == 1
+  proof multiple_divides(-wraps.0 - factor.floor_div(modulus) * number, modulus)
+  prove factor.floor_mod(modulus) * number - 1
+    == (-wraps.0 - factor.floor_div(modulus) * number) * modulus
   factor.floor_mod(modulus)
 }
 
 // Divides by a fixed number with a multiplication, which is quicker than the processor's division.
-pub type Divisor { pub readonly value: Int, reciprocal: u64, shift: Shift }
+pub type Divisor { pub readonly value: Positive, reciprocal: u64, shift: Shift }
+  claim @value <= 1 << @shift
+  claim 0 <= @reciprocal * @value - (1 << 63) * (1 << @shift) < @value
 
 type Shift = Int where 0 <= it < 64
 
-pub fn Divisor.new(value: Int) -> Divisor {
-  require value >= 1
+pub fn Divisor.new(value: Positive) -> Divisor {
+  claim result.value == value
 
   // The reciprocal is 2^(63 + shift) / value, rounded up. That adds less than 1 / value to the
   // quotient of a 63-bit number, so its whole part is still exact.
@@ -34,28 +52,86 @@ pub fn Divisor.new(value: Int) -> Divisor {
 }
 
 // Returns the quotient and the remainder.
-pub inline fn Divisor.divide(self, number: Int) -> (Int, Int) {
-  require number >= 0
+pub inline fn Divisor.divide(self, number: Natural) -> (Natural, Natural) {
+  claim result.0 == number / @value and result.1 == number % @value
 
   quotient = Int((2 * u64(number)).mul_high(@reciprocal) >> @shift)
+  proof reciprocal_is_exact(number, @value, @reciprocal, 1 << @shift, quotient)
   (quotient, number - quotient * @value)
 }
 
 // Multiplies by a fixed factor, modulo a fixed modulus, without dividing (Shoup's method).
-pub type Multiplier { pub readonly factor: Int, pub readonly modulus: Int, fraction: u64 }
+pub type Multiplier { pub readonly factor: Natural, pub readonly modulus: Positive, fraction: u64 }
+  where factor < modulus
+  claim @fraction == @factor * (1 << 64) / @modulus
 
-pub fn Multiplier.new(factor: Int, modulus: Int) -> Multiplier {
-  require 0 <= factor < modulus
+pub fn Multiplier.new(factor: Natural, modulus: Positive) -> Multiplier {
+  require factor < modulus
+
+  claim result.factor == factor and result.modulus == modulus
 
   Multiplier { factor, modulus, fraction: u64((i128(factor) << 64) / modulus) }
 }
 
-pub inline fn Multiplier.times(self, number: Int) -> Int {
-  require number >= 0
+pub inline fn Multiplier.times(self, number: Natural) -> Natural {
+  claim result == number * @factor % @modulus
 
   // The quotient is at most 1 too small. So although the two products may not fit in 64 bits, their
   // difference does, and their low bits are enough to find it.
   quotient = u64(number).mul_high(@fraction)
+  proof quotient_is_close(number, @factor, @modulus, @fraction, quotient)
   rest = u64(number) *% u64(@factor) -% quotient *% u64(@modulus)
+  prove rest == number * @factor - quotient * @modulus
   Int(if rest >= u64(@modulus) { rest - u64(@modulus) } else { rest })
+}
+
+proof fn reciprocal_is_exact(number: Int, value: Int, reciprocal: Int, power: Int, quotient: Int) {
+  require 0 <= number < 1 << 63, 1 <= value <= power
+  require 0 <= reciprocal * value - (1 << 63) * power < value
+  require quotient == 2 * number * reciprocal / (1 << 64) / power
+
+  claim quotient == number / value
+
+  scale = (1 << 63) * power
+  error = reciprocal * value - scale
+  prove reciprocal >= 0
+  prove quotient * scale <= number * reciprocal < (quotient + 1) * scale
+  prove 0 <= number * error < scale
+  prove number * reciprocal * value == number * scale + number * error
+  prove quotient * value * scale < (number + 1) * scale
+  prove number * scale < (quotient + 1) * value * scale
+  prove quotient * value <= number < (quotient + 1) * value
+  division_is_unique(number, value, quotient, number - quotient * value)
+}
+
+proof fn quotient_is_close(number: Int, factor: Int, modulus: Int, fraction: Int, quotient: Int) {
+  require 0 <= number < 1 << 63, 0 <= factor < modulus
+  require fraction == factor * (1 << 64) / modulus, quotient == number * fraction / (1 << 64)
+
+  claim 0 <= number * factor - quotient * modulus < 2 * modulus
+  claim (number * factor - quotient * modulus) % modulus == number * factor % modulus
+
+  error = factor * (1 << 64) - fraction * modulus
+  dropped = number * fraction - quotient * (1 << 64)
+  prove 0 <= error < modulus and 0 <= dropped < 1 << 64
+  prove (number * factor - quotient * modulus) * (1 << 64) == number * error + dropped * modulus
+  prove 0 <= number * error < modulus * (1 << 64) and 0 <= dropped * modulus < modulus * (1 << 64)
+}
+
+proof fn stays_coprime(a: Natural, b: Positive) {
+  require a <= Int.max_value(), b <= Int.max_value(), a.gcd(b) == 1
+
+  claim b.gcd(a % b) == 1
+
+  common = b.gcd(a % b)
+  prove b == b / common * common and a % b == a % b / common * common
+  prove a == (a / b * (b / common) + a % b / common) * common
+  multiple_divides(a / b * (b / common) + a % b / common, common)
+  prove 1 % common == 0
+}
+
+proof fn multiple_divides(times: Int, divisor: Int) {
+  require divisor >= 1
+
+  claim times * divisor % divisor == 0
 }

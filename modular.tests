@@ -16,9 +16,6 @@ test "every small number with an inverse gets it" {
   }
 }
 
-type Natural = Int where it >= 0
-type Positive = Int where it >= 1
-
 test "a Divisor agrees with plain division" (number: Natural, value: Positive) {
   expect Divisor.new(value).divide(number) == (number / value, number % value)
 }
