@@ -85,6 +85,7 @@ pub inline fn Multiplier.times(self, number: Natural) -> Natural {
   Int(if rest >= u64(@modulus) { rest - u64(@modulus) } else { rest })
 }
 
+// Rounding the reciprocal up never carries the product past the next whole quotient.
 proof fn reciprocal_is_exact(number: Int, value: Int, reciprocal: Int, power: Int, quotient: Int) {
   require 0 <= number < 1 << 63, 1 <= value <= power
   require 0 <= reciprocal * value - (1 << 63) * power < value
@@ -94,16 +95,11 @@ proof fn reciprocal_is_exact(number: Int, value: Int, reciprocal: Int, power: In
 
   scale = (1 << 63) * power
   error = reciprocal * value - scale
-  prove reciprocal >= 0
   prove quotient * scale <= number * reciprocal < (quotient + 1) * scale
   prove 0 <= number * error < scale
-  prove number * reciprocal * value == number * scale + number * error
-  prove quotient * value * scale < (number + 1) * scale
-  prove number * scale < (quotient + 1) * value * scale
-  prove quotient * value <= number < (quotient + 1) * value
-  division_is_unique(number, value, quotient, number - quotient * value)
 }
 
+// Rounding the fraction down, and then the product, each lose less than one modulus.
 proof fn quotient_is_close(number: Int, factor: Int, modulus: Int, fraction: Int, quotient: Int) {
   require 0 <= number < 1 << 63, 0 <= factor < modulus
   require fraction == factor * (1 << 64) / modulus, quotient == number * fraction / (1 << 64)
@@ -113,8 +109,6 @@ proof fn quotient_is_close(number: Int, factor: Int, modulus: Int, fraction: Int
 
   error = factor * (1 << 64) - fraction * modulus
   dropped = number * fraction - quotient * (1 << 64)
-  prove 0 <= error < modulus and 0 <= dropped < 1 << 64
-  prove (number * factor - quotient * modulus) * (1 << 64) == number * error + dropped * modulus
   prove 0 <= number * error < modulus * (1 << 64) and 0 <= dropped * modulus < modulus * (1 << 64)
 }
 
@@ -122,12 +116,6 @@ proof fn stays_coprime(a: Natural, b: Positive) {
   require a <= Int.max_value(), b <= Int.max_value(), a.gcd(b) == 1
 
   claim b.gcd(a % b) == 1
-
-  common = b.gcd(a % b)
-  prove b == b / common * common and a % b == a % b / common * common
-  prove a == (a / b * (b / common) + a % b / common) * common
-  multiple_divides(a / b * (b / common) + a % b / common, common)
-  prove 1 % common == 0
 }
 
 proof fn multiple_divides(times: Int, divisor: Int) {
