@@ -40,6 +40,7 @@ pub type Plan {
   stride: Int,  // How often a window repeats after all the joins.
   checks: List<Source>,
   formula: Formula?,
+  max_tries: Int,  // A limit on the windows that the search can come to, for comparing plans.
 }
 
 // The joins in closed form, for a plan that never has a second overlap to try. The number of base
@@ -70,60 +71,77 @@ inline fn Source.next_end(self, readings: [Int], value: Int) -> Int {
   value + @period.divide(@distance_to_an_end(readings, value)).1
 }
 
-// The most ways for this sensor's window to overlap one of the base's, if their offsets come in
-// steps of `spacing`.
-fn Source.max_overlaps(self, base: Source, spacing: Int) -> Int {
-  (base.width + @width) / spacing + 1
-}
+// The most ways for this sensor's window to overlap one of the given width, if their offsets come
+// in steps of `spacing`.
+fn Source.max_overlaps(self, width: Int, spacing: Int) -> Int { (width + @width) / spacing + 1 }
 
 // Windows that leave no gap allow every value, and aren't separate answers.
 fn has_gaps(sensor: Sensor) -> Bool { sensor.tolerance < sensor.period / 2 }
 
 // Returns none if no sensor can rule out any value.
 pub fn prepare(sensors: [Sensor], range: Range) -> Plan? {
-  var rest = List<Source>()
+  var sources = List<Source>()
   for index, sensor in sensors {
-    if has_gaps(sensor) { rest.push(Source.new(index, sensor)) }
+    if has_gaps(sensor) { sources.push(Source.new(index, sensor)) }
   }
 
-  if rest.is_empty() { return none }
+  // The narrowest window overlaps the fewest others, and the longest period repeats least often.
+  // Either can be far quicker to start from, and the answers are the same.
+  sources.sort_by(source => (source.width, -source.period.value))
+  longest = try sources.find_max_by(source => source.period.value)
+  from_narrowest = Plan.new(sources, 0, range)
+  if longest == 0 { return from_narrowest }
+  from_longest = Plan.new(sources, longest, range)
+  if from_longest.max_tries < from_narrowest.max_tries { from_longest } else { from_narrowest }
+}
 
-  // Starting from the narrowest window means that it overlaps at most two of any other sensor's.
-  rest.sort_by(source => (source.width, -source.period.value))
-  base = rest.remove(0)
+// Starts from the sensor at `first`, and always goes on to the one with the fewest overlaps to try.
+fn Plan.new(sources: [Source], first: Size, range: Range) -> Plan {
+  var rest = copy sources
+  base = rest.remove(first)
+  var width = base.width, tries = 1
 
   // A window that moves farther than this from where it started is past the range.
   reach = range.high - range.low + base.width
   var joins = List<Join>(), stride = base.period.value
   while stride <= reach {
-    best = rest.find_min_by(source => source.max_overlaps(base, stride.gcd(source.period.value)))
+    best = rest.find_min_by(source => source.max_overlaps(width, stride.gcd(source.period.value)))
       else break
     join = Join.new(rest[best], stride, reach)
+    overlaps = join.source.max_overlaps(width, join.spacing.value)
     common_period = i128(stride) * join.inverse.modulus
 
     // If the common period outruns the range, some overlaps lie past its end, and visiting the
     // repeats may be quicker than trying the overlaps.
-    if common_period > reach
-        and join.source.max_overlaps(base, join.spacing.value) > join.max_strides {
-      break
-    }
+    if common_period > reach and overlaps > join.max_strides { break }
 
     _ = rest.remove(best)
     joins.push(join)
+    tries = tries.saturating_mul(overlaps)
+    width = min(width, join.source.width)
     stride = Int(min(common_period, i128(reach + 1)))  // Any longer stride has the same effect.
   }
 
-  formula = Formula.new(base, joins, rest, reach)
-  Plan { range, base, joins, stride, checks: rest, formula }
+  tries = tries.saturating_mul(reach / stride + 1)
+  var checks = List<Source>()
+  while rest.find_min_by(source => source.max_overlaps(width, source.period.value)) is some(best) {
+    source = rest.remove(best)
+    checks.push(source)
+    tries = tries.saturating_mul(source.max_overlaps(width, source.period.value))
+    width = min(width, source.width)
+  }
+
+  formula = Formula.new(base, joins, checks, reach)
+  Plan { range, base, joins, stride, checks, formula, max_tries: tries }
 }
 
 // Returns none if the plan needs a search, or its cycle doesn't fit in an Int.
 fn Formula.new(base: Source, joins: [Join], checks: [Source], reach: Int) -> Formula? {
-  if checks.any(source => source.max_overlaps(base, source.period.value) > 1) { return none }
+  if checks.any(source => source.max_overlaps(base.width, source.period.value) > 1) { return none }
 
   var cycle = 1
   for join in joins {
-    if join.source.max_overlaps(base, join.spacing.value) > 1 { return none }
+    if join.source.max_overlaps(base.width, join.spacing.value) > 1 { return none }
 
     // Otherwise, where this sensor overlaps would depend on how far the earlier joins had moved.
     if base.period.value % join.spacing.value != 0 { return none }

@@ -86,3 +86,18 @@ test "short periods in the widest range don't need a visit to each repeat" {
   expect unfolder.resolve([0, 3, 6, 8]) == :conflict
   expect unfolder.resolve([0, 3, 3, 3]) == :ambiguous
 }
+
+// Starting from the finest sensor, the search would have billions of windows to try.
+test "a ladder of unrelated periods is climbed down from the coarsest" (seed: u64) {
+  var rng = random.new(seed)
+  sensors = List.filled_by(16, i => {
+    period = 10.pow(i + 2) + 2 * rng.below(10) + 1
+    Sensor { period, tolerance: period / 50 }
+  })
+
+  range = Range { low: 0, high: 9 * 10.pow(16) }
+  var readings = noisy_readings(edit rng, sensors, pick(edit rng, range.low, range.high))
+  if rng.chance(0.3) { readings[rng.below(16)] = 0 }
+  expect Unfolder.new(sensors, range).resolve(readings)
+    == plain.resolve_by_windows(sensors, range, readings)
+}
