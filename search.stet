@@ -222,6 +222,8 @@ fn Plan.join(self, joins: [Join], readings: [Int], window: Range, edit answer: A
   while end - join.source.width <= window.high and answer is not :ambiguous {
     if strides <= join.max_strides {
       moved = moved_up(overlap(window, join.source, end), strides * join.stride)
+
+      // allow(may-not-terminate): Each call has one join fewer, so the depth is the sensor count.
       if moved.low <= @range.high { @join(joins[1..], readings, moved, edit answer) }
     }
 
@@ -249,6 +251,7 @@ fn check(checks: [Source], readings: [Int], window: Range, edit answer: Answer) 
 
   var end = source.next_end(readings, window.low)
   while end - source.width <= window.high and answer is not :ambiguous {
+    // allow(may-not-terminate): Each call has one check fewer, so the depth is the sensor count.
     check(checks[1..], readings, overlap(window, source, end), edit answer)
     end += source.period.value
   }

@@ -37,9 +37,12 @@ SetupError is Shown {
 }
 
 pub type Unfolder { pub readonly sensors: List<Sensor>, pub readonly range: Range, plan: Plan? }
+  claim is_valid_setup(@sensors, @range) and identical(@plan, search.prepare(@sensors, @range))
 
 // Studies the sensors once, for true values that lie in the range.
 pub fn Unfolder.new(sensors: [Sensor], range: Range) -> Unfolder fails SetupError {
+  claim succeeds == is_valid_setup(sensors, range)
+
   check_setup(sensors, range)
   Unfolder { sensors, range, plan: search.prepare(sensors, range) }
 }
@@ -49,8 +52,26 @@ pub fn Unfolder.new(sensors: [Sensor], range: Range) -> Unfolder fails SetupErro
 pub fn Unfolder.resolve(self, readings: [Int]) -> Answer {
   require readings.size == @sensors.size
 
+  claim never allocates
+
+  // A range is a whole run of values that fit. The tests also check that no other values do.
+  tested claim if result is :within(found) {
+    found.low <= found.high
+      and @fits(readings, found.low)
+      and not @fits(readings, found.low - 1)
+      and @fits(readings, found.high)
+      and not @fits(readings, found.high + 1)
+  }
+
   plan = @plan else return :within(@range)
   plan.resolve(readings)
+}
+
+// Whether a value is in range, and within tolerance of each reading.
+spec fn Unfolder.fits(self, readings: [Int], value: Int) -> Bool {
+  @range.low <= value <= @range.high and every i, sensor in @sensors {
+    (readings[i] - value + sensor.tolerance).floor_mod(sensor.period) <= 2 * sensor.tolerance
+  }
 }
 
 // Whether any readings at all would be ambiguous. This is a search, so ask it once.
@@ -74,6 +95,12 @@ pub fn noise_limit(periods: [Int], range: Range) -> Int? fails SetupError {
 // Returns a sensor for each period.
 pub fn with_tolerance(periods: [Int], tolerance: Int) -> List<Sensor> {
   periods.map(period => Sensor { period, tolerance })
+}
+
+spec fn is_valid_setup(sensors: [Sensor], range: Range) -> Bool {
+  sensors.size > 0
+    and -(1 << 60) <= range.low <= range.high <= 1 << 60
+    and every sensor in sensors { 2 <= sensor.period <= 1 << 60 and sensor.tolerance >= 0 }
 }
 
 fn check_setup(sensors: [Sensor], range: Range) fails SetupError {
