@@ -1,4 +1,4 @@
-import ../unfold { Range, Sensor, Unfolder, max_magnitude, with_tolerance }
+import ../unfold { Range, Sensor, SetupError, Unfolder, max_magnitude, with_tolerance }
 
 test "two noisy remainders give the values that fit both" {
   unfolder = Unfolder.new(with_tolerance([300, 400], 10), Range { low: 0, high: 1100 })
@@ -60,3 +60,5 @@ test "a range that's empty or too far out is refused" {
   (low, high) = each((1, 0), (0, max_magnitude + 1), (-max_magnitude - 1, 0))
   expect Unfolder.new(with_tolerance([5], 0), Range { low, high }) fails :bad_range
 }
+
+expect "{SetupError.bad_period(1)}" == "the period of sensor 1 isn't from 2 to 2^60"

@@ -101,3 +101,29 @@ test "a ladder of unrelated periods is climbed down from the coarsest" (seed: u6
   expect Unfolder.new(sensors, range).resolve(readings)
     == plain.resolve_by_windows(sensors, range, readings)
 }
+
+test "a common period far beyond 64 bits is no trouble" {
+  sensors = [
+    Sensor { period: 16 * 3, tolerance: 0 },
+    Sensor { period: 16 * (1 << 40), tolerance: 2 },
+    Sensor { period: 16 * ((1 << 40) + 1), tolerance: 2 },
+  ]
+
+  value = each(-max_magnitude, 987_654_321_987_654_321, max_magnitude)
+  readings = [
+    value % sensors[0].period,
+    value % sensors[1].period + 2,
+    value % sensors[2].period - 2,
+  ]
+  unfolder = Unfolder.new(sensors, widest_range)
+  expect unfolder.resolve(readings) == :within(Range { low: value, high: value })
+}
+
+test "a thousand sensors agree with the plain version" {
+  var rng = random.new(1)
+  sensors = List.filled_by(1000, i => Sensor { period: 500 + i, tolerance: 200 })
+  range = Range { low: -50_000, high: 50_000 }
+  readings = noisy_readings(edit rng, sensors, 31_415)
+  expect Unfolder.new(sensors, range).resolve(readings)
+    == plain.resolve_by_windows(sensors, range, readings)
+}
