@@ -60,11 +60,11 @@ These times are from bench/main.stet, for 500,000 sets on one core of an AMD EPY
 | Sensors | A set takes |
 |-|-:|
 | Radar, periods as 3:4 | 12 ns |
-| Radar, periods as 3:4:5 | 16 ns |
-| 8 periods with a common factor, over ±2^60 | 36 ns |
-| Radar, 3 unrelated periods | 55 ns |
-| 3 periods with errors past their common factor, over ±2^60 | 85 ns |
-| 2 unrelated periods that wrap 2,000 times | 205 ns |
+| Radar, periods as 3:4:5 | 17 ns |
+| 8 periods with a common factor, over ±2^60 | 39 ns |
+| Radar, 3 unrelated periods | 60 ns |
+| 3 periods with errors past their common factor, over ±2^60 | 90 ns |
+| 2 unrelated periods that wrap 2,000 times | 200 ns |
 
 The search can take exponential time, when many unrelated periods are very noisy and their range wraps billions of times. Eight random 21-bit periods over ±2^60 took 0.3 s a set at their limit, and 15 s to find that limit. Forty 10-bit ones hadn't found it after 20 s. `noise_limit` and `can_be_ambiguous` run that search, so call them once. `Unfolder.new` doesn't.
 

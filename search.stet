@@ -12,7 +12,6 @@
 // - After the joins, each repeat that's in range has a known place, and a check just compares it
 //   with the sensor's windows there.
 
-import hint
 import ./modular { Divisor, Multiplier }
 import ./unfold { Answer, Range, Sensor, max_magnitude }
 
@@ -58,10 +57,7 @@ fn Source.new(index: Size, sensor: Sensor) -> Source {
 // How far it is from `value` up to the end of some window, which may be many periods away.
 inline fn Source.distance_to_an_end(self, readings: [Int], value: Int) -> Int {
   var reading = readings[@index]
-  if not (-max_magnitude <= reading <= max_magnitude) {
-    hint.cold_path()
-    reading %= @period.value
-  }
+  if not (-max_magnitude <= reading <= max_magnitude) { reading %= @period.value }
 
   reading + @lead - value
 }
