@@ -5,6 +5,7 @@
 
 pub module
 
+import ./phases { Formula }
 import ./search { Plan }
 
 // The largest period, and the farthest that a range can reach from 0. The search adds up several
@@ -36,15 +37,28 @@ SetupError is Shown {
   }
 }
 
-pub type Unfolder { pub readonly sensors: List<Sensor>, pub readonly range: Range, plan: Plan? }
-  claim is_valid_setup(@sensors, @range) and identical(@plan, search.prepare(@sensors, @range))
+pub type Unfolder { pub readonly sensors: List<Sensor>, pub readonly range: Range, method: Method }
+  tested claim is_valid_setup(@sensors, @range) and identical(@method, Method.new(@sensors, @range))
+
+// Each count of sensors has its own formula, so that the loops over them are unrolled.
+type Method = two(Formula<1>) | three(Formula<2>) | four(Formula<3>) | search(Plan) | whole_range
+
+fn Method.new(sensors: [Sensor], range: Range) -> Method {
+  if sensors.size == 2 and Formula<1>.new(sensors, range) is some(formula) { return :two(formula) }
+  if sensors.size == 3 and Formula<2>.new(sensors, range) is some(formula) {
+    return :three(formula)
+  }
+
+  if sensors.size == 4 and Formula<3>.new(sensors, range) is some(formula) { return :four(formula) }
+  if search.prepare(sensors, range) is some(plan) { :search(plan) } else { :whole_range }
+}
 
 // Studies the sensors once, for true values that lie in the range.
 pub fn Unfolder.new(sensors: [Sensor], range: Range) -> Unfolder fails SetupError {
   claim succeeds == is_valid_setup(sensors, range)
 
   check_setup(sensors, range)
-  Unfolder { sensors, range, plan: search.prepare(sensors, range) }
+  Unfolder { sensors, range, method: Method.new(sensors, range) }
 }
 
 // Takes one reading from each sensor, in the order that the sensors were given. Only a reading's
@@ -63,8 +77,13 @@ pub fn Unfolder.resolve(self, readings: [Int]) -> Answer {
       and not @fits(readings, found.high + 1)
   }
 
-  plan = @plan else return :within(@range)
-  plan.resolve(readings)
+  match @method {
+    :two(formula) => formula.resolve(readings)
+    :three(formula) => formula.resolve(readings)
+    :four(formula) => formula.resolve(readings)
+    :search(plan) => plan.resolve(readings)
+    :whole_range => :within(@range)
+  }
 }
 
 // Whether a value is in range, and within tolerance of each reading.

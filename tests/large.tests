@@ -2,17 +2,9 @@
 import random
 import ../unfold { Range, Sensor, Unfolder, max_magnitude }
 import ./plain
+import ./setups { pick }
 
 const widest_range = Range { low: -max_magnitude, high: max_magnitude }
-
-// Half the time this returns one of the ends, where mistakes are likeliest.
-fn pick(edit rng: random.Rng, low: Int, high: Int) -> Int {
-  match rng.below(4) {
-    0 => low
-    1 => high
-    else => low + rng.below(high - low + 1)
-  }
-}
 
 fn noisy_readings(edit rng: random.Rng, sensors: [Sensor], value: Int) -> List<Int> {
   sensors.map(sensor => {

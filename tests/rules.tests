@@ -3,8 +3,13 @@ import random
 import ../unfold { Range, Sensor, Unfolder }
 import ./plain
 
+// Near 0, most small setups have a formula in phases. Out here, they all go to the search.
+const far_away = 1 << 40
+
 test "every pair of small sensors agrees with the plain version on all readings" {
-  range = each(Range { low: 0, high: 0 }, Range { low: 1, high: 7 }, Range { low: -9, high: 20 })
+  (low, high) = each((0, 0), (1, 7), (-9, 20))
+  origin = each(0, far_away)
+  range = Range { low: origin + low, high: origin + high }
   first_period = each(2..=9)
   for second_period in 2..=9 {
     for first in sensors_with_period(first_period) {
@@ -28,9 +33,9 @@ fn sensors_with_period(period: Int) -> List<Sensor> {
 data Case { sensors: List<Sensor>, range: Range, value: Int, readings: List<Int> }
 
 // Makes sensors that often share a factor, and readings of `value` that are within tolerance.
-fn small_case(edit rng: random.Rng) -> Case {
+fn small_case(edit rng: random.Rng, origin: Int) -> Case {
   factor = 1 + rng.below(12)
-  low = rng.below(400) - 300
+  low = origin + rng.below(400) - 300
   range = Range { low, high: low + rng.below(1 << rng.below(11)) }
   value = low + rng.below(range.high - low + 1)
   var sensors = List<Sensor>(), readings = List<Int>()
@@ -47,8 +52,8 @@ fn small_case(edit rng: random.Rng) -> Case {
 
 test "up to five sensors agree with the plain version, even if one is faulty" (seed: u64) {
   var rng = random.new(seed)
-  for _ in 0..20 {
-    var case = small_case(edit rng)
+  for origin in [0, far_away].repeat(20) {
+    var case = small_case(edit rng, origin)
     if rng.chance(0.5) {
       case.readings[rng.below(case.readings.size)] = rng.below(200)
     }
@@ -60,8 +65,8 @@ test "up to five sensors agree with the plain version, even if one is faulty" (s
 
 test "the true value is never ruled out" (seed: u64) {
   var rng = random.new(seed)
-  for _ in 0..20 {
-    case = small_case(edit rng)
+  for origin in [0, far_away].repeat(20) {
+    case = small_case(edit rng, origin)
     answer = Unfolder.new(case.sensors, case.range).resolve(case.readings)
     expect answer is not :conflict
     if answer is :within(found) { expect found.low <= case.value <= found.high }
@@ -70,8 +75,8 @@ test "the true value is never ruled out" (seed: u64) {
 
 test "reordering the sensors never changes the answer" (seed: u64) {
   var rng = random.new(seed)
-  for _ in 0..20 {
-    var case = small_case(edit rng)
+  for origin in [0, far_away].repeat(20) {
+    var case = small_case(edit rng, origin)
     if rng.chance(0.5) { case.readings[0] = rng.below(200) }
     var order = List.filled_by(case.sensors.size, i => i)
     rng.shuffle(edit order)

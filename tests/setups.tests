@@ -1,0 +1,50 @@
+// Makes setups and readings like a radar's, at any scale.
+import random
+import ../unfold { Range, Sensor, Unfolder, with_tolerance }
+
+// The three radars of bench/scans.stet.
+pub fn radar(number: Int) -> Unfolder {
+  (sensors, reach) = match number {
+    0 => (with_tolerance([2400, 3200], 150), 4500)
+    1 => ([1200, 1600, 2000].map(period => Sensor { period, tolerance: period / 20 }), 9000)
+    else => (with_tolerance([1327, 1619, 2003], 60), 6000)
+  }
+
+  Unfolder.new(sensors, Range { low: -reach, high: reach })
+}
+
+// Half the time this returns one of the ends, where mistakes are likeliest.
+pub fn pick(edit rng: random.Rng, low: Int, high: Int) -> Int {
+  match rng.below(4) {
+    0 => low
+    1 => high
+    else => low + rng.below(high - low + 1)
+  }
+}
+
+// The periods are at or near multiples of one factor, and at most `max_period`. The range wraps a
+// few dozen times at most, and stays within `max_value` of 0.
+pub fn near_multiples(edit rng: random.Rng, max_period: Int, max_value: Int) -> Unfolder {
+  factor = pick(edit rng, 2, max(max_period / 8, 2))
+  sensors = List.filled_by(2 + rng.below(3), _ => {
+    stray = rng.between(-factor / 2, factor / 2) >> rng.below(12)
+    period = (factor * pick(edit rng, 2, 8) + Int(rng.chance(0.6)) * stray).clamp(2, max_period)
+    Sensor { period, tolerance: pick(edit rng, 0, factor >> (2 + rng.below(4))) }
+  })
+
+  span = rng.below(min(factor << rng.between(3, 7), 2 * max_value) + 1)
+  low = pick(edit rng, -max_value, max_value - span)
+  Unfolder.new(sensors, Range { low, high: low + span })
+}
+
+// Signed readings of a value in or just outside the range. Errors are often at their tolerance,
+// and some are just past it or only noise.
+pub fn readings(edit rng: random.Rng, unfolder: Unfolder) -> List<Int> {
+  value = pick(edit rng, unfolder.range.low, unfolder.range.high) + rng.between(-1, 1)
+  is_noise = rng.chance(0.2)
+  unfolder.sensors.map(sensor => {
+    worst = if is_noise { sensor.period } else { sensor.tolerance + Int(rng.chance(0.1)) }
+    error = if is_noise { rng.below(worst) } else { pick(edit rng, -worst, worst) }
+    (value + error + sensor.period / 2).floor_mod(sensor.period) - sensor.period / 2
+  })
+}
