@@ -24,6 +24,7 @@ const max_stride = 1 << 32
 // With more repeats than this to check, the search is often quicker.
 const max_repeats = 8
 
+pub type Repeats = Int where 1 <= it <= max_repeats
 type Period = Int where 2 <= it <= max_period
 type Units = Int where 0 <= it < max_period
 type Value = Int where -max_value <= it <= max_value
@@ -52,7 +53,7 @@ pub data Formula<n> {
   base: Dial,  // Its lead is measured from `low`.
   terms: [Term; n],
   cycle: Int where 1 <= it <= max_stride,  // A window's number is found modulo this.
-  repeats: Int where 1 <= it <= max_repeats,
+  repeats: Repeats,
 }
 
 // The base period is about `turns / sectors` of another.
@@ -209,6 +210,11 @@ pub inline fn Formula.resolve<n>(self, readings: [Int]) -> Answer {
     found = if next.low <= next.high { next } else { found }
   }
 
+  answer(count, found)
+}
+
+// Values fit in `count` separate windows, and `found` is those in one of them.
+pub inline fn answer(count: Int, found: Range) -> Answer {
   if count == 1 { :within(found) } else if count == 0 { :conflict } else { :ambiguous }
 }
 

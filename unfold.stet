@@ -5,12 +5,16 @@
 
 pub module
 
+import ./lanes
 import ./phases { Formula }
 import ./search { Plan }
 
 // The largest period, and the farthest that a range can reach from 0. The search adds up several
 // such numbers, and the sum has to fit in 64 bits.
 pub const max_magnitude = 1 << 60
+
+// `resolve_all` hands out this many sets at a time, which is enough work to be worth a thread.
+const sets_for_a_core = 1 << 14
 
 // A sensor's readings repeat every `period` units, and are off by at most `tolerance` either way.
 pub data Sensor { period: Int, tolerance: Int }
@@ -83,6 +87,44 @@ pub fn Unfolder.resolve(self, readings: [Int]) -> Answer {
     :four(formula) => formula.resolve(readings)
     :search(plan) => plan.resolve(readings)
     :whole_range => :within(@range)
+  }
+}
+
+// Resolves many sets, whose readings follow one another in `readings`, and stores what `convert`
+// makes of each answer. The answers are those of `resolve`, but it uses vectors and all the cores.
+pub fn Unfolder.resolve_all<T: Owned>(
+  self,
+  readings: [i16],
+  edit results: [T],
+  convert: pure fn(Answer) -> T,
+) {
+  require readings.size == results.size * @sensors.size
+
+  size = @sensors.size
+  results.parallel_chunks(sets_for_a_core, (start, edit part) => {
+    @resolve_part(readings[start * size..(start + part.size) * size], edit part, convert)
+  })
+}
+
+fn Unfolder.resolve_part<T: Owned>(
+  self,
+  readings: [i16],
+  edit results: [T],
+  convert: pure fn(Answer) -> T,
+) {
+  is_done = match @method {
+    :two(formula) => lanes.try_resolve_all(formula, readings, edit results, convert)
+    :three(formula) => lanes.try_resolve_all(formula, readings, edit results, convert)
+    :four(formula) => lanes.try_resolve_all(formula, readings, edit results, convert)
+    :search(_) | :whole_range => false
+  }
+
+  if is_done { return }
+
+  var set = List.filled(@sensors.size, 0)
+  for number, edit result in results {
+    for i, reading in readings.chunk(number, set.size) { set[i] = reading }
+    result = convert(@resolve(set))
   }
 }
 

@@ -1,5 +1,6 @@
 // Times a weather radar's volume scans, from three radars. Each answer becomes a point in a map of
 // the wind, and the maps are added up, so that two builds can be seen to agree.
+import parallel
 import random
 import ../unfold { Answer, Range, Sensor, Unfolder, with_tolerance }
 
@@ -30,10 +31,10 @@ fn radars() -> List<Radar> {
 }
 
 // The wind drifts along each ray, and a fifth of the gates hold only noise.
-fn Radar.sweep(self, edit rng: random.Rng) -> List<Int> {
-  var readings = List<Int>()
-  readings.reserve(rays * gates * @sensors.size)
-  for _ in 0..rays {
+fn Radar.scan(self) -> List<i16> {
+  var rng = random.new(1), readings = List<i16>()
+  readings.reserve(sweeps * rays * gates * @sensors.size)
+  for _ in 0..sweeps * rays {
     var wind = rng.between(-@max_speed, @max_speed)
     for _ in 0..gates {
       wind = (wind + rng.between(-40, 40)).clamp(-@max_speed, @max_speed)
@@ -41,7 +42,8 @@ fn Radar.sweep(self, edit rng: random.Rng) -> List<Int> {
       for sensor in @sensors {
         error = if is_noise { sensor.period } else { sensor.tolerance }
         half = sensor.period / 2
-        readings.push((wind + rng.between(-error, error) + half).floor_mod(sensor.period) - half)
+        reading = (wind + rng.between(-error, error) + half).floor_mod(sensor.period) - half
+        readings.push(i16(reading))
       }
     }
   }
@@ -57,26 +59,27 @@ fn speed(answer: Answer) -> i16 {
   }
 }
 
-fn Radar.map_wind(self, readings: [Int], edit winds: [i16]) {
+fn Radar.map_wind(self, readings: [i16], edit winds: [i16]) {
   unfolder = Unfolder.new(@sensors, Range { low: -@max_speed, high: @max_speed })
-  size = @sensors.size
-  for gate, edit wind in winds { wind = speed(unfolder.resolve(readings.chunk(gate, size))) }
+  unfolder.resolve_all(readings, edit winds, speed)
+}
+
+fn checksum(winds: [i16]) -> Int {
+  parallel.map(winds.chunks(16 * gates).list(), part => part.sum(wind => Int(wind))).sum()
 }
 
 // The argument is the number of scans from each radar.
 fn main() {
-  scans = Env.args().first()?.to_int() else 10
+  scans = Env.args().first()?.to_int() else 200
   var winds = List<i16>.filled(rays * gates, 0)
   for radar in radars() {
-    var rng = random.new(1)
-    scan = List.filled_by(sweeps, _ => radar.sweep(edit rng))
-
+    scan = radar.scan()
     start = Clock.monotonic()
     var total = 0
     for _ in 0..scans {
-      for readings in scan {
+      for readings in scan.chunks(scan.size / sweeps) {
         radar.map_wind(readings, edit winds)
-        total += winds.sum(wind => Int(wind))
+        total += checksum(winds)
       }
     }
 

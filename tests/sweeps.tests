@@ -1,0 +1,51 @@
+// Compares `resolve_all` with the plain version.
+import random
+import ../unfold { Answer, Range, Unfolder, with_tolerance }
+import ./plain
+import ./setups
+
+// One set in ten has a reading from anywhere, often a marker for missing data.
+fn expect_plain_answers(edit rng: random.Rng, unfolder: Unfolder, count: Size) {
+  var sets = List.filled_by(count, _ => setups.readings(edit rng, unfolder))
+  for edit set in sets {
+    if rng.chance(0.1) {
+      set[rng.below(set.size)] = setups.pick(edit rng, -32_768, 32_767)
+    }
+  }
+
+  var answers = List<Answer?>.filled(count, none)
+  unfolder.resolve_all(sets.flatten().map(reading => i16(reading)), edit answers, a => some(a))
+  for i, set in sets {
+    expect answers[i] == plain.resolve_by_windows(unfolder.sensors, unfolder.range, set)
+  }
+}
+
+test "each radar's rays agree with the plain version, whatever their length" {
+  var rng = random.new(1)
+  expect_plain_answers(edit rng, setups.radar(each(0..3)), each(0, 1, 31, 32, 33, 64, 1000))
+}
+
+test "periods near multiples of a factor agree with the plain version" (seed: u64) {
+  var rng = random.new(seed)
+  max_period = 1 << [5, 8, 11, 12, 14, 15][rng.below(6)]
+  max_value = [16_000, 32_766, 32_767, 32_768, 40_000][rng.below(5)]
+  expect_plain_answers(edit rng, setups.near_multiples(edit rng, max_period, max_value), 33)
+}
+
+test "sensors that have no formula agree with the plain version" {
+  var rng = random.new(1)
+  (periods, tolerance): (List<Int>, Int) =
+    each(([700], 5), ([300, 400], 120), ([300, 400], 200), ([300, 400, 500, 700, 1100], 10))
+
+  unfolder = Unfolder.new(with_tolerance(periods, tolerance), Range { low: -500, high: 500 })
+  expect_plain_answers(edit rng, unfolder, 40)
+}
+
+test "each answer of a long sweep is stored in its own place" {
+  unfolder = Unfolder.new(with_tolerance([2400, 3200], 0), Range { low: 0, high: 8999 })
+  values = List.filled_by(33_000, i => i % 9000)
+  readings = List.filled_by(2 * values.size, i => i16(values[i / 2] % [2400, 3200][i % 2]))
+  var found = List.filled(values.size, -1)
+  unfolder.resolve_all(readings, edit found, a => if a is :within(range) { range.low } else { -1 })
+  expect found == values
+}
