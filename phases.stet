@@ -42,7 +42,7 @@ pub data Dial {
 pub data Term {
   dial: Dial,
   sectors: u64,  // The b of its ratio.
-  lead: u64,     // Like the dial's, with room for the drift.
+  lead: u64,     // The dial's, plus its ratio's head start.
   weight: u64,   // How far each sector turns the cycle. This holds the modular inverses.
 }
 
@@ -56,10 +56,17 @@ pub data Formula<n> {
   repeats: Repeats,
 }
 
-// The base period is about `turns / sectors` of another.
-data Ratio { turns: Int = 0, sectors: Int = 1, backward_drift: Int = 0 }
+// `sectors` base periods come to `turns` of another sensor's, plus the drift. A single sector says
+// nothing about the window, so its drift doesn't matter.
+data Ratio { turns: Int = 0, sectors: Int = 1, drift: Int = 0 }
 
-data Choice<n> { base: Size, ratios: [Ratio; n], cycle: Int, repeats: Int }
+// What to add to a reading, so that a drift backward doesn't take it into the sector before.
+fn Ratio.head_start(self, last_window: Int) -> Int {
+  max(-@drift * last_window, 0).ceil_div(@sectors)
+}
+
+// One choice of the base sensor. Its windows after `last_window` are past the range.
+data Choice<n> { base: Size, last_window: Int, ratios: [Ratio; n], cycle: Int, repeats: Int }
 
 // Returns none if the numbers are too large, or the errors are too large for the periods.
 pub fn Formula.new<n>(sensors: [Sensor], range: Range) -> Formula<n>? {
@@ -74,6 +81,7 @@ pub fn Formula.new<n>(sensors: [Sensor], range: Range) -> Formula<n>? {
   for base in 0..sensors.size {
     choice = Choice<n>.new(sensors, base, range) else continue
     if choice.repeats <= (best?.repeats else max_repeats) { best = choice }
+    if choice.repeats == 1 { break }
   }
 
   choice = try best
@@ -85,7 +93,7 @@ pub fn Formula.new<n>(sensors: [Sensor], range: Range) -> Formula<n>? {
     terms[i] = Term {
       dial,
       sectors: u64(ratio.sectors),
-      lead: dial.lead +% dial.phase(ratio.backward_drift),
+      lead: dial.lead +% dial.phase(ratio.head_start(choice.last_window)),
       weight: u64((i128(weights[i]) << 64) / choice.cycle + 1),
     }
   }
@@ -121,28 +129,30 @@ fn Choice.new<n>(sensors: [Sensor], base: Size, range: Range) -> Choice<n>? {
     if longer_cycle <= max_stride / period { (ratio, cycle) = (finest, longer_cycle) }
   }
 
-  Choice { base, ratios, cycle, repeats: last_window / cycle + 1 }
+  Choice { base, last_window, ratios, cycle, repeats: last_window / cycle + 1 }
 }
 
-// Goes through the continued fraction of `base / other` for the ratio with the most sectors, such
-// that each still holds the spread of the errors and the drift up to the last window.
+// Goes through the continued fraction of `base / other`, until a ratio tells all the windows apart.
+// Returns the last whose sectors each hold the spread of the errors, and the drift over the range.
 fn finest_ratio(base: Int, other: Int, spread: Int, last_window: Int) -> Ratio {
+  var earlier = Ratio { turns: 1, sectors: 0, drift: -other }
+  var ratio = Ratio { turns: base / other, sectors: 1, drift: base % other }
   var finest = Ratio {}
-  var turns = base / other, sectors = 1, drift = base % other
-  var earlier = (1, 0, -other)
-  while drift != 0 and finest.sectors <= last_window {
-    decreases drift.abs()
+  while ratio.drift != 0 and finest.sectors <= last_window {
+    decreases ratio.drift.abs()
 
-    // The drift is `sectors * base - turns * other`. It shrinks each time, and changes its sign.
-    times = -earlier.2 / drift
-    next = (earlier.0 + times * turns, earlier.1 + times * sectors, earlier.2 + times * drift)
-    earlier = (turns, sectors, drift)
-    (turns, sectors, drift) = next
-
-    backward_drift = max(-drift * last_window, 0).ceil_div(sectors)
-    if sectors * (spread + backward_drift + 1) + max(drift * last_window, 0) <= other {
-      finest = Ratio { turns, sectors, backward_drift }
+    times = -earlier.drift / ratio.drift
+    next = Ratio {
+      turns: earlier.turns + times * ratio.turns,
+      sectors: earlier.sectors + times * ratio.sectors,
+      drift: earlier.drift % ratio.drift,
     }
+
+    (earlier, ratio) = (ratio, next)
+    if ratio.sectors * (spread + 1) > other { break }
+
+    room = other - max(ratio.drift * last_window, 0)
+    if ratio.sectors * (ratio.head_start(last_window) + spread + 1) <= room { finest = ratio }
   }
 
   finest

@@ -42,7 +42,7 @@ SetupError is Shown {
 }
 
 pub type Unfolder { pub readonly sensors: List<Sensor>, pub readonly range: Range, method: Method }
-  tested claim is_valid_setup(@sensors, @range) and identical(@method, Method.new(@sensors, @range))
+  claim is_valid_setup(@sensors, @range) and identical(@method, Method.new(@sensors, @range))
 
 // Each count of sensors has its own formula, so that the loops over them are unrolled.
 type Method = two(Formula<1>) | three(Formula<2>) | four(Formula<3>) | search(Plan) | whole_range
