@@ -6,14 +6,16 @@
 import ./phases { Dial, Formula, Repeats }
 import ./unfold { Answer, Range }
 
-const block_size = 32
+// A block fills two of the widest vectors, so that one is worked on while the other waits.
+const block_size = 64
 
 // The phase from a value to a reading is off by less than 2: by 0.5 for the rounded rate, 1 for the
 // dropped fractions and 0.5 for the rounded lead. That's half a unit of this period.
 const max_period = 1 << 14
 
-// How many blocks ahead the readings are fetched from memory.
-const fetch_ahead = 32
+// Readings are fetched from memory this many sets ahead, a cache line at a time.
+const fetch_ahead = 1024
+const readings_in_a_line = 32
 
 type Row<T> = [T; block_size]
 type Period = u16 where 2 <= it <= max_period
@@ -131,8 +133,8 @@ simd fn ShortFormula.resolve_all<n, T: Owned>(
   for next in 0..results.size by block_size {
     // A last block that would be short overlaps the one before it.
     at = min(next, results.size - block_size)
-    for line in 0..n + 1 {
-      readings.prefetch((at + fetch_ahead * block_size) * (n + 1) + line * block_size)
+    for line in 0..block_size * (n + 1) / readings_in_a_line {
+      readings.prefetch((at + fetch_ahead) * (n + 1) + line * readings_in_a_line)
     }
 
     block = readings[at * (n + 1)..(at + block_size) * (n + 1)]

@@ -22,14 +22,14 @@ fn expect_plain_answers(edit rng: random.Rng, unfolder: Unfolder, count: Size) {
 
 test "each radar's rays agree with the plain version, whatever their length" {
   var rng = random.new(1)
-  expect_plain_answers(edit rng, setups.radar(each(0..3)), each(0, 1, 31, 32, 33, 64, 1000))
+  expect_plain_answers(edit rng, setups.radar(each(0..3)), each(0, 1, 31, 32, 33, 63, 64, 65, 1000))
 }
 
 test "periods near multiples of a factor agree with the plain version" (seed: u64) {
   var rng = random.new(seed)
   max_period = 1 << [5, 8, 11, 12, 14, 15][rng.below(6)]
   max_value = [16_000, 32_766, 32_767, 32_768, 40_000][rng.below(5)]
-  expect_plain_answers(edit rng, setups.near_multiples(edit rng, max_period, max_value), 33)
+  expect_plain_answers(edit rng, setups.near_multiples(edit rng, max_period, max_value), 65)
 }
 
 test "sensors that have no formula agree with the plain version" {
@@ -38,7 +38,7 @@ test "sensors that have no formula agree with the plain version" {
     each(([700], 5), ([300, 400], 120), ([300, 400], 200), ([300, 400, 500, 700, 1100], 10))
 
   unfolder = Unfolder.new(with_tolerance(periods, tolerance), Range { low: -500, high: 500 })
-  expect_plain_answers(edit rng, unfolder, 40)
+  expect_plain_answers(edit rng, unfolder, 70)
 }
 
 test "each answer of a long sweep is stored in its own place" {
