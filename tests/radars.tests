@@ -32,7 +32,7 @@ test "periods near multiples of a factor agree with the plain version" (seed: u6
 test "a reading may be any number of periods away" (seed: u64) {
   var rng = random.new(seed)
   unfolder = setups.near_multiples(edit rng, 1 << 28, 1 << 31)
-  for far in [1 << 31, 1 << 32, 1 << 36, 1 << 62] {
+  for far in [1 << 31, 1 << 32, 1 << 36, 1 << 42, 1 << 50, 1 << 62] {
     var readings = setups.readings(edit rng, unfolder)
     for i, sensor in unfolder.sensors {
       readings[i] += rng.between(-1, 1) * (far - 1).round_down(sensor.period)

@@ -32,6 +32,14 @@ test "periods near multiples of a factor agree with the plain version" (seed: u6
   expect_plain_answers(edit rng, setups.near_multiples(edit rng, max_period, max_value), 65)
 }
 
+// The rounding of 16-bit weights adds up over a cycle. The first of these just has room for it.
+test "a long cycle agrees with the plain version" {
+  var rng = random.new(1)
+  period = each(251, 301, 1001)
+  range = Range { low: 0, high: 30 * period - 1 }
+  expect_plain_answers(edit rng, Unfolder.new(with_tolerance([30, period], 0), range), 200)
+}
+
 test "sensors that have no formula agree with the plain version" {
   var rng = random.new(1)
   (periods, tolerance): (List<Int>, Int) =
