@@ -29,6 +29,21 @@ fn main() {
 
 demo/main.stet shows each kind of answer. Build it with `stet build demo/main.stet -o tmp/demo`.
 
+## Many sets at once
+
+For a whole ray or sweep, call `resolve_all`, which is dozens of times quicker than a loop over `resolve`. It takes 16-bit readings, one set after another, and stores what your function makes of each answer.
+
+```stet
+// readings has three numbers for each gate, and winds has one.
+fn map_wind(radar: Unfolder, readings: [i16], edit winds: [i16]) {
+  radar.resolve_all(readings, edit winds, answer => match answer {
+    :within(speeds) => i16((speeds.low + speeds.high) / 2)
+    :ambiguous => i16.max_value()
+    :conflict => i16.min_value()
+  })
+}
+```
+
 ## Calls
 
 | Call | What it does |
@@ -36,6 +51,7 @@ demo/main.stet shows each kind of answer. Build it with `stet build demo/main.st
 | `Unfolder.new(sensors, range)` | Studies a list of `Sensor { period, tolerance }`. Each may have its own tolerance. |
 | `with_tolerance(periods, tolerance)` | Makes such a list, with one tolerance for all. |
 | `unfolder.resolve(readings)` | Takes one reading for each sensor, in their order, and returns an `Answer`. |
+| `unfolder.resolve_all(readings, edit results, convert)` | Stores `convert(answer)` for each set of readings. A long list is shared among the cores, and `STET_CORES` limits those. |
 | `unfolder.can_be_ambiguous()` | Says whether any readings at all would be ambiguous. |
 | `noise_limit(periods, range)` | Returns the largest tolerance up to which no readings are ambiguous, or none if even exact readings can be. |
 
@@ -53,34 +69,52 @@ A value *fits* if it's in the range, and within each sensor's tolerance of its r
 
 ## Speed
 
-`resolve` doesn't allocate. If the periods share a factor that's over four times the tolerance, it takes a few multiplications for each sensor, however long the range is. Other periods get the same exact answers, by a search.
+`resolve` doesn't allocate. If the periods share a factor that's over four times the tolerance, it takes a few multiplications for each sensor, however long the range is. The same goes for most setups of two to four unrelated periods that wrap only a few times. Other periods get the same exact answers, by a search.
 
-These times are from bench/main.stet, for 500,000 sets on one core of an AMD EPYC, with each kind at its noise limit. Build it with `stet build bench/main.stet -o tmp/bench`.
+`resolve_all` works on 64 sets at once, in vectors, when all of these hold. Otherwise it calls `resolve` for each set.
+
+- There are two to four sensors that need no search, with periods up to 16,384.
+- The range, widened by twice the tolerance, fits in an i16 and is under 32,768 long.
+- The periods' ratios are close to fractions of small numbers, as a radar's are.
+
+These times are for one gate of bench/scans.stet, on a busy 4-core Xeon with AVX-512. They include studying the sensors for each sweep of 720,000 gates, and using every answer. With only AVX2 they're up to a third longer. Build it with `stet build bench/scans.stet -o tmp/scans`.
+
+| Radar | `resolve_all` | On one core | A loop over `resolve` |
+|-|-:|-:|-:|
+| Periods as 3:4 | 0.33 ns | 1.2 ns | 19 ns |
+| Periods as 3:4:5 | 0.46 ns | 1.6 ns | 25 ns |
+| 3 unrelated periods | 0.56 ns | 1.8 ns | 37 ns |
+
+That run peaks at 60 MB, of which 59 MB is the caller's scan and map. The threads add about 1 MB to a program that calls `resolve_all`.
+
+These are for `resolve` on the same machine, with each kind at its noise limit, from bench/main.stet.
 
 | Sensors | A set takes |
 |-|-:|
-| Radar, periods as 3:4 | 12 ns |
-| Radar, periods as 3:4:5 | 17 ns |
-| 8 periods with a common factor, over ±2^60 | 39 ns |
-| Radar, 3 unrelated periods | 60 ns |
-| 3 periods with errors past their common factor, over ±2^60 | 90 ns |
-| 2 unrelated periods that wrap 2,000 times | 200 ns |
+| Radar, periods as 3:4 | 16 ns |
+| Radar, periods as 3:4:5 | 22 ns |
+| Radar, 3 unrelated periods | 26 ns |
+| 2 unrelated periods that wrap 2,000 times | 21 ns |
+| 8 periods with a common factor, over ±2^60 | 55 ns |
+| 3 periods with errors past their common factor, over ±2^60 | 140 ns |
 
 The search can take exponential time, when many unrelated periods are very noisy and their range wraps billions of times. Eight random 21-bit periods over ±2^60 took 0.3 s a set at their limit, and 15 s to find that limit. Forty 10-bit ones hadn't found it after 20 s. `noise_limit` and `can_be_ambiguous` run that search, so call them once. `Unfolder.new` doesn't.
 
 ## What's proved
 
-- The modular inverses are right, and the prepared multiplications give exactly the quotients and remainders that division would.
+- The routine that finds modular inverses is right.
+- The prepared multiplications that the search uses give exactly the quotients and remainders that division would.
 - `Unfolder.new` refuses exactly the setups that break the limits above, or have an empty range.
 - `resolve` never allocates.
 
 ## What's only tested
 
-The search isn't proved, so these are tested and no more:
+The search isn't proved. Nor is the closed form for two to four sensors, which has its own arithmetic in phases.stet and lanes.stet. So these are tested and no more:
 
-- **The answer is exactly as the table says.** It's compared with a plain version that tries every value, on all readings of every pair of sensors with periods up to 9, and on generated sets of up to five. A second plain version checks numbers up to the limits.
+- **The answer is exactly as the table says.** It's compared with a plain version that tries every value, on all readings of every pair of sensors with periods up to 9, and on generated sets of up to five. A second plain version checks radars, and numbers up to the limits.
+- **`resolve_all` gives the same answers.** It's compared with that second version. test/scans.sh checks the totals of whole scans in a real build, with vectors and threads.
 - **The true value is never ruled out,** if it's in range and the errors are within tolerance.
 - **Reordering the sensors never changes the answer.**
 - **`noise_limit` and `can_be_ambiguous` are exact.** They're compared with trying every set of readings, for small periods.
 
-Overflow, indexes and the number of readings are checked at run time. Passing the wrong number of readings is a panic.
+Overflow, indexes and the number of readings are checked at run time, apart from fractions of a period, which are meant to wrap. Passing the wrong number of readings is a panic.
