@@ -1,6 +1,7 @@
 import random
 import ../unfold { Range, Sensor, Unfolder, max_magnitude, noise_limit, with_tolerance }
 import ./plain
+import ./setups
 
 fn up_to(high: Int) -> Range { Range { low: 0, high } }
 
@@ -51,7 +52,9 @@ test "can_be_ambiguous agrees with trying every set of readings" (seed: u64) {
     })
 
     range = Range { low: -rng.below(10), high: rng.below(1 << rng.below(6)) }
-    expect Unfolder.new(sensors, range).can_be_ambiguous() == plain.can_be_ambiguous(sensors, range)
+    expected = plain.can_be_ambiguous(sensors, range)
+    expect Unfolder.new(sensors, range).can_be_ambiguous() == expected
+    expect (plain.find_ambiguous_readings(sensors, range) is not none) == expected
   }
 }
 
@@ -66,5 +69,49 @@ test "no readings are ambiguous up to the limit, and some are just past it" (see
 
   if periods.all(period => 2 * (limit + 1) + 1 < period) {
     expect plain.can_be_ambiguous(with_tolerance(periods, limit + 1), range)
+  }
+}
+
+// Makes one to six periods at or near multiples of a factor, and a range that wraps a few times.
+fn large_setup(edit rng: random.Rng) -> (List<Int>, Range) {
+  factor = 4 + rng.below(1 << rng.between(4, 54))
+  periods = List.filled_by(1 + rng.below(6), _ => {
+    factor * rng.between(2, 12) + Int(rng.chance(0.5)) * (rng.below(factor) >> rng.below(20))
+  })
+
+  span = rng.below(factor << rng.between(1, 6))
+  low = setups.pick(edit rng, -max_magnitude, max_magnitude - span)
+  (periods, Range { low, high: low + span })
+}
+
+test "the limit is exact for periods of any size" (seed: u64) {
+  var rng = random.new(seed)
+  for _ in 0..5 {
+    (periods, range) = large_setup(edit rng)
+    limit = noise_limit(periods, range) else -1
+    if limit >= 0 {
+      for tolerance in [limit, rng.below(limit + 1)] {
+        expect plain.find_ambiguous_readings(with_tolerance(periods, tolerance), range) is none
+      }
+    }
+
+    if periods.all(period => 2 * (limit + 1) + 1 < period) {
+      too_noisy = with_tolerance(periods, limit + 1)
+      readings = plain.find_ambiguous_readings(too_noisy, range) else panic("the limit is too low")
+      expect Unfolder.new(too_noisy, range).resolve(readings) == :ambiguous
+    }
+  }
+}
+
+test "can_be_ambiguous is exact for large periods with their own tolerances" (seed: u64) {
+  var rng = random.new(seed)
+  for _ in 0..5 {
+    (periods, range) = large_setup(edit rng)
+    sensors = periods.map(period => {
+      Sensor { period, tolerance: setups.pick(edit rng, 0, period >> rng.between(1, 6)) }
+    })
+
+    expect Unfolder.new(sensors, range).can_be_ambiguous()
+      == (plain.find_ambiguous_readings(sensors, range) is not none)
   }
 }

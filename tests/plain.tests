@@ -62,3 +62,28 @@ pub fn can_be_ambiguous(sensors: [Sensor], range: Range) -> Bool {
 
   sets.any(readings => resolve_by_windows(sensors, range, readings) is :ambiguous)
 }
+
+// Looks for ambiguous readings among a few suspects, so it takes periods of any size. Two answers
+// are closest if some sensor sees one at the top of a window, and the other at the bottom of a
+// later one. So put the first at the bottom of the range, and have each sensor read halfway between
+// them.
+pub fn find_ambiguous_readings(sensors: [Sensor], range: Range) -> List<Int>? {
+  for sensor in sensors {
+    var distance = sensor.period - 2 * sensor.tolerance
+    while distance <= range.high - range.low {
+      readings = sensors.map(other => {
+        range.low + ((distance + 2 * other.tolerance).floor_mod(other.period) / 2 - other.tolerance)
+      })
+
+      if fits_all(sensors, readings, range.low)
+          and fits_all(sensors, readings, range.low + distance)
+          and resolve_by_windows(sensors, range, readings) is :ambiguous {
+        return readings
+      }
+
+      distance += sensor.period
+    }
+  }
+
+  none
+}
