@@ -4,15 +4,8 @@ import ../unfold { Answer, Range, Unfolder, with_tolerance }
 import ./plain
 import ./setups
 
-// One set in ten has a reading from anywhere, often a marker for missing data.
 fn expect_plain_answers(edit rng: random.Rng, unfolder: Unfolder, count: Size) {
-  var sets = List.filled_by(count, _ => setups.readings(edit rng, unfolder))
-  for edit set in sets {
-    if rng.chance(0.1) {
-      set[rng.below(set.size)] = setups.pick(edit rng, -32_768, 32_767)
-    }
-  }
-
+  sets = setups.sweep(edit rng, unfolder, count)
   var answers = List<Answer?>.filled(count, none)
   unfolder.resolve_all(sets.flatten().map(reading => i16(reading)), edit answers, a => some(a))
   for i, set in sets {
@@ -27,9 +20,7 @@ test "each radar's rays agree with the plain version, whatever their length" {
 
 test "periods near multiples of a factor agree with the plain version" (seed: u64) {
   var rng = random.new(seed)
-  max_period = 1 << [5, 8, 11, 12, 14, 15][rng.below(6)]
-  max_value = [16_000, 32_766, 32_767, 32_768, 40_000][rng.below(5)]
-  expect_plain_answers(edit rng, setups.near_multiples(edit rng, max_period, max_value), 65)
+  expect_plain_answers(edit rng, setups.near_short_limits(edit rng), 65)
 }
 
 // The rounding of 16-bit weights adds up over a cycle. The first of these just has room for it.

@@ -48,3 +48,20 @@ pub fn readings(edit rng: random.Rng, unfolder: Unfolder) -> List<Int> {
     (value + error + sensor.period / 2).floor_mod(sensor.period) - sensor.period / 2
   })
 }
+
+// Some of these just fit in the 16-bit lanes of a vector, and some just don't.
+pub fn near_short_limits(edit rng: random.Rng) -> Unfolder {
+  max_period = 1 << [5, 8, 11, 12, 14, 15][rng.below(6)]
+  max_value = [16_000, 32_766, 32_767, 32_768, 40_000][rng.below(5)]
+  near_multiples(edit rng, max_period, max_value)
+}
+
+// One set in ten has a reading from anywhere in an i16, often a marker for missing data.
+pub fn sweep(edit rng: random.Rng, unfolder: Unfolder, count: Size) -> List<List<Int>> {
+  var sets = List.filled_by(count, _ => readings(edit rng, unfolder))
+  for edit set in sets {
+    if rng.chance(0.1) { set[rng.below(set.size)] = pick(edit rng, -32_768, 32_767) }
+  }
+
+  sets
+}
