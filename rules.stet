@@ -1,0 +1,54 @@
+// What the right answer is. The package's claims are made in these terms, which call none of its code.
+
+import ./unfold { Answer, Range, Sensor }
+
+// Whether a value is within the sensor's tolerance of its reading, give or take whole periods.
+pub spec fn allows(sensor: Sensor, reading: Int, value: Int) -> Bool {
+  sensor.period > 0
+    and (reading + sensor.tolerance - value).floor_mod(sensor.period) <= 2 * sensor.tolerance
+}
+
+// One reading from each sensor, of a value that should be in the range.
+pub spec data Observation { sensors: List<Sensor>, range: Range, readings: List<Int> }
+
+pub spec fn Observation.fits(self, value: Int) -> Bool {
+  @range.low <= value <= @range.high
+    and @readings.size == @sensors.size
+    and every i in 0..@sensors.size { allows(@sensors[i], @readings[i], value) }
+}
+
+// Two values fit, and one between them doesn't.
+pub spec fn Observation.is_ambiguous(self) -> Bool {
+  any low: Int {
+    @fits(low) and any high: Int {
+      @fits(high) and any gap in low..high { not @fits(gap) }
+    }
+  }
+}
+
+pub spec fn Observation.has_answer(self, answer: Answer) -> Bool {
+  match answer {
+    :within(found) =>
+      found.low <= found.high
+        and every value: Int { @fits(value) == (found.low <= value <= found.high) }
+    :ambiguous => @is_ambiguous()
+    :conflict => every value: Int { not @fits(value) }
+  }
+}
+
+pub proof fn gap_is_ambiguous(seen: Observation, low: Int, gap: Int, high: Int) {
+  require low < gap < high, seen.fits(low), not seen.fits(gap), seen.fits(high)
+
+  claim seen.is_ambiguous()
+}
+
+// The answer depends on nothing but which values fit.
+pub proof fn answer_is_unique(one: Observation, answer: Answer, other: Observation, same: Answer) {
+  require one.has_answer(answer), other.has_answer(same)
+  require every value: Int { one.fits(value) == other.fits(value) }
+
+  claim answer == same
+
+  if answer is :within(found) { prove one.fits(found.low) and one.fits(found.high) }
+  if same is :within(found) { prove other.fits(found.low) and other.fits(found.high) }
+}
