@@ -8,6 +8,8 @@ pub fn inverse(number: Natural, modulus: Positive) -> Natural {
   require number.gcd(modulus) == 1
 
   claim result < modulus and (result * number - 1) % modulus == 0
+  claim never panics
+  claim terminates
 
   // This is the extended Euclidean algorithm. Each remainder is `number` times its factor, modulo
   // `modulus`.
@@ -19,8 +21,12 @@ pub fn inverse(number: Natural, modulus: Positive) -> Natural {
     invariant remainder == factor * number + wraps.0 * modulus
     invariant next_remainder == next_factor * number + wraps.1 * modulus
     invariant remainder.gcd(next_remainder) == 1
+    invariant next_remainder * factor.abs() + remainder * next_factor.abs() == modulus
+    invariant factor >= 0 >= next_factor or factor <= 0 <= next_factor
+    decreases next_remainder
 
     proof stays_coprime(remainder, next_remainder)
+    proof factor_is_small(remainder, next_remainder, factor, next_factor, modulus)
     quotient = remainder / next_remainder
     (remainder, next_remainder) = (next_remainder, remainder % next_remainder)
     (factor, next_factor) = (next_factor, factor - quotient * next_factor)
@@ -110,6 +116,22 @@ proof fn quotient_is_close(number: Int, factor: Int, modulus: Int, fraction: Int
   error = factor * (1 << 64) - fraction * modulus
   dropped = number * fraction - quotient * (1 << 64)
   prove 0 <= number * error < modulus * (1 << 64) and 0 <= dropped * modulus < modulus * (1 << 64)
+}
+
+// The factors alternate in sign, so they only grow, and they never pass the modulus.
+proof fn factor_is_small(a: Natural, b: Positive, factor: Int, next_factor: Int, modulus: Int) {
+  require b * factor.abs() + a * next_factor.abs() == modulus
+  require factor >= 0 >= next_factor or factor <= 0 <= next_factor
+
+  spec step = a / b * next_factor
+  claim a % b * next_factor.abs() + b * (factor - step).abs() == modulus
+  claim step.abs() <= (factor - step).abs() <= modulus
+  claim next_factor >= 0 >= factor - step or next_factor <= 0 <= factor - step
+
+  prove step.abs() == a / b * next_factor.abs()
+  prove (factor - step).abs() == factor.abs() + a / b * next_factor.abs()
+  prove a % b * next_factor.abs() + b * (factor - step).abs() == modulus
+  prove a % b * next_factor.abs() >= 0
 }
 
 proof fn stays_coprime(a: Natural, b: Positive) {

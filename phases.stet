@@ -12,7 +12,13 @@
 // A remainder is kept as a phase, which is a fraction of a turn in units of 2^-64. Phases are meant
 // to wrap, since that's what drops the whole periods.
 
+part proofs/phases, proofs/ratios
+
 import ./modular
+import ./proofs/multiples
+import ./proofs/scan
+import ./proofs/turns
+import ./rules { Observation }
 import ./unfold { Answer, Range, Sensor }
 
 // A phase is off by less than 1 for each unit that it's turned. With these limits that's under 2^34
@@ -27,6 +33,9 @@ const max_repeats = 8
 pub type Repeats = Int where 1 <= it <= max_repeats
 type Period = Int where 2 <= it <= max_period
 type Units = Int where 0 <= it < max_period
+type Windows = Int where 0 <= it <= 2 * max_value
+type Cycle = Int where 1 <= it <= max_stride
+type Steps = Int where 0 <= it < max_stride / 2
 type Value = Int where -max_value <= it <= max_value
 
 // A sensor's period, as a circle.
@@ -52,25 +61,40 @@ pub data Formula<n> {
   high: Value,
   base: Dial,  // Its lead is measured from `low`.
   terms: [Term; n],
-  cycle: Int where 1 <= it <= max_stride,  // A window's number is found modulo this.
+  cycle: Cycle,  // A window's number is found modulo this.
   repeats: Repeats,
+
+  // What it was made from.
+  sensors: ProofOnly<List<Sensor>>,
+  ratios: ProofOnly<[Ratio; n]>,
+  weights: ProofOnly<[Int; n]>,
 }
 
 // `sectors` base periods come to `turns` of another sensor's, plus the drift. A single sector says
 // nothing about the window, so its drift doesn't matter.
-data Ratio { turns: Int = 0, sectors: Int = 1, drift: Int = 0 }
+pub data Ratio { turns: Int = 0, sectors: Int = 1, drift: Int = 0 }
 
 // What to add to a reading, so that a drift backward doesn't take it into the sector before.
-fn Ratio.head_start(self, last_window: Int) -> Int {
+fn Ratio.head_start(self, last_window: Windows) -> Int {
+  proved require @is_reduced()
+
+  claim result == @exact_head_start(last_window)
+  claim never panics
+
   max(-@drift * last_window, 0).ceil_div(@sectors)
 }
 
 // One choice of the base sensor. Its windows after `last_window` are past the range.
-data Choice<n> { base: Size, last_window: Int, ratios: [Ratio; n], cycle: Int, repeats: Int }
+data Choice<n> { base: Size, last_window: Windows, ratios: [Ratio; n], cycle: Cycle, repeats: Int }
 
 // Returns none if the numbers are too large, or the errors are too large for the periods.
 pub fn Formula.new<n>(sensors: [Sensor], range: Range) -> Formula<n>? {
   require sensors.size == n + 1
+  proved require rules.is_valid_setup(sensors, range)
+
+  claim if result is some(formula) { formula.is_for(sensors, range) }
+  claim never panics
+  claim terminates
 
   if range.low < -max_value or range.high > max_value { return none }
   if sensors.any(sensor => sensor.period > max_period or sensor.tolerance >= sensor.period / 2) {
@@ -79,32 +103,69 @@ pub fn Formula.new<n>(sensors: [Sensor], range: Range) -> Formula<n>? {
 
   var best: Choice<n>? = none
   for base in 0..sensors.size {
+    invariant if best is some(choice) {
+      choice.suits(sensors, range) and choice.repeats <= max_repeats
+    }
+
     choice = Choice<n>.new(sensors, base, range) else continue
     if choice.repeats <= (best?.repeats else max_repeats) { best = choice }
     if choice.repeats == 1 { break }
   }
 
-  choice = try best
+  Formula.of(try best, sensors, range)
+}
+
+fn Formula.of<n>(choice: Choice<n>, sensors: [Sensor], range: Range) -> Formula<n> {
+  proved require is_small_setup(sensors, range) and sensors.size == n + 1
+  proved require choice.suits(sensors, range) and choice.repeats <= max_repeats
+
+  claim result.is_for(sensors, range)
+  claim never panics
+  claim terminates
+
   base = Dial.new(sensors, choice.base, range.low)
   weights = weights_of(choice.ratios)
   var terms = [Term { dial: base, sectors: 1, lead: 0, weight: 0 }; n]
   for i, ratio in choice.ratios {
-    dial = Dial.new(sensors, other_than(choice.base, i), 0)
-    terms[i] = Term {
-      dial,
-      sectors: u64(ratio.sectors),
-      lead: dial.lead +% dial.phase(ratio.head_start(choice.last_window)),
-      weight: u64((i128(weights[i]) << 64) / choice.cycle + 1),
+    invariant every j in 0..i {
+      terms[j].dial.index == index_of_other(choice.base, j)
+        and terms[j].dial.is_for(sensors, 0)
+        and terms[j].is_from(choice.ratios[j], choice.last_window, weights[j], choice.cycle)
     }
+
+    dial = Dial.new(sensors, other_than(choice.base, i), 0)
+    terms[i] = Term.new(dial, ratio, choice.last_window, weights[i], choice.cycle)
   }
 
-  Formula {
+  formula = Formula {
     low: range.low,
     high: range.high,
     base,
     terms,
     cycle: choice.cycle,
     repeats: choice.repeats,
+    sensors: proof_only(sensors),
+    ratios: proof_only(choice.ratios),
+    weights: proof_only(weights),
+  }
+
+  prove every i in 0..n { formula.has_sound_term(i) }
+  prove formula.is_sound() by { unfold formula.is_sound() }
+  formula
+}
+
+fn Term.new(dial: Dial, ratio: Ratio, last_window: Windows, weight: Int, cycle: Cycle) -> Term {
+  proved require ratio.is_reduced() and 0 <= weight < cycle
+  proved require dial.is_round() and dial.lead == dial.phase_at(dial.width / 2)
+
+  claim result.dial == dial and result.is_from(ratio, last_window, weight, cycle)
+  claim never panics
+
+  Term {
+    dial,
+    sectors: u64(ratio.sectors),
+    lead: dial.phase_with(ratio.head_start(last_window), dial.lead, proof_only(dial.width / 2)),
+    weight: u64((i128(weight) << 64) / cycle + 1),
   }
 }
 
@@ -115,18 +176,31 @@ fn other_than(base: Size, i: Size) -> Size {
 
 // Returns none if one of this base's windows can overlap two of another sensor's.
 fn Choice.new<n>(sensors: [Sensor], base: Size, range: Range) -> Choice<n>? {
+  proved require is_small_setup(sensors, range) and sensors.size == n + 1 and base <= n
+
+  claim if result is some(choice) { choice.suits(sensors, range) }
+  claim never panics
+  claim terminates
+
   period = sensors[base].period
-  last_window = (range.high - range.low + 2 * sensors[base].tolerance) / period
+  last_window: Windows = (range.high - range.low + 2 * sensors[base].tolerance) / period
   var ratios = [Ratio {}; n], cycle = 1
-  for i, edit ratio in ratios {
+  for i in 0..n {
+    invariant cycle == cycle_of(ratios[..i]) and 1 <= cycle and cycle * period <= max_stride
+    invariant every j in i..n { ratios[j] == Ratio {} }
+    invariant every j in 0..i {
+      ratios[j].joins(sensors[base], sensors[index_of_other(base, j)], last_window)
+    }
+
     other = sensors[other_than(base, i)]
+    proof one_sector_joins(sensors[base], other, last_window, cycle)
     spread = 2 * (sensors[base].tolerance + other.tolerance)
     if spread >= other.period { return none }
     if cycle > last_window { continue }
 
     finest = finest_ratio(period, other.period, spread, last_window)
     longer_cycle = cycle / cycle.gcd(finest.sectors) * finest.sectors
-    if longer_cycle <= max_stride / period { (ratio, cycle) = (finest, longer_cycle) }
+    if longer_cycle <= max_stride / period { (ratios[i], cycle) = (finest, longer_cycle) }
   }
 
   Choice { base, last_window, ratios, cycle, repeats: last_window / cycle + 1 }
@@ -134,13 +208,20 @@ fn Choice.new<n>(sensors: [Sensor], base: Size, range: Range) -> Choice<n>? {
 
 // Goes through the continued fraction of `base / other`, until a ratio tells all the windows apart.
 // Returns the last whose sectors each hold the spread of the errors, and the drift over the range.
-fn finest_ratio(base: Int, other: Int, spread: Int, last_window: Int) -> Ratio {
+fn finest_ratio(base: Period, other: Period, spread: Units, last_window: Windows) -> Ratio {
+  claim result.is_reduced() and result.suits(base, other, spread, last_window)
+  claim never panics
+  claim terminates
+
   var earlier = Ratio { turns: 1, sectors: 0, drift: -other }
   var ratio = Ratio { turns: base / other, sectors: 1, drift: base % other }
   var finest = Ratio {}
   while ratio.drift != 0 and finest.sectors <= last_window {
+    invariant are_neighbors(earlier, ratio, base, other) and ratio.sectors <= other
+    invariant finest.is_reduced() and finest.suits(base, other, spread, last_window)
     decreases ratio.drift.abs()
 
+    proof next_is_neighbor(earlier, ratio, base, other)
     times = -earlier.drift / ratio.drift
     next = Ratio {
       turns: earlier.turns + times * ratio.turns,
@@ -151,6 +232,7 @@ fn finest_ratio(base: Int, other: Int, spread: Int, last_window: Int) -> Ratio {
     (earlier, ratio) = (ratio, next)
     if ratio.sectors * (spread + 1) > other { break }
 
+    proof neighbor_is_reduced(earlier, ratio, base, other, last_window)
     room = other - max(ratio.drift * last_window, 0)
     if ratio.sectors * (ratio.head_start(last_window) + spread + 1) <= room { finest = ratio }
   }
@@ -161,19 +243,49 @@ fn finest_ratio(base: Int, other: Int, spread: Int, last_window: Int) -> Ratio {
 // A window's number is the sum of each sensor's sector times its weight, modulo the cycle. This is
 // the Chinese remainder theorem, for moduli that may share a factor.
 fn weights_of<n>(ratios: [Ratio; n]) -> [Int; n] {
+  proved require cycle_of(ratios) <= max_stride / 2 and every ratio in ratios { ratio.is_reduced() }
+
+  claim are_weights(ratios, result, n, cycle_of(ratios))
+  claim never panics
+  claim terminates
+
   var weights = [0; n], cycle = 1
   for i, ratio in ratios {
+    invariant cycle == cycle_of(ratios[..i]) and are_weights(ratios, weights, i, cycle)
+
+    proof cycle_grows(ratios, i)
+    proof cycle_grows(ratios, i + 1)
+    spec before = weights
+    spec shorter = cycle
     shared = cycle.gcd(ratio.sectors)
-    share = cycle / shared * modular.inverse(cycle / shared, ratio.sectors / shared)
+    proof multiples.coprime_without_gcd(cycle, ratio.sectors)
+    undo = modular.inverse(cycle / shared, ratio.sectors / shared)
+    proof share_splits(cycle, ratio.sectors, shared, undo)
+    share: Steps = cycle / shared * undo
     cycle *= ratio.sectors / shared
-    for edit weight in weights[..i] { weight = (weight * (1 - share)).floor_mod(cycle) }
-    weights[i] = share * modular.inverse(ratio.turns, ratio.sectors) % cycle
+    prove 0 <= share < cycle <= max_stride / 2 and cycle == cycle_of(ratios[..i + 1])
+    for j in 0..i {
+      invariant every k in 0..j { weights[k] == (before[k] * (1 - share)).floor_mod(cycle) }
+      invariant every k in j..n { weights[k] == before[k] }
+
+      weight: Steps = weights[j]
+      weights[j] = (weight * (1 - share)).floor_mod(cycle)
+    }
+
+    step: Steps = modular.inverse(ratio.turns, ratio.sectors)
+    weights[i] = share * step % cycle
+    proof weights_extend(ratios, before, weights, i, shorter, cycle, share, step)
   }
 
   weights
 }
 
-fn Dial.new(sensors: [Sensor], index: Size, origin: Int) -> Dial {
+fn Dial.new(sensors: [Sensor], index: Size, origin: Value) -> Dial {
+  proved require index < sensors.size and is_small(sensors[index])
+
+  claim result.index == index and result.is_for(sensors, origin)
+  claim never panics
+
   Sensor { period, tolerance } = sensors[index]
   rate = u64.max_value() / u64(period) + 1
 
@@ -184,43 +296,125 @@ fn Dial.new(sensors: [Sensor], index: Size, origin: Int) -> Dial {
 
 inline fn Dial.phase(self, distance: Int) -> u64 { u64.wrap(distance) *% @rate }
 
-inline fn Dial.phase_between(self, from: Int, to: Int) -> u64 { @phase(to -% from) }
+// The phase of `distance`, plus a lead that stands for `extra` units.
+inline fn Dial.phase_with(self, distance: Int, lead: u64, extra: ProofOnly<Int>) -> u64 {
+  proved require @is_round() and lead == @phase_at(extra)
+  claim result == @phase_at(distance + extra)
+
+  proof leads_add_up(self, distance, extra)
+  @phase(distance) +% lead
+}
 
 // The remainder that a phase stands for.
-inline fn Dial.units(self, phase: u64) -> Units { Int(phase.mul_high(u64(@period))) }
+inline fn Dial.units(self, phase: u64) -> Units {
+  claim result == turns.part_of(phase, @period, whole_turn)
+
+  Int(phase.mul_high(u64(@period)))
+}
 
 pub inline fn Formula.resolve<n>(self, readings: [Int]) -> Answer {
   require readings.size == n + 1
+  proved require @is_sound()
 
+  claim @observation(readings).has_answer(result)
+  claim never panics
+
+  spec seen = @observation(readings)
+  proof unfold @is_sound()
+  (base, others) = @small_readings(readings)
+  proof phase_is_exact(@base, base + @base.width / 2 - @low)
+  phase = @base.phase_with(base, @base.lead, proof_only(@base.width / 2 - @low))
+  first = @low - @base.width + @base.units(phase)
+  proof same_values_fit(self, readings, base, others, first)
+
+  number = @window_number(first, others)
+  proof begin_scan(self, seen, first, others, number)
+  proof repeat_is_near(self, first, number, 0)
+  var start = first + number * @base.period
+  var found = @overlap(others, start), count = Int(found.low <= found.high)
+  proof step_scan(self, seen, first, others, number, 0, :conflict, found)
+  spec var done = 1
+  for repeat in 1..@repeats {
+    invariant done == repeat and start == @start_of(first, number, done - 1) and 0 <= count <= done
+    invariant @has_scanned(seen, first, number, done, answer(count, found))
+
+    if count > 1 { break }
+    proof repeat_is_near(self, first, number, done)
+    start += @cycle * @base.period
+    next = @overlap(others, start)
+    proof step_scan(self, seen, first, others, number, done, answer(count, found), next)
+    count += Int(next.low <= next.high)
+    found = if next.low <= next.high { next } else { found }
+    spec done += 1
+  }
+
+  proof finish_scan(self, seen, first, number, done, answer(count, found))
+  answer(count, found)
+}
+
+// Returns the base's reading and the others', less whole periods if any is too large for a phase.
+inline fn Formula.small_readings<n>(self, readings: [Int]) -> (Value, [Int; n]) {
+  require readings.size == n + 1
+  proved require @is_sound()
+
+  claim @has_same_remainders(readings, result.0, result.1)
+  claim every other in result.1 { -max_value <= other <= max_value }
+  claim never panics
+
+  proof unfold @is_sound()
   var base = readings[@base.index], others = [0; n], high_bits = bits_past_limit(base)
   for i, term in @terms {
+    invariant every j in 0..i { others[j] == readings[@terms[j].dial.index] }
+    invariant if high_bits == 0 {
+      -max_value <= base <= max_value and every j in 0..i { -max_value <= others[j] <= max_value }
+    }
+
     others[i] = readings[term.dial.index]
     high_bits |= bits_past_limit(others[i])
   }
 
   if high_bits != 0 {
     base %= @base.period
-    for i, term in @terms { others[i] %= term.dial.period }
+    for i, term in @terms {
+      invariant every j in i..n { others[j] == readings[@terms[j].dial.index] }
+      invariant every j in 0..i {
+        others[j] == readings[@terms[j].dial.index] % @terms[j].dial.period
+      }
+
+      others[i] %= term.dial.period
+    }
   }
 
-  first = @low - @base.width + @base.units(@base.phase(base) +% @base.lead)
+  (base, others)
+}
+
+// If a value fits in the base's window k, counting from the one at `first`, this is k modulo the
+// cycle.
+inline fn Formula.window_number<n>(self, first: Int, others: [Int; n]) -> Int {
+  proved require @is_sound() and @is_first(first)
+  proved require every other in others { -max_value <= other <= max_value }
+
+  claim @is_number(first, others, result)
+  claim never panics
+
+  proof unfold @is_sound()
+  proof turn_begins(self, first, others, whole_turn)
   var turn: u64 = 0
   for i, term in @terms {
-    phase = term.dial.phase_between(first, others[i]) +% term.lead
+    invariant @has_turned(first, others, i, turn, whole_turn)
+
+    spec extra = term.dial.width / 2 + @head_start(i)
+    prove @has_sound_term(i)
+    phase = term.dial.phase_with(others[i] -% first, term.lead, proof_only(extra))
+    proof phase_is_exact(term.dial, others[i] - first + extra)
+    proof slack_is_small(self, i + 1)
+    proof turn_advances(self, first, others, i, turn, whole_turn, phase, term.weight)
     turn +%= phase.mul_high(term.sectors) *% term.weight
   }
 
-  var start = first + Int(turn.mul_high(u64(@cycle))) * @base.period
-  var found = @overlap(others, start), count = Int(found.low <= found.high)
-  for _ in 1..@repeats {
-    if count > 1 { break }
-    start += @cycle * @base.period
-    next = @overlap(others, start)
-    count += Int(next.low <= next.high)
-    found = if next.low <= next.high { next } else { found }
-  }
-
-  answer(count, found)
+  proof slack_is_small(self, n)
+  proof turn_ends(self, first, others, turn, whole_turn)
+  Int(turn.mul_high(u64(@cycle)))
 }
 
 // Values fit in `count` separate windows, and `found` is those in one of them.
@@ -230,16 +424,33 @@ pub inline fn answer(count: Int, found: Range) -> Answer {
 
 // This is 0 if the reading is from -max_value up to max_value, where its phase is exact enough.
 inline fn bits_past_limit(reading: Int) -> u64 {
+  claim if result == 0 { -max_value <= reading <= max_value }
+
   (u64.wrap(reading) +% max_value) / (2 * max_value)
 }
 
 // The values that fit in the base's window that begins at `start`. If none do, low is above high.
 inline fn Formula.overlap<n>(self, others: [Int; n], start: Int) -> Range {
+  proved require @is_sound() and -max_start <= start <= max_start
+  proved require every other in others { -max_value <= other <= max_value }
+
+  claim @is_overlap(others, start, result)
+  claim never panics
+
+  proof unfold @is_sound()
   var low = max(start, @low), high = min(start + @base.width, @high)
   for i, term in @terms {
-    end = start + term.dial.units(term.dial.phase_between(start, others[i]) +% term.dial.lead)
+    invariant low == max(start + @low_offset(others, start, i), @low)
+    invariant high == min(start + @high_offset(others, start, i), @high)
+
+    prove @has_sound_term(i)
+    proof phase_is_exact(term.dial, others[i] - start + term.dial.width / 2)
+    phase =
+      term.dial.phase_with(others[i] -% start, term.dial.lead, proof_only(term.dial.width / 2))
+    end = start + term.dial.units(phase)
     (low, high) = (max(low, end - term.dial.width), min(high, end))
   }
 
+  proof offsets_overlap(self, others, start, Range { low, high })
   Range { low, high }
 }

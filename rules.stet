@@ -1,6 +1,13 @@
-// What the right answer is. The package's claims are made in these terms, which call none of its code.
+// What the right answer is. The package's claims are made in these terms, which call none of its
+// code.
 
 import ./unfold { Answer, Range, Sensor }
+
+pub spec fn is_valid_setup(sensors: [Sensor], range: Range) -> Bool {
+  sensors.size > 0
+    and -(1 << 60) <= range.low <= range.high <= 1 << 60
+    and every sensor in sensors { 2 <= sensor.period <= 1 << 60 and sensor.tolerance >= 0 }
+}
 
 // Whether a value is within the sensor's tolerance of its reading, give or take whole periods.
 pub spec fn allows(sensor: Sensor, reading: Int, value: Int) -> Bool {
@@ -28,9 +35,8 @@ pub spec fn Observation.is_ambiguous(self) -> Bool {
 
 pub spec fn Observation.has_answer(self, answer: Answer) -> Bool {
   match answer {
-    :within(found) =>
-      found.low <= found.high
-        and every value: Int { @fits(value) == (found.low <= value <= found.high) }
+    :within(found) => found.low <= found.high
+      and every value: Int { @fits(value) == (found.low <= value <= found.high) }
     :ambiguous => @is_ambiguous()
     :conflict => every value: Int { not @fits(value) }
   }

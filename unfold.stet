@@ -7,6 +7,7 @@ pub module
 
 import ./lanes
 import ./phases { Formula }
+import ./rules { is_valid_setup }
 import ./search { Plan }
 
 // The largest period, and the farthest that a range can reach from 0. The search adds up several
@@ -43,11 +44,25 @@ SetupError is Shown {
 
 pub type Unfolder { pub readonly sensors: List<Sensor>, pub readonly range: Range, method: Method }
   claim is_valid_setup(@sensors, @range) and identical(@method, Method.new(@sensors, @range))
+  claim @method.is_for(@sensors, @range)
 
 // Each count of sensors has its own formula, so that the loops over them are unrolled.
 type Method = two(Formula<1>) | three(Formula<2>) | four(Formula<3>) | search(Plan) | whole_range
 
+spec fn Method.is_for(self, sensors: [Sensor], range: Range) -> Bool {
+  match self {
+    :two(formula) => sensors.size == 2 and formula.is_for(sensors, range)
+    :three(formula) => sensors.size == 3 and formula.is_for(sensors, range)
+    :four(formula) => sensors.size == 4 and formula.is_for(sensors, range)
+    :search(_) | :whole_range => true
+  }
+}
+
 fn Method.new(sensors: [Sensor], range: Range) -> Method {
+  proved require is_valid_setup(sensors, range)
+
+  claim result.is_for(sensors, range)
+
   if sensors.size == 2 and Formula<1>.new(sensors, range) is some(formula) { return :two(formula) }
   if sensors.size == 3 and Formula<2>.new(sensors, range) is some(formula) {
     return :three(formula)
@@ -156,12 +171,6 @@ pub fn noise_limit(periods: [Int], range: Range) -> Int? fails SetupError {
 // Returns a sensor for each period.
 pub fn with_tolerance(periods: [Int], tolerance: Int) -> List<Sensor> {
   periods.map(period => Sensor { period, tolerance })
-}
-
-spec fn is_valid_setup(sensors: [Sensor], range: Range) -> Bool {
-  sensors.size > 0
-    and -(1 << 60) <= range.low <= range.high <= 1 << 60
-    and every sensor in sensors { 2 <= sensor.period <= 1 << 60 and sensor.tolerance >= 0 }
 }
 
 fn check_setup(sensors: [Sensor], range: Range) fails SetupError {

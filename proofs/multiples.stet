@@ -37,3 +37,111 @@ pub proof fn product_grows(small: Int, large: Int, times: Int) {
 
   claim small * times <= large * times
 }
+
+pub proof fn product(number: Int, factor: Int, other: Int, divisor: Int) {
+  require factor > 0, divisor > 0, number % factor == 0, other * factor % divisor == 0
+
+  claim number * other % divisor == 0
+
+  is_multiple(number * other, number / factor * (other * factor / divisor), divisor)
+}
+
+// Windows end at `end`, give or take whole periods. A value is in one if it's close enough below an
+// end, or just as well, if it's close enough above a start.
+pub proof fn from_either_end(end: Int, low: Int, value: Int, period: Int, width: Int) {
+  require 0 <= width < period
+
+  spec start = low - width + (end - low).floor_mod(period)
+  claim ((end - value).floor_mod(period) <= width) == ((value - start).floor_mod(period) <= width)
+
+  periods = (end - low).floor_div(period) - (value - start).floor_div(period)
+  rest = width - (value - start).floor_mod(period)
+  if rest >= 0 {
+    divide(end - value, period, periods, rest)
+  } else {
+    divide(end - value, period, periods - 1, rest + period)
+  }
+}
+
+// A value that's close above `start` can only be in the first window that doesn't end below that.
+pub proof fn one_overlap(end: Int, start: Int, value: Int, period: Int, width: Int) {
+  require 0 <= width, 0 <= value - start < period - width
+
+  spec first_end = start + (end - start).floor_mod(period)
+  claim ((end - value).floor_mod(period) <= width) == (first_end - width <= value <= first_end)
+
+  periods = (end - start).floor_div(period)
+  rest = first_end - value
+  if rest >= 0 {
+    divide(end - value, period, periods, rest)
+  } else {
+    divide(end - value, period, periods - 1, rest + period)
+  }
+}
+
+// Takes the whole cycles out of a distance's count of periods.
+pub proof fn in_repeat(distance: Int, period: Int, cycle: Int) {
+  require period > 0, cycle > 0
+
+  spec moved = distance - distance.floor_div(period).floor_mod(cycle) * period
+  claim moved.floor_mod(cycle * period) == distance.floor_mod(period)
+  claim if distance.floor_div(period) >= 0 { moved >= 0 }
+
+  cycles = distance.floor_div(period).floor_div(cycle)
+  prove period <= cycle * period
+  divide(moved, cycle * period, cycles, distance.floor_mod(period))
+}
+
+pub proof fn sum(a: Int, b: Int, divisor: Int) {
+  require divisor > 0, a % divisor == 0, b % divisor == 0
+
+  claim (a + b) % divisor == 0
+}
+
+// Replacing a factor by its remainder changes a product by a multiple.
+pub proof fn reduced_factor(number: Int, times: Int, divisor: Int) {
+  require divisor > 0
+
+  claim (number.floor_mod(divisor) - number) * times % divisor == 0
+  claim if number * times % divisor == 0 { number.floor_mod(divisor) * times % divisor == 0 }
+
+  is_multiple(
+    (number.floor_mod(divisor) - number) * times,
+    -number.floor_div(divisor) * times,
+    divisor,
+  )
+  if number * times % divisor == 0 {
+    sum(number * times, (number.floor_mod(divisor) - number) * times, divisor)
+  }
+}
+
+pub proof fn coprime(a: Int, a_times: Int, b: Int, b_times: Int) {
+  require 0 <= a <= Int.max_value(), 0 < b <= Int.max_value(), a * a_times + b * b_times == 1
+
+  claim a.gcd(b) == 1
+
+  scaled(a, a_times, a.gcd(b))
+  scaled(b, b_times, a.gcd(b))
+  sum(a * a_times, b * b_times, a.gcd(b))
+  prove 1 % a.gcd(b) == 0
+}
+
+pub proof fn coprime_without_gcd(a: Int, b: Int) {
+  require 0 < a <= Int.max_value(), 0 < b <= Int.max_value()
+
+  claim 1 <= a / a.gcd(b) <= a and 1 <= b / a.gcd(b) <= b
+  claim (a / a.gcd(b)).gcd(b / a.gcd(b)) == 1
+
+  shared = a.gcd(b)
+  prove a == a / shared * shared and b == b / shared * shared
+  prove 1 <= a / shared <= a and 1 <= b / shared <= b
+  more = (a / shared).gcd(b / shared)
+  prove more >= 1
+    and a / shared == a / shared / more * more
+    and b / shared == b / shared / more * more
+  product_grows(more, a / shared, shared)
+  is_multiple(a, a / shared / more, more * shared)
+  is_multiple(b, b / shared / more, more * shared)
+  prove shared % (more * shared) == 0
+  prove more * shared <= shared
+}

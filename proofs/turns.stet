@@ -129,3 +129,9 @@ pub proof fn gives_number(phase: Int, number: Int, cycle: Int, slack: Int, whole
   gives_remainder(phase - turns * whole, number, cycle, whole)
   multiples.divide(phase - turns * whole, whole, -turns, phase)
 }
+
+pub proof fn part_is_in_range(phase: Int, count: Int, whole: Int) {
+  require 0 <= phase < whole, count > 0
+
+  claim 0 <= part_of(phase, count, whole) < count
+}
