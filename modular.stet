@@ -50,11 +50,15 @@ type Shift = Int where 0 <= it < 64
 
 pub fn Divisor.new(value: Positive) -> Divisor {
   claim result.value == value
+  claim never panics
 
   // The reciprocal is 2^(63 + shift) / value, rounded up. That adds less than 1 / value to the
   // quotient of a 63-bit number, so its whole part is still exact.
   shift = (value - 1).bit_width()
-  Divisor { value, reciprocal: u64(((i128(1) << (63 + shift)) - 1) / value + 1), shift }
+  prove 1 << shift < 2 * value
+  proof reciprocal_fits(value, 1 << shift)
+  power = u64(1) << shift
+  Divisor { value, reciprocal: u64((i128(power) * (1 << 63) - 1) / value + 1), shift }
 }
 
 // Returns the quotient and the remainder.
@@ -89,6 +93,12 @@ pub inline fn Multiplier.times(self, number: Natural) -> Natural {
   rest = u64(number) *% u64(@factor) -% quotient *% u64(@modulus)
   prove rest == number * @factor - quotient * @modulus
   Int(if rest >= u64(@modulus) { rest - u64(@modulus) } else { rest })
+}
+
+proof fn reciprocal_fits(value: Int, power: Int) {
+  require 1 <= value < 1 << 63, 1 <= power < 2 * value
+
+  claim ((1 << 63) * power - 1) / value + 1 < 1 << 64
 }
 
 // Rounding the reciprocal up never carries the product past the next whole quotient.

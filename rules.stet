@@ -3,10 +3,16 @@
 
 import ./unfold { Answer, Range, Sensor }
 
+pub spec fn is_valid(sensor: Sensor) -> Bool {
+  2 <= sensor.period <= 1 << 60 and sensor.tolerance >= 0
+}
+
+pub spec fn is_valid_range(range: Range) -> Bool {
+  -(1 << 60) <= range.low <= range.high <= 1 << 60
+}
+
 pub spec fn is_valid_setup(sensors: [Sensor], range: Range) -> Bool {
-  sensors.size > 0
-    and -(1 << 60) <= range.low <= range.high <= 1 << 60
-    and every sensor in sensors { 2 <= sensor.period <= 1 << 60 and sensor.tolerance >= 0 }
+  sensors.size > 0 and is_valid_range(range) and every sensor in sensors { is_valid(sensor) }
 }
 
 // Whether a value is within the sensor's tolerance of its reading, give or take whole periods.

@@ -12,15 +12,31 @@
 // - After the joins, each repeat that's in range has a known place, and a check just compares it
 //   with the sensor's windows there.
 
-import ./modular { Divisor, Multiplier }
+part proofs/plans, proofs/search, proofs/direct
+
+import ./modular { Divisor, Multiplier, Natural, Positive }
+import ./proofs/multiples
+import ./proofs/scan
+import ./rules { Observation }
 import ./unfold { Answer, Range, Sensor, max_magnitude }
+
+// A window's last value minus its first.
+type Width = Int where 0 <= it < max_magnitude
+
+// A distance from the lowest window that reaches a range, to just past that range.
+type Distance = Int where 0 <= it <= 3 * max_magnitude
+
+// Somewhere from the lowest window that reaches a range, up to the top of that range.
+type Place = Int where -2 * max_magnitude <= it <= max_magnitude
 
 // What the search knows of a sensor.
 type Source {
   index: Size,  // The position of its reading.
   period: Divisor,
-  width: Int,  // A window's last value minus its first.
-  lead: Int,   // The tolerance, plus enough periods to take any reading to the top of any range.
+  width: Width,
+
+  // The tolerance, plus enough periods to take any reading to the top of any range.
+  lead: Int where 2 * max_magnitude <= it <= 4 * max_magnitude,
 }
 
 // Joins a sensor to a window that repeats every `stride`.
@@ -40,6 +56,7 @@ pub type Plan {
   checks: List<Source>,
   formula: Formula?,
   max_tries: Int,  // A limit on the windows that the search can come to, for comparing plans.
+  sensors: ProofOnly<List<Sensor>>,
 }
 
 // The joins in closed form, for a plan that never has a second overlap to try. The number of base
@@ -50,34 +67,65 @@ type Formula { terms: List<Term>, cycle: Int, max_periods: Int }
 type Term { source: Source, spacing: Divisor, weight: Multiplier }
 
 fn Source.new(index: Size, sensor: Sensor) -> Source {
+  proved require rules.is_valid(sensor) and has_gaps(sensor)
+
+  claim result.index == index and result.is_for(sensor)
+  claim never panics
+
   lead = sensor.tolerance + (2 * max_magnitude).round_up(sensor.period)
   Source { index, period: Divisor.new(sensor.period), width: 2 * sensor.tolerance, lead }
 }
 
 // How far it is from `value` up to the end of some window, which may be many periods away.
-inline fn Source.distance_to_an_end(self, readings: [Int], value: Int) -> Int {
+inline fn Source.distance_to_an_end(self, readings: [Int], value: Place) -> Natural {
+  proved require @can_read(readings)
+
+  claim (result - (@end(readings) - value)) % @period.value == 0
+  claim never panics
+
   var reading = readings[@index]
   if not (-max_magnitude <= reading <= max_magnitude) { reading %= @period.value }
 
+  proof multiples.sum(reading - readings[@index], @lead - @width / 2, @period.value)
   reading + @lead - value
 }
 
 // Where the first window ends that doesn't end below `value`.
-inline fn Source.next_end(self, readings: [Int], value: Int) -> Int {
-  value + @period.divide(@distance_to_an_end(readings, value)).1
+inline fn Source.next_end(self, readings: [Int], value: Place) -> Int {
+  proved require @can_read(readings)
+
+  claim result == value + @to_end(readings, value)
+  claim never panics
+
+  distance = @distance_to_an_end(readings, value)
+  proof multiples.same_remainder(distance, @end(readings) - value, @period.value)
+  value + @period.divide(distance).1
 }
 
 // The most ways for this sensor's window to overlap one of the given width, if their offsets come
 // in steps of `spacing`.
-fn Source.max_overlaps(self, width: Int, spacing: Int) -> Int { (width + @width) / spacing + 1 }
+fn Source.max_overlaps(self, width: Width, spacing: Positive) -> Int {
+  claim (result <= 1) == (width + @width < spacing)
+
+  (width + @width) / spacing + 1
+}
 
 // Windows that leave no gap allow every value, and aren't separate answers.
-fn has_gaps(sensor: Sensor) -> Bool { sensor.tolerance < sensor.period / 2 }
+pub fn has_gaps(sensor: Sensor) -> Bool { sensor.tolerance < sensor.period / 2 }
 
 // Returns none if no sensor can rule out any value.
 pub fn prepare(sensors: [Sensor], range: Range) -> Plan? {
+  proved require rules.is_valid_setup(sensors, range)
+
+  claim if result is some(plan) { plan.is_for(sensors, range) } else { not sensors.any(has_gaps) }
+  claim never panics
+  claim terminates
+
   var sources = List<Source>()
   for index, sensor in sensors {
+    invariant are_from(sources, sensors) and sources.size <= index
+    invariant every i in 0..index { not has_gaps(sensors[i]) or has_index(sources, i) }
+
     if has_gaps(sensor) { sources.push(Source.new(index, sensor)) }
   }
 
@@ -85,22 +133,41 @@ pub fn prepare(sensors: [Sensor], range: Range) -> Plan? {
   // Either can be far quicker to start from, and the answers are the same.
   sources.sort_by(source => (source.width, -source.period.value))
   longest = try sources.find_max_by(source => source.period.value)
-  from_narrowest = Plan.new(sources, 0, range)
+  from_narrowest = Plan.new(sources, 0, range, proof_only(sensors))
   if longest == 0 { return from_narrowest }
-  from_longest = Plan.new(sources, longest, range)
+  from_longest = Plan.new(sources, longest, range, proof_only(sensors))
   if from_longest.max_tries < from_narrowest.max_tries { from_longest } else { from_narrowest }
 }
 
 // Starts from the sensor at `first`, and always goes on to the one with the fewest overlaps to try.
-fn Plan.new(sources: [Source], first: Size, range: Range) -> Plan {
+fn Plan.new(
+  sources: [Source],
+  first: Size,
+  range: Range,
+  sensors: ProofOnly<List<Sensor>>,
+) -> Plan {
+  proved require first < sources.size and rules.is_valid_setup(sensors, range)
+  proved require are_from(sources, sensors)
+  proved require every i in 0..sensors.size { not has_gaps(sensors[i]) or has_index(sources, i) }
+
+  claim result.is_for(sensors, range)
+  claim never panics
+  claim terminates
+
   var rest = copy sources
   base = rest.remove(first)
-  var width = base.width, tries = 1
+  var width: Width = base.width, tries = 1
+  proof sorting_begins(sensors, sources, first)
 
   // A window that moves farther than this from where it started is past the range.
-  reach = range.high - range.low + base.width
-  var joins = List<Join>(), stride = base.period.value
+  reach: Distance = range.high - range.low + base.width
+  var joins = List<Join>(), stride: Positive = base.period.value
   while stride <= reach {
+    invariant shares_out(sensors, base, sources_of(joins), rest)
+    invariant is_chain(joins, base.period.value, stride, reach)
+    invariant joins.size + rest.size < sources.size
+    decreases rest.size
+
     best = rest.find_min_by(source => source.max_overlaps(width, stride.gcd(source.period.value)))
       else break
     join = Join.new(rest[best], stride, reach)
@@ -111,6 +178,8 @@ fn Plan.new(sources: [Source], first: Size, range: Range) -> Plan {
     // repeats may be quicker than trying the overlaps.
     if common_period > reach and overlaps > join.max_strides { break }
 
+    proof sorting_moves(sensors, base, sources_of(joins), rest, best)
+    proof chain_grows(joins, join, base.period.value, reach)
     _ = rest.remove(best)
     joins.push(join)
     tries = tries.saturating_mul(overlaps)
@@ -121,22 +190,44 @@ fn Plan.new(sources: [Source], first: Size, range: Range) -> Plan {
   tries = tries.saturating_mul(reach / stride + 1)
   var checks = List<Source>()
   while rest.find_min_by(source => source.max_overlaps(width, source.period.value)) is some(best) {
+    invariant shares_out(sensors, base, sources_of(joins) + checks, rest)
+    invariant checks.size + rest.size < sources.size
+    decreases rest.size
+
+    proof sorting_moves(sensors, base, sources_of(joins) + checks, rest, best)
     source = rest.remove(best)
     checks.push(source)
     tries = tries.saturating_mul(source.max_overlaps(width, source.period.value))
     width = min(width, source.width)
   }
 
-  formula = Formula.new(base, joins, checks, reach)
-  Plan { range, base, joins, stride, checks, formula, max_tries: tries }
+  formula = Formula.new(base, joins, checks, reach, proof_only(stride))
+  plan = Plan { range, base, joins, stride, checks, formula, max_tries: tries, sensors }
+  prove plan.is_sound() by { unfold plan.is_sound() }
+  plan
 }
 
 // Returns none if the plan needs a search, or its cycle doesn't fit in an Int.
-fn Formula.new(base: Source, joins: [Join], checks: [Source], reach: Int) -> Formula? {
+fn Formula.new(
+  base: Source,
+  joins: [Join],
+  checks: [Source],
+  reach: Distance,
+  stride: ProofOnly<Int>,
+) -> Formula? {
+  proved require is_chain(joins, base.period.value, stride, reach)
+
+  claim if result is some(formula) { formula.is_for(base, joins, checks, reach) }
+  claim never panics
+  claim terminates
+
   if checks.any(source => source.max_overlaps(base.width, source.period.value) > 1) { return none }
 
   var cycle = 1
-  for join in joins {
+  for i, join in joins {
+    invariant cycle == cycle_of(joins, i)
+    invariant every j in 0..i { joins[j].is_direct(base) }
+
     if join.source.max_overlaps(base.width, join.spacing.value) > 1 { return none }
 
     // Otherwise, where this sensor overlaps would depend on how far the earlier joins had moved.
@@ -145,18 +236,31 @@ fn Formula.new(base: Source, joins: [Join], checks: [Source], reach: Int) -> For
   }
 
   // A weight moves its own sensor's window by one spacing, and the others' by whole periods.
-  terms = joins.map(join => {
+  var terms = List<Term>()
+  for i, join in joins {
+    invariant terms.size == i and every j in 0..i { terms[j].is_for(base.period.value, joins, j) }
+
+    proof has_inverse(base, joins, stride, reach, i)
     own_cycle = join.inverse.modulus
     others = cycle / own_cycle
     spacings = Int(i128(base.period.value / join.spacing.value) * others % own_cycle)
-    weight = Multiplier.new(others * modular.inverse(spacings, own_cycle), cycle)
-    Term { source: join.source, spacing: join.spacing, weight }
-  })
+    undo = modular.inverse(spacings, own_cycle)
+    proof weight_moves_one(base, joins, stride, reach, i, undo)
+    weight = Multiplier.new(others * undo, cycle)
+    terms.push(Term { source: join.source, spacing: join.spacing, weight })
+  }
 
   Formula { terms, cycle, max_periods: reach / base.period.value }
 }
 
-fn Join.new(source: Source, stride: Int, reach: Int) -> Join {
+fn Join.new(source: Source, stride: Positive, reach: Distance) -> Join {
+  proved require stride <= reach
+
+  claim result.source == source and result.stride == stride and result.is_sound(reach)
+  claim never panics
+  claim terminates
+
+  proof multiples.coprime_without_gcd(stride, source.period.value)
   spacing = stride.gcd(source.period.value)
   cycle = source.period.value / spacing  // After this many strides, the two line up again.
   inverse = Multiplier.new(modular.inverse(stride / spacing, cycle), cycle)
@@ -165,57 +269,176 @@ fn Join.new(source: Source, stride: Int, reach: Int) -> Join {
 
 // Each stride changes where the sensor's window ends, seen from ours, by a multiple of the spacing.
 // This returns the first such place that isn't below `value`, and the strides that put it there.
-inline fn Join.next_end(self, readings: [Int], value: Int) -> (Int, Int) {
-  (spacings, rest) = @spacing.divide(@source.distance_to_an_end(readings, value))
+inline fn Join.next_end(self, readings: [Int], value: Place) -> (Int, Int) {
+  proved require @is_exact() and @source.can_read(readings)
+
+  claim value <= result.0 < value + @spacing.value and @lines_up(readings, result.0, result.1)
+  claim never panics
+
+  distance = @source.distance_to_an_end(readings, value)
+  (spacings, rest) = @spacing.divide(distance)
+  proof first_end_lines_up(self, readings, value, distance)
   (value + rest, @inverse.times(spacings))
 }
 
 pub inline fn Plan.resolve(self, readings: [Int]) -> Answer {
+  proved require @is_sound() and readings.size == @sensors.size
+
+  claim @observation(readings).has_answer(result)
+  claim never panics except ["deep recursion"]
+  claim terminates
+
+  proof plan_can_read(self, readings)
   end = @base.next_end(readings, @range.low)
   window = Range { low: end - @base.width, high: end }
+  proof search_begins(self, readings, window)
   if @formula is some(formula) { return @resolve_directly(formula, readings, window) }
 
   var answer = Answer.conflict
   @join(@joins, readings, window, edit answer)
+  proof search_ends(@observation(readings), comb(window, @base.period.value), answer)
   answer
 }
 
 inline fn Plan.resolve_directly(self, formula: Formula, readings: [Int], first: Range) -> Answer {
-  var window = first, periods = 0
-  for term in formula.terms {
-    (spacings, rest) = term.spacing.divide(term.source.distance_to_an_end(readings, first.low))
-    window = overlap(window, term.source, first.low + rest)
-    periods += term.weight.times(spacings) - formula.cycle
-    periods += (periods >> 63) & formula.cycle
-  }
+  proved require @is_sound() and readings.size == @sensors.size and @is_first(readings, first)
+  proved require formula.is_for(@base, @joins, @checks, @reach())
 
+  claim @observation(readings).has_answer(result)
+  claim never panics
+  claim terminates
+
+  spec seen = @observation(readings)
+  proof plan_can_read(self, readings)
+  var (window, periods) = @join_directly(formula, readings, first)
+  proof joined_is_all(self, readings, first, window, periods)
   if window.low > window.high or periods > formula.max_periods { return :conflict }
+  proof multiples.product_grows(periods, formula.max_periods, @base.period.value)
   window = moved_up(window, periods * @base.period.value)
 
+  spec whole = comb(window, @stride)
+  spec width = window.high - window.low
   var answer = Answer.conflict
+  proof scan.begin(seen, window.low, width, @stride)
   while window.low <= @range.high {
-    var part = intersection(window, @range)
-    for source in @checks {
-      part = overlap(part, source, source.next_end(readings, window.low))
-    }
+    invariant whole.has_window(window) and window.low <= 5 * max_magnitude
+    invariant scan.has_reached(seen, answer, window.low, width, @stride)
+      and answer is not :ambiguous
+    decreases @range.high + @stride - window.low
 
+    part = @check_directly(readings, window)
+    proof checked_is_part(seen, whole, @checks, window, part)
+    proof scan.step(seen, answer, part, window.low, width, @stride)
     if part.low <= part.high {
-      if answer is not :conflict { return :ambiguous }
+      if answer is not :conflict {
+        proof scan.finish(seen, :ambiguous, window.low + @stride, width, @stride)
+        return :ambiguous
+      }
+
       answer = :within(part)
     }
 
+    proof next_repeat(whole, window)
     window = moved_up(window, @stride)
   }
 
+  proof scan.finish(seen, answer, window.low, width, @stride)
   answer
+}
+
+// Returns what the joins leave of the base's first window, and how many periods to move that up.
+inline fn Plan.join_directly(
+  self,
+  formula: Formula,
+  readings: [Int],
+  first: Range,
+) -> (Range, Int) {
+  proved require @is_sound() and readings.size == @sensors.size and @is_first(readings, first)
+  proved require formula.is_for(@base, @joins, @checks, @reach())
+
+  claim @has_joined(readings, first, @joins.size, result.0, result.1)
+  claim never panics
+
+  proof plan_can_read(self, readings)
+  proof joining_begins(self, readings, first)
+  var window = first, periods = 0
+  for i, term in formula.terms {
+    invariant @has_joined(readings, first, i, window, periods) and 0 <= periods < formula.cycle
+
+    prove term.is_for(@base.period.value, @joins, i) and @joins[i].is_direct(@base)
+    distance = term.source.distance_to_an_end(readings, first.low)
+    (spacings, rest) = term.spacing.divide(distance)
+    narrower = overlap(window, term.source, first.low + rest)
+    more = add_modulo(periods, term.weight.times(spacings), formula.cycle)
+    proof joining_goes_on(self, term, readings, first, i, window, periods, distance, narrower, more)
+    (window, periods) = (narrower, more)
+  }
+
+  (window, periods)
+}
+
+// This has no branch, since the processor couldn't predict one.
+inline fn add_modulo(a: Natural, b: Natural, modulus: Positive) -> Int {
+  proved require a < modulus and b < modulus
+
+  claim result == if a + b < modulus { a + b } else { a + b - modulus }
+  claim never panics
+
+  sum = a + (b - modulus)
+  sum + ((sum >> 63) & modulus)
+}
+
+// Returns the part of a window that's in range, if none of the checks can overlap it twice.
+inline fn Plan.check_directly(self, readings: [Int], window: Range) -> Range {
+  proved require -2 * max_magnitude <= window.low <= max_magnitude
+  proved require every source in @checks {
+    source.can_read(readings) and window.high - window.low + source.width < source.period.value
+  }
+
+  claim is_checked(@range, @checks, readings, window, result)
+  claim never panics
+
+  var part = intersection(window, @range)
+  for i, source in @checks {
+    invariant is_checked(@range, @checks[..i], readings, window, part)
+
+    narrower = overlap(part, source, source.next_end(readings, window.low))
+    proof checking_goes_on(@range, @checks, i, readings, window, part, narrower)
+    part = narrower
+  }
+
+  part
 }
 
 // Adds to `answer` what's left of the window and its repeats after these joins and all the checks.
 fn Plan.join(self, joins: [Join], readings: [Int], window: Range, edit answer: Answer) {
+  spec seen = @observation(readings)
+  spec whole = comb(window, first_stride(joins, @stride))
+  spec rest = sources_of(joins) + @checks
+  proved require @holds(window) and (joins.is_empty() or window.low <= @range.high)
+  proved require is_chain(joins, whole.stride, @stride, @reach()) and @stride <= 3 * max_magnitude
+  proved require is_ready(seen, whole, rest) and is_new(seen, whole, answer)
+  decreases joins.size
+
+  claim has_searched(seen, :all(whole), old answer, answer)
+  claim never panics except ["deep recursion"]
+  claim terminates
+
   join = joins.first() else return @visit_repeats(readings, window, edit answer)
 
+  proof first_join(seen, joins, @checks, whole, @stride, @reach())
   var (end, strides) = join.next_end(readings, window.low)
+  proof join_is_aligned(seen, join, whole, end, strides)
+  proof ends_begin(seen, whole, join.source, end, join.spacing.value, answer)
   while end - join.source.width <= window.high and answer is not :ambiguous {
+    invariant window.low <= end <= 5 * max_magnitude and join.lines_up(readings, end, strides)
+    invariant has_searched(seen, :ending_below(whole, join.source, end), old answer, answer)
+    decreases window.high + join.source.width + join.spacing.value - end
+
+    spec earlier = answer
+    spec part = join.part(whole, end, strides, @reach())
+    proof join_splits(seen, join, whole, end, strides, @reach())
+    proof part_is_ready(seen, whole, rest, end, part, old answer, answer)
     if strides <= join.max_strides {
       moved = moved_up(overlap(window, join.source, end), strides * join.stride)
 
@@ -223,34 +446,98 @@ fn Plan.join(self, joins: [Join], readings: [Int], window: Range, edit answer: A
       if moved.low <= @range.high { @join(joins[1..], readings, moved, edit answer) }
     }
 
+    proof join_is_aligned(seen, join, whole, end, strides)
+    proof ends_go_on(seen, whole, rest, end, join.spacing.value, part, old answer, earlier, answer)
+    proof next_end_lines_up(join, readings, end, strides)
     end += join.spacing.value
     strides -= join.inverse.factor
     strides += Int(strides < 0) * join.inverse.modulus
   }
+
+  proof ends_finish(seen, whole, rest, end, old answer, answer)
 }
 
 fn Plan.visit_repeats(self, readings: [Int], first: Range, edit answer: Answer) {
+  spec seen = @observation(readings)
+  spec whole = comb(first, @stride)
+  proved require @holds(first) and @stride <= 3 * max_magnitude
+  proved require is_ready(seen, whole, @checks) and is_new(seen, whole, answer)
+
+  claim has_searched(seen, :all(whole), old answer, answer)
+  claim never panics except ["deep recursion"]
+  claim terminates
+
+  proof repeats_begin(seen, whole, @checks, answer)
   var window = first
   while window.low <= @range.high and answer is not :ambiguous {
+    invariant whole.has_window(window) and window.low <= 5 * max_magnitude
+    invariant has_searched(seen, :below(whole, window.low), old answer, answer)
+    decreases @range.high + @stride - window.low
+
+    spec earlier = answer
     inside = intersection(window, @range)
-    if inside.low <= inside.high { check(@checks, readings, inside, edit answer) }
+    proof repeat_is_ready(seen, whole, @checks, window, inside, old answer, answer)
+    if inside.low <= inside.high { @check(@checks, readings, inside, edit answer) }
+    proof repeats_go_on(seen, whole, window, inside, old answer, earlier, answer)
+    proof next_repeat(whole, window)
     window = moved_up(window, @stride)
   }
+
+  proof repeats_finish(seen, whole, window.low, old answer, answer)
 }
 
 // Adds to `answer` each part of the window that passes all the checks.
-fn check(checks: [Source], readings: [Int], window: Range, edit answer: Answer) {
+fn Plan.check(self, checks: [Source], readings: [Int], window: Range, edit answer: Answer) {
+  spec seen = @observation(readings)
+  spec whole = single(window)
+  proved require rules.is_valid_range(@range)
+    and @range.low <= window.low <= window.high <= @range.high
+  proved require is_ready(seen, whole, checks) and is_new(seen, whole, answer)
+  decreases checks.size
+
+  claim has_searched(seen, :all(whole), old answer, answer)
+  claim never panics except ["deep recursion"]
+  claim terminates
+
   source = checks.first() else {
+    proof window_is_found(seen, window, answer)
     answer = if answer is :conflict { :within(window) } else { :ambiguous }
     return
   }
 
+  prove source.can_read(readings) by { unfold is_ready(seen, whole, checks) }
   var end = source.next_end(readings, window.low)
+  proof check_is_aligned(seen, source, window, end)
+  proof ends_begin(seen, whole, source, end, source.period.value, answer)
   while end - source.width <= window.high and answer is not :ambiguous {
+    invariant window.low <= end <= 5 * max_magnitude
+      and (source.end(readings) - end) % source.period.value == 0
+    invariant has_searched(seen, :ending_below(whole, source, end), old answer, answer)
+    decreases window.high + source.width + source.period.value - end
+
+    spec earlier = answer
+    part = overlap(window, source, end)
+    proof check_splits(seen, source, window, end, part)
+    proof part_is_ready(seen, whole, checks, end, single(part), old answer, answer)
+
     // allow(may-not-terminate): Each call has one check fewer, so the depth is the sensor count.
-    check(checks[1..], readings, overlap(window, source, end), edit answer)
+    @check(checks[1..], readings, part, edit answer)
+    proof check_is_aligned(seen, source, window, end)
+    proof ends_go_on(
+      seen,
+      whole,
+      checks,
+      end,
+      source.period.value,
+      single(part),
+      old answer,
+      earlier,
+      answer,
+    )
     end += source.period.value
   }
+
+  proof ends_finish(seen, whole, checks, end, old answer, answer)
 }
 
 // The part of `window` that's also in the sensor's window that ends at `end`.
@@ -272,6 +559,8 @@ fn moved_up(window: Range, distance: Int) -> Range {
 // different windows of some sensor. Only their distance matters, so put one at the bottom of the
 // range, and search for the other.
 pub fn can_be_ambiguous(sensors: [Sensor], range: Range) -> Bool {
+  proved require rules.is_valid_setup(sensors, range)
+
   useful = sensors.filter(has_gaps)
   nearest = useful.map(sensor => sensor.period - 2 * sensor.tolerance).min() else return false
   if nearest > range.high - range.low { return false }

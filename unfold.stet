@@ -54,7 +54,8 @@ spec fn Method.is_for(self, sensors: [Sensor], range: Range) -> Bool {
     :two(formula) => sensors.size == 2 and formula.is_for(sensors, range)
     :three(formula) => sensors.size == 3 and formula.is_for(sensors, range)
     :four(formula) => sensors.size == 4 and formula.is_for(sensors, range)
-    :search(_) | :whole_range => true
+    :search(plan) => plan.is_for(sensors, range)
+    :whole_range => not sensors.any(search.has_gaps)
   }
 }
 
@@ -158,6 +159,8 @@ pub fn Unfolder.can_be_ambiguous(self) -> Bool { search.can_be_ambiguous(@sensor
 pub fn noise_limit(periods: [Int], range: Range) -> Int? fails SetupError {
   check_setup(with_tolerance(periods, 0), range)
 
+  prove every period in periods { 2 <= period <= max_magnitude }
+
   // Past these tolerances, the shortest sensor would rule out nothing. Among them, more noise never
   // removes an ambiguity, so the safe ones come first.
   tolerances = (try periods.min()) / 2
@@ -170,10 +173,17 @@ pub fn noise_limit(periods: [Int], range: Range) -> Int? fails SetupError {
 
 // Returns a sensor for each period.
 pub fn with_tolerance(periods: [Int], tolerance: Int) -> List<Sensor> {
+  claim result.size == periods.size
+  claim every i, sensor in result {
+    sensor.period == periods[i] and sensor.tolerance == tolerance
+  }
+
   periods.map(period => Sensor { period, tolerance })
 }
 
 fn check_setup(sensors: [Sensor], range: Range) fails SetupError {
+  claim succeeds == is_valid_setup(sensors, range)
+
   if sensors.is_empty() { fail :no_sensors }
   for index, sensor in sensors {
     if not (2 <= sensor.period <= max_magnitude) { fail :bad_period(index) }

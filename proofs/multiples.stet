@@ -145,3 +145,33 @@ pub proof fn coprime_without_gcd(a: Int, b: Int) {
   prove shared % (more * shared) == 0
   prove more * shared <= shared
 }
+
+pub proof fn is_zero_or_far(number: Int, divisor: Int) {
+  require divisor > 0, number % divisor == 0
+
+  claim number == 0 or number >= divisor or number <= -divisor
+}
+
+pub proof fn one_more(number: Int, divisor: Int) {
+  require divisor > 0, number.floor_mod(divisor) + 1 < divisor
+
+  claim (number + 1).floor_mod(divisor) == number.floor_mod(divisor) + 1
+
+  divide(number + 1, divisor, number.floor_div(divisor), number.floor_mod(divisor) + 1)
+}
+
+pub proof fn inverses_multiply(a: Int, b: Int, modulus: Int) {
+  require modulus > 0, (a - 1) % modulus == 0, (b - 1) % modulus == 0
+
+  claim (a * b - 1) % modulus == 0
+
+  is_multiple(a * b - 1, (a - 1) / modulus * b + (b - 1) / modulus, modulus)
+}
+
+pub proof fn remainder_is_coprime(number: Int, undo: Int, modulus: Int) {
+  require number >= 0, 0 < modulus <= Int.max_value(), (number * undo - 1) % modulus == 0
+
+  claim (number % modulus).gcd(modulus) == 1
+
+  coprime(number % modulus, undo, modulus, number / modulus * undo - (number * undo - 1) / modulus)
+}

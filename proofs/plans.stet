@@ -1,0 +1,217 @@
+// What makes a plan sound, and why the one that's prepared is.
+
+part of search
+
+spec fn Source.is_sound(self) -> Bool {
+  @width + 1 < @period.value <= max_magnitude and (@lead - @width / 2) % @period.value == 0
+}
+
+spec fn Source.is_for(self, sensor: Sensor) -> Bool {
+  @is_sound() and @period.value == sensor.period and @width == 2 * sensor.tolerance
+}
+
+spec fn Source.can_read(self, readings: [Int]) -> Bool { @index < readings.size and @is_sound() }
+
+// Where one of its windows ends.
+spec fn Source.end(self, readings: [Int]) -> Int { (readings.get(@index) else 0) + @width / 2 }
+
+// How far it is from `value` up to the end of the next window.
+spec fn Source.to_end(self, readings: [Int], value: Int) -> Int {
+  claim 0 <= result < @period.value
+
+  (@end(readings) - value).floor_mod(@period.value)
+}
+
+spec fn Source.allows(self, readings: [Int], value: Int) -> Bool {
+  @to_end(readings, value) <= @width
+}
+
+spec fn all_allow(sources: [Source], readings: [Int], value: Int) -> Bool {
+  every i in 0..sources.size { sources[i].allows(readings, value) }
+}
+
+spec fn are_from(sources: [Source], sensors: [Sensor]) -> Bool {
+  every source in sources {
+    source.index < sensors.size and source.is_for(sensors[source.index])
+  }
+}
+
+spec fn has_index(sources: [Source], index: Int) -> Bool {
+  any source in sources { source.index == index }
+}
+
+spec fn sources_of(joins: [Join]) -> [Source] { joins.map(join => join.source) }
+
+// Each sensor that can rule out a value is the base, or has been placed, or is still waiting.
+spec fn shares_out(sensors: [Sensor], base: Source, placed: [Source], waiting: [Source]) -> Bool {
+  opaque
+
+  are_from([base], sensors)
+    and are_from(placed, sensors)
+    and are_from(waiting, sensors)
+    and every i in 0..sensors.size {
+      not has_gaps(sensors[i]) or base.index == i or has_index(placed, i) or has_index(waiting, i)
+    }
+}
+
+proof fn sorting_begins(sensors: [Sensor], sources: [Source], first: Int) {
+  require 0 <= first < sources.size, are_from(sources, sensors)
+  require every i in 0..sensors.size { not has_gaps(sensors[i]) or has_index(sources, i) }
+
+  claim shares_out(sensors, sources[first], [], sources.without(first))
+
+  prove every i in 0..sensors.size {
+    if has_index(sources, i) {
+      sources[first].index == i or has_index(sources.without(first), i)
+    }
+  } by {
+    index_stays(sources, first, i)
+  }
+
+  unfold shares_out(sensors, sources[first], [], sources.without(first))
+}
+
+proof fn sorting_moves(
+  sensors: [Sensor],
+  base: Source,
+  placed: [Source],
+  waiting: [Source],
+  at: Int,
+) {
+  require 0 <= at < waiting.size, shares_out(sensors, base, placed, waiting)
+
+  claim shares_out(sensors, base, placed + [waiting[at]], waiting.without(at))
+
+  unfold shares_out(sensors, base, placed, waiting)
+  unfold shares_out(sensors, base, placed + [waiting[at]], waiting.without(at))
+  prove every i in 0..sensors.size {
+    if has_index(placed, i) or has_index(waiting, i) {
+      has_index(placed + [waiting[at]], i) or has_index(waiting.without(at), i)
+    }
+  } by {
+    index_stays(waiting, at, i)
+  }
+}
+
+proof fn index_stays(sources: [Source], at: Int, index: Int) {
+  require 0 <= at < sources.size
+
+  claim if has_index(sources, index) {
+    sources[at].index == index or has_index(sources.without(at), index)
+  }
+
+  if sources.find_where(source => source.index == index) is some(found) and found != at {
+    prove sources.without(at)[if found < at { found } else { found - 1 }].index == index
+  }
+}
+
+// The spacing and the inverse are right for the stride.
+spec fn Join.is_exact(self) -> Bool {
+  @stride >= 1
+    and @stride % @spacing.value == 0
+    and @source.period.value == @spacing.value * @inverse.modulus
+    and (@inverse.factor * (@stride / @spacing.value) - 1) % @inverse.modulus == 0
+}
+
+spec fn Join.is_sound(self, reach: Int) -> Bool {
+  @is_exact() and @stride <= reach and @max_strides == reach / @stride
+}
+
+spec fn Join.next_stride(self, reach: Int) -> Int { min(@stride * @inverse.modulus, reach + 1) }
+
+spec fn first_stride(joins: [Join], last: Int) -> Int {
+  if joins.size > 0 { joins[0].stride } else { last }
+}
+
+// Each join takes up the stride that the one before it leaves.
+spec fn is_chain(joins: [Join], first: Int, last: Int, reach: Int) -> Bool {
+  first_stride(joins, last) == first
+    and first <= last
+    and (joins.size == 0 or last <= reach + 1)
+    and every i in 0..joins.size {
+      joins[i].is_sound(reach)
+        and joins[i].next_stride(reach)
+          == if i + 1 < joins.size { joins[i + 1].stride } else { last }
+        and joins[i].stride <= last
+    }
+}
+
+proof fn chain_grows(joins: [Join], join: Join, first: Int, reach: Int) {
+  require is_chain(joins, first, join.stride, reach), join.is_sound(reach)
+
+  claim is_chain(joins + [join], first, join.next_stride(reach), reach)
+  claim sources_of(joins + [join]) == sources_of(joins) + [join.source]
+
+  prove join.stride <= join.stride * join.inverse.modulus
+}
+
+spec fn Plan.reach(self) -> Int { @range.high - @range.low + @base.width }
+
+pub spec fn Plan.is_sound(self) -> Bool {
+  opaque
+
+  rules.is_valid_setup(@sensors, @range)
+    and shares_out(@sensors, @base, sources_of(@joins) + @checks, [])
+    and is_chain(@joins, @base.period.value, @stride, @reach())
+    and if @formula is some(formula) { formula.is_for(@base, @joins, @checks, @reach()) }
+}
+
+pub spec fn Plan.is_for(self, sensors: [Sensor], range: Range) -> Bool {
+  @is_sound() and @sensors == sensors and @range == range
+}
+
+pub spec fn Plan.observation(self, readings: [Int]) -> Observation {
+  Observation { sensors: @sensors, range: @range, readings }
+}
+
+// The parts of soundness that the code needs.
+proof fn plan_can_read(plan: Plan, readings: [Int]) {
+  require plan.is_sound(), readings.size == plan.sensors.size
+
+  claim rules.is_valid_range(plan.range) and plan.base.can_read(readings)
+  claim every join in plan.joins { join.source.can_read(readings) }
+  claim every source in plan.checks { source.can_read(readings) }
+  claim is_chain(plan.joins, plan.base.period.value, plan.stride, plan.reach())
+    and plan.stride <= 3 * max_magnitude
+  claim if plan.formula is some(formula) {
+    formula.is_for(plan.base, plan.joins, plan.checks, plan.reach())
+  }
+
+  placed = sources_of(plan.joins) + plan.checks
+  unfold plan.is_sound()
+  unfold shares_out(plan.sensors, plan.base, placed, [])
+  prove every i in 0..plan.joins.size { plan.joins[i].source.can_read(readings) } by {
+    prove placed[i] == plan.joins[i].source
+  }
+
+  prove every i in 0..plan.checks.size { plan.checks[i].can_read(readings) } by {
+    prove placed[plan.joins.size + i] == plan.checks[i]
+  }
+}
+
+// No sensor that matters is left out of a plan.
+proof fn plan_fits(plan: Plan, readings: [Int], value: Int) {
+  require plan.is_sound(),
+    readings.size == plan.sensors.size,
+    plan.range.low <= value <= plan.range.high
+
+  claim plan.observation(readings).fits(value)
+    == (plan.base.allows(readings, value)
+      and all_allow(sources_of(plan.joins) + plan.checks, readings, value))
+
+  placed = sources_of(plan.joins) + plan.checks
+  unfold plan.is_sound()
+  unfold shares_out(plan.sensors, plan.base, placed, [])
+  prove plan.base.allows(readings, value)
+    == rules.allows(plan.sensors[plan.base.index], readings[plan.base.index], value)
+  prove every source in placed {
+    source.allows(readings, value)
+      == rules.allows(plan.sensors[source.index], readings[source.index], value)
+  }
+
+  if plan.base.allows(readings, value) and all_allow(placed, readings, value) {
+    prove every i in 0..readings.size { rules.allows(plan.sensors[i], readings[i], value) } by {
+      cases has_gaps(plan.sensors[i])
+    }
+  }
+}
