@@ -10,6 +10,9 @@ import ./phases { Formula }
 import ./rules { is_valid_setup }
 import ./search { Plan }
 
+// Claims describe the answers in terms of this. It's only for proofs.
+pub type Observation = rules.Observation
+
 // The largest period, and the farthest that a range can reach from 0. The search adds up several
 // such numbers, and the sum has to fit in 64 bits.
 pub const max_magnitude = 1 << 60
@@ -43,8 +46,7 @@ SetupError is Shown {
 }
 
 pub type Unfolder { pub readonly sensors: List<Sensor>, pub readonly range: Range, method: Method }
-  claim is_valid_setup(@sensors, @range) and identical(@method, Method.new(@sensors, @range))
-  claim @method.is_for(@sensors, @range)
+  claim is_valid_setup(@sensors, @range) and @method.is_for(@sensors, @range)
 
 // Each count of sensors has its own formula, so that the loops over them are unrolled.
 type Method = two(Formula<1>) | three(Formula<2>) | four(Formula<3>) | search(Plan) | whole_range
@@ -63,6 +65,8 @@ fn Method.new(sensors: [Sensor], range: Range) -> Method {
   proved require is_valid_setup(sensors, range)
 
   claim result.is_for(sensors, range)
+  claim never panics
+  claim terminates
 
   if sensors.size == 2 and Formula<1>.new(sensors, range) is some(formula) { return :two(formula) }
   if sensors.size == 3 and Formula<2>.new(sensors, range) is some(formula) {
@@ -76,6 +80,9 @@ fn Method.new(sensors: [Sensor], range: Range) -> Method {
 // Studies the sensors once, for true values that lie in the range.
 pub fn Unfolder.new(sensors: [Sensor], range: Range) -> Unfolder fails SetupError {
   claim succeeds == is_valid_setup(sensors, range)
+  claim if succeeds { result.sensors == sensors and result.range == range }
+  claim never panics
+  claim terminates
 
   check_setup(sensors, range)
   Unfolder { sensors, range, method: Method.new(sensors, range) }
@@ -86,16 +93,10 @@ pub fn Unfolder.new(sensors: [Sensor], range: Range) -> Unfolder fails SetupErro
 pub fn Unfolder.resolve(self, readings: [Int]) -> Answer {
   require readings.size == @sensors.size
 
+  claim @observation(readings).has_answer(result)
   claim never allocates
-
-  // A range is a whole run of values that fit. The tests also check that no other values do.
-  tested claim if result is :within(found) {
-    found.low <= found.high
-      and @fits(readings, found.low)
-      and not @fits(readings, found.low - 1)
-      and @fits(readings, found.high)
-      and not @fits(readings, found.high + 1)
-  }
+  claim never panics except ["deep recursion"]
+  claim terminates
 
   match @method {
     :two(formula) => formula.resolve(readings)
@@ -144,11 +145,8 @@ fn Unfolder.resolve_part<T: Owned>(
   }
 }
 
-// Whether a value is in range, and within tolerance of each reading.
-spec fn Unfolder.fits(self, readings: [Int], value: Int) -> Bool {
-  @range.low <= value <= @range.high and every i, sensor in @sensors {
-    (readings[i] - value + sensor.tolerance).floor_mod(sensor.period) <= 2 * sensor.tolerance
-  }
+pub spec fn Unfolder.observation(self, readings: [Int]) -> Observation {
+  Observation { sensors: @sensors, range: @range, readings }
 }
 
 // Whether any readings at all would be ambiguous. This is a search, so ask it once.

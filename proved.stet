@@ -1,0 +1,127 @@
+// The rules in NOTES.md, as laws about the package's public calls.
+
+import ./proofs/multiples
+import ./rules
+import ./unfold { Sensor, Unfolder }
+
+// The reading is the true value, plus an error that's within tolerance, plus whole periods.
+spec fn is_honest(sensor: Sensor, reading: Int, truth: Int, error: Int) -> Bool {
+  -sensor.tolerance <= error <= sensor.tolerance
+    and sensor.period > 0
+    and (reading - truth - error) % sensor.period == 0
+}
+
+// This ties `rules.allows`, which all the other claims rest on, to the spec's own words.
+pub proof fn allowed_means_honest(sensor: Sensor, reading: Int, truth: Int) {
+  require rules.is_valid(sensor)
+
+  claim rules.allows(sensor, reading, truth)
+    == any error: Int { is_honest(sensor, reading, truth, error) }
+
+  distance = reading + sensor.tolerance - truth
+  least = distance.floor_mod(sensor.period) - sensor.tolerance
+  multiples.is_multiple(reading - truth - least, distance.floor_div(sensor.period), sensor.period)
+  prove if rules.allows(sensor, reading, truth) { is_honest(sensor, reading, truth, least) }
+  prove every error: Int {
+    if is_honest(sensor, reading, truth, error) { rules.allows(sensor, reading, truth) }
+  } by {
+    honest_is_allowed(sensor, reading, truth, error)
+  }
+}
+
+proof fn honest_is_allowed(sensor: Sensor, reading: Int, truth: Int, error: Int) {
+  require is_honest(sensor, reading, truth, error)
+
+  claim rules.allows(sensor, reading, truth)
+
+  multiples.same_remainder(
+    reading + sensor.tolerance - truth,
+    error + sensor.tolerance,
+    sensor.period,
+  )
+}
+
+// Rule 1. If the true value is in range and the errors are within tolerance, it's never ruled out.
+pub proof fn truth_is_kept(unfolder: Unfolder, readings: [Int], truth: Int, errors: [Int]) {
+  require readings.size == unfolder.sensors.size, errors.size == readings.size
+  require unfolder.range.low <= truth <= unfolder.range.high
+  require every i, sensor in unfolder.sensors { is_honest(sensor, readings[i], truth, errors[i]) }
+
+  claim unfolder.resolve(readings) is not :conflict
+  claim if unfolder.resolve(readings) is :within(found) { found.low <= truth <= found.high }
+
+  prove every i in 0..readings.size { rules.allows(unfolder.sensors[i], readings[i], truth) } by {
+    honest_is_allowed(unfolder.sensors[i], readings[i], truth, errors[i])
+  }
+
+  prove unfolder.observation(readings).fits(truth)
+}
+
+// Rule 2. Readings that fit separate answers are called ambiguous.
+pub proof fn separate_answers_are_ambiguous(
+  unfolder: Unfolder,
+  readings: [Int],
+  low: Int,
+  gap: Int,
+  high: Int,
+) {
+  spec seen = unfolder.observation(readings)
+
+  require readings.size == unfolder.sensors.size
+  require low < gap < high, seen.fits(low), not seen.fits(gap), seen.fits(high)
+
+  claim unfolder.resolve(readings) is :ambiguous
+}
+
+// Rule 3. One answer always gets a range, and every value in a range fits.
+pub proof fn one_answer_gets_a_range(unfolder: Unfolder, readings: [Int], value: Int) {
+  spec seen = unfolder.observation(readings)
+
+  require readings.size == unfolder.sensors.size
+
+  claim if seen.fits(value) and not seen.is_ambiguous() { unfolder.resolve(readings) is :within(_) }
+  claim if unfolder.resolve(readings) is :within(found) and found.low <= value <= found.high {
+    seen.fits(value)
+  }
+}
+
+// Each sensor, with its reading.
+spec fn pairs(sensors: [Sensor], readings: [Int]) -> [(Sensor, Int)] {
+  require readings.size == sensors.size
+
+  claim result.size == sensors.size
+    and every i in 0..sensors.size { result[i] == (sensors[i], readings[i]) }
+
+  range_list(0, sensors.size).map(i => (sensors[i], readings[i]))
+}
+
+// Rule 4. Listing the sensors and their readings in another order never changes the answer.
+pub proof fn order_is_ignored(one: Unfolder, readings: [Int], other: Unfolder, reordered: [Int]) {
+  require readings.size == one.sensors.size, reordered.size == other.sensors.size
+  require one.range == other.range
+  require is_permutation(pairs(one.sensors, readings), pairs(other.sensors, reordered))
+
+  claim one.resolve(readings) == other.resolve(reordered)
+
+  prove every value: Int {
+    one.observation(readings).fits(value) == other.observation(reordered).fits(value)
+  } by {
+    fits_by_pairs(one.observation(readings), value)
+    fits_by_pairs(other.observation(reordered), value)
+  }
+
+  rules.answer_is_unique(
+    one.observation(readings),
+    one.resolve(readings),
+    other.observation(reordered),
+    other.resolve(reordered),
+  )
+}
+
+proof fn fits_by_pairs(seen: rules.Observation, value: Int) {
+  require seen.readings.size == seen.sensors.size
+
+  claim seen.fits(value)
+    == (seen.range.low <= value <= seen.range.high
+      and every pair in pairs(seen.sensors, seen.readings) { rules.allows(pair.0, pair.1, value) })
+}
