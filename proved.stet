@@ -2,6 +2,7 @@
 
 import ./proofs/multiples
 import ./rules
+import ./search
 import ./unfold { Sensor, Unfolder }
 
 // The reading is the true value, plus an error that's within tolerance, plus whole periods.
@@ -124,4 +125,17 @@ proof fn fits_by_pairs(seen: rules.Observation, value: Int) {
   claim seen.fits(value)
     == (seen.range.low <= value <= seen.range.high
       and every pair in pairs(seen.sensors, seen.readings) { rules.allows(pair.0, pair.1, value) })
+}
+
+// Rule 5. No readings are ambiguous if each sensor's tolerance is at or below the noise limit.
+pub proof fn noise_limit_is_safe(unfolder: Unfolder, periods: [Int], readings: [Int], limit: Int) {
+  require readings.size == unfolder.sensors.size, periods.size == readings.size
+  require unfold.noise_limit(periods, unfolder.range) returns found and found == limit
+  require every i, sensor in unfolder.sensors {
+    sensor.period == periods[i] and sensor.tolerance <= limit
+  }
+
+  claim unfolder.resolve(readings) is not :ambiguous
+
+  search.more_noise_stays_ambiguous(unfolder.observation(readings), rules.all_with(periods, limit))
 }

@@ -48,6 +48,18 @@ pub spec fn Observation.has_answer(self, answer: Answer) -> Bool {
   }
 }
 
+pub spec fn can_be_ambiguous(sensors: [Sensor], range: Range) -> Bool {
+  any readings: List<Int> { Observation { sensors, range, readings }.is_ambiguous() }
+}
+
+// A sensor for each period, all with the same tolerance.
+pub spec fn all_with(periods: [Int], tolerance: Int) -> [Sensor] {
+  claim result.size == periods.size
+  claim every i in 0..periods.size { result[i] == Sensor { period: periods[i], tolerance } }
+
+  periods.map(period => Sensor { period, tolerance })
+}
+
 pub proof fn gap_is_ambiguous(seen: Observation, low: Int, gap: Int, high: Int) {
   require low < gap < high, seen.fits(low), not seen.fits(gap), seen.fits(high)
 

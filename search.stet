@@ -12,7 +12,7 @@
 // - After the joins, each repeat that's in range has a known place, and a check just compares it
 //   with the sensor's windows there.
 
-part proofs/plans, proofs/search, proofs/direct
+part proofs/plans, proofs/search, proofs/direct, proofs/twins
 
 import ./modular { Divisor, Multiplier, Natural, Positive }
 import ./proofs/multiples
@@ -561,11 +561,27 @@ fn moved_up(window: Range, distance: Int) -> Range {
 pub fn can_be_ambiguous(sensors: [Sensor], range: Range) -> Bool {
   proved require rules.is_valid_setup(sensors, range)
 
+  claim result == rules.can_be_ambiguous(sensors, range)
+  claim never panics except ["deep recursion"]
+  claim terminates
+
+  proof twins_are_ambiguity(sensors, range)
   useful = sensors.filter(has_gaps)
   nearest = useful.map(sensor => sensor.period - 2 * sensor.tolerance).min() else return false
+  prove is_nearest(sensors, nearest)
   if nearest > range.high - range.low { return false }
 
   doubled = useful.map(sensor => Sensor { ..sensor, tolerance: 2 * sensor.tolerance })
-  plan = prepare(doubled, Range { low: range.low + nearest, high: range.high }) else return true
-  plan.resolve(List.filled(doubled.size, range.low)) is not :conflict
+  farther = Range { low: range.low + nearest, high: range.high }
+  readings = List.filled(doubled.size, range.low)
+  spec seen = Observation { sensors: doubled, range: farther, readings }
+  proof twins_fit(sensors, range, nearest, seen)
+  plan = prepare(doubled, farther) else {
+    prove seen.fits(farther.low)
+    return true
+  }
+
+  answer = plan.resolve(readings)
+  prove if answer is :within(found) { seen.fits(found.low) }
+  answer is not :conflict
 }

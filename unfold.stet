@@ -150,11 +150,34 @@ pub spec fn Unfolder.observation(self, readings: [Int]) -> Observation {
 }
 
 // Whether any readings at all would be ambiguous. This is a search, so ask it once.
-pub fn Unfolder.can_be_ambiguous(self) -> Bool { search.can_be_ambiguous(@sensors, @range) }
+pub fn Unfolder.can_be_ambiguous(self) -> Bool {
+  claim result == rules.can_be_ambiguous(@sensors, @range)
+  claim never panics except ["deep recursion"]
+  claim terminates
+
+  search.can_be_ambiguous(@sensors, @range)
+}
 
 // Returns the largest tolerance, the same for every sensor, up to which no readings are ambiguous.
 // Returns none if even exact readings can be, because the range is longer than the common period.
 pub fn noise_limit(periods: [Int], range: Range) -> Int? fails SetupError {
+  claim succeeds == is_valid_setup(rules.all_with(periods, 0), range)
+  claim if succeeds and result is some(limit) {
+    limit >= 0
+      and (every period in periods { 2 * limit + 1 < period })
+      and not rules.can_be_ambiguous(rules.all_with(periods, limit), range)
+  }
+
+  // It's the largest, since the next tolerance can be ambiguous, or leaves a sensor with no gaps.
+  claim if succeeds {
+    next = (result else -1) + 1
+    rules.can_be_ambiguous(rules.all_with(periods, next), range)
+      or any period in periods { 2 * next + 1 >= period }
+  }
+
+  claim never panics except ["deep recursion"]
+  claim terminates
+
   check_setup(with_tolerance(periods, 0), range)
 
   prove every period in periods { 2 <= period <= max_magnitude }
@@ -171,10 +194,7 @@ pub fn noise_limit(periods: [Int], range: Range) -> Int? fails SetupError {
 
 // Returns a sensor for each period.
 pub fn with_tolerance(periods: [Int], tolerance: Int) -> List<Sensor> {
-  claim result.size == periods.size
-  claim every i, sensor in result {
-    sensor.period == periods[i] and sensor.tolerance == tolerance
-  }
+  claim result == rules.all_with(periods, tolerance)
 
   periods.map(period => Sensor { period, tolerance })
 }

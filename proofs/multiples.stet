@@ -175,3 +175,11 @@ pub proof fn remainder_is_coprime(number: Int, undo: Int, modulus: Int) {
 
   coprime(number % modulus, undo, modulus, number / modulus * undo - (number * undo - 1) / modulus)
 }
+
+pub proof fn mirror(number: Int, divisor: Int, width: Int) {
+  require divisor > 0, width >= 0
+
+  claim ((width - number).floor_mod(divisor) <= width) == (number.floor_mod(divisor) <= width)
+
+  if width < divisor { from_either_end(width, 0, number, divisor, width) }
+}

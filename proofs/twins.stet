@@ -1,0 +1,281 @@
+// Why one search can tell whether any readings at all are ambiguous.
+
+part of search
+
+// Two values this far apart can both fit one reading of the sensor.
+spec fn looks_alike(sensor: Sensor, distance: Int) -> Bool {
+  sensor.period > 0
+    and (distance + 2 * sensor.tolerance).floor_mod(sensor.period) <= 4 * sensor.tolerance
+}
+
+// Two values this far apart can be in different windows of the sensor.
+spec fn can_separate(sensor: Sensor, distance: Int) -> Bool {
+  has_gaps(sensor) and distance >= sensor.period - 2 * sensor.tolerance
+}
+
+// Twins are two values in the range that fit the same readings, with a gap between them.
+spec fn are_twins(sensors: [Sensor], range: Range, distance: Int) -> Bool {
+  0 < distance <= range.high - range.low
+    and (any sensor in sensors { can_separate(sensor, distance) })
+    and every sensor in sensors { looks_alike(sensor, distance) }
+}
+
+spec fn has_twins(sensors: [Sensor], range: Range) -> Bool {
+  any distance: Int { are_twins(sensors, range, distance) }
+}
+
+proof fn twins_are_ambiguity(sensors: [Sensor], range: Range) {
+  require rules.is_valid_setup(sensors, range), sensors.size <= 1 << 48
+
+  claim rules.can_be_ambiguous(sensors, range) == has_twins(sensors, range)
+
+  prove every readings: List<Int> {
+    if Observation { sensors, range, readings }.is_ambiguous() { has_twins(sensors, range) }
+  } by {
+    ambiguity_has_twins(Observation { sensors, range, readings })
+  }
+
+  prove every distance: Int {
+    if are_twins(sensors, range, distance) { rules.can_be_ambiguous(sensors, range) }
+  } by {
+    twins_are_ambiguous(sensors, range, distance)
+  }
+}
+
+proof fn ambiguity_has_twins(seen: Observation) {
+  require rules.is_valid_setup(seen.sensors, seen.range), seen.is_ambiguous()
+
+  claim has_twins(seen.sensors, seen.range)
+
+  prove every low: Int {
+    every high: Int {
+      every gap in low..high {
+        if seen.fits(low) and seen.fits(high) and not seen.fits(gap) {
+          has_twins(seen.sensors, seen.range)
+        }
+      }
+    }
+  } by {
+    gap_makes_twins(seen, low, gap, high)
+  }
+}
+
+proof fn gap_makes_twins(seen: Observation, low: Int, gap: Int, high: Int) {
+  require rules.is_valid_setup(seen.sensors, seen.range)
+  require low <= gap < high, seen.fits(low), not seen.fits(gap), seen.fits(high)
+
+  claim are_twins(seen.sensors, seen.range, high - low)
+
+  prove every i in 0..seen.sensors.size {
+    looks_alike(seen.sensors[i], high - low)
+      and (rules.allows(seen.sensors[i], seen.readings[i], gap)
+        or can_separate(seen.sensors[i], high - low))
+  } by {
+    both_allowed(seen.sensors[i], seen.readings[i], low, gap, high)
+  }
+}
+
+proof fn both_allowed(sensor: Sensor, reading: Int, low: Int, gap: Int, high: Int) {
+  require rules.is_valid(sensor), low <= gap < high
+  require rules.allows(sensor, reading, low), rules.allows(sensor, reading, high)
+
+  claim looks_alike(sensor, high - low)
+  claim rules.allows(sensor, reading, gap) or can_separate(sensor, high - low)
+
+  Sensor { period, tolerance } = sensor
+  end = reading + tolerance
+  periods = (end - low).floor_div(period) - (end - high).floor_div(period)
+  rest = (end - low).floor_mod(period) - (end - high).floor_mod(period) + 2 * tolerance
+  prove high - low + 2 * tolerance == periods * period + rest
+  if rest < period {
+    multiples.divide(high - low + 2 * tolerance, period, periods, rest)
+  }
+
+  if gap - low <= (end - low).floor_mod(period) {
+    multiples.divide(
+      end - gap,
+      period,
+      (end - low).floor_div(period),
+      (end - low).floor_mod(period) - (gap - low),
+    )
+  } else {
+    prove periods >= 1
+    multiples.product_grows(1, periods, period)
+  }
+}
+
+// The reading that's halfway between twins, as the sensor sees them.
+spec fn halfway(sensor: Sensor, low: Int, distance: Int) -> Int {
+  if not (rules.is_valid(sensor) and has_gaps(sensor)) { return 0 }
+  low + (distance + 2 * sensor.tolerance).floor_mod(sensor.period) / 2 - sensor.tolerance
+}
+
+proof fn halfway_allows_both(sensor: Sensor, low: Int, distance: Int) {
+  require rules.is_valid(sensor), looks_alike(sensor, distance)
+
+  spec reading = halfway(sensor, low, distance)
+  spec gap = reading + sensor.tolerance + 1
+  claim rules.allows(sensor, reading, low) and rules.allows(sensor, reading, low + distance)
+  claim if can_separate(sensor, distance) {
+    low < gap < low + distance and not rules.allows(sensor, reading, gap)
+  }
+
+  Sensor { period, tolerance } = sensor
+  if has_gaps(sensor) {
+    rest = (distance + 2 * tolerance).floor_mod(period)
+    periods = (distance + 2 * tolerance).floor_div(period)
+    multiples.divide(rest / 2, period, 0, rest / 2)
+    multiples.divide(rest / 2 - distance, period, -periods, rest / 2 - rest + 2 * tolerance)
+    multiples.divide(-1, period, -1, period - 1)
+    if can_separate(sensor, distance) { multiples.product_grows(1, periods, period) }
+  }
+}
+
+proof fn twins_are_ambiguous(sensors: [Sensor], range: Range, distance: Int) {
+  require rules.is_valid_setup(sensors, range),
+    sensors.size <= 1 << 48,
+    are_twins(sensors, range, distance)
+
+  claim rules.can_be_ambiguous(sensors, range)
+
+  readings = sensors.map(sensor => halfway(sensor, range.low, distance))
+  seen = Observation { sensors, range, readings }
+  prove every i in 0..sensors.size {
+    rules.allows(sensors[i], readings[i], range.low)
+      and rules.allows(sensors[i], readings[i], range.low + distance)
+  } by {
+    halfway_allows_both(sensors[i], range.low, distance)
+  }
+
+  if sensors.find_where(sensor => can_separate(sensor, distance)) is some(i) {
+    halfway_allows_both(sensors[i], range.low, distance)
+    rules.gap_is_ambiguous(
+      seen,
+      range.low,
+      readings[i] + sensors[i].tolerance + 1,
+      range.low + distance,
+    )
+  }
+
+  prove every reading in readings { -(1 << 62) <= reading <= 1 << 62 }
+  prove seen.is_ambiguous()
+}
+
+// Searching for twins.
+
+spec fn is_nearest(sensors: [Sensor], nearest: Int) -> Bool {
+  nearest > 0
+    and (any sensor in sensors { can_separate(sensor, nearest) })
+    and every sensor in sensors { not can_separate(sensor, nearest - 1) }
+}
+
+// The sensors that have gaps each read the bottom of the range, with twice their tolerance.
+spec fn is_doubled(sensors: [Sensor], range: Range, nearest: Int, seen: Observation) -> Bool {
+  useful = sensors.filter(sensor => has_gaps(sensor))
+  seen.range.low == range.low + nearest
+    and seen.range.high == range.high
+    and seen.sensors.size == useful.size
+    and seen.readings.size == useful.size
+    and every i in 0..useful.size {
+      seen.sensors[i].period == useful[i].period
+        and seen.sensors[i].tolerance == 2 * useful[i].tolerance
+        and seen.readings[i] == range.low
+    }
+}
+
+proof fn twins_fit(sensors: [Sensor], range: Range, nearest: Int, seen: Observation) {
+  require rules.is_valid_setup(sensors, range),
+    is_nearest(sensors, nearest),
+    is_doubled(sensors, range, nearest, seen)
+
+  claim has_twins(sensors, range) == any value: Int { seen.fits(value) }
+
+  prove every value: Int {
+    if seen.fits(value) { are_twins(sensors, range, value - range.low) }
+  } by {
+    twin_fits(sensors, range, nearest, seen, value - range.low)
+  }
+
+  prove every distance: Int {
+    if are_twins(sensors, range, distance) { seen.fits(range.low + distance) }
+  } by {
+    twin_fits(sensors, range, nearest, seen, distance)
+  }
+}
+
+proof fn twin_fits(
+  sensors: [Sensor],
+  range: Range,
+  nearest: Int,
+  seen: Observation,
+  distance: Int,
+) {
+  require rules.is_valid_setup(sensors, range),
+    is_nearest(sensors, nearest),
+    is_doubled(sensors, range, nearest, seen)
+
+  claim are_twins(sensors, range, distance) == seen.fits(range.low + distance)
+
+  useful = sensors.filter(sensor => has_gaps(sensor))
+  prove every i in 0..useful.size {
+    rules.allows(seen.sensors[i], seen.readings[i], range.low + distance)
+      == looks_alike(useful[i], distance)
+  } by {
+    multiples.mirror(distance + 2 * useful[i].tolerance, useful[i].period, 4 * useful[i].tolerance)
+  }
+
+  prove every sensor in sensors { has_gaps(sensor) or looks_alike(sensor, distance) }
+  prove (every sensor in sensors { looks_alike(sensor, distance) })
+    == every sensor in useful { looks_alike(sensor, distance) }
+  prove (any sensor in sensors { can_separate(sensor, distance) }) == (distance >= nearest)
+}
+
+// More noise never removes an ambiguity, while each sensor still has gaps.
+pub proof fn more_noise_stays_ambiguous(seen: Observation, noisier: [Sensor]) {
+  require rules.is_valid_setup(seen.sensors, seen.range),
+    noisier.size == seen.sensors.size,
+    noisier.size <= 1 << 48
+  require every i, sensor in seen.sensors {
+    noisier[i].period == sensor.period
+      and noisier[i].tolerance >= sensor.tolerance
+      and has_gaps(noisier[i])
+  }
+
+  claim if seen.is_ambiguous() { rules.can_be_ambiguous(noisier, seen.range) }
+
+  prove rules.is_valid_setup(noisier, seen.range)
+
+  if seen.is_ambiguous() { ambiguity_has_twins(seen) }
+  prove every distance: Int {
+    if are_twins(seen.sensors, seen.range, distance) { rules.can_be_ambiguous(noisier, seen.range) }
+  } by {
+    prove every i in 0..noisier.size { looks_alike(noisier[i], distance) } by {
+      stays_alike(seen.sensors[i], noisier[i], distance)
+    }
+
+    if seen.sensors.find_where(sensor => can_separate(sensor, distance)) is some(i) {
+      prove can_separate(noisier[i], distance)
+    }
+
+    twins_are_ambiguous(noisier, seen.range, distance)
+  }
+}
+
+proof fn stays_alike(sensor: Sensor, noisier: Sensor, distance: Int) {
+  require looks_alike(sensor, distance),
+    noisier.period == sensor.period,
+    noisier.tolerance >= sensor.tolerance
+
+  claim looks_alike(noisier, distance)
+
+  spread = distance + 2 * sensor.tolerance
+  rest = spread.floor_mod(sensor.period) + 2 * (noisier.tolerance - sensor.tolerance)
+  if rest < sensor.period {
+    multiples.divide(
+      distance + 2 * noisier.tolerance,
+      sensor.period,
+      spread.floor_div(sensor.period),
+      rest,
+    )
+  }
+}
