@@ -3,7 +3,13 @@
 // The steps are those of phases.stet, but a phase here is in units of 2^-16 of a turn. Adding to a
 // value saturates, which is exact because the largest i16 is always above the range.
 
+part proofs/lanes
+
 import ./phases { Dial, Formula, Repeats }
+import ./proofs/multiples
+import ./proofs/scan
+import ./proofs/turns
+import ./rules { Observation }
 import ./unfold { Answer, Range }
 
 // A block fills two of the widest vectors, so that one is worked on while the other waits.
@@ -36,6 +42,7 @@ type ShortFormula<n> {
   last_window: u16,
   stride: i16,
   repeats: Repeats,
+  long: ProofOnly<Formula<n>>,  // What it was made from.
 } where last_window * Int(base.period) <= i16.max_value()
 
 // Returns false, and does nothing, if there's less than a block or the formula needs more bits.
@@ -45,6 +52,17 @@ pub fn try_resolve_all<n, T: Owned>(
   edit results: [T],
   convert: pure fn(Answer) -> T,
 ) -> Bool {
+  proved require formula.is_sound() and readings.size == results.size * (n + 1)
+
+  claim if result {
+    every k in 0..results.size {
+      rules.is_converted(results[k], formula.set_at(readings, k), convert)
+    }
+  }
+
+  claim never panics
+  claim terminates
+
   if results.size < block_size { return false }
   short = ShortFormula.new(formula) else return false
   short.resolve_all(readings, edit results, convert)
@@ -53,6 +71,12 @@ pub fn try_resolve_all<n, T: Owned>(
 
 // Returns none if the formula needs more than 16 bits.
 fn ShortFormula.new<n>(formula: Formula<n>) -> ShortFormula<n>? {
+  proved require formula.is_sound()
+
+  claim if result is some(short) { short.is_sound() and short.long == formula }
+  claim never panics
+
+  proof unfold formula.is_sound()
   base = try ShortDial.new(formula.base)
   lowest_start = try i16.of(formula.low - base.width)
   reach = try i16.of(formula.high - lowest_start)
@@ -60,6 +84,11 @@ fn ShortFormula.new<n>(formula: Formula<n>) -> ShortFormula<n>? {
 
   var terms = [ShortTerm { dial: base, sectors: 1, lead: 0, weight: 0 }; n], weight_error = 0
   for i, term in formula.terms {
+    invariant every j in 0..i { terms[j].is_from(formula.terms[j]) }
+    invariant weight_error * formula.cycle == formula.slack(i)
+      and 0 <= weight_error <= i * max_period
+
+    prove formula.has_sound_term(i)
     terms[i] = ShortTerm {
       dial: try ShortDial.new(term.dial),
       sectors: u16(term.sectors),
@@ -73,22 +102,33 @@ fn ShortFormula.new<n>(formula: Formula<n>) -> ShortFormula<n>? {
   // Each weight was rounded up, and together they mustn't turn the cycle by a whole window.
   if weight_error * formula.cycle >= 1 << 16 { return none }
 
-  ShortFormula {
+  proof stride_is_short(formula)
+  short = ShortFormula {
     low: i16(formula.low),
     high: i16(formula.high),
     lowest_start,
     base,
     terms,
-    cycle: u16(formula.cycle),
+    cycle: try u16.of(formula.cycle),
     last_window: u16(reach) / base.period,
     stride: if formula.repeats > 1 { i16(formula.cycle * base.period) } else { 0 },
     repeats: formula.repeats,
+    long: proof_only(formula),
   }
+
+  prove short.is_sound() by { unfold short.is_sound() }
+  short
 }
 
 fn ShortDial.new(dial: Dial) -> ShortDial? {
+  proved require dial.is_round()
+
+  claim if result is some(short) { short.is_from(dial) }
+  claim never panics
+
   if dial.period > max_period { return none }
 
+  prove dial.rate <= 1 << 63
   rate = (dial.rate + (1 << 31)) >> 32
   ShortDial {
     index: dial.index,
@@ -101,19 +141,38 @@ fn ShortDial.new(dial: Dial) -> ShortDial? {
 }
 
 // The nearest 16-bit phase.
-fn rounded(phase: u64) -> u16 { u16((phase +% (1 << 47)) >> 48) }
+fn rounded(phase: u64) -> u16 {
+  claim result == nearest(phase)
+
+  u16((phase +% (1 << 47)) >> 48)
+}
 
 // Which of `count` equal parts of a turn the phase is in.
-inline fn part_of(phase: u16, count: u16) -> u16 { u16((u32(phase) * u32(count)) >> 16) }
+inline fn part_of(phase: u16, count: u16) -> u16 {
+  claim result == turns.part_of(phase, count, short_turn)
+
+  u16((u32(phase) * u32(count)) >> 16)
+}
 
 inline fn ShortDial.phase(self, value: i16) -> u16 {
+  claim result == @phase_at(value)
+
   u16.wrap(value) *% @whole +% u16.wrap((i32(value) * i32(@fraction)) >> 16)
 }
 
-inline fn ShortDial.units(self, phase: u16) -> Units { i16(part_of(phase, @period)) }
+inline fn ShortDial.units(self, phase: u16) -> Units {
+  claim result == turns.part_of(phase, @period, short_turn)
+
+  i16(part_of(phase, @period))
+}
 
 // The phases of this sensor's readings in a block.
 inline fn ShortDial.phases<n>(self, block: [i16]) -> Row<u16> {
+  proved require @index <= n and block.size == block_size * (n + 1)
+
+  claim @has_phases(result, block, n + 1)
+  claim never panics
+
   column = block[@index..=@index + (block_size - 1) * (n + 1)]
   var readings = [i16(0); block_size], phases = [u16(0); block_size]
   for k in 0..block_size { readings[k] = column[k * (n + 1)] }
@@ -128,9 +187,21 @@ simd fn ShortFormula.resolve_all<n, T: Owned>(
   convert: pure fn(Answer) -> T,
 ) {
   require readings.size == results.size * (n + 1), results.size >= block_size
+  proved require @is_sound()
+
+  claim every k in 0..results.size {
+    rules.is_converted(results[k], @long.set_at(readings, k), convert)
+  }
+
+  claim never panics
+  claim terminates
 
   formula = copy self  // A local can stay in registers while the results are written.
   for next in 0..results.size by block_size {
+    invariant every k in 0..min(next, results.size) {
+      rules.is_converted(results[k], @long.set_at(readings, k), convert)
+    }
+
     // A last block that would be short overlaps the one before it.
     at = min(next, results.size - block_size)
     for line in 0..block_size * (n + 1) / readings_in_a_line {
@@ -139,6 +210,16 @@ simd fn ShortFormula.resolve_all<n, T: Owned>(
 
     block = readings[at * (n + 1)..(at + block_size) * (n + 1)]
     formula.resolve_block(block, edit results[at..at + block_size], convert)
+    proof block_has_same_sets(self, readings, at)
+    prove every k in at..at + block_size {
+      rules.is_converted(results[k], @long.set_at(readings, k), convert)
+    } by {
+      prove rules.is_converted(
+        results[at..at + block_size][k - at],
+        @long.set_at(block, k - at),
+        convert,
+      )
+    }
   }
 }
 
@@ -148,51 +229,157 @@ inline fn ShortFormula.resolve_block<n, T: Owned>(
   edit results: [T],
   convert: pure fn(Answer) -> T,
 ) {
-  var others = [[u16(0); block_size]; n]
-  for i in 0..n { others[i] = @terms[i].dial.phases<n>(block) }
+  proved require @is_sound() and block.size == block_size * (n + 1) and results.size == block_size
 
-  var starts = @starts(@base.phases<n>(block), others)
-  var (lows, highs) = @overlaps(others, starts)
+  claim every k in 0..block_size {
+    rules.is_converted(results[k], @long.set_at(block, k), convert)
+  }
+
+  claim never panics
+
+  (counts, lows, highs) = @count_overlaps(block)
+  for k in 0..block_size {
+    invariant every j in 0..k {
+      rules.is_converted(results[j], @long.set_at(block, j), convert)
+    }
+
+    results[k] = convert(phases.answer(counts[k], Range { low: lows[k], high: highs[k] }))
+  }
+}
+
+// For each set, returns how many windows have values that fit, and the ends of those in one of
+// them.
+inline fn ShortFormula.count_overlaps<n>(self, block: [i16]) -> (Row<u16>, Row<i16>, Row<i16>) {
+  proved require @is_sound() and block.size == block_size * (n + 1)
+
+  claim every k in 0..block_size {
+    @long.set_at(block, k).has_answer(answer_at(result.0, result.1, result.2, k))
+  }
+
+  claim never panics
+
+  proof indexes_are_in_set(self)
+  var others = [[u16(0); block_size]; n]
+  for i in 0..n {
+    invariant every j in 0..i { @terms[j].dial.has_phases(others[j], block, n + 1) }
+
+    others[i] = @terms[i].dial.phases<n>(block)
+  }
+
+  var (starts, numbers) = @starts(@base.phases<n>(block), others, proof_only(block))
+  var (lows, highs) = @overlaps(others, starts, proof_only(block))
   var counts = [u16(0); block_size]
   for k in 0..block_size { counts[k] = u16(lows[k] <= highs[k]) }
-  for _ in 1..@repeats {
+  prove every k in 0..block_size {
+    @has_scanned(block, k, numbers[k], 1, starts[k], answer_at(counts, lows, highs, k))
+  } by {
+    lane_begins(self, block, k, numbers[k], starts[k], Range { low: lows[k], high: highs[k] })
+  }
+
+  for done in 1..@repeats {
+    invariant every k in 0..block_size {
+      counts[k] <= done
+        and @has_scanned(block, k, numbers[k], done, starts[k], answer_at(counts, lows, highs, k))
+    }
+
+    spec before = (starts, counts, lows, highs)
     for k in 0..block_size { starts[k] = starts[k].saturating_add(@stride) }
-    (next_lows, next_highs) = @overlaps(others, starts)
+    (next_lows, next_highs) = @overlaps(others, starts, proof_only(block))
     for k in 0..block_size {
+      invariant every j in 0..k {
+        counts[j] <= done + 1
+          and answer_at(counts, lows, highs, j)
+            == scan.with_part(answer_at(before.1, before.2, before.3, j), Range {
+              low: next_lows[j],
+              high: next_highs[j],
+            })
+      }
+
+      invariant every j in k..block_size {
+        counts[j] == before.1[j] and lows[j] == before.2[j] and highs[j] == before.3[j]
+      }
+
       fits = next_lows[k] <= next_highs[k]
       counts[k] += u16(fits)
       lows[k] = if fits { next_lows[k] } else { lows[k] }
       highs[k] = if fits { next_highs[k] } else { highs[k] }
     }
+
+    prove every k in 0..block_size {
+      @has_scanned(block, k, numbers[k], done + 1, starts[k], answer_at(counts, lows, highs, k))
+    } by {
+      lane_goes_on(
+        self,
+        block,
+        k,
+        numbers[k],
+        done,
+        before.0[k],
+        answer_at(before.1, before.2, before.3, k),
+        starts[k],
+        Range { low: next_lows[k], high: next_highs[k] },
+      )
+    }
   }
 
-  for k in 0..block_size {
-    results[k] = convert(phases.answer(counts[k], Range { low: lows[k], high: highs[k] }))
+  prove every k in 0..block_size {
+    @long.set_at(block, k).has_answer(answer_at(counts, lows, highs, k))
+  } by {
+    lane_ends(self, block, k, numbers[k], starts[k], answer_at(counts, lows, highs, k))
   }
+
+  (counts, lows, highs)
 }
 
-// Where the first of the base's windows begins that could fit all the readings.
-inline fn ShortFormula.starts<n>(self, base: Row<u16>, others: [Row<u16>; n]) -> Row<i16> {
-  var starts = [i16(0); block_size], turns = [u16(0); block_size]
+// Where the first of the base's windows begins that could fit all the readings, and its number.
+inline fn ShortFormula.starts<n>(
+  self,
+  base: Row<u16>,
+  others: [Row<u16>; n],
+  block: ProofOnly<List<i16>>,
+) -> (Row<i16>, ProofOnly<List<Int>>) {
+  proved require @is_sound() and @base.has_phases(base, block, n + 1) and @has_phases(others, block)
+
+  claim result.1.size == block_size
+    and every k in 0..block_size { @has_start(block, k, result.1[k], result.0[k]) }
+  claim never panics
+
+  var starts = [i16(0); block_size], turned = [u16(0); block_size]
   for k in 0..block_size {
+    invariant every j in 0..k { starts[j] == saturated(@first(block, j)) }
+
+    proof first_is_exact(self, block, k)
     starts[k] = @lowest_start.saturating_add(@base.units(base[k] +% @base.lead))
   }
 
+  prove every k in 0..block_size { @has_turned(block, k, 0, 0) } by {
+    lane_turn_begins(self, block, k)
+  }
+
   for i in 0..n {
+    invariant every k in 0..block_size { @has_turned(block, k, i, turned[k]) }
+
     term = @terms[i]
     for k in 0..block_size {
+      invariant every j in 0..block_size { @has_turned(block, j, i + Int(j < k), turned[j]) }
+
       phase = others[i][k] -% term.dial.phase(starts[k]) +% term.lead
-      turns[k] +%= part_of(phase, term.sectors) *% term.weight
+      proof lane_turn_advances(self, block, k, i, turned[k], phase)
+      turned[k] +%= part_of(phase, term.sectors) *% term.weight
     }
   }
 
   // If the window is past the last one then none fits, and checking the last one finds that too.
   for k in 0..block_size {
-    window = min(part_of(turns[k], @cycle), @last_window)
+    invariant every j in 0..k { @has_start(block, j, @number_of(turned[j]), starts[j]) }
+    invariant every j in k..block_size { starts[j] == saturated(@first(block, j)) }
+
+    window = min(part_of(turned[k], @cycle), @last_window)
+    proof lane_turn_ends(self, block, k, turned[k])
     starts[k] = starts[k].saturating_add(i16(window * @base.period))
   }
 
-  starts
+  (starts, proof_only(range_list(0, block_size).map(k => @number_of(turned[k]))))
 }
 
 // The lowest and highest values that fit in each of these windows. If none do, low is above high.
@@ -200,17 +387,42 @@ inline fn ShortFormula.overlaps<n>(
   self,
   others: [Row<u16>; n],
   starts: Row<i16>,
+  block: ProofOnly<List<i16>>,
 ) -> (Row<i16>, Row<i16>) {
+  proved require @is_sound() and @has_phases(others, block)
+
+  claim every k in 0..block_size {
+    @is_overlap(block, k, starts[k], Range { low: result.0[k], high: result.1[k] })
+  }
+
+  claim never panics
+
+  prove @base.width == @long.base.width by { unfold @is_sound() }
   var lows = [i16(0); block_size], highs = [i16(@base.width); block_size]
   for i in 0..n {
+    invariant every k in 0..block_size { @has_offsets(block, k, starts[k], i, lows[k], highs[k]) }
+
     dial = @terms[i].dial
     for k in 0..block_size {
-      end = dial.units(others[i][k] +% dial.lead -% dial.phase(starts[k]))
+      invariant every j in 0..block_size {
+        @has_offsets(block, j, starts[j], i + Int(j < k), lows[j], highs[j])
+      }
+
+      phase = others[i][k] +% dial.lead -% dial.phase(starts[k])
+      proof offsets_advance(self, block, k, starts[k], i, lows[k], highs[k], phase)
+      end = dial.units(phase)
       (lows[k], highs[k]) = (max(lows[k], end - dial.width), min(highs[k], end))
     }
   }
 
   for k in 0..block_size {
+    invariant every j in 0..k {
+      @is_overlap(block, j, starts[j], Range { low: lows[j], high: highs[j] })
+    }
+
+    invariant every j in k..block_size { @has_offsets(block, j, starts[j], n, lows[j], highs[j]) }
+
+    proof offsets_end(self, block, k, starts[k], lows[k], highs[k])
     lows[k] = max(starts[k].saturating_add(lows[k]), @low)
     highs[k] = min(starts[k].saturating_add(highs[k]), @high)
   }

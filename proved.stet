@@ -3,7 +3,7 @@
 import ./proofs/multiples
 import ./rules
 import ./search
-import ./unfold { Sensor, Unfolder }
+import ./unfold { Answer, Sensor, Unfolder }
 
 // The reading is the true value, plus an error that's within tolerance, plus whole periods.
 spec fn is_honest(sensor: Sensor, reading: Int, truth: Int, error: Int) -> Bool {
@@ -138,4 +138,24 @@ pub proof fn noise_limit_is_safe(unfolder: Unfolder, periods: [Int], readings: [
   claim unfolder.resolve(readings) is not :ambiguous
 
   search.more_noise_stays_ambiguous(unfolder.observation(readings), rules.all_with(periods, limit))
+}
+
+// Rule 6. A set gets the same answer among many as it does alone.
+pub fn same_among_many(unfolder: Unfolder, readings: [i16], count: Size, number: Size) -> Bool {
+  require readings.size == count * unfolder.sensors.size, number < count
+
+  claim result
+  claim never panics except ["deep recursion"]
+
+  var answers = List<Answer>.filled(count, :conflict)
+  unfolder.resolve_all(readings, edit answers, answer => answer)
+
+  size = unfolder.sensors.size
+  proof multiples.product_grows(number + 1, count, size)
+  set = readings.chunk(number, size).map(reading => Int(reading))
+  spec seen = rules.set_at(unfolder.sensors, unfolder.range, readings, number)
+  prove unfolder.observation(set) == seen
+  alone = unfolder.resolve(set)
+  proof rules.answer_is_unique(seen, answers[number], seen, alone)
+  answers[number] == alone
 }

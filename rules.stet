@@ -1,6 +1,7 @@
 // What the right answer is. The package's claims are made in these terms, which call none of its
 // code.
 
+import ./proofs/multiples
 import ./unfold { Answer, Range, Sensor }
 
 pub spec fn is_valid(sensor: Sensor) -> Bool {
@@ -48,6 +49,21 @@ pub spec fn Observation.has_answer(self, answer: Answer) -> Bool {
   }
 }
 
+// The observation of one set, among many whose readings follow one another.
+pub spec fn set_at(sensors: [Sensor], range: Range, readings: [i16], number: Int) -> Observation {
+  claim result.sensors == sensors and result.range == range and result.readings.size == sensors.size
+
+  set = range_list(0, sensors.size).map(i => Int(readings.get(number * sensors.size + i) else 0))
+  Observation { sensors, range, readings: set }
+}
+
+// The result is what `convert` makes of the right answer.
+pub spec fn is_converted<T>(stored: T, seen: Observation, convert: pure fn(Answer) -> T) -> Bool {
+  any answer: Answer {
+    seen.has_answer(answer) and identical(stored, convert(answer))
+  }
+}
+
 pub spec fn can_be_ambiguous(sensors: [Sensor], range: Range) -> Bool {
   any readings: List<Int> { Observation { sensors, range, readings }.is_ambiguous() }
 }
@@ -75,4 +91,25 @@ pub proof fn answer_is_unique(one: Observation, answer: Answer, other: Observati
 
   if answer is :within(found) { prove one.fits(found.low) and one.fits(found.high) }
   if same is :within(found) { prove other.fits(found.low) and other.fits(found.high) }
+}
+
+// Cutting some sets out of a list only changes their numbers.
+pub proof fn part_has_same_sets(
+  sensors: [Sensor],
+  range: Range,
+  readings: [i16],
+  start: Int,
+  count: Int,
+) {
+  require start >= 0, count >= 0, (start + count) * sensors.size <= readings.size
+
+  spec size = sensors.size
+  claim 0 <= start * size <= (start + count) * size
+  claim every k in start..start + count {
+    set_at(sensors, range, readings, k)
+      == set_at(sensors, range, readings[start * size..(start + count) * size], k - start)
+  } by {
+    multiples.product_grows(start, k, size)
+    multiples.product_grows(k + 1, start + count, size)
+  }
 }

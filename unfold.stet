@@ -7,6 +7,7 @@ pub module
 
 import ./lanes
 import ./phases { Formula }
+import ./proofs/multiples
 import ./rules { is_valid_setup }
 import ./search { Plan }
 
@@ -117,8 +118,20 @@ pub fn Unfolder.resolve_all<T: Owned>(
 ) {
   require readings.size == results.size * @sensors.size
 
+  claim every k in 0..results.size {
+    rules.is_converted(results[k], rules.set_at(@sensors, @range, readings, k), convert)
+  }
+
+  claim never panics except ["deep recursion"]
+  claim terminates
+
   size = @sensors.size
   results.parallel_chunks(sets_for_a_core, (start, edit part) => {
+    invariant every k in 0..start {
+      rules.is_converted(results[k], rules.set_at(@sensors, @range, readings, k), convert)
+    }
+
+    proof rules.part_has_same_sets(@sensors, @range, readings, start, part.size)
     @resolve_part(readings[start * size..(start + part.size) * size], edit part, convert)
   })
 }
@@ -129,6 +142,15 @@ fn Unfolder.resolve_part<T: Owned>(
   edit results: [T],
   convert: pure fn(Answer) -> T,
 ) {
+  proved require readings.size == results.size * @sensors.size
+
+  claim every k in 0..results.size {
+    rules.is_converted(results[k], rules.set_at(@sensors, @range, readings, k), convert)
+  }
+
+  claim never panics except ["deep recursion"]
+  claim terminates
+
   is_done = match @method {
     :two(formula) => lanes.try_resolve_all(formula, readings, edit results, convert)
     :three(formula) => lanes.try_resolve_all(formula, readings, edit results, convert)
@@ -139,9 +161,16 @@ fn Unfolder.resolve_part<T: Owned>(
   if is_done { return }
 
   var set = List.filled(@sensors.size, 0)
-  for number, edit result in results {
+  for number in 0..results.size {
+    invariant set.size == @sensors.size
+    invariant every k in 0..number {
+      rules.is_converted(results[k], rules.set_at(@sensors, @range, readings, k), convert)
+    }
+
+    proof multiples.product_grows(number + 1, results.size, set.size)
     for i, reading in readings.chunk(number, set.size) { set[i] = reading }
-    result = convert(@resolve(set))
+    prove @observation(set) == rules.set_at(@sensors, @range, readings, number)
+    results[number] = convert(@resolve(set))
   }
 }
 

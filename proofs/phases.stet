@@ -105,6 +105,10 @@ pub spec fn Formula.observation<n>(self, readings: [Int]) -> Observation {
   Observation { sensors: @sensors, range: Range { low: @low, high: @high }, readings }
 }
 
+pub spec fn Formula.set_at<n>(self, readings: [i16], number: Int) -> Observation {
+  rules.set_at(@sensors, Range { low: @low, high: @high }, readings, number)
+}
+
 // A 64-bit phase is exact enough.
 
 proof fn leads_add_up(dial: Dial, distance: Int, extra: Int) {
