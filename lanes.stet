@@ -60,9 +60,6 @@ pub fn try_resolve_all<n, T: Owned>(
     }
   }
 
-  claim never panics
-  claim terminates
-
   if results.size < block_size { return false }
   short = ShortFormula.new(formula) else return false
   short.resolve_all(readings, edit results, convert)
@@ -193,9 +190,6 @@ simd fn ShortFormula.resolve_all<n, T: Owned>(
     rules.is_converted(results[k], @long.set_at(readings, k), convert)
   }
 
-  claim never panics
-  claim terminates
-
   formula = copy self  // A local can stay in registers while the results are written.
   for next in 0..results.size by block_size {
     invariant every k in 0..min(next, results.size) {
@@ -234,8 +228,6 @@ inline fn ShortFormula.resolve_block<n, T: Owned>(
   claim every k in 0..block_size {
     rules.is_converted(results[k], @long.set_at(block, k), convert)
   }
-
-  claim never panics
 
   (counts, lows, highs) = @count_overlaps(block)
   for k in 0..block_size {

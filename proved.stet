@@ -146,6 +146,7 @@ pub fn same_among_many(unfolder: Unfolder, readings: [i16], count: Size, number:
 
   claim result
   claim never panics except ["deep recursion"]
+  claim terminates
 
   var answers = List<Answer>.filled(count, :conflict)
   unfolder.resolve_all(readings, edit answers, answer => answer)

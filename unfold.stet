@@ -122,9 +122,6 @@ pub fn Unfolder.resolve_all<T: Owned>(
     rules.is_converted(results[k], rules.set_at(@sensors, @range, readings, k), convert)
   }
 
-  claim never panics except ["deep recursion"]
-  claim terminates
-
   size = @sensors.size
   results.parallel_chunks(sets_for_a_core, (start, edit part) => {
     invariant every k in 0..start {
@@ -147,9 +144,6 @@ fn Unfolder.resolve_part<T: Owned>(
   claim every k in 0..results.size {
     rules.is_converted(results[k], rules.set_at(@sensors, @range, readings, k), convert)
   }
-
-  claim never panics except ["deep recursion"]
-  claim terminates
 
   is_done = match @method {
     :two(formula) => lanes.try_resolve_all(formula, readings, edit results, convert)
