@@ -46,7 +46,7 @@ type ShortFormula<n> {
 } where last_window * Int(base.period) <= i16.max_value()
 
 // Returns false, and does nothing, if there's less than a block or the formula needs more bits.
-pub fn try_resolve_all<n, T: Owned>(
+internal fn try_resolve_all<n, T: Owned>(
   formula: Formula<n>,
   readings: [i16],
   edit results: [T],

@@ -88,7 +88,7 @@ fn Ratio.head_start(self, last_window: Windows) -> Int {
 data Choice<n> { base: Size, last_window: Windows, ratios: [Ratio; n], cycle: Cycle, repeats: Int }
 
 // Returns none if the numbers are too large, or the errors are too large for the periods.
-pub fn Formula.new<n>(sensors: [Sensor], range: Range) -> Formula<n>? {
+internal fn Formula.new<n>(sensors: [Sensor], range: Range) -> Formula<n>? {
   require sensors.size == n + 1
   proved require rules.is_valid_setup(sensors, range)
 
@@ -312,7 +312,7 @@ inline fn Dial.units(self, phase: u64) -> Units {
   Int(phase.mul_high(u64(@period)))
 }
 
-pub inline fn Formula.resolve<n>(self, readings: [Int]) -> Answer {
+internal inline fn Formula.resolve<n>(self, readings: [Int]) -> Answer {
   require readings.size == n + 1
   proved require @is_sound()
 

@@ -114,7 +114,7 @@ fn Source.max_overlaps(self, width: Width, spacing: Positive) -> Int {
 pub fn has_gaps(sensor: Sensor) -> Bool { sensor.tolerance < sensor.period / 2 }
 
 // Returns none if no sensor can rule out any value.
-pub fn prepare(sensors: [Sensor], range: Range) -> Plan? {
+internal fn prepare(sensors: [Sensor], range: Range) -> Plan? {
   proved require rules.is_valid_setup(sensors, range)
 
   claim if result is some(plan) { plan.is_for(sensors, range) } else { not sensors.any(has_gaps) }
@@ -281,7 +281,7 @@ inline fn Join.next_end(self, readings: [Int], value: Place) -> (Int, Int) {
   (value + rest, @inverse.times(spacings))
 }
 
-pub inline fn Plan.resolve(self, readings: [Int]) -> Answer {
+internal inline fn Plan.resolve(self, readings: [Int]) -> Answer {
   proved require @is_sound() and readings.size == @sensors.size
 
   claim @observation(readings).has_answer(result)
@@ -558,7 +558,7 @@ fn moved_up(window: Range, distance: Int) -> Range {
 // take whole periods. They can have a gap between them if they're far enough apart to be in
 // different windows of some sensor. Only their distance matters, so put one at the bottom of the
 // range, and search for the other.
-pub fn can_be_ambiguous(sensors: [Sensor], range: Range) -> Bool {
+internal fn can_be_ambiguous(sensors: [Sensor], range: Range) -> Bool {
   proved require rules.is_valid_setup(sensors, range)
 
   claim result == rules.can_be_ambiguous(sensors, range)
