@@ -43,7 +43,10 @@ type ShortFormula<n> {
   stride: i16,
   repeats: Repeats,
   long: ProofOnly<Formula<n>>,  // What it was made from.
-} where last_window * Int(base.period) <= i16.max_value()
+}
+  where last_window * Int(base.period) <= i16.max_value()
+    and base.index <= n
+    and terms.all(term => term.dial.index <= n)
 
 // Returns false, and does nothing, if there's less than a block or the formula needs more bits.
 internal fn try_resolve_all<n, T: Owned>(
@@ -52,7 +55,8 @@ internal fn try_resolve_all<n, T: Owned>(
   edit results: [T],
   convert: pure fn(Answer) -> T,
 ) -> Bool {
-  proved require formula.is_sound() and readings.size == results.size * (n + 1)
+  require readings.size == results.size * (n + 1)
+  proved require formula.is_sound()
 
   claim if result {
     every k in 0..results.size {
@@ -125,7 +129,6 @@ fn ShortDial.new(dial: Dial) -> ShortDial? {
 
   if dial.period > max_period { return none }
 
-  prove dial.rate <= 1 << 63
   rate = (dial.rate + (1 << 31)) >> 32
   ShortDial {
     index: dial.index,

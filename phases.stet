@@ -34,18 +34,24 @@ pub type Repeats = Int where 1 <= it <= max_repeats
 type Period = Int where 2 <= it <= max_period
 type Units = Int where 0 <= it < max_period
 type Windows = Int where 0 <= it <= 2 * max_value
-type Cycle = Int where 1 <= it <= max_stride
+type Cycle = Int where 1 <= it <= max_stride / 2
 type Steps = Int where 0 <= it < max_stride / 2
 type Value = Int where -max_value <= it <= max_value
+type SmallRange = Range where -max_value <= it.low <= it.high <= max_value
+
+// Its windows have gaps between them, and its phases are exact enough.
+fn is_small(sensor: Sensor) -> Bool {
+  2 <= sensor.period <= max_period and 0 <= sensor.tolerance < sensor.period / 2
+}
 
 // A sensor's period, as a circle.
 pub data Dial {
   index: Size,  // The position of its reading.
   period: Period,
-  width: Int where 0 <= it < max_period,  // A window's last value minus its first.
-  rate: u64,                              // The phase of one unit, rounded up.
-  lead: u64,                              // The phase from a reading to the end of its window.
-}
+  width: Units,                   // A window's last value minus its first.
+  rate: u64 where it <= 1 << 63,  // The phase of one unit, rounded up.
+  lead: u64,                      // The phase from a reading to the end of its window.
+} where width < period
 
 // What a sensor other than the base says about the number of the base's window.
 pub data Term {
@@ -53,7 +59,7 @@ pub data Term {
   sectors: u64,  // The b of its ratio.
   lead: u64,     // The dial's, plus its ratio's head start.
   weight: u64,   // How far each sector turns the cycle. This holds the modular inverses.
-}
+} where sectors <= dial.period
 
 // There are n sensors besides the base.
 pub data Formula<n> {
@@ -68,15 +74,19 @@ pub data Formula<n> {
   sensors: ProofOnly<List<Sensor>>,
   ratios: ProofOnly<[Ratio; n]>,
   weights: ProofOnly<[Int; n]>,
-}
+} where low <= high and base.index <= n and terms.all(term => term.dial.index <= n)
 
 // `sectors` base periods come to `turns` of another sensor's, plus the drift. A single sector says
 // nothing about the window, so its drift doesn't matter.
-pub data Ratio { turns: Int = 0, sectors: Int = 1, drift: Int = 0 }
+pub data Ratio {
+  turns: Int where 0 <= it <= max_period + 1 = 0,
+  sectors: Int where 0 <= it <= max_period = 1,
+  drift: Int where -max_period <= it <= max_period = 0,
+}
 
 // What to add to a reading, so that a drift backward doesn't take it into the sector before.
 fn Ratio.head_start(self, last_window: Windows) -> Int {
-  proved require @is_reduced()
+  require @sectors >= 1
 
   claim result == @exact_head_start(last_window)
   claim never panics
@@ -85,39 +95,40 @@ fn Ratio.head_start(self, last_window: Windows) -> Int {
 }
 
 // One choice of the base sensor. Its windows after `last_window` are past the range.
-data Choice<n> { base: Size, last_window: Windows, ratios: [Ratio; n], cycle: Cycle, repeats: Int }
+data Choice<n> {
+  base: Size,
+  last_window: Windows,
+  ratios: [Ratio; n],
+  cycle: Cycle,
+  repeats: Repeats,
+} where base <= n
 
 // Returns none if the numbers are too large, or the errors are too large for the periods.
 internal fn Formula.new<n>(sensors: [Sensor], range: Range) -> Formula<n>? {
   require sensors.size == n + 1
-  proved require rules.is_valid_setup(sensors, range)
 
   claim if result is some(formula) { formula.is_for(sensors, range) }
   claim never panics
   claim terminates
 
-  if range.low < -max_value or range.high > max_value { return none }
-  if sensors.any(sensor => sensor.period > max_period or sensor.tolerance >= sensor.period / 2) {
-    return none
-  }
+  small_range = try SmallRange.of(range)
+  if not sensors.all(is_small) { return none }
 
   var best: Choice<n>? = none
   for base in 0..sensors.size {
-    invariant if best is some(choice) {
-      choice.suits(sensors, range) and choice.repeats <= max_repeats
-    }
+    invariant if best is some(choice) { choice.suits(sensors, range) }
 
-    choice = Choice<n>.new(sensors, base, range) else continue
+    choice = Choice<n>.new(sensors, base, small_range) else continue
     if choice.repeats <= (best?.repeats else max_repeats) { best = choice }
     if choice.repeats == 1 { break }
   }
 
-  Formula.of(try best, sensors, range)
+  Formula.of(try best, sensors, small_range)
 }
 
-fn Formula.of<n>(choice: Choice<n>, sensors: [Sensor], range: Range) -> Formula<n> {
-  proved require is_small_setup(sensors, range) and sensors.size == n + 1
-  proved require choice.suits(sensors, range) and choice.repeats <= max_repeats
+fn Formula.of<n>(choice: Choice<n>, sensors: [Sensor], range: SmallRange) -> Formula<n> {
+  require sensors.size == n + 1, sensors.all(is_small)
+  proved require choice.suits(sensors, range)
 
   claim result.is_for(sensors, range)
   claim never panics
@@ -154,8 +165,9 @@ fn Formula.of<n>(choice: Choice<n>, sensors: [Sensor], range: Range) -> Formula<
   formula
 }
 
-fn Term.new(dial: Dial, ratio: Ratio, last_window: Windows, weight: Int, cycle: Cycle) -> Term {
-  proved require ratio.is_reduced() and 0 <= weight < cycle
+fn Term.new(dial: Dial, ratio: Ratio, last_window: Windows, weight: Steps, cycle: Cycle) -> Term {
+  require 1 <= ratio.sectors <= dial.period
+  proved require weight < cycle
   proved require dial.is_round() and dial.lead == dial.phase_at(dial.width / 2)
 
   claim result.dial == dial and result.is_from(ratio, last_window, weight, cycle)
@@ -170,13 +182,14 @@ fn Term.new(dial: Dial, ratio: Ratio, last_window: Windows, weight: Int, cycle: 
 }
 
 // The position of the i-th sensor that isn't the base.
-fn other_than(base: Size, i: Size) -> Size {
+inline fn other_than(base: Size, i: Size) -> Size {
   if i < base { i } else { i + 1 }
 }
 
-// Returns none if one of this base's windows can overlap two of another sensor's.
-fn Choice.new<n>(sensors: [Sensor], base: Size, range: Range) -> Choice<n>? {
-  proved require is_small_setup(sensors, range) and sensors.size == n + 1 and base <= n
+// Returns none if one of this base's windows can overlap two of another sensor's, or too many
+// repeats would be left to check.
+fn Choice.new<n>(sensors: [Sensor], base: Size, range: SmallRange) -> Choice<n>? {
+  require sensors.size == n + 1, base <= n, sensors.all(is_small)
 
   claim if result is some(choice) { choice.suits(sensors, range) }
   claim never panics
@@ -184,7 +197,7 @@ fn Choice.new<n>(sensors: [Sensor], base: Size, range: Range) -> Choice<n>? {
 
   period = sensors[base].period
   last_window: Windows = (range.high - range.low + 2 * sensors[base].tolerance) / period
-  var ratios = [Ratio {}; n], cycle = 1
+  var ratios = [Ratio {}; n], cycle: Cycle = 1
   for i in 0..n {
     invariant cycle == cycle_of(ratios[..i]) and 1 <= cycle and cycle * period <= max_stride
     invariant every j in i..n { ratios[j] == Ratio {} }
@@ -203,7 +216,7 @@ fn Choice.new<n>(sensors: [Sensor], base: Size, range: Range) -> Choice<n>? {
     if longer_cycle <= max_stride / period { (ratios[i], cycle) = (finest, longer_cycle) }
   }
 
-  Choice { base, last_window, ratios, cycle, repeats: last_window / cycle + 1 }
+  Choice { base, last_window, ratios, cycle, repeats: try Repeats.of(last_window / cycle + 1) }
 }
 
 // Goes through the continued fraction of `base / other`, until a ratio tells all the windows apart.
@@ -226,7 +239,7 @@ fn finest_ratio(base: Period, other: Period, spread: Units, last_window: Windows
     next = Ratio {
       turns: earlier.turns + times * ratio.turns,
       sectors: earlier.sectors + times * ratio.sectors,
-      drift: earlier.drift % ratio.drift,
+      drift: earlier.drift % ratio.drift.abs(),
     }
 
     (earlier, ratio) = (ratio, next)
@@ -242,14 +255,14 @@ fn finest_ratio(base: Period, other: Period, spread: Units, last_window: Windows
 
 // A window's number is the sum of each sensor's sector times its weight, modulo the cycle. This is
 // the Chinese remainder theorem, for moduli that may share a factor.
-fn weights_of<n>(ratios: [Ratio; n]) -> [Int; n] {
+fn weights_of<n>(ratios: [Ratio; n]) -> [Steps; n] {
   proved require cycle_of(ratios) <= max_stride / 2 and every ratio in ratios { ratio.is_reduced() }
 
   claim are_weights(ratios, result, n, cycle_of(ratios))
   claim never panics
   claim terminates
 
-  var weights = [0; n], cycle = 1
+  var weights: [Steps; n] = [0; n], cycle: Cycle = 1
   for i, ratio in ratios {
     invariant cycle == cycle_of(ratios[..i]) and are_weights(ratios, weights, i, cycle)
 
@@ -268,8 +281,7 @@ fn weights_of<n>(ratios: [Ratio; n]) -> [Int; n] {
       invariant every k in 0..j { weights[k] == (before[k] * (1 - share)).floor_mod(cycle) }
       invariant every k in j..n { weights[k] == before[k] }
 
-      weight: Steps = weights[j]
-      weights[j] = (weight * (1 - share)).floor_mod(cycle)
+      weights[j] = (weights[j] * (1 - share)).floor_mod(cycle)
     }
 
     step: Steps = modular.inverse(ratio.turns, ratio.sectors)
@@ -281,7 +293,7 @@ fn weights_of<n>(ratios: [Ratio; n]) -> [Int; n] {
 }
 
 fn Dial.new(sensors: [Sensor], index: Size, origin: Value) -> Dial {
-  proved require index < sensors.size and is_small(sensors[index])
+  require index < sensors.size, is_small(sensors[index])
 
   claim result.index == index and result.is_for(sensors, origin)
   claim never panics
@@ -353,11 +365,12 @@ internal inline fn Formula.resolve<n>(self, readings: [Int]) -> Answer {
 }
 
 // Returns the base's reading and the others', less whole periods if any is too large for a phase.
-inline fn Formula.small_readings<n>(self, readings: [Int]) -> (Value, [Int; n]) {
+inline fn Formula.small_readings<n>(self, readings: [Int]) -> (Int, [Int; n]) {
   require readings.size == n + 1
   proved require @is_sound()
 
   claim @has_same_remainders(readings, result.0, result.1)
+  claim -max_value <= result.0 <= max_value
   claim every other in result.1 { -max_value <= other <= max_value }
   claim never panics
 

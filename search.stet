@@ -24,10 +24,13 @@ import ./unfold { Answer, Range, Sensor, max_magnitude }
 type Width = Int where 0 <= it < max_magnitude
 
 // A distance from the lowest window that reaches a range, to just past that range.
-type Distance = Int where 0 <= it <= 3 * max_magnitude
+type Distance = Int where 0 <= it < 3 * max_magnitude
+type Stride = Int where 1 <= it <= 3 * max_magnitude
 
 // Somewhere from the lowest window that reaches a range, up to the top of that range.
 type Place = Int where -2 * max_magnitude <= it <= max_magnitude
+
+type ValidRange = Range where -max_magnitude <= it.low <= it.high <= max_magnitude
 
 // What the search knows of a sensor.
 type Source {
@@ -37,22 +40,22 @@ type Source {
 
   // The tolerance, plus enough periods to take any reading to the top of any range.
   lead: Int where 2 * max_magnitude <= it <= 4 * max_magnitude,
-}
+} where period.value <= max_magnitude
 
 // Joins a sensor to a window that repeats every `stride`.
 type Join {
   source: Source,
-  stride: Int,
+  stride: Stride,
   spacing: Divisor,     // The greatest common divisor of the stride and the sensor's period.
   inverse: Multiplier,  // Turns a count of spacings into the strides that cover it.
   max_strides: Int,     // Any more would leave the range.
-}
+} where spacing.value <= max_magnitude
 
 pub type Plan {
-  range: Range,
+  range: ValidRange,
   base: Source,
   joins: List<Join>,
-  stride: Int,  // How often a window repeats after all the joins.
+  stride: Stride,  // How often a window repeats after all the joins.
   checks: List<Source>,
   formula: Formula?,
   max_tries: Int,  // A limit on the windows that the search can come to, for comparing plans.
@@ -62,12 +65,12 @@ pub type Plan {
 // The joins in closed form, for a plan that never has a second overlap to try. The number of base
 // periods to move up is the sum of a term for each joined sensor, modulo `cycle`. No term depends
 // on another, so the processor works on them all at once.
-type Formula { terms: List<Term>, cycle: Int, max_periods: Int }
+type Formula { terms: List<Term>, cycle: Positive, max_periods: Int }
 
 type Term { source: Source, spacing: Divisor, weight: Multiplier }
 
 fn Source.new(index: Size, sensor: Sensor) -> Source {
-  proved require rules.is_valid(sensor) and has_gaps(sensor)
+  require 2 <= sensor.period <= max_magnitude, sensor.tolerance >= 0, has_gaps(sensor)
 
   claim result.index == index and result.is_for(sensor)
   claim never panics
@@ -114,7 +117,7 @@ fn Source.max_overlaps(self, width: Width, spacing: Positive) -> Int {
 pub fn has_gaps(sensor: Sensor) -> Bool { sensor.tolerance < sensor.period / 2 }
 
 // Returns none if no sensor can rule out any value.
-internal fn prepare(sensors: [Sensor], range: Range) -> Plan? {
+internal fn prepare(sensors: [Sensor], range: ValidRange) -> Plan? {
   proved require rules.is_valid_setup(sensors, range)
 
   claim if result is some(plan) { plan.is_for(sensors, range) } else { not sensors.any(has_gaps) }
@@ -143,10 +146,11 @@ internal fn prepare(sensors: [Sensor], range: Range) -> Plan? {
 fn Plan.new(
   sources: [Source],
   first: Size,
-  range: Range,
+  range: ValidRange,
   sensors: ProofOnly<List<Sensor>>,
 ) -> Plan {
-  proved require first < sources.size and rules.is_valid_setup(sensors, range)
+  require first < sources.size
+  proved require rules.is_valid_setup(sensors, range)
   proved require are_from(sources, sensors)
   proved require every i in 0..sensors.size { not has_gaps(sensors[i]) or has_index(sources, i) }
 
@@ -161,7 +165,7 @@ fn Plan.new(
 
   // A window that moves farther than this from where it started is past the range.
   reach: Distance = range.high - range.low + base.width
-  var joins = List<Join>(), stride: Positive = base.period.value
+  var joins = List<Join>(), stride: Stride = base.period.value
   while stride <= reach {
     invariant shares_out(sensors, base, sources_of(joins), rest)
     invariant is_chain(joins, base.period.value, stride, reach)
@@ -223,7 +227,7 @@ fn Formula.new(
 
   if checks.any(source => source.max_overlaps(base.width, source.period.value) > 1) { return none }
 
-  var cycle = 1
+  var cycle: Positive = 1
   for i, join in joins {
     invariant cycle == cycle_of(joins, i)
     invariant every j in 0..i { joins[j].is_direct(base) }
@@ -253,7 +257,7 @@ fn Formula.new(
   Formula { terms, cycle, max_periods: reach / base.period.value }
 }
 
-fn Join.new(source: Source, stride: Positive, reach: Distance) -> Join {
+fn Join.new(source: Source, stride: Stride, reach: Distance) -> Join {
   proved require stride <= reach
 
   claim result.source == source and result.stride == stride and result.is_sound(reach)
@@ -416,7 +420,7 @@ fn Plan.join(self, joins: [Join], readings: [Int], window: Range, edit answer: A
   spec whole = comb(window, first_stride(joins, @stride))
   spec rest = sources_of(joins) + @checks
   proved require @holds(window) and (joins.is_empty() or window.low <= @range.high)
-  proved require is_chain(joins, whole.stride, @stride, @reach()) and @stride <= 3 * max_magnitude
+  proved require is_chain(joins, whole.stride, @stride, @reach())
   proved require is_ready(seen, whole, rest) and is_new(seen, whole, answer)
   decreases joins.size
 
@@ -460,7 +464,7 @@ fn Plan.join(self, joins: [Join], readings: [Int], window: Range, edit answer: A
 fn Plan.visit_repeats(self, readings: [Int], first: Range, edit answer: Answer) {
   spec seen = @observation(readings)
   spec whole = comb(first, @stride)
-  proved require @holds(first) and @stride <= 3 * max_magnitude
+  proved require @holds(first)
   proved require is_ready(seen, whole, @checks) and is_new(seen, whole, answer)
 
   claim has_searched(seen, :all(whole), old answer, answer)
@@ -490,8 +494,8 @@ fn Plan.visit_repeats(self, readings: [Int], first: Range, edit answer: Answer) 
 fn Plan.check(self, checks: [Source], readings: [Int], window: Range, edit answer: Answer) {
   spec seen = @observation(readings)
   spec whole = single(window)
-  proved require rules.is_valid_range(@range)
-    and @range.low <= window.low <= window.high <= @range.high
+  require -max_magnitude <= window.low <= window.high <= max_magnitude
+  proved require @range.low <= window.low and window.high <= @range.high
   proved require is_ready(seen, whole, checks) and is_new(seen, whole, answer)
   decreases checks.size
 
@@ -541,7 +545,7 @@ fn Plan.check(self, checks: [Source], readings: [Int], window: Range, edit answe
 }
 
 // The part of `window` that's also in the sensor's window that ends at `end`.
-fn overlap(window: Range, source: Source, end: Int) -> Range {
+inline fn overlap(window: Range, source: Source, end: Int) -> Range {
   intersection(window, Range { low: end - source.width, high: end })
 }
 
@@ -550,7 +554,7 @@ fn intersection(a: Range, b: Range) -> Range {
   Range { low: max(a.low, b.low), high: min(a.high, b.high) }
 }
 
-fn moved_up(window: Range, distance: Int) -> Range {
+inline fn moved_up(window: Range, distance: Int) -> Range {
   Range { low: window.low + distance, high: window.high + distance }
 }
 
@@ -558,7 +562,7 @@ fn moved_up(window: Range, distance: Int) -> Range {
 // take whole periods. They can have a gap between them if they're far enough apart to be in
 // different windows of some sensor. Only their distance matters, so put one at the bottom of the
 // range, and search for the other.
-internal fn can_be_ambiguous(sensors: [Sensor], range: Range) -> Bool {
+internal fn can_be_ambiguous(sensors: [Sensor], range: ValidRange) -> Bool {
   proved require rules.is_valid_setup(sensors, range)
 
   claim result == rules.can_be_ambiguous(sensors, range)

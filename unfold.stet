@@ -47,16 +47,26 @@ SetupError is Shown {
 }
 
 pub type Unfolder { pub readonly sensors: List<Sensor>, pub readonly range: Range, method: Method }
+  where method.takes(sensors.size) and -max_magnitude <= range.low <= range.high <= max_magnitude
   claim is_valid_setup(@sensors, @range) and @method.is_for(@sensors, @range)
 
 // Each count of sensors has its own formula, so that the loops over them are unrolled.
 type Method = two(Formula<1>) | three(Formula<2>) | four(Formula<3>) | search(Plan) | whole_range
 
+fn Method.takes(self, count: Size) -> Bool {
+  match self {
+    :two(_) => count == 2
+    :three(_) => count == 3
+    :four(_) => count == 4
+    :search(_) | :whole_range => true
+  }
+}
+
 spec fn Method.is_for(self, sensors: [Sensor], range: Range) -> Bool {
   match self {
-    :two(formula) => sensors.size == 2 and formula.is_for(sensors, range)
-    :three(formula) => sensors.size == 3 and formula.is_for(sensors, range)
-    :four(formula) => sensors.size == 4 and formula.is_for(sensors, range)
+    :two(formula) => formula.is_for(sensors, range)
+    :three(formula) => formula.is_for(sensors, range)
+    :four(formula) => formula.is_for(sensors, range)
     :search(plan) => plan.is_for(sensors, range)
     :whole_range => not sensors.any(search.has_gaps)
   }
@@ -65,7 +75,7 @@ spec fn Method.is_for(self, sensors: [Sensor], range: Range) -> Bool {
 fn Method.new(sensors: [Sensor], range: Range) -> Method {
   proved require is_valid_setup(sensors, range)
 
-  claim result.is_for(sensors, range)
+  claim result.takes(sensors.size) and result.is_for(sensors, range)
   claim never panics
   claim terminates
 
@@ -124,10 +134,6 @@ pub fn Unfolder.resolve_all<T: Owned>(
 
   size = @sensors.size
   results.parallel_chunks(sets_for_a_core, (start, edit part) => {
-    invariant every k in 0..start {
-      rules.is_converted(results[k], rules.set_at(@sensors, @range, readings, k), convert)
-    }
-
     proof rules.part_has_same_sets(@sensors, @range, readings, start, part.size)
     @resolve_part(readings[start * size..(start + part.size) * size], edit part, convert)
   })
@@ -139,7 +145,7 @@ fn Unfolder.resolve_part<T: Owned>(
   edit results: [T],
   convert: pure fn(Answer) -> T,
 ) {
-  proved require readings.size == results.size * @sensors.size
+  require readings.size == results.size * @sensors.size
 
   claim every k in 0..results.size {
     rules.is_converted(results[k], rules.set_at(@sensors, @range, readings, k), convert)

@@ -2,21 +2,7 @@
 
 part of phases
 
-spec fn is_small(sensor: Sensor) -> Bool {
-  0 <= sensor.tolerance and 2 * sensor.tolerance + 1 < sensor.period <= max_period
-}
-
-spec fn is_small_setup(sensors: [Sensor], range: Range) -> Bool {
-  -max_value <= range.low <= range.high <= max_value
-    and every sensor in sensors { is_small(sensor) }
-}
-
-spec fn Ratio.is_reduced(self) -> Bool {
-  0 <= @turns <= max_period + 1
-    and 1 <= @sectors <= max_period
-    and -max_period <= @drift <= max_period
-    and @turns.gcd(@sectors) == 1
-}
+spec fn Ratio.is_reduced(self) -> Bool { @sectors >= 1 and @turns.gcd(@sectors) == 1 }
 
 spec fn Ratio.joins(self, base: Sensor, other: Sensor, last_window: Int) -> Bool {
   spread = 2 * (base.tolerance + other.tolerance)
@@ -68,6 +54,7 @@ proof fn next_is_neighbor(earlier: Ratio, ratio: Ratio, base: Period, other: Per
   spec sectors = earlier.sectors + times * ratio.sectors
   claim 1 <= times <= max_period and ratio.turns <= base + 1
   claim 0 <= times * ratio.turns <= 1 << 57 and 1 <= times * ratio.sectors <= sectors <= other
+  claim turns <= base + 1
   claim sectors * base == turns * other + earlier.drift % ratio.drift
   claim sectors * ratio.turns - turns * ratio.sectors
     == ratio.turns * earlier.sectors - ratio.sectors * earlier.turns
@@ -79,6 +66,9 @@ proof fn next_is_neighbor(earlier: Ratio, ratio: Ratio, base: Period, other: Per
   prove earlier.sectors * ratio.drift.abs() + ratio.sectors * earlier.drift.abs() == other
   multiples.product_grows(1, ratio.drift.abs(), earlier.sectors)
   multiples.product_grows(times, earlier.drift.abs(), ratio.sectors)
+  prove sectors <= other
+  multiples.product_grows(sectors, other, base)
+  prove sectors * base == turns * other + earlier.drift % ratio.drift
 }
 
 proof fn neighbor_is_reduced(
