@@ -16,7 +16,8 @@ import ./unfold { Answer, Range }
 const block_size = 64
 
 // The phase from a value to a reading is off by less than 2: by 0.5 for the rounded rate, 1 for the
-// dropped fractions and 0.5 for the rounded lead. That's half a unit of this period.
+// dropped fractions and 0.5 for the rounded lead. That's half a unit of this period. See
+// `phase_is_exact` in proofs/lanes.stet.
 const max_period = 1 << 14
 
 // Readings are fetched from memory this many sets ahead, a cache line at a time.

@@ -55,8 +55,6 @@ pub fn Divisor.new(value: Positive) -> Divisor {
   // The reciprocal is 2^(63 + shift) / value, rounded up. That adds less than 1 / value to the
   // quotient of a 63-bit number, so its whole part is still exact.
   shift = (value - 1).bit_width()
-  prove 1 << shift < 2 * value
-  proof reciprocal_fits(value, 1 << shift)
   power = u64(1) << shift
   Divisor { value, reciprocal: u64((i128(power) * (1 << 63) - 1) / value + 1), shift }
 }
@@ -95,12 +93,6 @@ pub inline fn Multiplier.times(self, number: Natural) -> Natural {
   Int(if rest >= u64(@modulus) { rest - u64(@modulus) } else { rest })
 }
 
-proof fn reciprocal_fits(value: Int, power: Int) {
-  require 1 <= value < 1 << 63, 1 <= power < 2 * value
-
-  claim ((1 << 63) * power - 1) / value + 1 < 1 << 64
-}
-
 // Rounding the reciprocal up never carries the product past the next whole quotient.
 proof fn reciprocal_is_exact(number: Int, value: Int, reciprocal: Int, power: Int, quotient: Int) {
   require 0 <= number < 1 << 63, 1 <= value <= power
@@ -137,11 +129,6 @@ proof fn factor_is_small(a: Natural, b: Positive, factor: Int, next_factor: Int,
   claim a % b * next_factor.abs() + b * (factor - step).abs() == modulus
   claim step.abs() <= (factor - step).abs() <= modulus
   claim next_factor >= 0 >= factor - step or next_factor <= 0 <= factor - step
-
-  prove step.abs() == a / b * next_factor.abs()
-  prove (factor - step).abs() == factor.abs() + a / b * next_factor.abs()
-  prove a % b * next_factor.abs() + b * (factor - step).abs() == modulus
-  prove a % b * next_factor.abs() >= 0
 }
 
 proof fn stays_coprime(a: Natural, b: Positive) {

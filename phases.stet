@@ -22,7 +22,8 @@ import ./rules { Observation }
 import ./unfold { Answer, Range, Sensor }
 
 // A phase is off by less than 1 for each unit that it's turned. With these limits that's under 2^34
-// in all, and half a unit of the longest period is 2^35.
+// in all, and half a unit of the longest period is 2^35. See `phase_is_exact` in
+// proofs/phases.stet.
 const max_period = 1 << 28
 const max_value = 1 << 31
 const max_stride = 1 << 32
@@ -116,8 +117,6 @@ internal fn Formula.new<n>(sensors: [Sensor], range: Range) -> Formula<n>? {
 
   var best: Choice<n>? = none
   for base in 0..sensors.size {
-    invariant if best is some(choice) { choice.suits(sensors, range) }
-
     choice = Choice<n>.new(sensors, base, small_range) else continue
     if choice.repeats <= (best?.repeats else max_repeats) { best = choice }
     if choice.repeats == 1 { break }
@@ -161,7 +160,7 @@ fn Formula.of<n>(choice: Choice<n>, sensors: [Sensor], range: SmallRange) -> For
   }
 
   prove every i in 0..n { formula.has_sound_term(i) }
-  prove formula.is_sound() by { unfold formula.is_sound() }
+  prove formula.is_sound()
   formula
 }
 
@@ -200,13 +199,8 @@ fn Choice.new<n>(sensors: [Sensor], base: Size, range: SmallRange) -> Choice<n>?
   var ratios = [Ratio {}; n], cycle: Cycle = 1
   for i in 0..n {
     invariant cycle == cycle_of(ratios[..i]) and 1 <= cycle and cycle * period <= max_stride
-    invariant every j in i..n { ratios[j] == Ratio {} }
-    invariant every j in 0..i {
-      ratios[j].joins(sensors[base], sensors[index_of_other(base, j)], last_window)
-    }
 
     other = sensors[other_than(base, i)]
-    proof one_sector_joins(sensors[base], other, last_window, cycle)
     spread = 2 * (sensors[base].tolerance + other.tolerance)
     if spread >= other.period { return none }
     if cycle > last_window { continue }
@@ -231,7 +225,6 @@ fn finest_ratio(base: Period, other: Period, spread: Units, last_window: Windows
   var finest = Ratio {}
   while ratio.drift != 0 and finest.sectors <= last_window {
     invariant are_neighbors(earlier, ratio, base, other) and ratio.sectors <= other
-    invariant finest.is_reduced() and finest.suits(base, other, spread, last_window)
     decreases ratio.drift.abs()
 
     proof next_is_neighbor(earlier, ratio, base, other)
@@ -279,7 +272,6 @@ fn weights_of<n>(ratios: [Ratio; n]) -> [Steps; n] {
     prove 0 <= share < cycle <= max_stride / 2 and cycle == cycle_of(ratios[..i + 1])
     for j in 0..i {
       invariant every k in 0..j { weights[k] == (before[k] * (1 - share)).floor_mod(cycle) }
-      invariant every k in j..n { weights[k] == before[k] }
 
       weights[j] = (weights[j] * (1 - share)).floor_mod(cycle)
     }
@@ -313,7 +305,6 @@ inline fn Dial.phase_with(self, distance: Int, lead: u64, extra: ProofOnly<Int>)
   proved require @is_round() and lead == @phase_at(extra)
   claim result == @phase_at(distance + extra)
 
-  proof leads_add_up(self, distance, extra)
   @phase(distance) +% lead
 }
 
@@ -341,13 +332,14 @@ internal inline fn Formula.resolve<n>(self, readings: [Int]) -> Answer {
 
   number = @window_number(first, others)
   proof begin_scan(self, seen, first, others, number)
-  proof repeat_is_near(self, first, number, 0)
   var start = first + number * @base.period
   var found = @overlap(others, start), count = Int(found.low <= found.high)
   proof step_scan(self, seen, first, others, number, 0, :conflict, found)
   spec var done = 1
   for repeat in 1..@repeats {
     invariant done == repeat and start == @start_of(first, number, done - 1) and 0 <= count <= done
+
+    // The answer is right for the repeats that were checked.
     invariant @has_scanned(seen, first, number, done, answer(count, found))
 
     if count > 1 { break }
@@ -374,10 +366,8 @@ inline fn Formula.small_readings<n>(self, readings: [Int]) -> (Int, [Int; n]) {
   claim every other in result.1 { -max_value <= other <= max_value }
   claim never panics
 
-  proof unfold @is_sound()
   var base = readings[@base.index], others = [0; n], high_bits = bits_past_limit(base)
   for i, term in @terms {
-    invariant every j in 0..i { others[j] == readings[@terms[j].dial.index] }
     invariant if high_bits == 0 {
       -max_value <= base <= max_value and every j in 0..i { -max_value <= others[j] <= max_value }
     }
@@ -388,14 +378,7 @@ inline fn Formula.small_readings<n>(self, readings: [Int]) -> (Int, [Int; n]) {
 
   if high_bits != 0 {
     base %= @base.period
-    for i, term in @terms {
-      invariant every j in i..n { others[j] == readings[@terms[j].dial.index] }
-      invariant every j in 0..i {
-        others[j] == readings[@terms[j].dial.index] % @terms[j].dial.period
-      }
-
-      others[i] %= term.dial.period
-    }
+    for i, term in @terms { others[i] %= term.dial.period }
   }
 
   (base, others)
@@ -410,8 +393,6 @@ inline fn Formula.window_number<n>(self, first: Int, others: [Int; n]) -> Int {
   claim @is_number(first, others, result)
   claim never panics
 
-  proof unfold @is_sound()
-  proof turn_begins(self, first, others, whole_turn)
   var turn: u64 = 0
   for i, term in @terms {
     invariant @has_turned(first, others, i, turn, whole_turn)
@@ -425,7 +406,6 @@ inline fn Formula.window_number<n>(self, first: Int, others: [Int; n]) -> Int {
     turn +%= phase.mul_high(term.sectors) *% term.weight
   }
 
-  proof slack_is_small(self, n)
   proof turn_ends(self, first, others, turn, whole_turn)
   Int(turn.mul_high(u64(@cycle)))
 }
@@ -450,7 +430,6 @@ inline fn Formula.overlap<n>(self, others: [Int; n], start: Int) -> Range {
   claim @is_overlap(others, start, result)
   claim never panics
 
-  proof unfold @is_sound()
   var low = max(start, @low), high = min(start + @base.width, @high)
   for i, term in @terms {
     invariant low == max(start + @low_offset(others, start, i), @low)

@@ -21,25 +21,7 @@ pub proof fn allowed_means_honest(sensor: Sensor, reading: Int, truth: Int) {
 
   distance = reading + sensor.tolerance - truth
   least = distance.floor_mod(sensor.period) - sensor.tolerance
-  multiples.is_multiple(reading - truth - least, distance.floor_div(sensor.period), sensor.period)
   prove if rules.allows(sensor, reading, truth) { is_honest(sensor, reading, truth, least) }
-  prove every error: Int {
-    if is_honest(sensor, reading, truth, error) { rules.allows(sensor, reading, truth) }
-  } by {
-    honest_is_allowed(sensor, reading, truth, error)
-  }
-}
-
-proof fn honest_is_allowed(sensor: Sensor, reading: Int, truth: Int, error: Int) {
-  require is_honest(sensor, reading, truth, error)
-
-  claim rules.allows(sensor, reading, truth)
-
-  multiples.same_remainder(
-    reading + sensor.tolerance - truth,
-    error + sensor.tolerance,
-    sensor.period,
-  )
 }
 
 // Rule 1. If the true value is in range and the errors are within tolerance, it's never ruled out.
@@ -51,11 +33,7 @@ pub proof fn truth_is_kept(unfolder: Unfolder, readings: [Int], truth: Int, erro
   claim unfolder.resolve(readings) is not :conflict
   claim if unfolder.resolve(readings) is :within(found) { found.low <= truth <= found.high }
 
-  prove every i in 0..readings.size { rules.allows(unfolder.sensors[i], readings[i], truth) } by {
-    honest_is_allowed(unfolder.sensors[i], readings[i], truth, errors[i])
-  }
-
-  prove unfolder.observation(readings).fits(truth)
+  prove every i in 0..readings.size { rules.allows(unfolder.sensors[i], readings[i], truth) }
 }
 
 // Rule 2. Readings that fit separate answers are called ambiguous.
@@ -152,10 +130,8 @@ pub fn same_among_many(unfolder: Unfolder, readings: [i16], count: Size, number:
   unfolder.resolve_all(readings, edit answers, answer => answer)
 
   size = unfolder.sensors.size
-  proof multiples.product_grows(number + 1, count, size)
   set = readings.chunk(number, size).map(reading => Int(reading))
   spec seen = rules.set_at(unfolder.sensors, unfolder.range, readings, number)
-  prove unfolder.observation(set) == seen
   alone = unfolder.resolve(set)
   proof rules.answer_is_unique(seen, answers[number], seen, alone)
   answers[number] == alone

@@ -108,8 +108,5 @@ pub proof fn part_has_same_sets(
   claim every k in start..start + count {
     set_at(sensors, range, readings, k)
       == set_at(sensors, range, readings[start * size..(start + count) * size], k - start)
-  } by {
-    multiples.product_grows(start, k, size)
-    multiples.product_grows(k + 1, start + count, size)
   }
 }

@@ -89,7 +89,6 @@ inline fn Source.distance_to_an_end(self, readings: [Int], value: Place) -> Natu
   var reading = readings[@index]
   if not (-max_magnitude <= reading <= max_magnitude) { reading %= @period.value }
 
-  proof multiples.sum(reading - readings[@index], @lead - @width / 2, @period.value)
   reading + @lead - value
 }
 
@@ -161,7 +160,6 @@ fn Plan.new(
   var rest = copy sources
   base = rest.remove(first)
   var width: Width = base.width, tries = 1
-  proof sorting_begins(sensors, sources, first)
 
   // A window that moves farther than this from where it started is past the range.
   reach: Distance = range.high - range.low + base.width
@@ -169,7 +167,6 @@ fn Plan.new(
   while stride <= reach {
     invariant shares_out(sensors, base, sources_of(joins), rest)
     invariant is_chain(joins, base.period.value, stride, reach)
-    invariant joins.size + rest.size < sources.size
     decreases rest.size
 
     best = rest.find_min_by(source => source.max_overlaps(width, stride.gcd(source.period.value)))
@@ -195,7 +192,6 @@ fn Plan.new(
   var checks = List<Source>()
   while rest.find_min_by(source => source.max_overlaps(width, source.period.value)) is some(best) {
     invariant shares_out(sensors, base, sources_of(joins) + checks, rest)
-    invariant checks.size + rest.size < sources.size
     decreases rest.size
 
     proof sorting_moves(sensors, base, sources_of(joins) + checks, rest, best)
@@ -207,7 +203,6 @@ fn Plan.new(
 
   formula = Formula.new(base, joins, checks, reach, proof_only(stride))
   plan = Plan { range, base, joins, stride, checks, formula, max_tries: tries, sensors }
-  prove plan.is_sound() by { unfold plan.is_sound() }
   plan
 }
 
@@ -281,7 +276,6 @@ inline fn Join.next_end(self, readings: [Int], value: Place) -> (Int, Int) {
 
   distance = @source.distance_to_an_end(readings, value)
   (spacings, rest) = @spacing.divide(distance)
-  proof first_end_lines_up(self, readings, value, distance)
   (value + rest, @inverse.times(spacings))
 }
 
@@ -300,7 +294,6 @@ internal inline fn Plan.resolve(self, readings: [Int]) -> Answer {
 
   var answer = Answer.conflict
   @join(@joins, readings, window, edit answer)
-  proof search_ends(@observation(readings), comb(window, @base.period.value), answer)
   answer
 }
 
@@ -325,27 +318,23 @@ inline fn Plan.resolve_directly(self, formula: Formula, readings: [Int], first: 
   var answer = Answer.conflict
   proof scan.begin(seen, window.low, width, @stride)
   while window.low <= @range.high {
-    invariant whole.has_window(window) and window.low <= 5 * max_magnitude
+    // The answer is right for the values below this window.
     invariant scan.has_reached(seen, answer, window.low, width, @stride)
-      and answer is not :ambiguous
     decreases @range.high + @stride - window.low
 
     part = @check_directly(readings, window)
     proof checked_is_part(seen, whole, @checks, window, part)
     proof scan.step(seen, answer, part, window.low, width, @stride)
     if part.low <= part.high {
-      if answer is not :conflict {
-        proof scan.finish(seen, :ambiguous, window.low + @stride, width, @stride)
-        return :ambiguous
-      }
+      if answer is not :conflict { return :ambiguous }
 
       answer = :within(part)
     }
 
-    proof next_repeat(whole, window)
     window = moved_up(window, @stride)
   }
 
+  // No value is left above the range.
   proof scan.finish(seen, answer, window.low, width, @stride)
   answer
 }
@@ -364,7 +353,6 @@ inline fn Plan.join_directly(
   claim never panics
 
   proof plan_can_read(self, readings)
-  proof joining_begins(self, readings, first)
   var window = first, periods = 0
   for i, term in formula.terms {
     invariant @has_joined(readings, first, i, window, periods) and 0 <= periods < formula.cycle
@@ -404,8 +392,6 @@ inline fn Plan.check_directly(self, readings: [Int], window: Range) -> Range {
 
   var part = intersection(window, @range)
   for i, source in @checks {
-    invariant is_checked(@range, @checks[..i], readings, window, part)
-
     narrower = overlap(part, source, source.next_end(readings, window.low))
     proof checking_goes_on(@range, @checks, i, readings, window, part, narrower)
     part = narrower
@@ -436,6 +422,8 @@ fn Plan.join(self, joins: [Join], readings: [Int], window: Range, edit answer: A
   proof ends_begin(seen, whole, join.source, end, join.spacing.value, answer)
   while end - join.source.width <= window.high and answer is not :ambiguous {
     invariant window.low <= end <= 5 * max_magnitude and join.lines_up(readings, end, strides)
+
+    // The answer has the values that are in the overlaps which were tried.
     invariant has_searched(seen, :ending_below(whole, join.source, end), old answer, answer)
     decreases window.high + join.source.width + join.spacing.value - end
 
@@ -446,7 +434,7 @@ fn Plan.join(self, joins: [Join], readings: [Int], window: Range, edit answer: A
     if strides <= join.max_strides {
       moved = moved_up(overlap(window, join.source, end), strides * join.stride)
 
-      // allow(may-not-terminate): Each call has one join fewer, so the depth is the sensor count.
+      // allow(deep-input): Each call has one join fewer, so the depth is the sensor count.
       if moved.low <= @range.high { @join(joins[1..], readings, moved, edit answer) }
     }
 
@@ -471,10 +459,9 @@ fn Plan.visit_repeats(self, readings: [Int], first: Range, edit answer: Answer) 
   claim never panics except ["deep recursion"]
   claim terminates
 
-  proof repeats_begin(seen, whole, @checks, answer)
   var window = first
   while window.low <= @range.high and answer is not :ambiguous {
-    invariant whole.has_window(window) and window.low <= 5 * max_magnitude
+    // The answer has the values that are in the earlier repeats.
     invariant has_searched(seen, :below(whole, window.low), old answer, answer)
     decreases @range.high + @stride - window.low
 
@@ -483,11 +470,8 @@ fn Plan.visit_repeats(self, readings: [Int], first: Range, edit answer: Answer) 
     proof repeat_is_ready(seen, whole, @checks, window, inside, old answer, answer)
     if inside.low <= inside.high { @check(@checks, readings, inside, edit answer) }
     proof repeats_go_on(seen, whole, window, inside, old answer, earlier, answer)
-    proof next_repeat(whole, window)
     window = moved_up(window, @stride)
   }
-
-  proof repeats_finish(seen, whole, window.low, old answer, answer)
 }
 
 // Adds to `answer` each part of the window that passes all the checks.
@@ -509,7 +493,6 @@ fn Plan.check(self, checks: [Source], readings: [Int], window: Range, edit answe
     return
   }
 
-  prove source.can_read(readings) by { unfold is_ready(seen, whole, checks) }
   var end = source.next_end(readings, window.low)
   proof check_is_aligned(seen, source, window, end)
   proof ends_begin(seen, whole, source, end, source.period.value, answer)
@@ -524,9 +507,8 @@ fn Plan.check(self, checks: [Source], readings: [Int], window: Range, edit answe
     proof check_splits(seen, source, window, end, part)
     proof part_is_ready(seen, whole, checks, end, single(part), old answer, answer)
 
-    // allow(may-not-terminate): Each call has one check fewer, so the depth is the sensor count.
+    // allow(deep-input): Each call has one check fewer, so the depth is the sensor count.
     @check(checks[1..], readings, part, edit answer)
-    proof check_is_aligned(seen, source, window, end)
     proof ends_go_on(
       seen,
       whole,

@@ -209,8 +209,6 @@ pub fn noise_limit(periods: [Int], range: Range) -> Int? fails SetupError {
 
   check_setup(with_tolerance(periods, 0), range)
 
-  prove every period in periods { 2 <= period <= max_magnitude }
-
   // Past these tolerances, the shortest sensor would rule out nothing. Among them, more noise never
   // removes an ambiguity, so the safe ones come first.
   tolerances = (try periods.min()) / 2

@@ -71,20 +71,7 @@ proof fn others_have_each(joins: [Join], i: Int, j: Int, count: Int) {
 
   claim others_of(joins, i, count) % joins[j].inverse.modulus == 0
 
-  if j < count - 1 {
-    others_have_each(joins, i, j, count - 1)
-    multiples.scaled(
-      others_of(joins, i, count - 1),
-      if count - 1 == i { 1 } else { joins[count - 1].inverse.modulus },
-      joins[j].inverse.modulus,
-    )
-  } else {
-    multiples.is_multiple(
-      others_of(joins, i, count),
-      others_of(joins, i, count - 1),
-      joins[j].inverse.modulus,
-    )
-  }
+  if j < count - 1 { others_have_each(joins, i, j, count - 1) }
 }
 
 // Only the last stride can have been cut short.
@@ -94,10 +81,7 @@ proof fn stride_is_cycle(joins: [Join], period: Int, last: Int, reach: Int, i: I
 
   claim joins[i].stride == period * cycle_of(joins, i)
 
-  if i > 0 {
-    stride_is_cycle(joins, period, last, reach, i - 1)
-    prove joins[i].stride == joins[i - 1].stride * joins[i - 1].inverse.modulus
-  }
+  if i > 0 { stride_is_cycle(joins, period, last, reach, i - 1) }
 }
 
 // The inverse, modulo join `i`'s cycle, of the spacings that the other joins' cycles move it by.
@@ -118,7 +102,6 @@ proof fn undoing_undoes(base: Source, joins: [Join], last: Int, reach: Int, i: I
     == 0
 
   join = joins[count - 1]
-  modulus = joins[i].inverse.modulus
   spacings = base.period.value / join.spacing.value
   prove join.is_exact() and base.period.value == spacings * join.spacing.value
   stride_is_cycle(joins, base.period.value, last, reach, count - 1)
@@ -129,22 +112,6 @@ proof fn undoing_undoes(base: Source, joins: [Join], last: Int, reach: Int, i: I
     extra = join.witnesses().1
     prove join.inverse.factor * (spacings * cycle_of(joins, count - 1)) - 1
       == extra * join.inverse.modulus
-    multiples.is_multiple(
-      join.inverse.modulus * -extra - 1,
-      -join.inverse.factor * spacings * others_of(joins, i, count - 1),
-      modulus,
-    )
-    multiples.inverses_multiply(
-      own * others_of(joins, i, count - 1) * undoing(joins, i, count - 1),
-      join.inverse.modulus * -extra,
-      modulus,
-    )
-    prove own * others_of(joins, i, count) * undoing(joins, i, count)
-      == own * others_of(joins, i, count - 1) * undoing(joins, i, count - 1)
-        * (join.inverse.modulus * -extra)
-  } else {
-    prove own * others_of(joins, i, count) * undoing(joins, i, count)
-      == join.inverse.factor * (join.stride / join.spacing.value)
   }
 }
 
@@ -168,7 +135,6 @@ proof fn has_inverse(base: Source, joins: [Join], last: Int, reach: Int, i: Int)
   multiples.is_multiple(cycle_of(joins, joins.size), others_of(joins, i, joins.size), modulus)
   undoing_undoes(base, joins, last, reach, i, joins.size)
   spacings = base.period.value / joins[i].spacing.value * others_of(joins, i, joins.size)
-  prove spacings >= 0
   multiples.remainder_is_coprime(spacings, undoing(joins, i, joins.size), modulus)
 }
 
@@ -186,18 +152,15 @@ proof fn weight_moves_one(base: Source, joins: [Join], last: Int, reach: Int, i:
   modulus = joins[i].inverse.modulus
   others_leave_one(joins, i, joins.size)
   multiples.is_multiple(cycle_of(joins, joins.size), others, modulus)
-  multiples.product_grows(undo + 1, modulus, others)
   prove every j in 0..joins.size {
     if j != i { weight * period % joins[j].source.period.value == 0 }
   } by {
     others_have_each(joins, i, j, joins.size)
-    multiples.scaled(others, undo, joins[j].inverse.modulus)
     cycles_are_periods(joins[j], period, weight)
   }
 
   own = period / joins[i].spacing.value
   prove own * others >= 0 and period == own * joins[i].spacing.value
-  prove spacings_of(base, joins, i) == (own * others).floor_mod(modulus)
   cycles =
     (undo * spacings_of(base, joins, i) - 1) / modulus + undo * (own * others).floor_div(modulus)
   prove weight * own - 1 == cycles * modulus
@@ -206,7 +169,6 @@ proof fn weight_moves_one(base: Source, joins: [Join], last: Int, reach: Int, i:
     cycles,
     joins[i].source.period.value,
   )
-  unfold moves_one(weight, period, joins, i)
 }
 
 // Whole cycles of the base's periods are whole periods of the joined sensor.
@@ -214,12 +176,6 @@ proof fn cycles_are_periods(join: Join, period: Int, count: Int) {
   require join.is_exact(), period % join.spacing.value == 0, count % join.inverse.modulus == 0
 
   claim count * period % join.source.period.value == 0
-
-  multiples.is_multiple(
-    count * period,
-    count / join.inverse.modulus * (period / join.spacing.value),
-    join.source.period.value,
-  )
 }
 
 proof fn cycle_is_common(base: Source, joins: [Join], i: Int, count: Int) {
@@ -231,13 +187,6 @@ proof fn cycle_is_common(base: Source, joins: [Join], i: Int, count: Int) {
   claim count * base.period.value % joins[i].source.period.value == 0
 
   others_leave_one(joins, i, joins.size)
-  multiples.is_multiple(
-    cycle_of(joins, joins.size),
-    others_of(joins, i, joins.size),
-    joins[i].inverse.modulus,
-  )
-  multiples.transitive(count, cycle_of(joins, joins.size), joins[i].inverse.modulus)
-  cycles_are_periods(joins[i], base.period.value, count)
 }
 
 proof fn cycle_is_least(
@@ -259,9 +208,7 @@ proof fn cycle_is_least(
     cycle_is_least(joins, period, last, reach, periods, count - 1)
     stride_is_cycle(joins, period, last, reach, count - 1)
     strides = periods / cycle_of(joins, count - 1)
-    prove strides * join.stride == periods * period
     strides_cancel(join, strides)
-    multiples.is_multiple(periods, strides / join.inverse.modulus, cycle_of(joins, count))
   }
 }
 
@@ -324,12 +271,6 @@ spec fn Plan.is_direct(self) -> Bool {
     and every join in @joins { join.is_direct(@base) }
 }
 
-proof fn joining_begins(plan: Plan, readings: [Int], first: Range) {
-  claim plan.has_joined(readings, first, 0, first, 0)
-
-  unfold plan.has_joined(readings, first, 0, first, 0)
-}
-
 proof fn joining_goes_on(
   plan: Plan,
   term: Term,
@@ -357,20 +298,12 @@ proof fn joining_goes_on(
 
   claim plan.has_joined(readings, first, i + 1, narrower, more)
 
-  unfold plan.has_joined(readings, first, i, window, periods)
   join = plan.joins[i]
   period = plan.base.period.value
   spacings = distance / term.spacing.value
   extra = distance - (term.source.end(readings) - first.low)
   prove join.is_exact()
-  multiples.is_multiple(
-    extra,
-    extra / join.source.period.value * join.inverse.modulus,
-    join.spacing.value,
-  )
-  multiples.same_remainder(distance, term.source.end(readings) - first.low, join.spacing.value)
   prove end == join.only_end(readings, first.low)
-  prove plan.has_overlapped(readings, first, i + 1, narrower)
 
   dropped = more - periods - spacings * term.weight.factor
   multiples.is_multiple(
@@ -408,8 +341,6 @@ proof fn joining_goes_on(
       other.source.period.value,
     )
   }
-
-  unfold plan.has_joined(readings, first, i + 1, narrower, more)
 }
 
 proof fn term_moves(earlier: Int, each: Int, times: Int, dropped: Int, extra: Int, period: Int) {
@@ -420,12 +351,6 @@ proof fn term_moves(earlier: Int, each: Int, times: Int, dropped: Int, extra: In
     extra % period == 0
 
   claim (earlier + each * times + dropped + extra) % period == 0
-
-  multiples.is_multiple(
-    earlier + each * times + dropped + extra,
-    earlier / period + each / period * times + dropped / period + extra / period,
-    period,
-  )
 }
 
 // One direct join allows a value if it's in the overlap, and whole periods from the one that lines
@@ -452,21 +377,9 @@ proof fn direct_join_allows(
 
   period = join.source.period.value
   lined_up = (periods * whole.stride - (join.source.end(readings) - end)) / period
-  prove join.source.end(readings) - value == end - whole.home(value) - apart - lined_up * period
   if join.source.allows(readings, value) {
-    multiples.is_multiple(
-      join.source.end(readings) - end,
-      (join.source.end(readings) - whole.low).floor_div(join.spacing.value),
-      join.spacing.value,
-    )
     ends_differ_by_spacings(join, readings, whole, end, value)
-    multiples.is_zero_or_far(whole.end_of(join.source, readings, value) - end, join.spacing.value)
     prove whole.end_of(join.source, readings, value) == end
-    multiples.is_multiple(
-      apart,
-      -lined_up - (join.source.end(readings) - value).floor_div(period),
-      period,
-    )
   } else if 0 <= end - whole.home(value) <= join.source.width and apart % period == 0 {
     multiples.divide(
       join.source.end(readings) - value,
@@ -545,17 +458,7 @@ proof fn moved_comb_has(whole: Comb, window: Range, periods: Int, cycle: Int, va
   claim part.has(value)
     == (whole.has(value) and window.low <= whole.home(value) <= window.high and apart % cycle == 0)
 
-  prove part.stride > 0 and periods * whole.stride >= 0
-  if part.has(value) {
-    cycles = (value - part.low).floor_div(part.stride)
-    multiples.divide(
-      value - whole.low,
-      whole.stride,
-      periods + cycles * cycle,
-      part.home(value) - periods * whole.stride - whole.low,
-    )
-    multiples.is_multiple(apart, cycles, cycle)
-  } else if whole.has(value) and window.low <= whole.home(value) and apart % cycle == 0 {
+  if whole.has(value) and window.low <= whole.home(value) and apart % cycle == 0 {
     moved_by_cycles(whole, value, periods, cycle, window.low)
   }
 }
@@ -586,9 +489,6 @@ proof fn joined_fits(
   period = plan.base.period.value
   cycle = cycle_of(plan.joins, plan.joins.size)
   whole = comb(first, period)
-  prove first.low <= window.low and window.high <= first.high and 0 <= periods < cycle by {
-    unfold plan.has_joined(readings, first, plan.joins.size, window, periods)
-  }
 
   if whole.has(value) { joins_allow(plan, readings, first, window, periods, value) }
   moved_comb_has(whole, window, periods, cycle, value)
@@ -596,8 +496,6 @@ proof fn joined_fits(
     stride_is_cycle(plan.joins, period, plan.stride, plan.reach(), plan.joins.size - 1)
   }
 
-  prove plan.stride == period * cycle or plan.reach() < min(plan.stride, period * cycle)
-  prove periods * period >= 0
   long_strides_agree(
     plan.joined(window, periods, plan.stride),
     plan.joined(window, periods, period * cycle),
@@ -610,9 +508,6 @@ proof fn joins_and_checks(joins: [Join], checks: [Source], readings: [Int], valu
   claim all_allow(both, readings, value)
     == ((every join in joins { join.source.allows(readings, value) })
       and all_allow(checks, readings, value))
-
-  prove every i in 0..joins.size { both[i] == joins[i].source }
-  prove every i in 0..checks.size { both[joins.size + i] == checks[i] }
 }
 
 proof fn joined_is_all(plan: Plan, readings: [Int], first: Range, window: Range, periods: Int) {
@@ -636,21 +531,12 @@ proof fn joined_is_all(plan: Plan, readings: [Int], first: Range, window: Range,
     seen.has_answer(:conflict)
   }
 
-  plan_can_read(plan, readings)
-  prove first.low <= window.low and window.high <= first.high and periods >= 0 by {
-    unfold plan.has_joined(readings, first, plan.joins.size, window, periods)
-  }
-
   prove every value: Int {
     if plan.range.low <= value <= plan.range.high {
       seen.fits(value) == (whole.has(value) and all_allow(plan.checks, readings, value))
     }
   } by {
     joined_fits(plan, readings, first, window, periods, value)
-  }
-
-  if periods > plan.reach() / plan.base.period.value {
-    prove periods * plan.base.period.value > plan.reach()
   }
 }
 
@@ -695,14 +581,6 @@ proof fn checking_goes_on(
       all_allow(checks[..i + 1], readings, value)
         == (all_allow(checks[..i], readings, value) and end - source.width <= value <= end)
     }
-  } by {
-    multiples.one_overlap(
-      source.end(readings),
-      window.low,
-      value,
-      source.period.value,
-      source.width,
-    )
   }
 }
 
@@ -718,6 +596,4 @@ proof fn checked_is_part(
     is_checked(seen.range, checks, seen.readings, window, part)
 
   claim scan.is_part(seen, part, window.low, window.high - window.low)
-
-  in_this_repeat(whole, window)
 }

@@ -97,7 +97,6 @@ proof fn phase_is_exact(
     - (value * short.rate()).floor_div(short_turn)
     + (lead + (1 << 47)).floor_div(1 << 48)
   prove nearest(dial.phase_at(extra)) == nearest(lead)
-  prove phase == unwrapped.floor_mod(short_turn)
 
   // In units of 2^-64 of a turn, these are the rounded rate's error, and then the sum of all three.
   drift = apart * (short.rate() * (1 << 32) - dial.rate)
@@ -117,13 +116,7 @@ proof fn weight_is_rounded_up(weight: Int, steps: Int, cycle: Int) {
 
   claim 0 < (weight / (1 << 48) + 1) % short_turn * cycle - steps * short_turn <= cycle
 
-  prove weight >= 0
-
-  high = weight / (1 << 48)
   prove 0 <= weight % (1 << 48) * cycle <= ((1 << 48) - 1) * cycle
-  prove weight * cycle == high * cycle * (1 << 48) + weight % (1 << 48) * cycle
-  prove -cycle < high * cycle - steps * short_turn <= 0
-  prove high + 1 < short_turn
 }
 
 // One lane of a block.

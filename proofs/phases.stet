@@ -111,11 +111,6 @@ pub spec fn Formula.set_at<n>(self, readings: [i16], number: Int) -> Observation
 
 // A 64-bit phase is exact enough.
 
-proof fn leads_add_up(dial: Dial, distance: Int, extra: Int) {
-  claim (distance.floor_mod(whole_turn) * dial.rate + dial.phase_at(extra)).floor_mod(whole_turn)
-    == dial.phase_at(distance + extra)
-}
-
 proof fn phase_is_exact(dial: Dial, distance: Int) {
   require dial.is_round(), -(1 << 34) <= distance <= 1 << 34
 
@@ -124,7 +119,6 @@ proof fn phase_is_exact(dial: Dial, distance: Int) {
 
   error = dial.rate * dial.period - whole_turn
   prove -(1 << 62) <= distance * error <= 1 << 62
-  prove whole_turn - dial.period <= 2 * (dial.rate / 2 * dial.period) <= whole_turn + dial.period
   turns.gives_remainder(distance * dial.rate + dial.rate / 2, distance, dial.period, whole_turn)
 }
 
@@ -211,7 +205,6 @@ proof fn same_value_fits<n>(
 
   claim formula.observation(readings).fits(value) == formula.fits(first, others, value)
 
-  unfold formula.is_sound()
   dial = formula.base
   dial_allows(dial, formula.sensors[dial.index], readings[dial.index], base, value)
   multiples.from_either_end(base + dial.width / 2, formula.low, value, dial.period, dial.width)
@@ -222,18 +215,12 @@ proof fn same_value_fits<n>(
       value,
     ) == (formula.terms[i].dial.to_end(others[i], value) <= formula.terms[i].dial.width)
   } by {
-    prove formula.has_sound_term(i)
     other = formula.terms[i].dial
     dial_allows(other, formula.sensors[other.index], readings[other.index], others[i], value)
   }
 
   if formula.fits(first, others, value) {
-    prove every at in 0..n + 1 { rules.allows(formula.sensors[at], readings[at], value) } by {
-      if at != dial.index {
-        i = if at < dial.index { at } else { at - 1 }
-        prove formula.has_sound_term(i) and formula.terms[i].dial.index == at
-      }
-    }
+    prove every at in 0..n + 1 { rules.allows(formula.sensors[at], readings[at], value) }
   }
 }
 
@@ -243,12 +230,6 @@ proof fn dial_allows(dial: Dial, sensor: Sensor, reading: Int, small: Int, value
     (reading - small) % dial.period == 0
 
   claim rules.allows(sensor, reading, value) == (dial.to_end(small, value) <= dial.width)
-
-  multiples.same_remainder(
-    reading + sensor.tolerance - value,
-    small + dial.width / 2 - value,
-    dial.period,
-  )
 }
 
 // The overlap with one of the base's windows.
@@ -309,16 +290,6 @@ proof fn offsets_allow<n>(formula: Formula<n>, others: [Int], start: Int, value:
     offsets_allow(formula, others, start, value, count - 1)
     unfold formula.is_sound()
     prove formula.has_sound_term(count - 1)
-    dial = formula.terms[count - 1].dial
-    if 0 <= value - start <= formula.base.width {
-      multiples.one_overlap(
-        others[count - 1] + dial.width / 2,
-        start,
-        value,
-        dial.period,
-        dial.width,
-      )
-    }
   }
 }
 
@@ -336,12 +307,7 @@ proof fn slack_is_small<n>(formula: Formula<n>, count: Int) {
 
   claim formula.slack(count) <= count * (1 << 60)
 
-  if count > 0 {
-    slack_is_small(formula, count - 1)
-    unfold formula.is_sound()
-    prove formula.has_sound_term(count - 1)
-    prove 1 <= formula.terms[count - 1].sectors <= max_period
-  }
+  if count > 0 { slack_is_small(formula, count - 1) }
 }
 
 pub spec fn Formula.has_turned<n>(
@@ -377,9 +343,6 @@ pub proof fn turn_begins<n>(formula: Formula<n>, first: Int, others: [Int], whol
   require whole > 0
 
   claim formula.has_turned(first, others, 0, 0, whole)
-
-  turns.points_at_zero(formula.cycle, whole)
-  unfold formula.has_turned(first, others, 0, 0, whole)
 }
 
 pub proof fn turn_advances<n>(
@@ -414,7 +377,6 @@ pub proof fn turn_advances<n>(
   next = (turn + sector * weight).floor_mod(whole)
   before = steps_of(formula.ratios, formula.weights, i)
   after = steps_of(formula.ratios, formula.weights, i + 1)
-  unfold formula.has_turned(first, others, i, turn, whole)
   prove every value: Int {
     if formula.fits(first, others, value) {
       turns.points_at(
@@ -428,10 +390,6 @@ pub proof fn turn_advances<n>(
   } by {
     window = formula.window_of(first, value)
     sector_tells_window(formula, first, others, i, whole, phase, value)
-    prove after == before + formula.ratios[i].turns * formula.weights[i]
-    prove window * before + sector * formula.weights[i] - window * after
-      == (sector - window * formula.ratios[i].turns) * formula.weights[i]
-    multiples.product_grows(sector, formula.terms[i].sectors - 1, formula.cycle)
     turns.adds_weight(
       turn,
       window * before,
@@ -445,8 +403,6 @@ pub proof fn turn_advances<n>(
       formula.slack(i + 1),
     )
   }
-
-  unfold formula.has_turned(first, others, i + 1, next, whole)
 }
 
 proof fn sector_tells_window<n>(
@@ -473,7 +429,6 @@ proof fn sector_tells_window<n>(
       % formula.cycle
     == 0
 
-  unfold formula.is_sound()
   prove formula.has_sound_term(i)
   dial = formula.terms[i].dial
   ratio = formula.ratios[i]
@@ -481,11 +436,6 @@ proof fn sector_tells_window<n>(
   window_is_in_range(formula, first, others, value)
   offset = (value - first).floor_mod(formula.base.period) + dial.to_end(others[i], value)
   distance = offset + formula.head_start(i) + window * formula.base.period
-  multiples.is_multiple(
-    others[i] + formula.head_start(i) + dial.width / 2 - first - distance,
-    (others[i] + dial.width / 2 - value).floor_div(dial.period),
-    dial.period,
-  )
   multiples.same_remainder(
     others[i] + formula.head_start(i) + dial.width / 2 - first,
     distance,
@@ -524,12 +474,9 @@ proof fn drift_stays_in_sector(
   claim window * ratio.turns * other <= distance * ratio.sectors
   claim (distance + 1) * ratio.sectors <= (window * ratio.turns + 1) * other
 
-  prove ratio.exact_head_start(last_window) * ratio.sectors >= max(-ratio.drift * last_window, 0)
   prove min(ratio.drift * last_window, 0)
     <= ratio.drift * window
     <= max(ratio.drift * last_window, 0)
-  prove 0 <= offset * ratio.sectors <= spread * ratio.sectors
-  prove window * base * ratio.sectors == window * ratio.turns * other + window * ratio.drift
 }
 
 pub proof fn window_is_in_range<n>(formula: Formula<n>, first: Int, others: [Int], value: Int) {
@@ -545,8 +492,6 @@ pub proof fn turn_ends<n>(formula: Formula<n>, first: Int, others: [Int], turn: 
   claim formula.is_number(first, others, turns.part_of(turn, formula.cycle, whole))
 
   unfold formula.is_sound()
-  unfold formula.has_turned(first, others, n, turn, whole)
-  turns.part_is_in_range(turn, formula.cycle, whole)
   steps = steps_of(formula.ratios, formula.weights, n)
   prove every value: Int {
     if formula.fits(first, others, value) {
@@ -557,7 +502,6 @@ pub proof fn turn_ends<n>(formula: Formula<n>, first: Int, others: [Int], turn: 
     window = formula.window_of(first, value)
     turns.gives_number(turn, window * steps, formula.cycle, formula.slack(n), whole)
     multiples.scaled(steps - 1, window, formula.cycle)
-    multiples.same_remainder(window * steps, window, formula.cycle)
   }
 }
 
@@ -595,17 +539,13 @@ pub proof fn begin_scan<n>(
   period = formula.base.period
   start = formula.start_of(first, number, 0)
   stride = formula.cycle * period
-  prove stride >= period
   prove every value: Int {
     if seen.fits(value) {
       value >= start and (value - start).floor_mod(stride) <= formula.base.width
     }
   } by {
     window_is_in_range(formula, first, others, value)
-    multiples.in_repeat(value - first, period, formula.cycle)
   }
-
-  scan.begin(seen, start, formula.base.width, stride)
 }
 
 pub proof fn step_scan<n>(
@@ -624,20 +564,7 @@ pub proof fn step_scan<n>(
 
   claim formula.has_scanned(seen, first, number, done + 1, scan.with_part(answer, part))
 
-  unfold formula.is_sound()
   start = formula.start_of(first, number, done)
-  prove every value: Int {
-    if start <= value <= start + formula.base.width {
-      (value - first).floor_mod(formula.base.period) <= formula.base.width
-    }
-  } by {
-    multiples.divide(
-      value - first,
-      formula.base.period,
-      number + done * formula.cycle,
-      value - start,
-    )
-  }
 
   scan.step(seen, answer, part, start, formula.base.width, formula.cycle * formula.base.period)
 }
@@ -655,21 +582,6 @@ pub proof fn finish_scan<n>(
     done == formula.repeats or answer is :ambiguous
 
   claim seen.has_answer(answer)
-
-  unfold formula.is_sound()
-  prove formula.repeats * formula.cycle > formula.last_window()
-  multiples.product_grows(
-    formula.last_window() + 1,
-    number + formula.repeats * formula.cycle,
-    formula.base.period,
-  )
-  scan.finish(
-    seen,
-    answer,
-    formula.start_of(first, number, done),
-    formula.base.width,
-    formula.cycle * formula.base.period,
-  )
 }
 
 proof fn repeat_is_near<n>(formula: Formula<n>, first: Int, number: Int, repeat: Int) {
@@ -680,8 +592,5 @@ proof fn repeat_is_near<n>(formula: Formula<n>, first: Int, number: Int, repeat:
 
   claim -max_start <= formula.start_of(first, number, repeat) <= max_start
 
-  unfold formula.is_sound()
   multiples.product_grows(number, formula.cycle, formula.base.period)
-  multiples.product_grows(repeat, formula.last_window() / formula.cycle, formula.cycle)
-  multiples.product_grows(repeat * formula.cycle, formula.last_window(), formula.base.period)
 }

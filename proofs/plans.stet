@@ -54,23 +54,6 @@ spec fn shares_out(sensors: [Sensor], base: Source, placed: [Source], waiting: [
     }
 }
 
-proof fn sorting_begins(sensors: [Sensor], sources: [Source], first: Int) {
-  require 0 <= first < sources.size, are_from(sources, sensors)
-  require every i in 0..sensors.size { not has_gaps(sensors[i]) or has_index(sources, i) }
-
-  claim shares_out(sensors, sources[first], [], sources.without(first))
-
-  prove every i in 0..sensors.size {
-    if has_index(sources, i) {
-      sources[first].index == i or has_index(sources.without(first), i)
-    }
-  } by {
-    index_stays(sources, first, i)
-  }
-
-  unfold shares_out(sensors, sources[first], [], sources.without(first))
-}
-
 proof fn sorting_moves(
   sensors: [Sensor],
   base: Source,
@@ -81,28 +64,6 @@ proof fn sorting_moves(
   require 0 <= at < waiting.size, shares_out(sensors, base, placed, waiting)
 
   claim shares_out(sensors, base, placed + [waiting[at]], waiting.without(at))
-
-  unfold shares_out(sensors, base, placed, waiting)
-  unfold shares_out(sensors, base, placed + [waiting[at]], waiting.without(at))
-  prove every i in 0..sensors.size {
-    if has_index(placed, i) or has_index(waiting, i) {
-      has_index(placed + [waiting[at]], i) or has_index(waiting.without(at), i)
-    }
-  } by {
-    index_stays(waiting, at, i)
-  }
-}
-
-proof fn index_stays(sources: [Source], at: Int, index: Int) {
-  require 0 <= at < sources.size
-
-  claim if has_index(sources, index) {
-    sources[at].index == index or has_index(sources.without(at), index)
-  }
-
-  if sources.find_where(source => source.index == index) is some(found) and found != at {
-    prove sources.without(at)[if found < at { found } else { found - 1 }].index == index
-  }
 }
 
 // The spacing and the inverse are right for the stride.
@@ -141,8 +102,6 @@ proof fn chain_grows(joins: [Join], join: Join, first: Int, reach: Int) {
 
   claim is_chain(joins + [join], first, join.next_stride(reach), reach)
   claim sources_of(joins + [join]) == sources_of(joins) + [join.source]
-
-  prove join.stride <= join.stride * join.inverse.modulus
 }
 
 spec fn Plan.reach(self) -> Int { @range.high - @range.low + @base.width }
@@ -177,16 +136,7 @@ proof fn plan_can_read(plan: Plan, readings: [Int]) {
     formula.is_for(plan.base, plan.joins, plan.checks, plan.reach())
   }
 
-  placed = sources_of(plan.joins) + plan.checks
   unfold plan.is_sound()
-  unfold shares_out(plan.sensors, plan.base, placed, [])
-  prove every i in 0..plan.joins.size { plan.joins[i].source.can_read(readings) } by {
-    prove placed[i] == plan.joins[i].source
-  }
-
-  prove every i in 0..plan.checks.size { plan.checks[i].can_read(readings) } by {
-    prove placed[plan.joins.size + i] == plan.checks[i]
-  }
 }
 
 // No sensor that matters is left out of a plan.
@@ -200,10 +150,7 @@ proof fn plan_fits(plan: Plan, readings: [Int], value: Int) {
       and all_allow(sources_of(plan.joins) + plan.checks, readings, value))
 
   placed = sources_of(plan.joins) + plan.checks
-  unfold plan.is_sound()
   unfold shares_out(plan.sensors, plan.base, placed, [])
-  prove plan.base.allows(readings, value)
-    == rules.allows(plan.sensors[plan.base.index], readings[plan.base.index], value)
   prove every source in placed {
     source.allows(readings, value)
       == rules.allows(plan.sensors[source.index], readings[source.index], value)

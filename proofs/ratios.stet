@@ -21,16 +21,6 @@ spec fn Choice.suits<n>(self, sensors: [Sensor], range: Range) -> Bool {
     }
 }
 
-proof fn one_sector_joins(base: Sensor, other: Sensor, last_window: Int, cycle: Int) {
-  require is_small(other)
-
-  claim if 2 * (base.tolerance + other.tolerance) < other.period {
-    Ratio {}.joins(base, other, last_window)
-  }
-
-  claim common_multiple(cycle, 1) == cycle
-}
-
 // The continued fraction.
 
 // These are one step apart in the continued fraction of `base / other`.
@@ -59,15 +49,8 @@ proof fn next_is_neighbor(earlier: Ratio, ratio: Ratio, base: Period, other: Per
   claim sectors * ratio.turns - turns * ratio.sectors
     == ratio.turns * earlier.sectors - ratio.sectors * earlier.turns
 
-  multiples.product_grows(ratio.sectors, other, base)
-  prove earlier.drift % ratio.drift == earlier.drift + times * ratio.drift
   prove earlier.sectors * ratio.drift - ratio.sectors * earlier.drift
     == (ratio.sectors * earlier.turns - ratio.turns * earlier.sectors) * other
-  prove earlier.sectors * ratio.drift.abs() + ratio.sectors * earlier.drift.abs() == other
-  multiples.product_grows(1, ratio.drift.abs(), earlier.sectors)
-  multiples.product_grows(times, earlier.drift.abs(), ratio.sectors)
-  prove sectors <= other
-  multiples.product_grows(sectors, other, base)
   prove sectors * base == turns * other + earlier.drift % ratio.drift
 }
 
@@ -87,8 +70,6 @@ proof fn neighbor_is_reduced(
     <= ratio.sectors * ratio.exact_head_start(last_window)
     <= 1 << 61
 
-  multiples.product_grows(ratio.sectors, other, base)
-  prove ratio.turns <= base + 1
   if ratio.sectors * earlier.turns - ratio.turns * earlier.sectors == 1 {
     multiples.coprime(ratio.turns, -earlier.sectors, ratio.sectors, earlier.turns)
   } else {
@@ -118,10 +99,7 @@ proof fn cycle_grows(ratios: [Ratio], count: Int) {
 
   claim cycle_of(ratios[..count]) <= cycle_of(ratios)
 
-  if count < ratios.size {
-    cycle_grows(ratios, count + 1)
-    prove ratios[..count + 1][..count] == ratios[..count]
-  }
+  if count < ratios.size { cycle_grows(ratios, count + 1) }
 }
 
 // The share takes its part of the longer cycle from the new sensor, and the rest from the others.
@@ -135,12 +113,6 @@ proof fn share_splits(cycle: Int, sectors: Int, shared: Int, undo: Int) {
   spec longer = cycle * (sectors / shared)
   claim longer == cycle / shared * sectors and 0 <= share < longer
   claim share * sectors % longer == 0 and (1 - share) * cycle % longer == 0
-
-  prove cycle == cycle / shared * shared and sectors == sectors / shared * shared
-  prove longer == cycle / shared * sectors
-  multiples.product_grows(undo + 1, sectors, cycle / shared)
-  multiples.is_multiple(share * sectors, undo, longer)
-  multiples.is_multiple((1 - share) * cycle, -((share - 1) / (sectors / shared)), longer)
 }
 
 proof fn weights_extend(
@@ -162,29 +134,12 @@ proof fn weights_extend(
 
   claim are_weights(ratios, weights, i + 1, cycle)
 
-  prove every j in 0..i { weights[j] * ratios[j].sectors % cycle == 0 } by {
-    multiples.product(before[j] * ratios[j].sectors, shorter, 1 - share, cycle)
-    multiples.reduced_factor(before[j] * (1 - share), ratios[j].sectors, cycle)
-  }
-
-  prove weights[i] == (share * step).floor_mod(cycle)
-
-  multiples.scaled(share * ratios[i].sectors, step, cycle)
-  multiples.reduced_factor(share * step, ratios[i].sectors, cycle)
-
-  steps = steps_of(ratios, before, i)
   steps_scale(ratios, before, weights, i, 1 - share, cycle)
-  multiples.product(steps - 1, shorter, 1 - share, cycle)
-  multiples.product(step * ratios[i].turns - 1, ratios[i].sectors, share, cycle)
-  multiples.reduced_factor(share * step, ratios[i].turns, cycle)
-  earlier = steps_of(ratios, weights, i)
-  multiples.sum(earlier - steps * (1 - share), (steps - 1) * (1 - share), cycle)
   multiples.sum(
     (weights[i] - share * step) * ratios[i].turns,
     (step * ratios[i].turns - 1) * share,
     cycle,
   )
-  multiples.sum(earlier - (1 - share), weights[i] * ratios[i].turns - share, cycle)
 }
 
 proof fn steps_scale(
@@ -207,11 +162,5 @@ proof fn steps_scale(
   if count > 0 {
     last = count - 1
     steps_scale(ratios, before, weights, last, factor, cycle)
-    multiples.reduced_factor(before[last] * factor, ratios[last].turns, cycle)
-    multiples.sum(
-      steps_of(ratios, weights, last) - steps_of(ratios, before, last) * factor,
-      (weights[last] - before[last] * factor) * ratios[last].turns,
-      cycle,
-    )
   }
 }

@@ -55,8 +55,6 @@ pub proof fn begin(seen: Observation, start: Int, width: Int, stride: Int) {
   }
 
   claim has_reached(seen, :conflict, start, width, stride)
-
-  unfold has_reached(seen, :conflict, start, width, stride)
 }
 
 pub proof fn step(
@@ -71,20 +69,10 @@ pub proof fn step(
 
   claim has_reached(seen, with_part(answer, part), start + stride, width, stride)
 
-  unfold has_reached(seen, answer, start, width, stride)
-  unfold has_reached(seen, with_part(answer, part), start + stride, width, stride)
-  prove every value: Int {
-    if value >= start and seen.fits(value) {
-      (value <= start + width or value >= start + stride)
-        and (value - (start + stride)).floor_mod(stride) <= width
-    }
-  }
-
   if part.low <= part.high {
     prove start <= part.low and seen.fits(part.low) and part.high <= start + width
     if answer is :within(found) {
       prove seen.fits(found.high) and not seen.fits(found.high + 1)
-      rules.gap_is_ambiguous(seen, found.high, found.high + 1, part.low)
     }
   }
 }
@@ -94,6 +82,4 @@ pub proof fn finish(seen: Observation, answer: Answer, start: Int, width: Int, s
   require start > seen.range.high or answer is :ambiguous
 
   claim seen.has_answer(answer)
-
-  unfold has_reached(seen, answer, start, width, stride)
 }

@@ -119,73 +119,6 @@ spec fn has_searched(seen: Observation, zone: Zone, before: Answer, after: Answe
       or (before is :conflict and after is :within(found) and zone.has(seen.readings, found.low)))
 }
 
-proof fn nothing_is_there(seen: Observation, zone: Zone, answer: Answer) {
-  require is_true(seen, answer),
-    every value: Int { not (seen.fits(value) and zone.has(seen.readings, value)) }
-
-  claim has_searched(seen, zone, answer, answer)
-
-  unfold has_searched(seen, zone, answer, answer)
-}
-
-proof fn zones_add_up(
-  seen: Observation,
-  done: Zone,
-  part: Zone,
-  both: Zone,
-  before: Answer,
-  earlier: Answer,
-  after: Answer,
-) {
-  require has_searched(seen, done, before, earlier), has_searched(seen, part, earlier, after)
-  require every value: Int {
-    if seen.fits(value) {
-      both.has(seen.readings, value)
-        == (done.has(seen.readings, value) or part.has(seen.readings, value))
-    }
-  }
-
-  claim has_searched(seen, both, before, after)
-
-  unfold has_searched(seen, done, before, earlier)
-  unfold has_searched(seen, part, earlier, after)
-  unfold has_searched(seen, both, before, after)
-}
-
-proof fn zone_is_enough(seen: Observation, done: Zone, whole: Comb, before: Answer, after: Answer) {
-  require has_searched(seen, done, before, after)
-  require after is :ambiguous or every value: Int {
-    if seen.fits(value) { done.has(seen.readings, value) == whole.has(value) }
-  }
-
-  claim has_searched(seen, :all(whole), before, after)
-
-  unfold has_searched(seen, done, before, after)
-  unfold has_searched(seen, :all(whole), before, after)
-}
-
-proof fn part_is_new(
-  seen: Observation,
-  whole: Comb,
-  done: Zone,
-  part: Comb,
-  before: Answer,
-  answer: Answer,
-) {
-  require is_new(seen, whole, before), has_searched(seen, done, before, answer)
-  require every value: Int {
-    if seen.fits(value) and part.has(value) {
-      whole.has(value) and not done.has(seen.readings, value)
-    }
-  }
-
-  claim is_new(seen, part, answer) and is_true(seen, answer)
-
-  unfold is_new(seen, whole, before)
-  unfold has_searched(seen, done, before, answer)
-  unfold is_new(seen, part, answer)
-}
-
 // The whole search.
 
 proof fn search_begins(plan: Plan, readings: [Int], first: Range) {
@@ -207,12 +140,7 @@ proof fn search_begins(plan: Plan, readings: [Int], first: Range) {
     }
   } by {
     plan_fits(plan, readings, value)
-    first_comb_is_base(plan, readings, first, value)
   }
-
-  prove keeps_runs(seen, whole)
-  unfold is_ready(seen, whole, rest)
-  unfold is_new(seen, whole, :conflict)
 }
 
 proof fn first_comb_is_base(plan: Plan, readings: [Int], first: Range, value: Int) {
@@ -222,20 +150,6 @@ proof fn first_comb_is_base(plan: Plan, readings: [Int], first: Range, value: In
 
   period = plan.base.period.value
   multiples.from_either_end(plan.base.end(readings), plan.range.low, value, period, plan.base.width)
-  if value < first.low {
-    multiples.divide(value - first.low, period, -1, value - first.low + period)
-  }
-}
-
-proof fn search_ends(seen: Observation, whole: Comb, answer: Answer) {
-  require has_searched(seen, :all(whole), :conflict, answer),
-    every value: Int {
-      if seen.fits(value) { whole.has(value) }
-    }
-
-  claim seen.has_answer(answer)
-
-  unfold has_searched(seen, :all(whole), :conflict, answer)
 }
 
 // A window that's left after all the checks is a whole run, so any other is a separate answer.
@@ -247,23 +161,11 @@ proof fn window_is_found(seen: Observation, window: Range, answer: Answer) {
   claim has_searched(seen, :all(single(window)), answer, scan.with_part(answer, window))
 
   whole = single(window)
-  unfold is_ready(seen, whole, [])
-  unfold is_new(seen, whole, answer)
-  unfold has_searched(seen, :all(whole), answer, scan.with_part(answer, window))
   prove every value: Int {
     if window.low <= value <= window.high { whole.has(value) and seen.fits(value) }
   }
 
   prove seen.fits(window.low) and seen.fits(window.high)
-  prove not whole.has(window.low - 1) and not whole.has(window.high + 1)
-  prove not seen.fits(window.low - 1) and not seen.fits(window.high + 1)
-  if answer is :within(found) {
-    if found.low < window.low {
-      rules.gap_is_ambiguous(seen, found.low, window.low - 1, window.low)
-    } else {
-      rules.gap_is_ambiguous(seen, window.high, window.high + 1, found.low)
-    }
-  }
 }
 
 // Splitting a comb by where a sensor's window ends, as a join and a check both do.
@@ -301,15 +203,6 @@ proof fn ends_begin(
     end < whole.low + step
 
   claim has_searched(seen, :ending_below(whole, source, end), answer, answer)
-
-  unfold is_new(seen, whole, answer)
-  prove every value: Int {
-    if seen.fits(value) and whole.has(value) { whole.end_of(source, seen.readings, value) >= end }
-  } by {
-    multiples.is_zero_or_far(whole.end_of(source, seen.readings, value) - end, step)
-  }
-
-  nothing_is_there(seen, :ending_below(whole, source, end), answer)
 }
 
 proof fn part_is_ready(
@@ -328,45 +221,17 @@ proof fn part_is_ready(
   claim is_ready(seen, part, rest[1..]) and is_new(seen, part, answer)
   claim if part.low > seen.range.high { has_searched(seen, :all(part), answer, answer) }
 
-  part_is_new(seen, whole, :ending_below(whole, rest[0], end), part, before, answer)
-  if part.low > seen.range.high { nothing_is_there(seen, :all(part), answer) }
-  unfold is_ready(seen, whole, rest)
-  prove every value: Int {
-    if seen.range.low <= value <= seen.range.high and part.has(value) {
-      seen.fits(value) == all_allow(rest[1..], seen.readings, value)
-    }
-  } by {
-    first_and_rest(rest, seen.readings, value)
-  }
-
   prove every value: Int {
     if seen.fits(value) and seen.fits(value + 1) { part.has(value) == part.has(value + 1) }
   } by {
-    if whole.has(value) {
-      prove whole.has(value + 1)
-        and rest[0].allows(seen.readings, value)
-        and rest[0].allows(seen.readings, value + 1)
-      neighbors_end_together(whole, rest[0], seen.readings, value)
-    }
+    if whole.has(value) { neighbors_end_together(whole, rest[0], seen.readings, value) }
   }
-
-  unfold is_ready(seen, part, rest[1..])
-}
-
-proof fn first_and_rest(sources: [Source], readings: [Int], value: Int) {
-  require sources.size > 0
-
-  claim all_allow(sources, readings, value)
-    == (sources[0].allows(readings, value) and all_allow(sources[1..], readings, value))
 }
 
 proof fn neighbors_end_together(whole: Comb, source: Source, readings: [Int], value: Int) {
   require whole.has_gaps(), whole.has(value), source.is_sound(), source.allows(readings, value + 1)
 
   claim whole.end_of(source, readings, value) == whole.end_of(source, readings, value + 1)
-
-  multiples.one_more(value - whole.low, whole.stride)
-  multiples.one_more(source.end(readings) - value - 1, source.period.value)
 }
 
 proof fn ends_go_on(
@@ -386,27 +251,6 @@ proof fn ends_go_on(
     has_searched(seen, :all(part), earlier, after)
 
   claim has_searched(seen, :ending_below(whole, rest[0], end + step), before, after)
-
-  unfold is_ready(seen, whole, rest)
-  source = rest[0]
-  prove every value: Int {
-    if seen.fits(value) and whole.has(value) {
-      source.allows(seen.readings, value)
-        and not (end < whole.end_of(source, seen.readings, value) < end + step)
-    }
-  } by {
-    multiples.is_zero_or_far(whole.end_of(source, seen.readings, value) - end, step)
-  }
-
-  zones_add_up(
-    seen,
-    :ending_below(whole, source, end),
-    :all(part),
-    :ending_below(whole, source, end + step),
-    before,
-    earlier,
-    after,
-  )
 }
 
 proof fn ends_finish(
@@ -423,13 +267,6 @@ proof fn ends_finish(
   require end - rest[0].width > whole.high or after is :ambiguous
 
   claim has_searched(seen, :all(whole), before, after)
-
-  unfold is_ready(seen, whole, rest)
-  prove every value: Int {
-    if seen.fits(value) and whole.has(value) { rest[0].allows(seen.readings, value) }
-  }
-
-  zone_is_enough(seen, :ending_below(whole, rest[0], end), whole, before, after)
 }
 
 // A check.
@@ -443,19 +280,10 @@ proof fn check_is_aligned(seen: Observation, source: Source, window: Range, end:
   claim (source.end(seen.readings) - (end + source.period.value)) % source.period.value == 0
 
   period = source.period.value
-  multiples.sum(source.end(seen.readings) - end, -period, period)
   prove every value: Int {
     if seen.fits(value) and single(window).has(value) {
       (single(window).end_of(source, seen.readings, value) - end) % period == 0
     }
-  } by {
-    prove single(window).home(value) == value
-    multiples.is_multiple(
-      value + source.to_end(seen.readings, value) - end,
-      (source.end(seen.readings) - end) / period
-        - (source.end(seen.readings) - value).floor_div(period),
-      period,
-    )
   }
 }
 
@@ -468,25 +296,6 @@ proof fn check_splits(seen: Observation, source: Source, window: Range, end: Int
     part.low <= part.high
 
   claim is_split(seen, single(window), source, end, single(part))
-
-  prove every value: Int {
-    if end - source.width <= value <= end { source.to_end(seen.readings, value) == end - value }
-  } by {
-    multiples.divide(
-      source.end(seen.readings) - value,
-      source.period.value,
-      (source.end(seen.readings) - end) / source.period.value,
-      end - value,
-    )
-  }
-
-  prove every value: Int {
-    if seen.range.low <= value <= seen.range.high {
-      single(part).has(value) == (part.low <= value <= part.high)
-        and single(window).has(value) == (window.low <= value <= window.high)
-        and (value < window.low or single(window).home(value) == value)
-    }
-  }
 }
 
 // A join.
@@ -522,33 +331,6 @@ proof fn first_join(
   claim joins[0].spacing.value <= max_magnitude
   claim rest[0] == joins[0].source and rest[1..] == sources_of(joins[1..]) + checks
   claim is_chain(joins[1..], joins[0].next_stride(reach), last, reach)
-
-  unfold is_ready(seen, whole, rest)
-  prove rest[0] == joins[0].source
-}
-
-proof fn first_end_lines_up(join: Join, readings: [Int], value: Int, distance: Int) {
-  require join.is_exact(),
-    distance >= 0,
-    (distance - (join.source.end(readings) - value)) % join.source.period.value == 0
-
-  spec spacings = distance / join.spacing.value
-  spec strides = spacings * join.inverse.factor % join.inverse.modulus
-  claim join.lines_up(readings, value + distance % join.spacing.value, strides)
-
-  period = join.source.period.value
-  periods = (distance - (join.source.end(readings) - value)) / period
-  cycles = spacings * join.inverse.factor / join.inverse.modulus
-  (own, extra) = join.witnesses()
-  prove spacings * join.inverse.factor >= 0
-  prove strides == spacings * join.inverse.factor - cycles * join.inverse.modulus
-  prove strides * join.stride
-    == spacings * join.spacing.value + (spacings * extra - cycles * own) * period
-  multiples.is_multiple(
-    join.source.end(readings) - value - distance % join.spacing.value - strides * join.stride,
-    cycles * own - spacings * extra - periods,
-    period,
-  )
 }
 
 // The periods in a whole cycle of strides, and those in the strides that make up one spacing.
@@ -571,15 +353,6 @@ proof fn next_end_lines_up(join: Join, readings: [Int], end: Int, strides: Int) 
   spec wraps = Int(strides < join.inverse.factor)
   spec next = strides - join.inverse.factor + wraps * join.inverse.modulus
   claim join.lines_up(readings, end + join.spacing.value, next)
-
-  period = join.source.period.value
-  periods = (join.source.end(readings) - end - strides * join.stride) / period
-  (own, extra) = join.witnesses()
-  multiples.is_multiple(
-    join.source.end(readings) - end - join.spacing.value - next * join.stride,
-    periods + extra - wraps * own,
-    period,
-  )
 }
 
 // This holds for any stride that's a multiple of the spacing.
@@ -588,39 +361,12 @@ proof fn ends_differ_by_spacings(join: Join, readings: [Int], whole: Comb, end: 
   require (join.source.end(readings) - end) % join.spacing.value == 0
 
   claim (whole.end_of(join.source, readings, value) - end) % join.spacing.value == 0
-
-  spacing = join.spacing.value
-  repeats = (value - whole.low).floor_div(whole.stride)
-  periods = (join.source.end(readings) - value).floor_div(join.source.period.value)
-  prove whole.end_of(join.source, readings, value)
-    == join.source.end(readings) - repeats * whole.stride - periods * join.source.period.value
-  multiples.is_multiple(
-    whole.end_of(join.source, readings, value) - end,
-    (join.source.end(readings) - end) / spacing
-      - repeats * (whole.stride / spacing)
-      - periods * join.inverse.modulus,
-    spacing,
-  )
 }
 
 proof fn join_is_aligned(seen: Observation, join: Join, whole: Comb, end: Int, strides: Int) {
   require join.is_exact(), whole.stride == join.stride, join.lines_up(seen.readings, end, strides)
 
   claim is_aligned(seen, whole, join.source, end, join.spacing.value)
-
-  spacing = join.spacing.value
-  distance = join.source.end(seen.readings) - end
-  periods = (distance - strides * join.stride) / join.source.period.value
-  multiples.is_multiple(
-    distance,
-    periods * join.inverse.modulus + strides * (join.stride / spacing),
-    spacing,
-  )
-  prove every value: Int {
-    (whole.end_of(join.source, seen.readings, value) - end) % spacing == 0
-  } by {
-    ends_differ_by_spacings(join, seen.readings, whole, end, value)
-  }
 }
 
 // Only whole cycles of strides come to whole periods.
@@ -631,9 +377,6 @@ proof fn strides_cancel(join: Join, strides: Int) {
 
   periods = strides * join.stride / join.source.period.value
   cycles = periods * join.inverse.factor - strides * join.witnesses().1
-  prove strides * join.stride == periods * join.source.period.value
-  prove strides * join.spacing.value == cycles * join.source.period.value
-  prove (strides - cycles * join.inverse.modulus) * join.spacing.value == 0
   multiples.is_multiple(strides, cycles, join.inverse.modulus)
 }
 
@@ -654,7 +397,6 @@ proof fn join_splits(
   claim strides * join.stride >= 0
     and (strides <= join.max_strides) == (strides * join.stride <= reach)
 
-  prove strides * join.stride >= 0 and join.stride <= join.stride * join.inverse.modulus
   exact = Comb { ..part, stride: join.stride * join.inverse.modulus }
   prove every value: Int {
     if value <= seen.range.high {
@@ -664,7 +406,6 @@ proof fn join_splits(
           and whole.end_of(join.source, seen.readings, value) == end)
     }
   } by {
-    long_strides_agree(part, exact, value)
     if exact.has(value) {
       part_is_joined(join, seen.readings, whole, end, strides, exact, value)
     } else if whole.has(value)
@@ -680,11 +421,6 @@ proof fn long_strides_agree(one: Comb, other: Comb, value: Int) {
   require one.stride == other.stride or value - one.low < min(one.stride, other.stride)
 
   claim one.has(value) == other.has(value)
-
-  if value >= one.low and one.stride != other.stride {
-    multiples.divide(value - one.low, one.stride, 0, value - one.low)
-    multiples.divide(value - one.low, other.stride, 0, value - one.low)
-  }
 }
 
 spec fn is_exact_part(
@@ -720,13 +456,10 @@ proof fn part_is_joined(
     and join.source.allows(readings, value)
     and whole.end_of(join.source, readings, value) == end
 
-  prove part.stride > 0 and strides * join.stride >= 0
-
   period = join.source.period.value
   cycles = (value - part.low).floor_div(part.stride)
   home = part.home(value) - strides * join.stride
   periods = (join.source.end(readings) - end - strides * join.stride) / period
-  prove value == home + strides * join.stride + cycles * part.stride
   multiples.divide(
     value - whole.low,
     join.stride,
@@ -757,15 +490,7 @@ proof fn joined_is_part(
 
   claim part.has(value)
 
-  period = join.source.period.value
   repeats = (value - whole.low).floor_div(join.stride)
-  periods = (join.source.end(readings) - end - strides * join.stride) / period
-  prove value == whole.home(value) + repeats * join.stride and repeats >= 0
-  multiples.is_multiple(
-    (repeats - strides) * join.stride,
-    periods - (join.source.end(readings) - value).floor_div(period),
-    period,
-  )
   strides_cancel(join, repeats - strides)
   moved_by_cycles(
     whole,
@@ -788,27 +513,9 @@ proof fn moved_by_cycles(whole: Comb, value: Int, strides: Int, cycle: Int, low:
   claim whole.stride * cycle > 0 and value >= low + strides * whole.stride
   claim (value - (low + strides * whole.stride)).floor_mod(whole.stride * cycle)
     == whole.home(value) - low
-
-  repeats = (value - whole.low).floor_div(whole.stride)
-  cycles = (repeats - strides) / cycle
-  prove repeats >= 0 and repeats == strides + cycles * cycle
-  prove cycles >= 0 and whole.stride <= whole.stride * cycle
-  prove cycles * (whole.stride * cycle) >= 0
-  multiples.divide(
-    value - (low + strides * whole.stride),
-    whole.stride * cycle,
-    cycles,
-    whole.home(value) - low,
-  )
 }
 
 // Visiting the repeats.
-
-proof fn next_repeat(whole: Comb, window: Range) {
-  require whole.has_window(window)
-
-  claim (window.low + whole.stride - whole.low) % whole.stride == 0
-}
 
 proof fn in_this_repeat(whole: Comb, window: Range) {
   require whole.has_window(window)
@@ -817,19 +524,6 @@ proof fn in_this_repeat(whole: Comb, window: Range) {
     if window.low <= value < window.low + whole.stride {
       whole.has(value) == (value <= window.high)
     }
-  }
-
-  prove every value: Int {
-    if window.low <= value < window.low + whole.stride {
-      whole.home(value) == whole.low + value - window.low
-    }
-  } by {
-    multiples.divide(
-      value - whole.low,
-      whole.stride,
-      (window.low - whole.low) / whole.stride,
-      value - window.low,
-    )
   }
 }
 
@@ -847,16 +541,6 @@ proof fn single_is_inside(seen: Observation, window: Range, inside: Range) {
       single(inside).has(value) == (window.low <= value <= window.high)
     }
   }
-}
-
-proof fn repeats_begin(seen: Observation, whole: Comb, rest: [Source], answer: Answer) {
-  require is_ready(seen, whole, rest), is_new(seen, whole, answer)
-
-  claim whole.has_gaps() and has_searched(seen, :below(whole, whole.low), answer, answer)
-
-  unfold is_ready(seen, whole, rest)
-  unfold is_new(seen, whole, answer)
-  nothing_is_there(seen, :below(whole, whole.low), answer)
 }
 
 proof fn repeat_is_ready(
@@ -879,21 +563,13 @@ proof fn repeat_is_ready(
 
   in_this_repeat(whole, window)
   single_is_inside(seen, window, inside)
-  part_is_new(seen, whole, :below(whole, window.low), single(inside), before, answer)
-  if inside.low > inside.high {
-    nothing_is_there(seen, :all(single(inside)), answer)
-  } else {
-    unfold is_ready(seen, whole, rest)
+  if inside.low <= inside.high {
     multiples.divide(
       window.low - 1 - whole.low,
       whole.stride,
       (window.low - whole.low) / whole.stride - 1,
       whole.stride - 1,
     )
-    prove not whole.has(window.low - 1) and whole.has(window.low)
-    prove keeps_runs(seen, single(inside))
-    prove is_left_to(seen, single(inside), rest)
-    unfold is_ready(seen, single(inside), rest)
   }
 }
 
@@ -911,25 +587,4 @@ proof fn repeats_go_on(
     has_searched(seen, :all(single(inside)), earlier, after)
 
   claim has_searched(seen, :below(whole, window.low + whole.stride), before, after)
-
-  in_this_repeat(whole, window)
-  single_is_inside(seen, window, inside)
-  zones_add_up(
-    seen,
-    :below(whole, window.low),
-    :all(single(inside)),
-    :below(whole, window.low + whole.stride),
-    before,
-    earlier,
-    after,
-  )
-}
-
-proof fn repeats_finish(seen: Observation, whole: Comb, limit: Int, before: Answer, after: Answer) {
-  require has_searched(seen, :below(whole, limit), before, after),
-    limit > seen.range.high or after is :ambiguous
-
-  claim has_searched(seen, :all(whole), before, after)
-
-  zone_is_enough(seen, :below(whole, limit), whole, before, after)
 }

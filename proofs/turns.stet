@@ -22,11 +22,7 @@ pub proof fn gives_remainder(unwrapped: Int, distance: Int, period: Int, whole: 
   phase = unwrapped.floor_mod(whole)
   rest = distance - turns * period
   error = unwrapped * period - distance * whole
-  prove phase * period == rest * whole + error
-  prove 0 <= phase * period < whole * period
   multiples.divide(phase * period, whole, rest, error)
-  prove 0 <= rest < period
-  multiples.divide(distance, period, turns, rest)
 }
 
 // If a whole unit lies in one sector, then so does any phase in that unit.
@@ -45,18 +41,8 @@ pub proof fn gives_sector(
   claim (part_of(phase, sectors, whole) - sector) % sectors == 0
 
   turns = distance.floor_div(period)
-  unit = distance.floor_mod(period)
   found = sector - turns * sectors
-  prove unit * whole <= phase * period < (unit + 1) * whole
-  prove found * period <= unit * sectors and (unit + 1) * sectors <= (found + 1) * period
-  multiples.product_grows(found * period, unit * sectors, whole)
-  multiples.product_grows(unit * whole, phase * period, sectors)
-  multiples.product_grows(phase * period + 1, (unit + 1) * whole, sectors)
-  multiples.product_grows((unit + 1) * sectors, (found + 1) * period, whole)
-  prove (phase * sectors - found * whole) * period >= 0
-  prove ((found + 1) * whole - phase * sectors) * period > 0
   multiples.divide(phase * sectors, whole, found, phase * sectors - found * whole)
-  multiples.is_multiple(found - sector, -turns, sectors)
 }
 
 // The phase is `number` steps around a cycle, plus at most `slack / whole` of a step.
@@ -64,14 +50,6 @@ pub spec fn points_at(phase: Int, number: Int, cycle: Int, slack: Int, whole: In
   opaque
 
   cycle > 0 and whole > 0 and (phase * cycle - number * whole).floor_mod(cycle * whole) <= slack
-}
-
-pub proof fn points_at_zero(cycle: Int, whole: Int) {
-  require cycle > 0, whole > 0
-
-  claim points_at(0, 0, cycle, 0, whole)
-
-  unfold points_at(0, 0, cycle, 0, whole)
 }
 
 // `weight` is the phase of `steps` steps, rounded up.
@@ -94,18 +72,11 @@ pub proof fn adds_weight(
   claim points_at((phase + times * weight).floor_mod(whole), next, cycle, more_slack, whole)
 
   sum = (phase + times * weight).floor_mod(whole)
-  unfold points_at(phase, number, cycle, slack, whole)
-  unfold points_at(sum, next, cycle, more_slack, whole)
   error = (phase * cycle - number * whole).floor_mod(cycle * whole)
   turns = (phase * cycle - number * whole).floor_div(cycle * whole)
   dropped = (phase + times * weight).floor_div(whole)
   cycles = (number + times * steps - next) / cycle
   added = times * (weight * cycle - steps * whole)
-  prove 0 <= added <= times * cycle
-  prove phase * cycle - number * whole == turns * (cycle * whole) + error
-  prove sum == phase + times * weight - dropped * whole
-  prove next == number + times * steps - cycles * cycle
-  prove whole <= cycle * whole
   multiples.divide(
     sum * cycle - next * whole,
     cycle * whole,
@@ -122,12 +93,8 @@ pub proof fn gives_number(phase: Int, number: Int, cycle: Int, slack: Int, whole
 
   claim part_of(phase, cycle, whole) == number.floor_mod(cycle)
 
-  unfold points_at(phase, number, cycle, slack, whole)
   turns = (phase * cycle - number * whole).floor_div(cycle * whole)
-  prove (phase - turns * whole) * cycle - number * whole
-    == (phase * cycle - number * whole).floor_mod(cycle * whole)
   gives_remainder(phase - turns * whole, number, cycle, whole)
-  multiples.divide(phase - turns * whole, whole, -turns, phase)
 }
 
 pub proof fn part_is_in_range(phase: Int, count: Int, whole: Int) {

@@ -87,21 +87,6 @@ proof fn both_allowed(sensor: Sensor, reading: Int, low: Int, gap: Int, high: In
   periods = (end - low).floor_div(period) - (end - high).floor_div(period)
   rest = (end - low).floor_mod(period) - (end - high).floor_mod(period) + 2 * tolerance
   prove high - low + 2 * tolerance == periods * period + rest
-  if rest < period {
-    multiples.divide(high - low + 2 * tolerance, period, periods, rest)
-  }
-
-  if gap - low <= (end - low).floor_mod(period) {
-    multiples.divide(
-      end - gap,
-      period,
-      (end - low).floor_div(period),
-      (end - low).floor_mod(period) - (gap - low),
-    )
-  } else {
-    prove periods >= 1
-    multiples.product_grows(1, periods, period)
-  }
 }
 
 // The reading that's halfway between twins, as the sensor sees them.
@@ -119,16 +104,6 @@ proof fn halfway_allows_both(sensor: Sensor, low: Int, distance: Int) {
   claim if can_separate(sensor, distance) {
     low < gap < low + distance and not rules.allows(sensor, reading, gap)
   }
-
-  Sensor { period, tolerance } = sensor
-  if has_gaps(sensor) {
-    rest = (distance + 2 * tolerance).floor_mod(period)
-    periods = (distance + 2 * tolerance).floor_div(period)
-    multiples.divide(rest / 2, period, 0, rest / 2)
-    multiples.divide(rest / 2 - distance, period, -periods, rest / 2 - rest + 2 * tolerance)
-    multiples.divide(-1, period, -1, period - 1)
-    if can_separate(sensor, distance) { multiples.product_grows(1, periods, period) }
-  }
 }
 
 proof fn twins_are_ambiguous(sensors: [Sensor], range: Range, distance: Int) {
@@ -139,26 +114,14 @@ proof fn twins_are_ambiguous(sensors: [Sensor], range: Range, distance: Int) {
   claim rules.can_be_ambiguous(sensors, range)
 
   readings = sensors.map(sensor => halfway(sensor, range.low, distance))
-  seen = Observation { sensors, range, readings }
   prove every i in 0..sensors.size {
     rules.allows(sensors[i], readings[i], range.low)
       and rules.allows(sensors[i], readings[i], range.low + distance)
-  } by {
-    halfway_allows_both(sensors[i], range.low, distance)
   }
 
   if sensors.find_where(sensor => can_separate(sensor, distance)) is some(i) {
     halfway_allows_both(sensors[i], range.low, distance)
-    rules.gap_is_ambiguous(
-      seen,
-      range.low,
-      readings[i] + sensors[i].tolerance + 1,
-      range.low + distance,
-    )
   }
-
-  prove every reading in readings { -(1 << 62) <= reading <= 1 << 62 }
-  prove seen.is_ambiguous()
 }
 
 // Searching for twins.
@@ -195,12 +158,6 @@ proof fn twins_fit(sensors: [Sensor], range: Range, nearest: Int, seen: Observat
   } by {
     twin_fits(sensors, range, nearest, seen, value - range.low)
   }
-
-  prove every distance: Int {
-    if are_twins(sensors, range, distance) { seen.fits(range.low + distance) }
-  } by {
-    twin_fits(sensors, range, nearest, seen, distance)
-  }
 }
 
 proof fn twin_fits(
@@ -220,14 +177,7 @@ proof fn twin_fits(
   prove every i in 0..useful.size {
     rules.allows(seen.sensors[i], seen.readings[i], range.low + distance)
       == looks_alike(useful[i], distance)
-  } by {
-    multiples.mirror(distance + 2 * useful[i].tolerance, useful[i].period, 4 * useful[i].tolerance)
   }
-
-  prove every sensor in sensors { has_gaps(sensor) or looks_alike(sensor, distance) }
-  prove (every sensor in sensors { looks_alike(sensor, distance) })
-    == every sensor in useful { looks_alike(sensor, distance) }
-  prove (any sensor in sensors { can_separate(sensor, distance) }) == (distance >= nearest)
 }
 
 // More noise never removes an ambiguity, while each sensor still has gaps.
@@ -243,39 +193,10 @@ pub proof fn more_noise_stays_ambiguous(seen: Observation, noisier: [Sensor]) {
 
   claim if seen.is_ambiguous() { rules.can_be_ambiguous(noisier, seen.range) }
 
-  prove rules.is_valid_setup(noisier, seen.range)
-
   if seen.is_ambiguous() { ambiguity_has_twins(seen) }
   prove every distance: Int {
     if are_twins(seen.sensors, seen.range, distance) { rules.can_be_ambiguous(noisier, seen.range) }
   } by {
-    prove every i in 0..noisier.size { looks_alike(noisier[i], distance) } by {
-      stays_alike(seen.sensors[i], noisier[i], distance)
-    }
-
-    if seen.sensors.find_where(sensor => can_separate(sensor, distance)) is some(i) {
-      prove can_separate(noisier[i], distance)
-    }
-
     twins_are_ambiguous(noisier, seen.range, distance)
-  }
-}
-
-proof fn stays_alike(sensor: Sensor, noisier: Sensor, distance: Int) {
-  require looks_alike(sensor, distance),
-    noisier.period == sensor.period,
-    noisier.tolerance >= sensor.tolerance
-
-  claim looks_alike(noisier, distance)
-
-  spread = distance + 2 * sensor.tolerance
-  rest = spread.floor_mod(sensor.period) + 2 * (noisier.tolerance - sensor.tolerance)
-  if rest < sensor.period {
-    multiples.divide(
-      distance + 2 * noisier.tolerance,
-      sensor.period,
-      spread.floor_div(sensor.period),
-      rest,
-    )
   }
 }
