@@ -102,19 +102,34 @@ The search can take exponential time, when many unrelated periods are very noisy
 
 ## What's proved
 
-- The routine that finds modular inverses is right.
-- The prepared multiplications that the search uses give exactly the quotients and remainders that division would.
-- `Unfolder.new` refuses exactly the setups that break the limits above, or have an empty range.
-- `resolve` never allocates.
+These hold for every setup and all readings, whether they go to the closed form, its 16-bit version or the search. rules.stet says what the right answer is, in a page that calls none of the package's code. proved.stet states the six rules of NOTES.md as laws, and proofs/ has the lemmas.
+
+- **`resolve`'s answer is exactly as the table says.** So the true value is never ruled out if it's in range and the errors are within tolerance, readings that fit separate answers are called ambiguous, and a single answer always gets its range.
+- **Reordering the sensors never changes the answer.**
+- **`resolve_all` gives each set the answer that `resolve` does,** and stores it in that set's place.
+- **`can_be_ambiguous` is exact.**
+- **No readings are ambiguous at or below `noise_limit`,** even if each sensor has its own tolerance. One more would allow ambiguous readings, or leave a sensor ruling out nothing. It returns none just when exact readings can be ambiguous.
+- **`Unfolder.new` and `noise_limit` refuse exactly the setups that break the limits above,** or have an empty range.
+- **`Unfolder.new`, `resolve`, `resolve_all`, `can_be_ambiguous` and `noise_limit` end, and never overflow or index out of range.** `resolve` never allocates.
+
+The proofs stop here:
+
+- **Your `convert` may panic or never end.** `resolve_all` is proved for one that keeps the answer as it is, on one set or more. It's the same code for any other.
+- **The search recurses once for each sensor,** and isn't proved to fit on the stack. A thousand sensors are tested.
+- **Nothing is proved about time or memory,** apart from `resolve` not allocating.
+- **They're about the source.** They assume that the compiler's vectors and threads give what a plain loop would.
+
+## What's checked at run time
+
+Passing the wrong number of readings is a panic.
+
+`stet add` says that the package has 46 unproved guards, since it doesn't run the proofs. Those checks stay in a build, but the proofs show that none fails, apart from running out of stack. `stet prove deps` runs them, in a minute or two.
 
 ## What's only tested
 
-The search isn't proved. Nor is the closed form for two to four sensors, which has its own arithmetic in phases.stet and lanes.stet. So these are tested and no more:
+- **Real builds give the same answers on any processor and number of cores.** test/sweeps.sh compares each answer with a plain version, for two to five sensors, with and without AVX-512, on 1, 2, 3 and 8 threads. It only tries the machine that it runs on. test/scans.sh checks the totals of whole scans.
+- **Radars get the fast paths.** The proofs would still pass if every setup went to the search.
+- **Which `SetupError` you get,** and its text.
+- **The figures above,** such as the limit for periods that share a factor, are only tried on examples.
 
-- **The answer is exactly as the table says.** It's compared with a plain version that tries every value, on all readings of every pair of sensors with periods up to 9, and on generated sets of up to five. A second plain version checks radars, and numbers up to the limits.
-- **`resolve_all` gives the same answers.** It's compared with that second version. test/scans.sh checks the totals of whole scans in a real build, with vectors and threads.
-- **The true value is never ruled out,** if it's in range and the errors are within tolerance.
-- **Reordering the sensors never changes the answer.**
-- **`noise_limit` and `can_be_ambiguous` are exact.** They're compared with trying every set of readings, for small periods.
-
-Overflow, indexes and the number of readings are checked at run time, apart from fractions of a period, which are meant to wrap. Passing the wrong number of readings is a panic.
+The tests also check what's proved, against the plain versions in tests/plain.stet. Those share nothing with rules.stet, so a slip in either would show.
