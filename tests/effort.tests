@@ -1,6 +1,9 @@
 // Tries readings that are easy to resolve, among billions of windows. A search that goes through
 // those windows runs into the tests' limit on steps.
+import random
 import ../unfold { Range, Sensor, Unfolder, max_magnitude, noise_limit }
+import ./plain
+import ./setups { pick }
 
 // These times are in nanoseconds.
 const minute = 60 * 1_000_000_000
@@ -28,4 +31,39 @@ test "a clock that's too coarse for a fine sensor is ambiguous, even at the top 
   sensors = [Sensor { period: 2, tolerance: 0 }, Sensor { period: day, tolerance: hour }]
   unfolder = Unfolder.new(sensors, Range { low: 0, high: 12 * hour })
   expect unfolder.resolve([0, 12 * hour]) == :ambiguous
+}
+
+// Makes sensors of any size and any noise. Some have nearly the same period as the one before.
+fn mixed_sensors(edit rng: random.Rng, count: Size) -> List<Sensor> {
+  var sensors = List<Sensor>()
+  for _ in 0..count {
+    period = if sensors.last() is some(last) and rng.chance(0.4) {
+      max(last.period + rng.between(-3, 3), 2)
+    } else {
+      2 + rng.below(1 << rng.between(1, 56))
+    }
+
+    sensors.push(Sensor { period, tolerance: rng.below(period / 2) >> rng.below(8) })
+  }
+
+  sensors
+}
+
+test "what's easy for the plain version is easy for the package" (seed: u64) {
+  var rng = random.new(seed), easy_cases = 0
+  while easy_cases < 10 {
+    sensors = mixed_sensors(edit rng, rng.between(2, 5))
+    span = rng.below(max_magnitude >> rng.below(20))
+    low = pick(edit rng, -max_magnitude, max_magnitude - span)
+    range = Range { low, high: low + span }
+    value = low + (rng.below(span + 1) >> rng.below(60))
+    readings = sensors.map(sensor => {
+      if rng.chance(0.2) { return Int.wrap(rng.next()) }
+      value + pick(edit rng, -sensor.tolerance, sensor.tolerance)
+    })
+
+    expected = plain.resolve_if_easy(sensors, range, readings, 200) else continue
+    expect Unfolder.new(sensors, range).resolve(readings) == expected
+    easy_cases += 1
+  }
 }

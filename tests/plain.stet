@@ -38,6 +38,35 @@ pub fn resolve_by_windows(sensors: [Sensor], range: Range, readings: [Int]) -> A
   }
 }
 
+// Goes through the same windows from the bottom up, and stops at the second answer. It gives up
+// after `max_windows`, so it takes any range. Each sensor has to rule out some values.
+pub fn resolve_if_easy(
+  sensors: [Sensor],
+  range: Range,
+  readings: [Int],
+  max_windows: Size,
+) -> Answer? {
+  order = List.filled_by(sensors.size, i => i).sorted_by(i => -sensors[i].period)
+  var answer = Answer.conflict
+  var pending: List<(Range, Int)> = [(range, 0)]  // Each part, and how many sensors it has passed.
+  for _ in 0..max_windows {
+    (part, passed) = pending.pop() else return answer
+    if passed == sensors.size {
+      if answer is not :conflict { return :ambiguous }
+      answer = :within(part)
+      continue
+    }
+
+    i = order[passed]
+    bottom = Range { low: part.low, high: min(part.high, part.low + 2 * sensors[i].period) }
+    first = parts_that_fit(sensors[i], readings[i], bottom).first() else continue
+    pending.push((Range { low: first.high + 1, high: part.high }, passed))
+    pending.push((first, passed + 1))
+  }
+
+  none
+}
+
 fn parts_that_fit(sensor: Sensor, reading: Int, range: Range) -> List<Range> {
   if 2 * sensor.tolerance + 1 >= sensor.period { return [range] }
 
