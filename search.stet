@@ -11,6 +11,8 @@
 //   window. The overlap is a window too, and repeats at the least common multiple of the periods.
 // - After the joins, each repeat that's in range has a known place, and a check just compares it
 //   with the sensor's windows there.
+//
+// Some readings would keep that busy for hours, so each loop gives turns to walk.stet.
 
 part proofs/plans, proofs/search, proofs/direct, proofs/twins
 
@@ -19,6 +21,7 @@ import ./proofs/multiples
 import ./proofs/scan
 import ./rules { Observation }
 import ./unfold { Answer, Range, Sensor, max_magnitude }
+import ./walk { Finished, Walk }
 
 // A window's last value minus its first.
 type Width = Int where 0 <= it < max_magnitude
@@ -59,7 +62,7 @@ pub type Plan {
   checks: List<Source>,
   formula: Formula?,
   max_tries: Int,  // A limit on the windows that the search can come to, for comparing plans.
-  sensors: ProofOnly<List<Sensor>>,
+  sensors: List<Sensor>,
 }
 
 // The joins in closed form, for a plan that never has a second overlap to try. The number of base
@@ -135,19 +138,14 @@ internal fn prepare(sensors: [Sensor], range: ValidRange) -> Plan? {
   // Either can be far quicker to start from, and the answers are the same.
   sources.sort_by(source => (source.width, -source.period.value))
   longest = try sources.find_max_by(source => source.period.value)
-  from_narrowest = Plan.new(sources, 0, range, proof_only(sensors))
+  from_narrowest = Plan.new(sources, 0, range, sensors)
   if longest == 0 { return from_narrowest }
-  from_longest = Plan.new(sources, longest, range, proof_only(sensors))
+  from_longest = Plan.new(sources, longest, range, sensors)
   if from_longest.max_tries < from_narrowest.max_tries { from_longest } else { from_narrowest }
 }
 
 // Starts from the sensor at `first`, and always goes on to the one with the fewest overlaps to try.
-fn Plan.new(
-  sources: [Source],
-  first: Size,
-  range: ValidRange,
-  sensors: ProofOnly<List<Sensor>>,
-) -> Plan {
+fn Plan.new(sources: [Source], first: Size, range: ValidRange, sensors: [Sensor]) -> Plan {
   require first < sources.size
   proved require rules.is_valid_setup(sensors, range)
   proved require are_from(sources, sensors)
@@ -292,8 +290,8 @@ internal inline fn Plan.resolve(self, readings: [Int]) -> Answer {
   proof search_begins(self, readings, window)
   if @formula is some(formula) { return @resolve_directly(formula, readings, window) }
 
-  var answer = Answer.conflict
-  @join(@joins, readings, window, edit answer)
+  var answer = Answer.conflict, walk = Walk.new(@range)
+  @join(@joins, readings, window, edit answer, edit walk) catch done { return done.answer }
   answer
 }
 
@@ -315,13 +313,15 @@ inline fn Plan.resolve_directly(self, formula: Formula, readings: [Int], first: 
 
   spec whole = comb(window, @stride)
   spec width = window.high - window.low
-  var answer = Answer.conflict
+  var answer = Answer.conflict, walk = Walk.new(@range)
   proof scan.begin(seen, window.low, width, @stride)
   while window.low <= @range.high {
     // The answer is right for the values below this window.
     invariant scan.has_reached(seen, answer, window.low, width, @stride)
+    invariant walk.is_right(seen)
     decreases @range.high + @stride - window.low
 
+    walk.keep_up(@sensors, @range, readings) catch done { return done.answer }
     part = @check_directly(readings, window)
     proof checked_is_part(seen, whole, @checks, window, part)
     proof scan.step(seen, answer, part, window.low, width, @stride)
@@ -401,20 +401,32 @@ inline fn Plan.check_directly(self, readings: [Int], window: Range) -> Range {
 }
 
 // Adds to `answer` what's left of the window and its repeats after these joins and all the checks.
-fn Plan.join(self, joins: [Join], readings: [Int], window: Range, edit answer: Answer) {
+fn Plan.join(
+  self,
+  joins: [Join],
+  readings: [Int],
+  window: Range,
+  edit answer: Answer,
+  edit walk: Walk,
+) {
   spec seen = @observation(readings)
   spec whole = comb(window, first_stride(joins, @stride))
   spec rest = sources_of(joins) + @checks
   proved require @holds(window) and (joins.is_empty() or window.low <= @range.high)
   proved require is_chain(joins, whole.stride, @stride, @reach())
-  proved require is_ready(seen, whole, rest) and is_new(seen, whole, answer)
+  proved require is_ready(seen, whole, rest) and is_new(seen, whole, answer) and walk.is_right(seen)
   decreases joins.size
 
-  claim has_searched(seen, :all(whole), old answer, answer)
+  claim if fails Finished(done) {
+    seen.has_answer(done.answer)
+  } else {
+    has_searched(seen, :all(whole), old answer, answer) and walk.is_right(seen)
+  }
+
   claim never panics except ["deep recursion"]
   claim terminates
 
-  join = joins.first() else return @visit_repeats(readings, window, edit answer)
+  join = joins.first() else return @visit_repeats(readings, window, edit answer, edit walk)
 
   proof first_join(seen, joins, @checks, whole, @stride, @reach())
   var (end, strides) = join.next_end(readings, window.low)
@@ -425,8 +437,10 @@ fn Plan.join(self, joins: [Join], readings: [Int], window: Range, edit answer: A
 
     // The answer has the values that are in the overlaps which were tried.
     invariant has_searched(seen, :ending_below(whole, join.source, end), old answer, answer)
+    invariant walk.is_right(seen)
     decreases window.high + join.source.width + join.spacing.value - end
 
+    walk.keep_up(@sensors, @range, readings)
     spec earlier = answer
     spec part = join.part(whole, end, strides, @reach())
     proof join_splits(seen, join, whole, end, strides, @reach())
@@ -435,7 +449,7 @@ fn Plan.join(self, joins: [Join], readings: [Int], window: Range, edit answer: A
       moved = moved_up(overlap(window, join.source, end), strides * join.stride)
 
       // allow(deep-input): Each call has one join fewer, so the depth is the sensor count.
-      if moved.low <= @range.high { @join(joins[1..], readings, moved, edit answer) }
+      if moved.low <= @range.high { @join(joins[1..], readings, moved, edit answer, edit walk) }
     }
 
     proof join_is_aligned(seen, join, whole, end, strides)
@@ -449,13 +463,20 @@ fn Plan.join(self, joins: [Join], readings: [Int], window: Range, edit answer: A
   proof ends_finish(seen, whole, rest, end, old answer, answer)
 }
 
-fn Plan.visit_repeats(self, readings: [Int], first: Range, edit answer: Answer) {
+fn Plan.visit_repeats(self, readings: [Int], first: Range, edit answer: Answer, edit walk: Walk) {
   spec seen = @observation(readings)
   spec whole = comb(first, @stride)
   proved require @holds(first)
-  proved require is_ready(seen, whole, @checks) and is_new(seen, whole, answer)
+  proved require is_ready(seen, whole, @checks)
+    and is_new(seen, whole, answer)
+    and walk.is_right(seen)
 
-  claim has_searched(seen, :all(whole), old answer, answer)
+  claim if fails Finished(done) {
+    seen.has_answer(done.answer)
+  } else {
+    has_searched(seen, :all(whole), old answer, answer) and walk.is_right(seen)
+  }
+
   claim never panics except ["deep recursion"]
   claim terminates
 
@@ -463,27 +484,43 @@ fn Plan.visit_repeats(self, readings: [Int], first: Range, edit answer: Answer) 
   while window.low <= @range.high and answer is not :ambiguous {
     // The answer has the values that are in the earlier repeats.
     invariant has_searched(seen, :below(whole, window.low), old answer, answer)
+    invariant walk.is_right(seen)
     decreases @range.high + @stride - window.low
 
+    walk.keep_up(@sensors, @range, readings)
     spec earlier = answer
     inside = intersection(window, @range)
     proof repeat_is_ready(seen, whole, @checks, window, inside, old answer, answer)
-    if inside.low <= inside.high { @check(@checks, readings, inside, edit answer) }
+    if inside.low <= inside.high { @check(@checks, readings, inside, edit answer, edit walk) }
     proof repeats_go_on(seen, whole, window, inside, old answer, earlier, answer)
     window = moved_up(window, @stride)
   }
 }
 
 // Adds to `answer` each part of the window that passes all the checks.
-fn Plan.check(self, checks: [Source], readings: [Int], window: Range, edit answer: Answer) {
+fn Plan.check(
+  self,
+  checks: [Source],
+  readings: [Int],
+  window: Range,
+  edit answer: Answer,
+  edit walk: Walk,
+) {
   spec seen = @observation(readings)
   spec whole = single(window)
   require -max_magnitude <= window.low <= window.high <= max_magnitude
   proved require @range.low <= window.low and window.high <= @range.high
-  proved require is_ready(seen, whole, checks) and is_new(seen, whole, answer)
+  proved require is_ready(seen, whole, checks)
+    and is_new(seen, whole, answer)
+    and walk.is_right(seen)
   decreases checks.size
 
-  claim has_searched(seen, :all(whole), old answer, answer)
+  claim if fails Finished(done) {
+    seen.has_answer(done.answer)
+  } else {
+    has_searched(seen, :all(whole), old answer, answer) and walk.is_right(seen)
+  }
+
   claim never panics except ["deep recursion"]
   claim terminates
 
@@ -500,15 +537,17 @@ fn Plan.check(self, checks: [Source], readings: [Int], window: Range, edit answe
     invariant window.low <= end <= 5 * max_magnitude
       and (source.end(readings) - end) % source.period.value == 0
     invariant has_searched(seen, :ending_below(whole, source, end), old answer, answer)
+    invariant walk.is_right(seen)
     decreases window.high + source.width + source.period.value - end
 
+    walk.keep_up(@sensors, @range, readings)
     spec earlier = answer
     part = overlap(window, source, end)
     proof check_splits(seen, source, window, end, part)
     proof part_is_ready(seen, whole, checks, end, single(part), old answer, answer)
 
     // allow(deep-input): Each call has one check fewer, so the depth is the sensor count.
-    @check(checks[1..], readings, part, edit answer)
+    @check(checks[1..], readings, part, edit answer, edit walk)
     proof ends_go_on(
       seen,
       whole,
@@ -532,7 +571,7 @@ inline fn overlap(window: Range, source: Source, end: Int) -> Range {
 }
 
 // If they have nothing in common, the result's low is above its high.
-fn intersection(a: Range, b: Range) -> Range {
+internal fn intersection(a: Range, b: Range) -> Range {
   Range { low: max(a.low, b.low), high: min(a.high, b.high) }
 }
 

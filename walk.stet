@@ -1,0 +1,106 @@
+// Finds the values that fit by walking up from the bottom of the range, and jumping over the gaps.
+//
+// That's slow if the range wraps often. But each step looks at every sensor, so it's quick where
+// the search is slow: when two answers lie near the bottom, or when coarse sensors rule out a
+// stretch that a fine one cuts into billions of windows. Which is quicker depends on the readings,
+// so the two take turns, and the first to finish gives the answer.
+
+part proofs/walk
+
+import ./modular { Positive }
+import ./proofs/multiples
+import ./rules { Observation }
+import ./search { has_gaps, intersection }
+import ./unfold { Answer, Range, Sensor, max_magnitude }
+
+// Most searches are over before the walk begins.
+const head_start = 1000
+
+// The search gets this many tries for each sensor between steps, so the walk adds little to it.
+const tries_for_a_sensor = 32
+
+// The answer is for the values below `next`.
+pub type Walk { next: Int, answer: Answer, tries_left: Positive }
+
+// Stops the search, since the walk got there first.
+pub data Finished { answer: Answer }
+
+pub fn Walk.new(range: Range) -> Walk {
+  Walk { next: range.low, answer: :conflict, tries_left: head_start }
+}
+
+// Counts one of the search's tries, and takes a step if it's the walk's turn.
+internal inline fn Walk.keep_up(edit self, sensors: [Sensor], range: Range, readings: [Int])
+    fails Finished {
+  spec seen = Observation { sensors, range, readings }
+  proved require @is_right(seen)
+
+  claim if fails Finished(done) { seen.has_answer(done.answer) } else { @is_right(seen) }
+  claim never panics
+
+  if @tries_left > 1 {
+    @tries_left -= 1
+  } else {
+    @tries_left = tries_for_a_sensor * sensors.size
+    @step(sensors, range, readings)
+  }
+}
+
+// Goes past the run of values that fit in each sensor's next window, or else to the last of those
+// windows to begin.
+fn Walk.step(edit self, sensors: [Sensor], range: Range, readings: [Int]) fails Finished {
+  spec seen = Observation { sensors, range, readings }
+  proved require @is_right(seen)
+
+  claim if fails Finished(done) { seen.has_answer(done.answer) } else { @is_right(seen) }
+  claim never panics
+
+  part = next_part(sensors, range, readings, @next)
+  if part.low <= part.high {
+    prove seen.fits(part.low)
+    prove if @answer is :within(found) { seen.fits(found.high) and seen.is_ambiguous() }
+    @answer = if @answer is :conflict { :within(part) } else { :ambiguous }
+  }
+
+  @next = max(part.low, part.high + 1)
+  if @next > range.high or @answer is :ambiguous { fail Finished { answer: @answer } }
+}
+
+// The values from `start` up that are in each sensor's next window. If none are, low is above high.
+fn next_part(sensors: [Sensor], range: Range, readings: [Int], start: Int) -> Range {
+  spec seen = Observation { sensors, range, readings }
+  proved require rules.is_valid_setup(sensors, range) and readings.size == sensors.size
+  proved require range.low <= start <= range.high
+
+  claim is_next_part(seen, start, result, sensors.size)
+  claim never panics
+
+  var part = Range { low: start, high: range.high }
+  for i, sensor in sensors {
+    invariant is_next_part(seen, start, part, i)
+
+    if has_gaps(sensor) {
+      part = intersection(part, next_window(sensor, readings[i], start))
+    }
+  }
+
+  part
+}
+
+// The sensor's first window that doesn't end below `start`.
+fn next_window(sensor: Sensor, reading: Int, start: Int) -> Range {
+  proved require rules.is_valid(sensor)
+    and has_gaps(sensor)
+    and -max_magnitude <= start <= max_magnitude
+
+  claim start <= result.high and result.low <= result.high
+  claim every value in start..result.high + 2 {
+    rules.allows(sensor, reading, value) == (result.low <= value <= result.high)
+  }
+
+  claim never panics
+
+  end = start + (reading % sensor.period + sensor.tolerance - start).floor_mod(sensor.period)
+  proof window_is_next(sensor, reading, start, end)
+  Range { low: end - 2 * sensor.tolerance, high: end }
+}
