@@ -33,6 +33,13 @@ test "a clock that's too coarse for a fine sensor is ambiguous, even at the top 
   expect unfolder.resolve([0, 12 * hour]) == :ambiguous
 }
 
+test "two fine sensors that disagree conflict, however coarse another is" {
+  fine = Sensor { period: 100, tolerance: 2 }
+  counter = Sensor { period: 1 << 48, tolerance: hour }
+  unfolder = Unfolder.new([fine, fine, counter], Range { low: 0, high: 30 * day })
+  expect unfolder.resolve([0, 50, 6 * hour]) == :conflict
+}
+
 // Makes sensors of any size and any noise. Some have nearly the same period as the one before.
 fn mixed_sensors(edit rng: random.Rng, count: Size) -> List<Sensor> {
   var sensors = List<Sensor>()
