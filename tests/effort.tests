@@ -74,3 +74,32 @@ test "what's easy for the plain version is easy for the package" (seed: u64) {
     easy_cases += 1
   }
 }
+
+test "two sensors that conflict by themselves are easy among any others" (seed: u64) {
+  var rng = random.new(seed), conflicts = 0
+  while conflicts < 10 {
+    factor = 2 + rng.below(1 << rng.between(1, 30))
+    pair = List.filled_by(2, _ => {
+      Sensor { period: factor * rng.between(1, 6), tolerance: rng.below(factor / 2) }
+    })
+
+    // Their readings repeat within this range, so a conflict here is a conflict anywhere.
+    pair_readings = pair.map(_ => Int.wrap(rng.next()))
+    if plain.resolve_by_windows(pair, Range { low: 0, high: 30 * factor }, pair_readings)
+        is not :conflict {
+      continue
+    }
+
+    var sensors = mixed_sensors(edit rng, rng.between(1, 3))
+    var readings = sensors.map(_ => Int.wrap(rng.next()))
+    for i, sensor in pair {
+      at = rng.below(sensors.size + 1)
+      sensors.insert(at, sensor)
+      readings.insert(at, pair_readings[i])
+    }
+
+    range = Range { low: 0, high: rng.below(max_magnitude >> rng.below(20)) }
+    expect Unfolder.new(sensors, range).resolve(readings) == :conflict
+    conflicts += 1
+  }
+}
