@@ -4,6 +4,9 @@
 // the search is slow: when two answers lie near the bottom, or when coarse sensors rule out a
 // stretch that a fine one cuts into billions of windows. Which is quicker depends on the readings,
 // so the two take turns, and the first to finish gives the answer.
+//
+// Two fine sensors that disagree would be slow for both, since they'd find that out again in each
+// window. So the first steps also compare the sensors in pairs.
 
 part proofs/walk
 
@@ -19,14 +22,18 @@ const head_start = 1000
 // The search gets this many tries for each sensor between steps, so the walk adds little to it.
 const tries_for_a_sensor = 32
 
-// The answer is for the values below `next`.
-pub type Walk { next: Int, answer: Answer, tries_left: Positive }
+pub type Walk {
+  next: Int,
+  answer: Answer,  // For the values below `next`.
+  compared: Size,  // This many sensors have been compared with each other.
+  tries_left: Positive,
+}
 
 // Stops the search, since the walk got there first.
 pub data Finished { answer: Answer }
 
 pub fn Walk.new(range: Range) -> Walk {
-  Walk { next: range.low, answer: :conflict, tries_left: head_start }
+  Walk { next: range.low, answer: :conflict, compared: 0, tries_left: head_start }
 }
 
 // Counts one of the search's tries, and takes a step if it's the walk's turn.
@@ -54,6 +61,11 @@ fn Walk.step(edit self, sensors: [Sensor], range: Range, readings: [Int]) fails 
 
   claim if fails Finished(done) { seen.has_answer(done.answer) } else { @is_right(seen) }
   claim never panics
+
+  if @compared < sensors.size {
+    if disagrees_with_earlier(sensors, readings, @compared) { fail Finished { answer: :conflict } }
+    @compared += 1
+  }
 
   part = next_part(sensors, range, readings, @next)
   if part.low <= part.high {
@@ -103,4 +115,31 @@ fn next_window(sensor: Sensor, reading: Int, start: Int) -> Range {
   end = start + (reading % sensor.period + sensor.tolerance - start).floor_mod(sensor.period)
   proof window_is_next(sensor, reading, start, end)
   Range { low: end - 2 * sensor.tolerance, high: end }
+}
+
+// Whether the sensor at `last` and one before it can't both be right. Modulo a factor that their
+// periods share, their readings should differ only by their errors.
+fn disagrees_with_earlier(sensors: [Sensor], readings: [Int], last: Size) -> Bool {
+  proved require last < sensors.size and readings.size == sensors.size
+  proved require every sensor in sensors { rules.is_valid(sensor) }
+
+  claim if result {
+    every value: Int {
+      any i in 0..sensors.size { not rules.allows(sensors[i], readings[i], value) }
+    }
+  }
+
+  claim never panics
+  claim terminates
+
+  for i in 0..last {
+    factor = sensors[i].period.gcd(sensors[last].period)
+    slack = i128(sensors[i].tolerance) + sensors[last].tolerance
+    if (i128(readings[i]) - readings[last] + slack).floor_mod(factor) > 2 * slack {
+      proof none_fits_both(sensors[i], readings[i], sensors[last], readings[last], factor)
+      return true
+    }
+  }
+
+  false
 }
