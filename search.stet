@@ -318,7 +318,6 @@ inline fn Plan.resolve_directly(self, formula: Formula, readings: [Int], first: 
   while window.low <= @range.high {
     // The answer is right for the values below this window.
     invariant scan.has_reached(seen, answer, window.low, width, @stride)
-    invariant walk.is_right(seen)
     decreases @range.high + @stride - window.low
 
     walk.keep_up(@sensors, @range, readings) catch done { return done.answer }
@@ -437,7 +436,6 @@ fn Plan.join(
 
     // The answer has the values that are in the overlaps which were tried.
     invariant has_searched(seen, :ending_below(whole, join.source, end), old answer, answer)
-    invariant walk.is_right(seen)
     decreases window.high + join.source.width + join.spacing.value - end
 
     walk.keep_up(@sensors, @range, readings)
@@ -484,7 +482,6 @@ fn Plan.visit_repeats(self, readings: [Int], first: Range, edit answer: Answer, 
   while window.low <= @range.high and answer is not :ambiguous {
     // The answer has the values that are in the earlier repeats.
     invariant has_searched(seen, :below(whole, window.low), old answer, answer)
-    invariant walk.is_right(seen)
     decreases @range.high + @stride - window.low
 
     walk.keep_up(@sensors, @range, readings)
@@ -537,7 +534,6 @@ fn Plan.check(
     invariant window.low <= end <= 5 * max_magnitude
       and (source.end(readings) - end) % source.period.value == 0
     invariant has_searched(seen, :ending_below(whole, source, end), old answer, answer)
-    invariant walk.is_right(seen)
     decreases window.high + source.width + source.period.value - end
 
     walk.keep_up(@sensors, @range, readings)

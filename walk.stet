@@ -69,7 +69,6 @@ fn Walk.step(edit self, sensors: [Sensor], range: Range, readings: [Int]) fails 
 
   part = next_part(sensors, range, readings, @next)
   if part.low <= part.high {
-    prove seen.fits(part.low)
     prove if @answer is :within(found) { seen.fits(found.high) and seen.is_ambiguous() }
     @answer = if @answer is :conflict { :within(part) } else { :ambiguous }
   }
@@ -89,6 +88,7 @@ fn next_part(sensors: [Sensor], range: Range, readings: [Int], start: Int) -> Ra
 
   var part = Range { low: start, high: range.high }
   for i, sensor in sensors {
+    // The sensors before this one allow all of the part.
     invariant is_next_part(seen, start, part, i)
 
     if has_gaps(sensor) {

@@ -43,8 +43,6 @@ proof fn window_is_next(sensor: Sensor, reading: Int, start: Int, end: Int) {
     periods = reading / period + (reading % period + sensor.tolerance - start).floor_div(period)
     if value <= end {
       multiples.divide(reading + sensor.tolerance - value, period, periods, end - value)
-    } else {
-      multiples.divide(reading + sensor.tolerance - value, period, periods - 1, period - 1)
     }
   }
 }
@@ -61,13 +59,6 @@ proof fn none_fits_both(one: Sensor, reading: Int, other: Sensor, other_reading:
   } by {
     distance = reading + one.tolerance - value
     other_distance = other_reading + other.tolerance - value
-    multiples.scaled(one.period, distance.floor_div(one.period), factor)
-    multiples.scaled(other.period, -other_distance.floor_div(other.period), factor)
-    multiples.sum(
-      one.period * distance.floor_div(one.period),
-      other.period * -other_distance.floor_div(other.period),
-      factor,
-    )
     multiples.same_remainder(
       reading - other_reading + slack,
       distance.floor_mod(one.period) - other_distance.floor_mod(other.period) + 2 * other.tolerance,
