@@ -4,7 +4,7 @@
 - **Who states the tolerance?** The spec speaks of how much noise the package can survive, and also of ambiguous readings, which can't occur below that amount. So the caller states each sensor's tolerance, and the package states the largest one that can never be ambiguous. A larger one is allowed.
 - **What makes two answers separate?** Here, a value between them that doesn't fit the readings. One such value is enough, however close the two are.
 - **Are readings whole numbers?** The spec speaks of integer operations, so they are. The caller chooses a unit that's fine enough, such as cm/s.
-- **Must every set take only a few operations?** That holds for periods that share a factor over four times the tolerance, which is the robust Chinese remainder theorem's case, and for a few small periods that come close to that. Other periods are accepted and searched exactly, however long that takes, rather than refused or guessed at.
+- **Must every set take only a few operations?** That holds for periods that share a factor over four times the tolerance, which is the robust Chinese remainder theorem's case, and for a few small periods that come close to that. Other periods are accepted and searched exactly, however long that takes, rather than refused or guessed at. With many noisy periods and a very long range, that can be minutes or more, and a call can't be interrupted. The alternative is a limit on the work, with a fourth answer for giving up.
 
 ## Rules that must always hold
 1. If the true value is in range and every error is within its tolerance, I'm never told that the readings conflict, and any range that I get contains the true value.

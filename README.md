@@ -98,11 +98,13 @@ These are for `resolve` on the same machine, with each kind at its noise limit, 
 | 8 periods with a common factor, over ±2^60 | 55 ns |
 | 3 periods with errors past their common factor, over ±2^60 | 140 ns |
 
-The search can take exponential time, when many unrelated periods are very noisy and their range wraps billions of times. Eight random 21-bit periods over ±2^60 took 0.3 s a set at their limit, and 15 s to find that limit. Forty 10-bit ones hadn't found it after 20 s. `noise_limit` and `can_be_ambiguous` run that search, so call them once. `Unfolder.new` doesn't.
+A search that runs long takes turns with a walk up from the bottom of the range, which jumps over the gaps. So it's quick if two answers lie near the bottom, if coarse sensors rule out the whole range, or if any two sensors contradict each other.
+
+Otherwise, three or more noisy periods whose range wraps millions of times can take seconds, and the time can grow exponentially with more of them. On an AMD EPYC, eight random 21-bit periods over ±2^60 took 0.6 s a set at their limit, and 27 s to find that limit. Forty 10-bit ones hadn't found it after two minutes. `noise_limit` and `can_be_ambiguous` run that search, so call them once. `Unfolder.new` doesn't.
 
 ## What's proved
 
-These hold for every setup and all readings, whether they go to the closed form, its 16-bit version or the search. rules.stet says what the right answer is, in a page that calls none of the package's code. proved.stet states the six rules of NOTES.md as laws, and proofs/ has the lemmas.
+These hold for every setup and all readings, whether they go to the closed form, its 16-bit version, the search or the walk. rules.stet says what the right answer is, in a page that calls none of the package's code. proved.stet states the six rules of NOTES.md as laws, and proofs/ has the lemmas.
 
 - **`resolve`'s answer is exactly as the table says.** So the true value is never ruled out if it's in range and the errors are within tolerance, readings that fit separate answers are called ambiguous, and a single answer always gets its range.
 - **Reordering the sensors never changes the answer.**
@@ -123,12 +125,13 @@ The proofs stop here:
 
 Passing the wrong number of readings is a panic.
 
-`stet add` says that the package has 46 unproved guards, since it doesn't run the proofs. Those checks stay in a build, but the proofs show that none fails, apart from running out of stack. `stet prove deps` runs them, in a minute or two.
+`stet add` says that the package has 58 unproved guards, since it doesn't run the proofs. Those checks stay in a build, but the proofs show that none fails, apart from running out of stack. `stet prove deps` runs them, in a minute or two.
 
 ## What's only tested
 
 - **Real builds give the same answers on any processor and number of cores.** test/sweeps.sh compares each answer with a plain version, for two to five sensors, with and without AVX-512, on 1, 2, 3 and 8 threads. It only tries the machine that it runs on. test/scans.sh checks the totals of whole scans.
 - **Radars get the fast paths.** The proofs would still pass if every setup went to the search.
+- **Easy readings are resolved quickly,** in the three cases under Speed. tests/effort.tests tries them with sensors of any size.
 - **Which `SetupError` you get,** and its text.
 - **The figures above,** such as the limit for periods that share a factor, are only tried on examples.
 
