@@ -53,7 +53,7 @@ fn map_wind(radar: Unfolder, readings: [i16], edit winds: [i16]) {
 | `unfolder.resolve(readings)` | Takes one reading for each sensor, in their order, and returns an `Answer`. |
 | `unfolder.resolve_all(readings, edit results, convert)` | Stores `convert(answer)` for each set of readings. A long list is shared among the cores, and `STET_CORES` limits those. |
 | `unfolder.can_be_ambiguous()` | Says whether any readings at all would be ambiguous. |
-| `noise_limit(periods, range)` | Returns the largest tolerance up to which no readings are ambiguous, or none if even exact readings can be. |
+| `noise_limit(periods, range)` | Returns the largest tolerance up to which no readings are ambiguous, or none if even exact readings can be. It stays under half the shortest period. |
 
 A value *fits* if it's in the range, and within each sensor's tolerance of its reading, give or take whole periods.
 
@@ -66,6 +66,7 @@ A value *fits* if it's in the range, and within each sensor's tolerance of its r
 - **Periods** are from 2 to 2^60, and needn't be coprime or share a factor. A range's ends are within 2^60 of 0. `Unfolder.new` and `noise_limit` fail with a `SetupError` otherwise, and for a negative tolerance or no sensors.
 - **For a good limit, choose periods that share a large factor.** Errors under a quarter of it are always survived, if the range stops short of the periods' least common multiple by twice the error. Periods 300 and 400 survive errors of 24 from 0 to 1151. From 0 to 1199 they survive none, because 0 and 1199 read almost alike.
 - **A fault isn't always noticed.** An error past its tolerance, or a true value out of range, can give a wrong range and not a conflict. A tolerance well under the limit catches more of those.
+- **Mask missing data yourself.** A marker such as -32768 is taken as a reading. The radar above turns three of those into a wind of -87.68 m/s.
 
 ## Speed
 

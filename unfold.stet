@@ -189,6 +189,7 @@ pub fn Unfolder.can_be_ambiguous(self) -> Bool {
 
 // Returns the largest tolerance, the same for every sensor, up to which no readings are ambiguous.
 // Returns none if even exact readings can be, because the range is longer than the common period.
+// The limit stays under half the shortest period, so that every sensor rules out something.
 pub fn noise_limit(periods: [Int], range: Range) -> Int? fails SetupError {
   claim succeeds == is_valid_setup(rules.all_with(periods, 0), range)
   claim if succeeds and result is some(limit) {
