@@ -99,7 +99,7 @@ These are for `resolve` on the same machine, with each kind at its noise limit, 
 | 8 periods with a common factor, over ±2^60 | 55 ns |
 | 3 periods with errors past their common factor, over ±2^60 | 140 ns |
 
-A search that runs long takes turns with a walk up from the bottom of the range, which jumps over the gaps. So it's quick if two answers lie near the bottom, if coarse sensors rule out the whole range, or if any two sensors contradict each other.
+A search that runs long takes turns with a walk up from the bottom of the range, which jumps over the gaps. So it's quick if two answers lie near the bottom, if the sensors that wrap only a few times rule out the whole range, or if any two sensors contradict each other.
 
 Otherwise, three or more noisy periods whose range wraps millions of times can take seconds, and the time can grow exponentially with more of them. On an AMD EPYC, eight random 21-bit periods over ±2^60 took 0.6 s a set at their limit, and 27 s to find that limit. Forty 10-bit ones hadn't found it after two minutes. `noise_limit` and `can_be_ambiguous` run that search, so call them once. `Unfolder.new` doesn't.
 
