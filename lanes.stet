@@ -61,7 +61,7 @@ internal fn try_resolve_all<n, T: Owned>(
 
   claim if result {
     every k in 0..results.size {
-      rules.is_converted(results[k], formula.set_at(readings, k), convert)
+      rules.is_converted(results[k], formula.set_at(readings, k), none, convert)
     }
   }
 
@@ -191,13 +191,13 @@ simd fn ShortFormula.resolve_all<n, T: Owned>(
   proved require @is_sound()
 
   claim every k in 0..results.size {
-    rules.is_converted(results[k], @long.set_at(readings, k), convert)
+    rules.is_converted(results[k], @long.set_at(readings, k), none, convert)
   }
 
   formula = copy self  // A local can stay in registers while the results are written.
   for next in 0..results.size by block_size {
     invariant every k in 0..min(next, results.size) {
-      rules.is_converted(results[k], @long.set_at(readings, k), convert)
+      rules.is_converted(results[k], @long.set_at(readings, k), none, convert)
     }
 
     // A last block that would be short overlaps the one before it.
@@ -210,11 +210,12 @@ simd fn ShortFormula.resolve_all<n, T: Owned>(
     formula.resolve_block(block, edit results[at..at + block_size], convert)
     proof block_has_same_sets(self, readings, at)
     prove every k in at..at + block_size {
-      rules.is_converted(results[k], @long.set_at(readings, k), convert)
+      rules.is_converted(results[k], @long.set_at(readings, k), none, convert)
     } by {
       prove rules.is_converted(
         results[at..at + block_size][k - at],
         @long.set_at(block, k - at),
+        none,
         convert,
       )
     }
@@ -230,13 +231,13 @@ inline fn ShortFormula.resolve_block<n, T: Owned>(
   proved require @is_sound() and block.size == block_size * (n + 1) and results.size == block_size
 
   claim every k in 0..block_size {
-    rules.is_converted(results[k], @long.set_at(block, k), convert)
+    rules.is_converted(results[k], @long.set_at(block, k), none, convert)
   }
 
   (counts, lows, highs) = @count_overlaps(block)
   for k in 0..block_size {
     invariant every j in 0..k {
-      rules.is_converted(results[j], @long.set_at(block, j), convert)
+      rules.is_converted(results[j], @long.set_at(block, j), none, convert)
     }
 
     results[k] = convert(phases.answer(counts[k], Range { low: lows[k], high: highs[k] }))

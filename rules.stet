@@ -40,13 +40,24 @@ pub spec fn Observation.is_ambiguous(self) -> Bool {
   }
 }
 
+// What the readings say, taking none of them as missing.
 pub spec fn Observation.has_answer(self, answer: Answer) -> Bool {
   match answer {
     :within(found) => found.low <= found.high
       and every value: Int { @fits(value) == (found.low <= value <= found.high) }
     :ambiguous => @is_ambiguous()
     :conflict => every value: Int { not @fits(value) }
+    :missing => false
   }
+}
+
+pub spec fn Observation.is_missing(self, marker: Int?) -> Bool {
+  marker is some(named) and any i in 0..@readings.size { @readings[i] == named }
+}
+
+// The right answer for a caller who may have named a marker.
+pub spec fn Observation.has_marked_answer(self, marker: Int?, answer: Answer) -> Bool {
+  if @is_missing(marker) { answer is :missing } else { @has_answer(answer) }
 }
 
 // The observation of one set, among many whose readings follow one another.
@@ -58,9 +69,14 @@ pub spec fn set_at(sensors: [Sensor], range: Range, readings: [i16], number: Int
 }
 
 // The result is what `convert` makes of the right answer.
-pub spec fn is_converted<T>(stored: T, seen: Observation, convert: pure fn(Answer) -> T) -> Bool {
+pub spec fn is_converted<T>(
+  stored: T,
+  seen: Observation,
+  marker: Int?,
+  convert: pure fn(Answer) -> T,
+) -> Bool {
   any answer: Answer {
-    seen.has_answer(answer) and identical(stored, convert(answer))
+    seen.has_marked_answer(marker, answer) and identical(stored, convert(answer))
   }
 }
 

@@ -31,6 +31,7 @@ pub type Answer =
   | within(Range)  // These values fit the readings, and no others do.
   | ambiguous      // Two values fit, and one between them doesn't.
   | conflict       // No value fits.
+  | missing        // A reading is the marker for missing data.
 
 // The number in a case is the sensor's position in its list.
 pub type SetupError = no_sensors | bad_period(Size) | bad_tolerance(Size) | bad_range
@@ -46,8 +47,12 @@ SetupError is Shown {
   }
 }
 
-pub type Unfolder { pub readonly sensors: List<Sensor>, pub readonly range: Range, method: Method }
-  where method.takes(sensors.size) and -max_magnitude <= range.low <= range.high <= max_magnitude
+pub type Unfolder {
+  pub readonly sensors: List<Sensor>,
+  pub readonly range: Range,
+  pub readonly marker: Int?,
+  method: Method,
+} where method.takes(sensors.size) and -max_magnitude <= range.low <= range.high <= max_magnitude
   claim is_valid_setup(@sensors, @range) and @method.is_for(@sensors, @range)
 
 // Each count of sensors has its own formula, so that the loops over them are unrolled.
@@ -88,26 +93,33 @@ fn Method.new(sensors: [Sensor], range: Range) -> Method {
   if search.prepare(sensors, range) is some(plan) { :search(plan) } else { :whole_range }
 }
 
-// Studies the sensors once, for true values that lie in the range.
-pub fn Unfolder.new(sensors: [Sensor], range: Range) -> Unfolder fails SetupError {
+// Studies the sensors once, for true values that lie in the range. A reading that equals the marker
+// is missing, so choose one that no sensor gives.
+pub fn Unfolder.new(sensors: [Sensor], range: Range, marker: Int? = none) -> Unfolder
+    fails SetupError {
   claim succeeds == is_valid_setup(sensors, range)
-  claim if succeeds { result.sensors == sensors and result.range == range }
+  claim if succeeds {
+    result.sensors == sensors and result.range == range and result.marker == marker
+  }
+
   claim never panics
   claim terminates
 
   check_setup(sensors, range)
-  Unfolder { sensors, range, method: Method.new(sensors, range) }
+  Unfolder { sensors, range, marker, method: Method.new(sensors, range) }
 }
 
-// Takes one reading from each sensor, in the order that the sensors were given. Only a reading's
-// remainder matters, so it may be signed or unsigned.
+// Takes one reading from each sensor, in the order that the sensors were given. Unless a reading is
+// the marker, only its remainder matters, so it may be signed or unsigned.
 pub fn Unfolder.resolve(self, readings: [Int]) -> Answer {
   require readings.size == @sensors.size
 
-  claim @observation(readings).has_answer(result)
+  claim @observation(readings).has_marked_answer(@marker, result)
   claim never allocates
   claim never panics except ["deep recursion"]
   claim terminates
+
+  if @marker is some(marker) and readings.has(marker) { return :missing }
 
   match @method {
     :two(formula) => formula.resolve(readings)
@@ -129,7 +141,7 @@ pub fn Unfolder.resolve_all<T: Owned>(
   require readings.size == results.size * @sensors.size
 
   claim every k in 0..results.size {
-    rules.is_converted(results[k], rules.set_at(@sensors, @range, readings, k), convert)
+    rules.is_converted(results[k], rules.set_at(@sensors, @range, readings, k), @marker, convert)
   }
 
   size = @sensors.size
@@ -148,10 +160,10 @@ fn Unfolder.resolve_part<T: Owned>(
   require readings.size == results.size * @sensors.size
 
   claim every k in 0..results.size {
-    rules.is_converted(results[k], rules.set_at(@sensors, @range, readings, k), convert)
+    rules.is_converted(results[k], rules.set_at(@sensors, @range, readings, k), @marker, convert)
   }
 
-  is_done = match @method {
+  is_done = @marker is none and match @method {
     :two(formula) => lanes.try_resolve_all(formula, readings, edit results, convert)
     :three(formula) => lanes.try_resolve_all(formula, readings, edit results, convert)
     :four(formula) => lanes.try_resolve_all(formula, readings, edit results, convert)
@@ -164,7 +176,7 @@ fn Unfolder.resolve_part<T: Owned>(
   for number in 0..results.size {
     invariant set.size == @sensors.size
     invariant every k in 0..number {
-      rules.is_converted(results[k], rules.set_at(@sensors, @range, readings, k), convert)
+      rules.is_converted(results[k], rules.set_at(@sensors, @range, readings, k), @marker, convert)
     }
 
     proof multiples.product_grows(number + 1, results.size, set.size)

@@ -11,6 +11,7 @@ const gates = 1000
 // What a map holds for a gate that has no one speed.
 const no_speed: i16 = -32_768
 const many_speeds: i16 = 32_767
+const no_echo: i16 = -32_767
 
 data Radar { name: Text, sensors: List<Sensor>, max_speed: Int }
 
@@ -56,6 +57,7 @@ fn speed(answer: Answer) -> i16 {
     :within(speeds) => i16((speeds.low + speeds.high) / 2)
     :ambiguous => many_speeds
     :conflict => no_speed
+    :missing => no_echo
   }
 }
 

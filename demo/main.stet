@@ -6,6 +6,7 @@ fn describe(answer: Answer) -> Text {
     :within(speeds) => "the wind is from {speeds.low} to {speeds.high} cm/s"
     :ambiguous => "they fit separate speeds"
     :conflict => "no speed fits them"
+    :missing => "a reading is missing"
   }
 }
 

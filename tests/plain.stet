@@ -38,6 +38,20 @@ pub fn resolve_by_windows(sensors: [Sensor], range: Range, readings: [Int]) -> A
   }
 }
 
+// A set is missing if any of its readings is exactly the marker. Any other is resolved as usual.
+pub fn resolve_with_marker(
+  sensors: [Sensor],
+  range: Range,
+  marker: Int?,
+  readings: [Int],
+) -> Answer {
+  for reading in readings {
+    if marker == reading { return :missing }
+  }
+
+  resolve_by_windows(sensors, range, readings)
+}
+
 // Goes through the same windows from the bottom up, and stops at the second answer. It gives up
 // after `max_windows`, so it takes any range. Each sensor has to rule out some values.
 pub fn resolve_if_easy(
