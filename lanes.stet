@@ -52,6 +52,7 @@ type ShortFormula<n> {
 // Returns false, and does nothing, if there's less than a block or the formula needs more bits.
 internal fn try_resolve_all<n, T: Owned>(
   formula: Formula<n>,
+  marker: Int?,
   readings: [i16],
   edit results: [T],
   convert: pure fn(Answer) -> T,
@@ -61,13 +62,13 @@ internal fn try_resolve_all<n, T: Owned>(
 
   claim if result {
     every k in 0..results.size {
-      rules.is_converted(results[k], formula.set_at(readings, k), none, convert)
+      rules.is_converted(results[k], formula.set_at(readings, k), marker, convert)
     }
   }
 
   if results.size < block_size { return false }
   short = ShortFormula.new(formula) else return false
-  short.resolve_all(readings, edit results, convert)
+  short.resolve_all(marker, readings, edit results, convert)
   true
 }
 
@@ -183,6 +184,7 @@ inline fn ShortDial.phases<n>(self, block: [i16]) -> Row<u16> {
 
 simd fn ShortFormula.resolve_all<n, T: Owned>(
   self,
+  marker: Int?,
   readings: [i16],
   edit results: [T],
   convert: pure fn(Answer) -> T,
@@ -191,13 +193,13 @@ simd fn ShortFormula.resolve_all<n, T: Owned>(
   proved require @is_sound()
 
   claim every k in 0..results.size {
-    rules.is_converted(results[k], @long.set_at(readings, k), none, convert)
+    rules.is_converted(results[k], @long.set_at(readings, k), marker, convert)
   }
 
   formula = copy self  // A local can stay in registers while the results are written.
   for next in 0..results.size by block_size {
     invariant every k in 0..min(next, results.size) {
-      rules.is_converted(results[k], @long.set_at(readings, k), none, convert)
+      rules.is_converted(results[k], @long.set_at(readings, k), marker, convert)
     }
 
     // A last block that would be short overlaps the one before it.
@@ -207,15 +209,15 @@ simd fn ShortFormula.resolve_all<n, T: Owned>(
     }
 
     block = readings[at * (n + 1)..(at + block_size) * (n + 1)]
-    formula.resolve_block(block, edit results[at..at + block_size], convert)
+    formula.resolve_block(marker, block, edit results[at..at + block_size], convert)
     proof block_has_same_sets(self, readings, at)
     prove every k in at..at + block_size {
-      rules.is_converted(results[k], @long.set_at(readings, k), none, convert)
+      rules.is_converted(results[k], @long.set_at(readings, k), marker, convert)
     } by {
       prove rules.is_converted(
         results[at..at + block_size][k - at],
         @long.set_at(block, k - at),
-        none,
+        marker,
         convert,
       )
     }
@@ -224,6 +226,7 @@ simd fn ShortFormula.resolve_all<n, T: Owned>(
 
 inline fn ShortFormula.resolve_block<n, T: Owned>(
   self,
+  marker: Int?,
   block: [i16],
   edit results: [T],
   convert: pure fn(Answer) -> T,
@@ -231,17 +234,57 @@ inline fn ShortFormula.resolve_block<n, T: Owned>(
   proved require @is_sound() and block.size == block_size * (n + 1) and results.size == block_size
 
   claim every k in 0..block_size {
-    rules.is_converted(results[k], @long.set_at(block, k), none, convert)
+    rules.is_converted(results[k], @long.set_at(block, k), marker, convert)
   }
 
   (counts, lows, highs) = @count_overlaps(block)
+
+  // This has its own loop, so that sweeps with no marker don't pay for it. A marker that doesn't
+  // fit in 16 bits equals no reading.
+  if marker is some(named) and i16.of(named) is some(short_marker) {
+    marked = find_marked<n>(block, short_marker)
+    for k in 0..block_size {
+      invariant every j in 0..k {
+        rules.is_converted(results[j], @long.set_at(block, j), marker, convert)
+      }
+
+      // The loop isn't vectorized if the choice is made inside one call of `convert`.
+      found = Range { low: lows[k], high: highs[k] }
+      results[k] = if marked[k] != 0 {
+        convert(:missing)
+      } else {
+        convert(phases.answer(counts[k], found))
+      }
+    }
+
+    return
+  }
+
   for k in 0..block_size {
     invariant every j in 0..k {
-      rules.is_converted(results[j], @long.set_at(block, j), none, convert)
+      rules.is_converted(results[j], @long.set_at(block, j), marker, convert)
     }
 
     results[k] = convert(phases.answer(counts[k], Range { low: lows[k], high: highs[k] }))
   }
+}
+
+// For each set, returns 1 if any of its readings is the marker, and otherwise 0.
+inline fn find_marked<n>(block: [i16], marker: i16) -> Row<u16> {
+  proved require block.size == block_size * (n + 1)
+
+  claim every k in 0..block_size {
+    (result[k] != 0) == any i in 0..n + 1 { reading_at(block, n + 1, k, i) == marker }
+  }
+
+  claim never panics
+
+  var marked = [u16(0); block_size]
+  for i in 0..n + 1 {
+    for k in 0..block_size { marked[k] |= u16(block[k * (n + 1) + i] == marker) }
+  }
+
+  marked
 }
 
 // For each set, returns how many windows have values that fit, and the ends of those in one of

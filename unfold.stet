@@ -163,10 +163,10 @@ fn Unfolder.resolve_part<T: Owned>(
     rules.is_converted(results[k], rules.set_at(@sensors, @range, readings, k), @marker, convert)
   }
 
-  is_done = @marker is none and match @method {
-    :two(formula) => lanes.try_resolve_all(formula, readings, edit results, convert)
-    :three(formula) => lanes.try_resolve_all(formula, readings, edit results, convert)
-    :four(formula) => lanes.try_resolve_all(formula, readings, edit results, convert)
+  is_done = match @method {
+    :two(formula) => lanes.try_resolve_all(formula, @marker, readings, edit results, convert)
+    :three(formula) => lanes.try_resolve_all(formula, @marker, readings, edit results, convert)
+    :four(formula) => lanes.try_resolve_all(formula, @marker, readings, edit results, convert)
     :search(_) | :whole_range => false
   }
 

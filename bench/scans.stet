@@ -8,6 +8,9 @@ const sweeps = 14
 const rays = 720
 const gates = 1000
 
+// What a scan holds for a gate that gave no echo.
+const marker: i16 = -32_768
+
 // What a map holds for a gate that has no one speed.
 const no_speed: i16 = -32_768
 const many_speeds: i16 = 32_767
@@ -52,6 +55,14 @@ fn Radar.scan(self) -> List<i16> {
   readings
 }
 
+// Makes half of the gates missing, at random, so that no branch can predict them.
+fn Radar.drop_echoes(self, edit scan: [i16]) {
+  var rng = random.new(2)
+  for at in 0..scan.size by @sensors.size {
+    if rng.chance(0.5) { scan[at + rng.below(@sensors.size)] = marker }
+  }
+}
+
 fn speed(answer: Answer) -> i16 {
   match answer {
     :within(speeds) => i16((speeds.low + speeds.high) / 2)
@@ -61,8 +72,9 @@ fn speed(answer: Answer) -> i16 {
   }
 }
 
-fn Radar.map_wind(self, readings: [i16], edit winds: [i16]) {
-  unfolder = Unfolder.new(@sensors, Range { low: -@max_speed, high: @max_speed })
+fn Radar.map_wind(self, readings: [i16], names_marker: Bool, edit winds: [i16]) {
+  range = Range { low: -@max_speed, high: @max_speed }
+  unfolder = Unfolder.new(@sensors, range, if names_marker { Int(marker) } else { none })
   unfolder.resolve_all(readings, edit winds, speed)
 }
 
@@ -70,17 +82,20 @@ fn checksum(winds: [i16]) -> Int {
   parallel.map(winds.chunks(16 * gates).list(), part => part.sum(wind => Int(wind))).sum()
 }
 
-// The argument is the number of scans from each radar.
+// The argument is the number of scans from each radar. If `missing` follows it, a marker is named,
+// and half of the gates hold it.
 fn main() {
   scans = Env.args().first()?.to_int() else 200
+  has_missing = Env.args().get(1) is some(word) and word == "missing"
   var winds = List<i16>.filled(rays * gates, 0)
   for radar in radars() {
-    scan = radar.scan()
+    var scan = radar.scan()
+    if has_missing { radar.drop_echoes(edit scan) }
     start = Clock.monotonic()
     var total = 0
     for _ in 0..scans {
       for readings in scan.chunks(scan.size / sweeps) {
-        radar.map_wind(readings, edit winds)
+        radar.map_wind(readings, has_missing, edit winds)
         total += checksum(winds)
       }
     }

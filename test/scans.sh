@@ -1,6 +1,7 @@
 #!/bin/sh
 # Tests run vector code a lane at a time, and on one thread. This runs a whole scan from each radar
 # through a real build, with and without AVX-512. The totals are those of the original search.
+# Those with missing gates came from the version before markers, with the gates masked afterward.
 set -e
 dir=$(mktemp -d)
 trap 'rm -rf "$dir"' EXIT
@@ -10,4 +11,8 @@ for flags in "" --no-avx512; do
   totals=$("$dir/scans" 1 | sed 's/.*total //' | tr '\n' ' ')
   echo "$totals"
   test "$totals" = "-18510968641 -41867156992 6708863584 "
+
+  totals=$("$dir/scans" 1 missing | sed 's/.*total //' | tr '\n' ' ')
+  echo "$totals"
+  test "$totals" = "-174418451330 -186118549776 -161825462551 "
 done

@@ -95,6 +95,17 @@ test "each set of a long sweep is missing or not in its own place" {
   expect answers.last() == between(4685, 4721)
 }
 
+test "convert never sees what a missing set's readings would have said" {
+  var results = List.filled(each(1, 70), false)
+  readings = List<i16>.filled(3 * results.size, -32_768)
+  radar(-32_768).resolve_all(readings, edit results, answer => {
+    if answer is not :missing { panic("a marker became a wind") }
+    true
+  })
+
+  expect not results.has(false)
+}
+
 test "a marker doesn't change whether readings can be ambiguous" {
   (high, expected) = each((1100, false), (1199, true))
   unfolder = Unfolder.new(with_tolerance([300, 400], 10), Range { low: 0, high }, marker: 2)

@@ -13,6 +13,10 @@ pub fn radar(number: Int) -> Unfolder {
   Unfolder.new(sensors, Range { low: -reach, high: reach })
 }
 
+pub fn with_marker(unfolder: Unfolder, marker: Int?) -> Unfolder {
+  Unfolder.new(unfolder.sensors, unfolder.range, marker)
+}
+
 // Half the time this returns one of the ends, where mistakes are likeliest.
 pub fn pick(edit rng: random.Rng, low: Int, high: Int) -> Int {
   match rng.below(4) {
@@ -56,11 +60,20 @@ pub fn near_short_limits(edit rng: random.Rng) -> Unfolder {
   near_multiples(edit rng, max_period, max_value)
 }
 
-// One set in ten has a reading from anywhere in an i16, often a marker for missing data.
+// Some of these just fit in an i16, and some just don't.
+pub fn some_marker(edit rng: random.Rng) -> Int {
+  [-32_769, -32_768, 0, rng.between(-32_768, 32_767), 32_767, 32_768][rng.below(6)]
+}
+
+// One set in ten has a reading from anywhere in an i16, often a marker for missing data. If the
+// unfolder names a marker, half of the sets also get its low 16 bits, or a number next to those.
 pub fn sweep(edit rng: random.Rng, unfolder: Unfolder, count: Size) -> List<List<Int>> {
   var sets = List.filled_by(count, _ => readings(edit rng, unfolder))
   for edit set in sets {
     if rng.chance(0.1) { set[rng.below(set.size)] = pick(edit rng, -32_768, 32_767) }
+    if unfolder.marker is some(marker) and rng.chance(0.5) {
+      set[rng.below(set.size)] = i16.wrap(marker + [0, 0, -1, 1][rng.below(4)])
+    }
   }
 
   sets

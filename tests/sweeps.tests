@@ -9,7 +9,8 @@ fn expect_plain_answers(edit rng: random.Rng, unfolder: Unfolder, count: Size) {
   var answers = List<Answer?>.filled(count, none)
   unfolder.resolve_all(sets.flatten().map(reading => i16(reading)), edit answers, a => some(a))
   for i, set in sets {
-    expect answers[i] == plain.resolve_by_windows(unfolder.sensors, unfolder.range, set)
+    expect answers[i]
+      == plain.resolve_with_marker(unfolder.sensors, unfolder.range, unfolder.marker, set)
   }
 }
 
@@ -21,6 +22,18 @@ test "each radar's rays agree with the plain version, whatever their length" {
 test "periods near multiples of a factor agree with the plain version" (seed: u64) {
   var rng = random.new(seed)
   expect_plain_answers(edit rng, setups.near_short_limits(edit rng), 65)
+}
+
+test "rays with missing gates agree with the plain version, whatever their length" {
+  var rng = random.new(1)
+  unfolder = setups.with_marker(setups.radar(each(0..3)), -32_768)
+  expect_plain_answers(edit rng, unfolder, each(0, 1, 63, 64, 65, 1000))
+}
+
+test "sweeps with any marker agree with the plain version" (seed: u64) {
+  var rng = random.new(seed)
+  unfolder = setups.with_marker(setups.near_short_limits(edit rng), setups.some_marker(edit rng))
+  expect_plain_answers(edit rng, unfolder, 65)
 }
 
 // The rounding of 16-bit weights adds up over a cycle. The first of these just has room for it.
