@@ -119,7 +119,18 @@ pub fn Unfolder.resolve(self, readings: [Int]) -> Answer {
   claim never panics except ["deep recursion"]
   claim terminates
 
-  if @marker is some(marker) and readings.has(marker) { return :missing }
+  if holds(readings, @marker) { :missing } else { @resolve_present(readings) }
+}
+
+inline fn holds(readings: [Int], marker: Int?) -> Bool {
+  marker is some(named) and readings.any(reading => reading == named)
+}
+
+// Takes none of the readings as missing.
+fn Unfolder.resolve_present(self, readings: [Int]) -> Answer {
+  require readings.size == @sensors.size
+
+  claim @observation(readings).has_answer(result)
 
   match @method {
     :two(formula) => formula.resolve(readings)
@@ -172,17 +183,38 @@ fn Unfolder.resolve_part<T: Owned>(
 
   if is_done { return }
 
+  // Each call gets its own copy of the loop, so that sweeps with no marker don't pay for one.
+  if @marker is none {
+    @resolve_each(none, readings, edit results, convert)
+  } else {
+    @resolve_each(@marker, readings, edit results, convert)
+  }
+}
+
+inline fn Unfolder.resolve_each<T: Owned>(
+  self,
+  marker: Int?,
+  readings: [i16],
+  edit results: [T],
+  convert: pure fn(Answer) -> T,
+) {
+  require readings.size == results.size * @sensors.size
+
+  claim every k in 0..results.size {
+    rules.is_converted(results[k], rules.set_at(@sensors, @range, readings, k), marker, convert)
+  }
+
   var set = List.filled(@sensors.size, 0)
   for number in 0..results.size {
     invariant set.size == @sensors.size
     invariant every k in 0..number {
-      rules.is_converted(results[k], rules.set_at(@sensors, @range, readings, k), @marker, convert)
+      rules.is_converted(results[k], rules.set_at(@sensors, @range, readings, k), marker, convert)
     }
 
     proof multiples.product_grows(number + 1, results.size, set.size)
     for i, reading in readings.chunk(number, set.size) { set[i] = reading }
     prove @observation(set) == rules.set_at(@sensors, @range, readings, number)
-    results[number] = convert(@resolve(set))
+    results[number] = convert(if holds(set, marker) { :missing } else { @resolve_present(set) })
   }
 }
 
