@@ -238,6 +238,7 @@ inline fn ShortFormula.resolve_block<n, T: Owned>(
   }
 
   (counts, lows, highs) = @count_overlaps(block)
+  proof markers_are_in_block(self, marker, block)
 
   // This has its own loop, so that sweeps with no marker don't pay for it. A marker that doesn't
   // fit in 16 bits equals no reading.

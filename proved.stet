@@ -1,4 +1,5 @@
-// The rules in NOTES.md, as laws about the package's public calls.
+// The rules in NOTES.md, as laws about the package's public calls. Rules 1 to 3 are about sets with
+// no missing reading.
 
 import ./proofs/multiples
 import ./rules
@@ -29,8 +30,9 @@ pub proof fn truth_is_kept(unfolder: Unfolder, readings: [Int], truth: Int, erro
   require readings.size == unfolder.sensors.size, errors.size == readings.size
   require unfolder.range.low <= truth <= unfolder.range.high
   require every i, sensor in unfolder.sensors { is_honest(sensor, readings[i], truth, errors[i]) }
+  require not unfolder.observation(readings).is_missing(unfolder.marker)
 
-  claim unfolder.resolve(readings) is not :conflict
+  claim unfolder.resolve(readings) is :within(_) | :ambiguous
   claim if unfolder.resolve(readings) is :within(found) { found.low <= truth <= found.high }
 
   prove every i in 0..readings.size { rules.allows(unfolder.sensors[i], readings[i], truth) }
@@ -46,7 +48,7 @@ pub proof fn separate_answers_are_ambiguous(
 ) {
   spec seen = unfolder.observation(readings)
 
-  require readings.size == unfolder.sensors.size
+  require readings.size == unfolder.sensors.size, not seen.is_missing(unfolder.marker)
   require low < gap < high, seen.fits(low), not seen.fits(gap), seen.fits(high)
 
   claim unfolder.resolve(readings) is :ambiguous
@@ -56,7 +58,7 @@ pub proof fn separate_answers_are_ambiguous(
 pub proof fn one_answer_gets_a_range(unfolder: Unfolder, readings: [Int], value: Int) {
   spec seen = unfolder.observation(readings)
 
-  require readings.size == unfolder.sensors.size
+  require readings.size == unfolder.sensors.size, not seen.is_missing(unfolder.marker)
 
   claim if seen.fits(value) and not seen.is_ambiguous() { unfolder.resolve(readings) is :within(_) }
   claim if unfolder.resolve(readings) is :within(found) and found.low <= value <= found.high {
@@ -77,7 +79,7 @@ spec fn pairs(sensors: [Sensor], readings: [Int]) -> [(Sensor, Int)] {
 // Rule 4. Listing the sensors and their readings in another order never changes the answer.
 pub proof fn order_is_ignored(one: Unfolder, readings: [Int], other: Unfolder, reordered: [Int]) {
   require readings.size == one.sensors.size, reordered.size == other.sensors.size
-  require one.range == other.range
+  require one.range == other.range, one.marker == other.marker
   require is_permutation(pairs(one.sensors, readings), pairs(other.sensors, reordered))
 
   claim one.resolve(readings) == other.resolve(reordered)
@@ -89,12 +91,22 @@ pub proof fn order_is_ignored(one: Unfolder, readings: [Int], other: Unfolder, r
     fits_by_pairs(other.observation(reordered), value)
   }
 
+  missing_by_pairs(one.observation(readings), one.marker)
+  missing_by_pairs(other.observation(reordered), one.marker)
   rules.answer_is_unique(
     one.observation(readings),
     one.resolve(readings),
     other.observation(reordered),
     other.resolve(reordered),
+    one.marker,
   )
+}
+
+proof fn missing_by_pairs(seen: rules.Observation, marker: Int?) {
+  require seen.readings.size == seen.sensors.size
+
+  claim seen.is_missing(marker)
+    == any pair in pairs(seen.sensors, seen.readings) { marker == pair.1 }
 }
 
 proof fn fits_by_pairs(seen: rules.Observation, value: Int) {
@@ -133,6 +145,32 @@ pub fn same_among_many(unfolder: Unfolder, readings: [i16], count: Size, number:
   set = readings.chunk(number, size).map(reading => Int(reading))
   spec seen = rules.set_at(unfolder.sensors, unfolder.range, readings, number)
   alone = unfolder.resolve(set)
-  proof rules.answer_is_unique(seen, answers[number], seen, alone)
+  proof rules.answer_is_unique(seen, answers[number], seen, alone, unfolder.marker)
   answers[number] == alone
+}
+
+// Rule 7. A set is called missing just when a marker is named, and one of its readings equals it.
+pub proof fn missing_means_marked(unfolder: Unfolder, readings: [Int]) {
+  require readings.size == unfolder.sensors.size
+
+  claim (unfolder.resolve(readings) is :missing)
+    == (unfolder.marker is some(marker) and readings.has(marker))
+}
+
+// Rule 8. Naming a marker never changes the answer for a set that doesn't hold it.
+pub proof fn other_sets_are_unchanged(
+  unmarked: Unfolder,
+  marked: Unfolder,
+  marker: Int,
+  readings: [Int],
+) {
+  spec seen = unmarked.observation(readings)
+
+  require unmarked.sensors == marked.sensors, unmarked.range == marked.range
+  require unmarked.marker is none, marked.marker == marker
+  require readings.size == unmarked.sensors.size, not readings.has(marker)
+
+  claim marked.resolve(readings) == unmarked.resolve(readings)
+
+  rules.answer_is_unique(seen, marked.resolve(readings), seen, unmarked.resolve(readings), marker)
 }

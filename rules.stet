@@ -98,9 +98,16 @@ pub proof fn gap_is_ambiguous(seen: Observation, low: Int, gap: Int, high: Int) 
   claim seen.is_ambiguous()
 }
 
-// The answer depends on nothing but which values fit.
-pub proof fn answer_is_unique(one: Observation, answer: Answer, other: Observation, same: Answer) {
-  require one.has_answer(answer), other.has_answer(same)
+// The answer depends on nothing but which values fit, and whether a reading is missing.
+pub proof fn answer_is_unique(
+  one: Observation,
+  answer: Answer,
+  other: Observation,
+  same: Answer,
+  marker: Int?,
+) {
+  require one.has_marked_answer(marker, answer), other.has_marked_answer(marker, same)
+  require one.is_missing(marker) == other.is_missing(marker)
   require every value: Int { one.fits(value) == other.fits(value) }
 
   claim answer == same

@@ -170,6 +170,17 @@ proof fn block_has_same_sets<n>(short: ShortFormula<n>, readings: [i16], at: Int
   )
 }
 
+proof fn markers_are_in_block<n>(short: ShortFormula<n>, marker: Int?, block: [i16]) {
+  require short.is_sound()
+
+  claim every k in 0..block_size {
+    short.long.set_at(block, k).is_missing(marker)
+      == (marker is some(named) and any i in 0..n + 1 { reading_at(block, n + 1, k, i) == named })
+  }
+
+  indexes_are_in_set(short)
+}
+
 proof fn first_is_exact<n>(short: ShortFormula<n>, block: [i16], k: Int) {
   require short.is_sound()
 
