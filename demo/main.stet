@@ -31,4 +31,11 @@ fn main() {
   noisy_radar = Unfolder.new(unfold.with_tolerance(periods, 150), winds)
   report(noisy_radar, [-55, -139, 745])
   report(noisy_radar, [-55, -139, 845])
+
+  // The radar's files have this number where a gate gave no echo. No sensor can read it.
+  no_echo = -32_768
+  Console.print("Allowing for errors of 60 cm/s, with {no_echo} as the marker for missing data:")
+  marked_radar = Unfolder.new(unfold.with_tolerance(periods, 60), winds, marker: no_echo)
+  report(marked_radar, [-55, -139, 745])
+  report(marked_radar, [-55, no_echo, 745])
 }
