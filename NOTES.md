@@ -4,7 +4,9 @@
 None. The owner's answers to the earlier ones are under "Decided by the owner".
 
 ## Rules that must always hold
-Rules 1 to 3 are about sets with no missing reading. The others hold for all sets.
+Rules 1 to 3 are about sets with no missing reading and no guess. The others hold for all sets, with or without a guess. A guess that equals the marker is no guess, so nothing is near it.
+
+A *candidate* is a whole unbroken run of values that fit. It's *near* if any of its values is within the spread of the guess, ends included.
 
 1. If the true value is in range and every error is within its tolerance, I'm never told that the readings conflict, and any range that I get contains the true value.
 2. If the readings fit separate answers, I'm told that they're ambiguous, and never handed one of the answers.
@@ -13,7 +15,10 @@ Rules 1 to 3 are about sets with no missing reading. The others hold for all set
 5. At or below the noise limit that the package states, no readings are ambiguous.
 6. A set gets the same answer alone as among many, on any processor and any number of cores.
 7. If I name a marker, I'm told that a set is missing just when one of its readings is that marker.
-8. Naming a marker never changes the answer for a set that doesn't hold it.
+8. Naming a marker never changes the answer for a set that doesn't hold it, as a reading or as its guess.
+9. If the true value is in range, the errors are within tolerance and my guess is within its spread of the true value, any chosen range contains it.
+10. A guess changes an answer only from ambiguous to chosen, and does so just when exactly one candidate is near. The chosen range is all of that candidate.
+11. At or below the spread limit, a set with a near candidate is never left ambiguous.
 
 ## Other rules
 - A reading may be any Int. Unless it's the marker, only its remainder counts, so signed and unsigned readings both work.
@@ -25,4 +30,5 @@ Rules 1 to 3 are about sets with no missing reading. The others hold for all set
 - **One value that doesn't fit makes two answers separate,** however close the two are.
 - **Readings are whole numbers.** The caller chooses a unit that's fine enough, such as cm/s.
 - **Periods that have no closed form are searched exactly, with no limit on the work.** They're never refused or guessed at, even if that takes minutes or more.
-- **Missing data is recognized, if the caller names a marker.** An unfolder has at most one, for all of its sensors. It may be any Int, even one that a sensor could give. Only a reading that equals it exactly is missing, so one that doesn't fit in 16 bits equals none of `resolve_all`'s. It changes nothing about `can_be_ambiguous` or `noise_limit`.
+- **Missing data is recognized, if the caller names a marker.** An unfolder has at most one, for all of its sensors. It may be any Int, even one that a sensor could give. Only a reading that equals it exactly is missing, so one that doesn't fit in 16 bits equals none of `resolve_all`'s. It changes nothing about `can_be_ambiguous`, `noise_limit` or `spread_limit`.
+- **A guess may be any Int, in range or not, and doesn't wrap.** A spread may be any Int from 0 up, even past the spread limit. A negative spread is the caller's mistake, like the wrong number of readings or guesses.
