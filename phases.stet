@@ -315,25 +315,26 @@ inline fn Dial.units(self, phase: u64) -> Units {
   Int(phase.mul_high(u64(@period)))
 }
 
-internal inline fn Formula.resolve<n>(self, readings: [Int]) -> Answer {
+// Only looks at the values in `range`, which is the formula's own or a part of it.
+internal inline fn Formula.resolve<n>(self, readings: [Int], range: Range) -> Answer {
   require readings.size == n + 1
-  proved require @is_sound()
+  proved require @is_sound() and rules.is_part_of(range, @range())
 
-  claim @observation(readings).has_answer(result)
+  claim @observation(readings, range).has_answer(result)
   claim never panics
 
-  spec seen = @observation(readings)
+  spec seen = @observation(readings, range)
   proof unfold @is_sound()
   (base, others) = @small_readings(readings)
   proof phase_is_exact(@base, base + @base.width / 2 - @low)
   phase = @base.phase_with(base, @base.lead, proof_only(@base.width / 2 - @low))
   first = @low - @base.width + @base.units(phase)
-  proof same_values_fit(self, readings, base, others, first)
+  proof same_values_fit(self, readings, range, base, others, first)
 
   number = @window_number(first, others)
   proof begin_scan(self, seen, first, others, number)
   var start = first + number * @base.period
-  var found = @overlap(others, start), count = Int(found.low <= found.high)
+  var found = @overlap(others, range, start), count = Int(found.low <= found.high)
   proof step_scan(self, seen, first, others, number, 0, :conflict, found)
   spec var done = 1
   for repeat in 1..@repeats {
@@ -345,7 +346,7 @@ internal inline fn Formula.resolve<n>(self, readings: [Int]) -> Answer {
     if count > 1 { break }
     proof repeat_is_near(self, first, number, done)
     start += @cycle * @base.period
-    next = @overlap(others, start)
+    next = @overlap(others, range, start)
     proof step_scan(self, seen, first, others, number, done, answer(count, found), next)
     count += Int(next.low <= next.high)
     found = if next.low <= next.high { next } else { found }
@@ -423,17 +424,17 @@ inline fn bits_past_limit(reading: Int) -> u64 {
 }
 
 // The values that fit in the base's window that begins at `start`. If none do, low is above high.
-inline fn Formula.overlap<n>(self, others: [Int; n], start: Int) -> Range {
+inline fn Formula.overlap<n>(self, others: [Int; n], range: Range, start: Int) -> Range {
   proved require @is_sound() and -max_start <= start <= max_start
   proved require every other in others { -max_value <= other <= max_value }
 
-  claim @is_overlap(others, start, result)
+  claim @is_overlap(others, range, start, result)
   claim never panics
 
-  var low = max(start, @low), high = min(start + @base.width, @high)
+  var low = max(start, range.low), high = min(start + @base.width, range.high)
   for i, term in @terms {
-    invariant low == max(start + @low_offset(others, start, i), @low)
-    invariant high == min(start + @high_offset(others, start, i), @high)
+    invariant low == max(start + @low_offset(others, start, i), range.low)
+    invariant high == min(start + @high_offset(others, start, i), range.high)
 
     prove @has_sound_term(i)
     proof phase_is_exact(term.dial, others[i] - start + term.dial.width / 2)
@@ -443,6 +444,6 @@ inline fn Formula.overlap<n>(self, others: [Int; n], start: Int) -> Range {
     (low, high) = (max(low, end - term.dial.width), min(high, end))
   }
 
-  proof offsets_overlap(self, others, start, Range { low, high })
+  proof offsets_overlap(self, others, range, start, Range { low, high })
   Range { low, high }
 }

@@ -12,6 +12,10 @@ pub spec fn is_valid_range(range: Range) -> Bool {
   -(1 << 60) <= range.low <= range.high <= 1 << 60
 }
 
+pub spec fn is_part_of(part: Range, whole: Range) -> Bool {
+  whole.low <= part.low <= part.high <= whole.high
+}
+
 pub spec fn is_valid_setup(sensors: [Sensor], range: Range) -> Bool {
   sensors.size > 0 and is_valid_range(range) and every sensor in sensors { is_valid(sensor) }
 }

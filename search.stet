@@ -33,7 +33,7 @@ type Stride = Int where 1 <= it <= 3 * max_magnitude
 // Somewhere from the lowest window that reaches a range, up to the top of that range.
 type Place = Int where -2 * max_magnitude <= it <= max_magnitude
 
-type ValidRange = Range where -max_magnitude <= it.low <= it.high <= max_magnitude
+pub type ValidRange = Range where -max_magnitude <= it.low <= it.high <= max_magnitude
 
 // What the search knows of a sensor.
 type Source {
@@ -55,7 +55,7 @@ type Join {
 } where spacing.value <= max_magnitude
 
 pub type Plan {
-  range: ValidRange,
+  range: ProofOnly<ValidRange>,  // It can search this range, or any part of it.
   base: Source,
   joins: List<Join>,
   stride: Stride,  // How often a window repeats after all the joins.
@@ -200,7 +200,17 @@ fn Plan.new(sources: [Source], first: Size, range: ValidRange, sensors: [Sensor]
   }
 
   formula = Formula.new(base, joins, checks, reach, proof_only(stride))
-  plan = Plan { range, base, joins, stride, checks, formula, max_tries: tries, sensors }
+  plan = Plan {
+    range: proof_only(range),
+    base,
+    joins,
+    stride,
+    checks,
+    formula,
+    max_tries: tries,
+    sensors,
+  }
+
   plan
 }
 
@@ -277,51 +287,60 @@ inline fn Join.next_end(self, readings: [Int], value: Place) -> (Int, Int) {
   (value + rest, @inverse.times(spacings))
 }
 
-internal inline fn Plan.resolve(self, readings: [Int]) -> Answer {
-  proved require @is_sound() and readings.size == @sensors.size
+internal inline fn Plan.resolve(self, readings: [Int], range: ValidRange) -> Answer {
+  proved require @can_search(range) and readings.size == @sensors.size
 
-  claim @observation(readings).has_answer(result)
+  claim @observation(readings, range).has_answer(result)
   claim never panics except ["deep recursion"]
   claim terminates
 
   proof plan_can_read(self, readings)
-  end = @base.next_end(readings, @range.low)
+  end = @base.next_end(readings, range.low)
   window = Range { low: end - @base.width, high: end }
-  proof search_begins(self, readings, window)
-  if @formula is some(formula) { return @resolve_directly(formula, readings, window) }
+  proof search_begins(self, readings, range, window)
+  if window.low > range.high { return :conflict }
+  if @formula is some(formula) { return @resolve_directly(formula, readings, range, window) }
 
-  var answer = Answer.conflict, walk = Walk.new(@range)
+  var answer = Answer.conflict, walk = Walk.new(range)
   @join(@joins, readings, window, edit answer, edit walk) catch done { return done.answer }
   answer
 }
 
-inline fn Plan.resolve_directly(self, formula: Formula, readings: [Int], first: Range) -> Answer {
-  proved require @is_sound() and readings.size == @sensors.size and @is_first(readings, first)
+inline fn Plan.resolve_directly(
+  self,
+  formula: Formula,
+  readings: [Int],
+  range: ValidRange,
+  first: Range,
+) -> Answer {
+  proved require @can_search(range)
+    and readings.size == @sensors.size
+    and @is_first(readings, range, first)
   proved require formula.is_for(@base, @joins, @checks, @reach())
 
-  claim @observation(readings).has_answer(result)
+  claim @observation(readings, range).has_answer(result)
   claim never panics
   claim terminates
 
-  spec seen = @observation(readings)
+  spec seen = @observation(readings, range)
   proof plan_can_read(self, readings)
   var (window, periods) = @join_directly(formula, readings, first)
-  proof joined_is_all(self, readings, first, window, periods)
+  proof joined_is_all(self, readings, range, first, window, periods)
   if window.low > window.high or periods > formula.max_periods { return :conflict }
   proof multiples.product_grows(periods, formula.max_periods, @base.period.value)
   window = moved_up(window, periods * @base.period.value)
 
   spec whole = comb(window, @stride)
   spec width = window.high - window.low
-  var answer = Answer.conflict, walk = Walk.new(@range)
+  var answer = Answer.conflict, walk = Walk.new(range)
   proof scan.begin(seen, window.low, width, @stride)
-  while window.low <= @range.high {
+  while window.low <= range.high {
     // The answer is right for the values below this window.
     invariant scan.has_reached(seen, answer, window.low, width, @stride)
-    decreases @range.high + @stride - window.low
+    decreases range.high + @stride - window.low
 
-    walk.keep_up(@sensors, @range, readings) catch done { return done.answer }
-    part = @check_directly(readings, window)
+    walk.keep_up(@sensors, readings) catch done { return done.answer }
+    part = @check_directly(readings, range, window)
     proof checked_is_part(seen, whole, @checks, window, part)
     proof scan.step(seen, answer, part, window.low, width, @stride)
     if part.low <= part.high {
@@ -345,7 +364,8 @@ inline fn Plan.join_directly(
   readings: [Int],
   first: Range,
 ) -> (Range, Int) {
-  proved require @is_sound() and readings.size == @sensors.size and @is_first(readings, first)
+  proved require @is_sound() and readings.size == @sensors.size
+  proved require -2 * max_magnitude <= first.low <= max_magnitude
   proved require formula.is_for(@base, @joins, @checks, @reach())
 
   claim @has_joined(readings, first, @joins.size, result.0, result.1)
@@ -380,19 +400,19 @@ inline fn add_modulo(a: Natural, b: Natural, modulus: Positive) -> Int {
 }
 
 // Returns the part of a window that's in range, if none of the checks can overlap it twice.
-inline fn Plan.check_directly(self, readings: [Int], window: Range) -> Range {
+inline fn Plan.check_directly(self, readings: [Int], range: ValidRange, window: Range) -> Range {
   proved require -2 * max_magnitude <= window.low <= max_magnitude
   proved require every source in @checks {
     source.can_read(readings) and window.high - window.low + source.width < source.period.value
   }
 
-  claim is_checked(@range, @checks, readings, window, result)
+  claim is_checked(range, @checks, readings, window, result)
   claim never panics
 
-  var part = intersection(window, @range)
+  var part = intersection(window, range)
   for i, source in @checks {
     narrower = overlap(part, source, source.next_end(readings, window.low))
-    proof checking_goes_on(@range, @checks, i, readings, window, part, narrower)
+    proof checking_goes_on(range, @checks, i, readings, window, part, narrower)
     part = narrower
   }
 
@@ -400,6 +420,7 @@ inline fn Plan.check_directly(self, readings: [Int], window: Range) -> Range {
 }
 
 // Adds to `answer` what's left of the window and its repeats after these joins and all the checks.
+// The range comes from the walk, since one more argument would slow the recursion by a tenth.
 fn Plan.join(
   self,
   joins: [Join],
@@ -408,10 +429,10 @@ fn Plan.join(
   edit answer: Answer,
   edit walk: Walk,
 ) {
-  spec seen = @observation(readings)
+  spec seen = @observation(readings, (old walk).range)
   spec whole = comb(window, first_stride(joins, @stride))
   spec rest = sources_of(joins) + @checks
-  proved require @holds(window) and (joins.is_empty() or window.low <= @range.high)
+  proved require @holds(walk.range, window) and window.low <= walk.range.high
   proved require is_chain(joins, whole.stride, @stride, @reach())
   proved require is_ready(seen, whole, rest) and is_new(seen, whole, answer) and walk.is_right(seen)
   decreases joins.size
@@ -438,7 +459,7 @@ fn Plan.join(
     invariant has_searched(seen, :ending_below(whole, join.source, end), old answer, answer)
     decreases window.high + join.source.width + join.spacing.value - end
 
-    walk.keep_up(@sensors, @range, readings)
+    walk.keep_up(@sensors, readings)
     spec earlier = answer
     spec part = join.part(whole, end, strides, @reach())
     proof join_splits(seen, join, whole, end, strides, @reach())
@@ -447,7 +468,7 @@ fn Plan.join(
       moved = moved_up(overlap(window, join.source, end), strides * join.stride)
 
       // allow(deep-input): Each call has one join fewer, so the depth is the sensor count.
-      if moved.low <= @range.high { @join(joins[1..], readings, moved, edit answer, edit walk) }
+      if moved.low <= walk.range.high { @join(joins[1..], readings, moved, edit answer, edit walk) }
     }
 
     proof join_is_aligned(seen, join, whole, end, strides)
@@ -462,9 +483,9 @@ fn Plan.join(
 }
 
 fn Plan.visit_repeats(self, readings: [Int], first: Range, edit answer: Answer, edit walk: Walk) {
-  spec seen = @observation(readings)
+  spec seen = @observation(readings, (old walk).range)
   spec whole = comb(first, @stride)
-  proved require @holds(first)
+  proved require @holds(walk.range, first)
   proved require is_ready(seen, whole, @checks)
     and is_new(seen, whole, answer)
     and walk.is_right(seen)
@@ -479,16 +500,17 @@ fn Plan.visit_repeats(self, readings: [Int], first: Range, edit answer: Answer, 
   claim terminates
 
   var window = first
-  while window.low <= @range.high and answer is not :ambiguous {
+  while window.low <= walk.range.high and answer is not :ambiguous {
     // The answer has the values that are in the earlier repeats.
     invariant has_searched(seen, :below(whole, window.low), old answer, answer)
-    decreases @range.high + @stride - window.low
+    decreases walk.range.high + @stride - window.low
 
-    walk.keep_up(@sensors, @range, readings)
+    walk.keep_up(@sensors, readings)
     spec earlier = answer
-    inside = intersection(window, @range)
+    inside = intersection(window, walk.range)
     proof repeat_is_ready(seen, whole, @checks, window, inside, old answer, answer)
     if inside.low <= inside.high { @check(@checks, readings, inside, edit answer, edit walk) }
+
     proof repeats_go_on(seen, whole, window, inside, old answer, earlier, answer)
     window = moved_up(window, @stride)
   }
@@ -503,10 +525,10 @@ fn Plan.check(
   edit answer: Answer,
   edit walk: Walk,
 ) {
-  spec seen = @observation(readings)
+  spec seen = @observation(readings, (old walk).range)
   spec whole = single(window)
   require -max_magnitude <= window.low <= window.high <= max_magnitude
-  proved require @range.low <= window.low and window.high <= @range.high
+  proved require walk.range.low <= window.low and window.high <= walk.range.high
   proved require is_ready(seen, whole, checks)
     and is_new(seen, whole, answer)
     and walk.is_right(seen)
@@ -536,7 +558,7 @@ fn Plan.check(
     invariant has_searched(seen, :ending_below(whole, source, end), old answer, answer)
     decreases window.high + source.width + source.period.value - end
 
-    walk.keep_up(@sensors, @range, readings)
+    walk.keep_up(@sensors, readings)
     spec earlier = answer
     part = overlap(window, source, end)
     proof check_splits(seen, source, window, end, part)
@@ -602,7 +624,7 @@ internal fn can_be_ambiguous(sensors: [Sensor], range: ValidRange) -> Bool {
     return true
   }
 
-  answer = plan.resolve(readings)
+  answer = plan.resolve(readings, farther)
   prove if answer is :within(found) { seen.fits(found.low) }
   answer is not :conflict
 }

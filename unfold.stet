@@ -9,7 +9,7 @@ import ./lanes
 import ./phases { Formula }
 import ./proofs/multiples
 import ./rules { is_valid_setup }
-import ./search { Plan }
+import ./search { Plan, ValidRange }
 
 // Claims describe the answers in terms of this. It's only for proofs.
 pub type Observation = rules.Observation
@@ -119,25 +119,26 @@ pub fn Unfolder.resolve(self, readings: [Int]) -> Answer {
   claim never panics except ["deep recursion"]
   claim terminates
 
-  if holds(readings, @marker) { :missing } else { @resolve_present(readings) }
+  if holds(readings, @marker) { :missing } else { @resolve_present(readings, @range) }
 }
 
 inline fn holds(readings: [Int], marker: Int?) -> Bool {
   marker is some(named) and readings.any(reading => reading == named)
 }
 
-// Takes none of the readings as missing.
-fn Unfolder.resolve_present(self, readings: [Int]) -> Answer {
+// Takes none of the readings as missing, and only looks at the values in `range`.
+fn Unfolder.resolve_present(self, readings: [Int], range: ValidRange) -> Answer {
   require readings.size == @sensors.size
+  proved require rules.is_part_of(range, @range)
 
-  claim @observation(readings).has_answer(result)
+  claim Observation { sensors: @sensors, range, readings }.has_answer(result)
 
   match @method {
-    :two(formula) => formula.resolve(readings)
-    :three(formula) => formula.resolve(readings)
-    :four(formula) => formula.resolve(readings)
-    :search(plan) => plan.resolve(readings)
-    :whole_range => :within(@range)
+    :two(formula) => formula.resolve(readings, range)
+    :three(formula) => formula.resolve(readings, range)
+    :four(formula) => formula.resolve(readings, range)
+    :search(plan) => plan.resolve(readings, range)
+    :whole_range => :within(range)
   }
 }
 
@@ -214,7 +215,8 @@ inline fn Unfolder.resolve_each<T: Owned>(
     proof multiples.product_grows(number + 1, results.size, set.size)
     for i, reading in readings.chunk(number, set.size) { set[i] = reading }
     prove @observation(set) == rules.set_at(@sensors, @range, readings, number)
-    results[number] = convert(if holds(set, marker) { :missing } else { @resolve_present(set) })
+    results[number] =
+      convert(if holds(set, marker) { :missing } else { @resolve_present(set, @range) })
   }
 }
 

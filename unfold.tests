@@ -1,3 +1,5 @@
+import random
+import ./tests/plain
 import ./tests/setups
 
 fn uses_vectors(unfolder: Unfolder) -> Bool {
@@ -25,4 +27,23 @@ test "radars with two to four sensors are resolved in vectors, with or without a
   expect uses_vectors(
     Unfolder.new(with_tolerance(periods, 24), Range { low: -10_000, high: 10_000 }, marker)
   )
+}
+
+// The smaller setups mostly get a formula, and the larger ones go to the search.
+test "a part of the range is resolved as if it were the whole" (seed: u64) {
+  var rng = random.new(seed)
+  for bits in [5, 10, 28, 40, 56].repeat(5) {
+    unfolder = setups.near_multiples(edit rng, 1 << bits, 16 << bits)
+    readings = setups.readings(edit rng, unfolder)
+    low = setups.pick(edit rng, unfolder.range.low, unfolder.range.high)
+    part = Range { low, high: setups.pick(edit rng, low, unfolder.range.high) }
+    expect unfolder.resolve_present(readings, part)
+      == plain.resolve_by_windows(unfolder.sensors, part, readings)
+  }
+}
+
+test "a part's first window may begin past the largest range" {
+  top = Range { low: max_magnitude, high: max_magnitude }
+  unfolder = Unfolder.new(with_tolerance([300, 400], each(10, 40)), Range { ..top, low: 0 })
+  expect unfolder.resolve_present([max_magnitude + 100, max_magnitude + 100], top) == :conflict
 }

@@ -13,7 +13,7 @@ part proofs/walk
 import ./modular { Positive }
 import ./proofs/multiples
 import ./rules { Observation }
-import ./search { has_gaps, intersection }
+import ./search { ValidRange, has_gaps, intersection }
 import ./unfold { Answer, Range, Sensor, max_magnitude }
 
 // Most searches are over before the walk begins.
@@ -23,6 +23,7 @@ const head_start = 1000
 const tries_for_a_sensor = 32
 
 pub type Walk {
+  pub readonly range: ValidRange,
   next: Int,
   answer: Answer,  // For the values below `next`.
   compared: Size,  // This many sensors have been compared with each other.
@@ -32,14 +33,13 @@ pub type Walk {
 // Stops the search, since the walk got there first.
 pub data Finished { answer: Answer }
 
-pub fn Walk.new(range: Range) -> Walk {
-  Walk { next: range.low, answer: :conflict, compared: 0, tries_left: head_start }
+pub fn Walk.new(range: ValidRange) -> Walk {
+  Walk { range, next: range.low, answer: :conflict, compared: 0, tries_left: head_start }
 }
 
 // Counts one of the search's tries, and takes a step if it's the walk's turn.
-internal inline fn Walk.keep_up(edit self, sensors: [Sensor], range: Range, readings: [Int])
-    fails Finished {
-  spec seen = Observation { sensors, range, readings }
+internal inline fn Walk.keep_up(edit self, sensors: [Sensor], readings: [Int]) fails Finished {
+  spec seen = Observation { sensors, range: old @range, readings }
   proved require @is_right(seen)
 
   claim if fails Finished(done) { seen.has_answer(done.answer) } else { @is_right(seen) }
@@ -49,14 +49,14 @@ internal inline fn Walk.keep_up(edit self, sensors: [Sensor], range: Range, read
     @tries_left -= 1
   } else {
     @tries_left = tries_for_a_sensor * sensors.size
-    @step(sensors, range, readings)
+    @step(sensors, readings)
   }
 }
 
 // Goes past the run of values that fit in each sensor's next window, or else to the last of those
 // windows to begin.
-fn Walk.step(edit self, sensors: [Sensor], range: Range, readings: [Int]) fails Finished {
-  spec seen = Observation { sensors, range, readings }
+fn Walk.step(edit self, sensors: [Sensor], readings: [Int]) fails Finished {
+  spec seen = Observation { sensors, range: old @range, readings }
   proved require @is_right(seen)
 
   claim if fails Finished(done) { seen.has_answer(done.answer) } else { @is_right(seen) }
@@ -67,14 +67,14 @@ fn Walk.step(edit self, sensors: [Sensor], range: Range, readings: [Int]) fails 
     @compared += 1
   }
 
-  part = next_part(sensors, range, readings, @next)
+  part = next_part(sensors, @range, readings, @next)
   if part.low <= part.high {
     prove if @answer is :within(found) { seen.fits(found.high) and seen.is_ambiguous() }
     @answer = if @answer is :conflict { :within(part) } else { :ambiguous }
   }
 
   @next = max(part.low, part.high + 1)
-  if @next > range.high or @answer is :ambiguous { fail Finished { answer: @answer } }
+  if @next > @range.high or @answer is :ambiguous { fail Finished { answer: @answer } }
 }
 
 // The values from `start` up that are in each sensor's next window. If none are, low is above high.

@@ -402,6 +402,7 @@ spec fn Plan.joined(self, window: Range, periods: Int, stride: Int) -> Comb {
 proof fn joins_allow(
   plan: Plan,
   readings: [Int],
+  range: Range,
   first: Range,
   window: Range,
   periods: Int,
@@ -409,7 +410,7 @@ proof fn joins_allow(
 ) {
   require plan.is_direct(),
     plan.has_joined(readings, first, plan.joins.size, window, periods),
-    plan.is_first(readings, first)
+    plan.is_first(readings, range, first)
   require every join in plan.joins { join.source.is_sound() }
 
   spec whole = comb(first, plan.base.period.value)
@@ -466,31 +467,35 @@ proof fn moved_comb_has(whole: Comb, window: Range, periods: Int, cycle: Int, va
 proof fn joined_fits(
   plan: Plan,
   readings: [Int],
+  range: Range,
   first: Range,
   window: Range,
   periods: Int,
   value: Int,
 ) {
-  require plan.is_sound(),
+  require plan.can_search(range),
     readings.size == plan.sensors.size,
     plan.is_direct(),
-    plan.is_first(readings, first)
+    plan.is_first(readings, range, first)
   require plan.has_joined(readings, first, plan.joins.size, window, periods),
-    plan.range.low <= value <= plan.range.high
+    range.low <= value <= range.high
 
-  claim plan.observation(readings).fits(value)
+  claim plan.observation(readings, range).fits(value)
     == (plan.joined(window, periods, plan.stride).has(value)
       and all_allow(plan.checks, readings, value))
 
   plan_can_read(plan, readings)
-  plan_fits(plan, readings, value)
-  first_comb_is_base(plan, readings, first, value)
+  plan_fits(plan, readings, range, value)
+  first_comb_is_base(plan, readings, range, first, value)
   joins_and_checks(plan.joins, plan.checks, readings, value)
   period = plan.base.period.value
   cycle = cycle_of(plan.joins, plan.joins.size)
   whole = comb(first, period)
 
-  if whole.has(value) { joins_allow(plan, readings, first, window, periods, value) }
+  if whole.has(value) {
+    joins_allow(plan, readings, range, first, window, periods, value)
+  }
+
   moved_comb_has(whole, window, periods, cycle, value)
   if plan.joins.size > 0 {
     stride_is_cycle(plan.joins, period, plan.stride, plan.reach(), plan.joins.size - 1)
@@ -510,14 +515,21 @@ proof fn joins_and_checks(joins: [Join], checks: [Source], readings: [Int], valu
       and all_allow(checks, readings, value))
 }
 
-proof fn joined_is_all(plan: Plan, readings: [Int], first: Range, window: Range, periods: Int) {
-  require plan.is_sound(),
+proof fn joined_is_all(
+  plan: Plan,
+  readings: [Int],
+  range: Range,
+  first: Range,
+  window: Range,
+  periods: Int,
+) {
+  require plan.can_search(range),
     readings.size == plan.sensors.size,
     plan.is_direct(),
-    plan.is_first(readings, first)
+    plan.is_first(readings, range, first)
   require plan.has_joined(readings, first, plan.joins.size, window, periods)
 
-  spec seen = plan.observation(readings)
+  spec seen = plan.observation(readings, range)
   spec whole = plan.joined(window, periods, plan.stride)
   claim first.low <= window.low
     and window.high <= first.high
@@ -532,11 +544,11 @@ proof fn joined_is_all(plan: Plan, readings: [Int], first: Range, window: Range,
   }
 
   prove every value: Int {
-    if plan.range.low <= value <= plan.range.high {
+    if range.low <= value <= range.high {
       seen.fits(value) == (whole.has(value) and all_allow(plan.checks, readings, value))
     }
   } by {
-    joined_fits(plan, readings, first, window, periods, value)
+    joined_fits(plan, readings, range, first, window, periods, value)
   }
 }
 

@@ -161,13 +161,7 @@ proof fn block_has_same_sets<n>(short: ShortFormula<n>, readings: [i16], at: Int
   }
 
   indexes_are_in_set(short)
-  rules.part_has_same_sets(
-    short.long.sensors,
-    Range { low: short.long.low, high: short.long.high },
-    readings,
-    at,
-    block_size,
-  )
+  rules.part_has_same_sets(short.long.sensors, short.long.range(), readings, at, block_size)
 }
 
 proof fn markers_are_in_block<n>(short: ShortFormula<n>, marker: Int?, block: [i16]) {
@@ -378,7 +372,7 @@ proof fn offsets_advance<n>(
 spec fn ShortFormula.is_overlap<n>(self, block: [i16], k: Int, start: Int, part: Range) -> Bool {
   opaque
 
-  @long.is_overlap(@others(block, k), start, part)
+  @long.is_overlap(@others(block, k), @long.range(), start, part)
 }
 
 proof fn offsets_end<n>(
@@ -400,7 +394,7 @@ proof fn offsets_end<n>(
 
   unfold short.is_sound()
   unfold short.is_overlap(block, k, start, part)
-  phases.offsets_overlap(short.long, short.others(block, k), start, Range {
+  phases.offsets_overlap(short.long, short.others(block, k), short.long.range(), start, Range {
     low: max(Int(start) + low, short.low),
     high: part.high,
   })
@@ -453,6 +447,7 @@ proof fn lane_describes<n>(short: ShortFormula<n>, block: [i16], k: Int) {
   phases.same_values_fit(
     long,
     readings,
+    long.range(),
     readings[long.base.index],
     short.others(block, k),
     short.first(block, k),

@@ -101,12 +101,14 @@ pub spec fn Formula.is_for<n>(self, sensors: [Sensor], range: Range) -> Bool {
   @is_sound() and @sensors == sensors and @low == range.low and @high == range.high
 }
 
-pub spec fn Formula.observation<n>(self, readings: [Int]) -> Observation {
-  Observation { sensors: @sensors, range: Range { low: @low, high: @high }, readings }
+pub spec fn Formula.range<n>(self) -> Range { Range { low: @low, high: @high } }
+
+pub spec fn Formula.observation<n>(self, readings: [Int], range: Range) -> Observation {
+  Observation { sensors: @sensors, range, readings }
 }
 
 pub spec fn Formula.set_at<n>(self, readings: [i16], number: Int) -> Observation {
-  rules.set_at(@sensors, Range { low: @low, high: @high }, readings, number)
+  rules.set_at(@sensors, @range(), readings, number)
 }
 
 // A 64-bit phase is exact enough.
@@ -168,42 +170,49 @@ pub spec fn Formula.has_same_remainders<n>(
 }
 
 pub spec fn Formula.describes<n>(self, seen: Observation, first: Int, others: [Int]) -> Bool {
-  seen.range.high == @high and every value: Int { seen.fits(value) == @fits(first, others, value) }
+  rules.is_part_of(seen.range, @range()) and every value: Int {
+    seen.fits(value) == (seen.range.low <= value <= seen.range.high and @fits(first, others, value))
+  }
 }
 
 pub proof fn same_values_fit<n>(
   formula: Formula<n>,
   readings: [Int],
+  range: Range,
   base: Int,
   others: [Int],
   first: Int,
 ) {
-  require formula.is_sound(), readings.size == n + 1
+  require formula.is_sound(), readings.size == n + 1, rules.is_part_of(range, formula.range())
   require formula.has_same_remainders(readings, base, others)
   require first == formula.low - formula.base.width + formula.base.to_end(base, formula.low)
 
-  claim formula.is_first(first) and formula.describes(formula.observation(readings), first, others)
+  claim formula.is_first(first)
+    and formula.describes(formula.observation(readings, range), first, others)
 
   prove every value: Int {
-    formula.observation(readings).fits(value) == formula.fits(first, others, value)
+    formula.observation(readings, range).fits(value)
+      == (range.low <= value <= range.high and formula.fits(first, others, value))
   } by {
-    same_value_fits(formula, readings, base, others, first, value)
+    same_value_fits(formula, readings, range, base, others, first, value)
   }
 }
 
 proof fn same_value_fits<n>(
   formula: Formula<n>,
   readings: [Int],
+  range: Range,
   base: Int,
   others: [Int],
   first: Int,
   value: Int,
 ) {
-  require formula.is_sound(), readings.size == n + 1
+  require formula.is_sound(), readings.size == n + 1, rules.is_part_of(range, formula.range())
   require formula.has_same_remainders(readings, base, others)
   require first == formula.low - formula.base.width + formula.base.to_end(base, formula.low)
 
-  claim formula.observation(readings).fits(value) == formula.fits(first, others, value)
+  claim formula.observation(readings, range).fits(value)
+    == (range.low <= value <= range.high and formula.fits(first, others, value))
 
   dial = formula.base
   dial_allows(dial, formula.sensors[dial.index], readings[dial.index], base, value)
@@ -253,21 +262,33 @@ pub spec fn Formula.high_offset<n>(self, others: [Int], start: Int, count: Int) 
   )
 }
 
-pub spec fn Formula.is_overlap<n>(self, others: [Int], start: Int, part: Range) -> Bool {
+pub spec fn Formula.is_overlap<n>(
+  self,
+  others: [Int],
+  range: Range,
+  start: Int,
+  part: Range,
+) -> Bool {
   every value: Int {
     (part.low <= value <= part.high)
       == (start <= value <= start + @base.width
-        and @low <= value <= @high
+        and range.low <= value <= range.high
         and @others_allow(others, value, n))
   }
 }
 
-pub proof fn offsets_overlap<n>(formula: Formula<n>, others: [Int], start: Int, part: Range) {
+pub proof fn offsets_overlap<n>(
+  formula: Formula<n>,
+  others: [Int],
+  range: Range,
+  start: Int,
+  part: Range,
+) {
   require formula.is_sound(), others.size == n
-  require part.low == max(start + formula.low_offset(others, start, n), formula.low)
-  require part.high == min(start + formula.high_offset(others, start, n), formula.high)
+  require part.low == max(start + formula.low_offset(others, start, n), range.low)
+  require part.high == min(start + formula.high_offset(others, start, n), range.high)
 
-  claim formula.is_overlap(others, start, part)
+  claim formula.is_overlap(others, range, start, part)
 
   prove every value: Int {
     (formula.low_offset(others, start, n) <= value - start <= formula.high_offset(others, start, n))
@@ -560,7 +581,7 @@ pub proof fn step_scan<n>(
 ) {
   require formula.is_sound(), formula.describes(seen, first, others)
   require formula.has_scanned(seen, first, number, done, answer)
-  require formula.is_overlap(others, formula.start_of(first, number, done), part)
+  require formula.is_overlap(others, seen.range, formula.start_of(first, number, done), part)
 
   claim formula.has_scanned(seen, first, number, done + 1, scan.with_part(answer, part))
 
@@ -577,7 +598,7 @@ pub proof fn finish_scan<n>(
   done: Int,
   answer: Answer,
 ) {
-  require formula.is_sound(), formula.is_first(first), seen.range.high == formula.high, number >= 0
+  require formula.is_sound(), formula.is_first(first), seen.range.high <= formula.high, number >= 0
   require formula.has_scanned(seen, first, number, done, answer),
     done == formula.repeats or answer is :ambiguous
 

@@ -119,8 +119,12 @@ pub spec fn Plan.is_for(self, sensors: [Sensor], range: Range) -> Bool {
   @is_sound() and @sensors == sensors and @range == range
 }
 
-pub spec fn Plan.observation(self, readings: [Int]) -> Observation {
-  Observation { sensors: @sensors, range: @range, readings }
+pub spec fn Plan.can_search(self, range: Range) -> Bool {
+  @is_sound() and rules.is_part_of(range, @range)
+}
+
+pub spec fn Plan.observation(self, readings: [Int], range: Range) -> Observation {
+  Observation { sensors: @sensors, range, readings }
 }
 
 // The parts of soundness that the code needs.
@@ -140,12 +144,12 @@ proof fn plan_can_read(plan: Plan, readings: [Int]) {
 }
 
 // No sensor that matters is left out of a plan.
-proof fn plan_fits(plan: Plan, readings: [Int], value: Int) {
-  require plan.is_sound(),
+proof fn plan_fits(plan: Plan, readings: [Int], range: Range, value: Int) {
+  require plan.can_search(range),
     readings.size == plan.sensors.size,
-    plan.range.low <= value <= plan.range.high
+    range.low <= value <= range.high
 
-  claim plan.observation(readings).fits(value)
+  claim plan.observation(readings, range).fits(value)
     == (plan.base.allows(readings, value)
       and all_allow(sources_of(plan.joins) + plan.checks, readings, value))
 

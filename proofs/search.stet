@@ -36,14 +36,14 @@ spec fn Comb.end_of(self, source: Source, readings: [Int], value: Int) -> Int {
 }
 
 // The window is no wider than the base's, and begins no lower than the base's first could.
-spec fn Plan.holds(self, window: Range) -> Bool {
-  rules.is_valid_range(@range)
-    and @range.low - @base.width <= window.low <= 2 * max_magnitude
+spec fn Plan.holds(self, range: Range, window: Range) -> Bool {
+  rules.is_valid_range(range)
+    and range.low - @base.width <= window.low <= 2 * max_magnitude
     and window.low <= window.high <= window.low + @base.width
 }
 
-spec fn Plan.is_first(self, readings: [Int], window: Range) -> Bool {
-  window.high == @range.low + @base.to_end(readings, @range.low)
+spec fn Plan.is_first(self, readings: [Int], range: Range, window: Range) -> Bool {
+  window.high == range.low + @base.to_end(readings, range.low)
     and window.low == window.high - @base.width
 }
 
@@ -122,10 +122,12 @@ spec fn has_searched(seen: Observation, zone: Zone, before: Answer, after: Answe
 
 // The whole search.
 
-proof fn search_begins(plan: Plan, readings: [Int], first: Range) {
-  require plan.is_sound(), readings.size == plan.sensors.size, plan.is_first(readings, first)
+proof fn search_begins(plan: Plan, readings: [Int], range: Range, first: Range) {
+  require plan.can_search(range),
+    readings.size == plan.sensors.size,
+    plan.is_first(readings, range, first)
 
-  spec seen = plan.observation(readings)
+  spec seen = plan.observation(readings, range)
   spec whole = comb(first, plan.base.period.value)
   claim is_ready(seen, whole, sources_of(plan.joins) + plan.checks)
     and is_new(seen, whole, :conflict)
@@ -136,21 +138,21 @@ proof fn search_begins(plan: Plan, readings: [Int], first: Range) {
   plan_can_read(plan, readings)
   rest = sources_of(plan.joins) + plan.checks
   prove every value: Int {
-    if plan.range.low <= value <= plan.range.high {
+    if range.low <= value <= range.high {
       seen.fits(value) == (whole.has(value) and all_allow(rest, readings, value))
     }
   } by {
-    plan_fits(plan, readings, value)
+    plan_fits(plan, readings, range, value)
   }
 }
 
-proof fn first_comb_is_base(plan: Plan, readings: [Int], first: Range, value: Int) {
-  require plan.base.is_sound(), plan.is_first(readings, first), value >= plan.range.low
+proof fn first_comb_is_base(plan: Plan, readings: [Int], range: Range, first: Range, value: Int) {
+  require plan.base.is_sound(), plan.is_first(readings, range, first), value >= range.low
 
   claim comb(first, plan.base.period.value).has(value) == plan.base.allows(readings, value)
 
   period = plan.base.period.value
-  multiples.from_either_end(plan.base.end(readings), plan.range.low, value, period, plan.base.width)
+  multiples.from_either_end(plan.base.end(readings), range.low, value, period, plan.base.width)
 }
 
 // A window that's left after all the checks is a whole run, so any other is a separate answer.

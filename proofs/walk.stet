@@ -7,6 +7,7 @@ pub spec fn Walk.is_right(self, seen: Observation) -> Bool {
 
   rules.is_valid_setup(seen.sensors, seen.range)
     and seen.readings.size == seen.sensors.size
+    and seen.range == @range
     and seen.range.low <= @next <= seen.range.high
     and match @answer {
       :within(found) => found.low <= found.high < @next
