@@ -51,7 +51,7 @@ pub spec fn Observation.has_answer(self, answer: Answer) -> Bool {
       and every value: Int { @fits(value) == (found.low <= value <= found.high) }
     :ambiguous => @is_ambiguous()
     :conflict => every value: Int { not @fits(value) }
-    :missing => false
+    :missing | :chosen(_) => false
   }
 }
 

@@ -5,11 +5,13 @@
 
 pub module
 
+import ./guesses { Guess }
 import ./lanes
 import ./phases { Formula }
 import ./proofs/multiples
 import ./rules { is_valid_setup }
 import ./search { Plan, ValidRange }
+import ./walk
 
 // Claims describe the answers in terms of this. It's only for proofs.
 pub type Observation = rules.Observation
@@ -32,6 +34,7 @@ pub type Answer =
   | ambiguous      // Two values fit, and one between them doesn't.
   | conflict       // No value fits.
   | missing        // A reading is the marker for missing data.
+  | chosen(Range)  // The readings are ambiguous, but only this run of values is near the guess.
 
 // The number in a case is the sensor's position in its list.
 pub type SetupError = no_sensors | bad_period(Size) | bad_tolerance(Size) | bad_range
@@ -120,6 +123,23 @@ pub fn Unfolder.resolve(self, readings: [Int]) -> Answer {
   claim terminates
 
   if holds(readings, @marker) { :missing } else { @resolve_present(readings, @range) }
+}
+
+// Like `resolve`, but if the readings are ambiguous, and just one unbroken run of the values that
+// fit comes within `spread` of the guess, all of that run is chosen. The marker means no guess.
+pub fn Unfolder.resolve_with_guess(self, readings: [Int], guess: Int, spread: Int) -> Answer {
+  require readings.size == @sensors.size, spread >= 0
+
+  claim never allocates
+  claim never panics except ["deep recursion"]
+  claim terminates
+
+  answer = @resolve(readings)
+  if answer is not :ambiguous or @marker == guess { return answer }
+
+  near = Guess { value: guess, spread }.near_part(@range) else return :ambiguous
+  :within(part) = @resolve_present(readings, near) else return :ambiguous
+  :chosen(walk.candidate_around(@sensors, @range, readings, part.low))
 }
 
 inline fn holds(readings: [Int], marker: Int?) -> Bool {

@@ -99,6 +99,23 @@ fn next_part(sensors: [Sensor], range: Range, readings: [Int], start: Int) -> Ra
   part
 }
 
+// The whole run of values that fit, around one that does.
+internal fn candidate_around(
+  sensors: [Sensor],
+  range: Range,
+  readings: [Int],
+  value: Int,
+) -> Range {
+  var run = range
+  for i, sensor in sensors {
+    if has_gaps(sensor) {
+      run = intersection(run, next_window(sensor, readings[i], value))
+    }
+  }
+
+  run
+}
+
 // The sensor's first window that doesn't end below `start`.
 fn next_window(sensor: Sensor, reading: Int, start: Int) -> Range {
   proved require rules.is_valid(sensor)

@@ -65,7 +65,7 @@ fn Radar.drop_echoes(self, edit scan: [i16]) {
 
 fn speed(answer: Answer) -> i16 {
   match answer {
-    :within(speeds) => i16((speeds.low + speeds.high) / 2)
+    :within(speeds) | :chosen(speeds) => i16((speeds.low + speeds.high) / 2)
     :ambiguous => many_speeds
     :conflict => no_speed
     :missing => no_echo

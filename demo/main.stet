@@ -7,6 +7,7 @@ fn describe(answer: Answer) -> Text {
     :ambiguous => "they fit separate speeds"
     :conflict => "no speed fits them"
     :missing => "a reading is missing"
+    :chosen(speeds) => "the guess chooses a wind from {speeds.low} to {speeds.high} cm/s"
   }
 }
 
@@ -31,6 +32,10 @@ fn main() {
   noisy_radar = Unfolder.new(unfold.with_tolerance(periods, 150), winds)
   report(noisy_radar, [-55, -139, 745])
   report(noisy_radar, [-55, -139, 845])
+
+  Console.print("With a forecast of 4000 cm/s, give or take 1500:")
+  readings = [-55, -139, 845]
+  Console.print("  {readings}: {describe(noisy_radar.resolve_with_guess(readings, 4000, 1500))}")
 
   // The radar's files have this number where a gate gave no echo. No sensor can read it.
   no_echo = -32_768

@@ -13,6 +13,8 @@ test "the demo shows a limit and each kind of answer" {
     Allowing for errors of 150 cm/s:
       [-55, -139, 745]: the wind is from 4595 to 4811 cm/s
       [-55, -139, 845]: they fit separate speeds
+    With a forecast of 4000 cm/s, give or take 1500:
+      [-55, -139, 845]: the guess chooses a wind from 4695 to 4811 cm/s
     Allowing for errors of 60 cm/s, with -32768 as the marker for missing data:
       [-55, -139, 745]: the wind is from 4685 to 4721 cm/s
       [-55, -32768, 745]: a reading is missing

@@ -43,7 +43,7 @@ pub spec fn has_reached(
       }
       :ambiguous => seen.is_ambiguous()
       :conflict => every value: Int { value >= start or not seen.fits(value) }
-      :missing => false
+      :missing | :chosen(_) => false
     }
 }
 

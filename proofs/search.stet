@@ -80,7 +80,7 @@ spec fn is_true(seen: Observation, answer: Answer) -> Bool {
     }
     :ambiguous => seen.is_ambiguous()
     :conflict => true
-    :missing => false
+    :missing | :chosen(_) => false
   }
 }
 

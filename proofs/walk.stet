@@ -15,7 +15,7 @@ pub spec fn Walk.is_right(self, seen: Observation) -> Bool {
         and every value: Int {
           (value < @next and seen.fits(value)) == (found.low <= value <= found.high)
         }
-      :ambiguous | :missing => false
+      :ambiguous | :missing | :chosen(_) => false
       :conflict => every value: Int { value >= @next or not seen.fits(value) }
     }
 }

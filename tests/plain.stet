@@ -25,13 +25,17 @@ pub fn resolve_by_values(sensors: [Sensor], range: Range, readings: [Int]) -> An
 
 // Goes through every window of the sensor with the longest period, and within those, through every
 // window of the others. It takes numbers of any size, if they don't wrap too often.
-pub fn resolve_by_windows(sensors: [Sensor], range: Range, readings: [Int]) -> Answer {
+pub fn candidates(sensors: [Sensor], range: Range, readings: [Int]) -> List<Range> {
   var parts: List<Range> = [range]
   for i in List.filled_by(sensors.size, i => i).sorted_by(i => -sensors[i].period) {
     parts = parts.flat_map(part => parts_that_fit(sensors[i], readings[i], part))
   }
 
-  match parts {
+  parts
+}
+
+pub fn resolve_by_windows(sensors: [Sensor], range: Range, readings: [Int]) -> Answer {
+  match candidates(sensors, range, readings) {
     [] => :conflict
     [only] => :within(only)
     else => :ambiguous
@@ -50,6 +54,27 @@ pub fn resolve_with_marker(
   }
 
   resolve_by_windows(sensors, range, readings)
+}
+
+// An ambiguous set is chosen if just one candidate is near. A guess that's the marker is no guess.
+pub fn resolve_with_guess(
+  sensors: [Sensor],
+  range: Range,
+  marker: Int?,
+  readings: [Int],
+  guess: Int,
+  spread: Int,
+) -> Answer {
+  answer = resolve_with_marker(sensors, range, marker, readings)
+  if answer is :ambiguous and marker != guess {
+    near = candidates(sensors, range, readings).filter(run => {
+      (i128(guess) - guess.clamp(run.low, run.high)).abs() <= spread
+    })
+
+    if near is [only] { return :chosen(only) }
+  }
+
+  answer
 }
 
 // Goes through the same windows from the bottom up, and stops at the second answer. It gives up

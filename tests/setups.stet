@@ -1,6 +1,7 @@
 // Makes setups and readings like a radar's, at any scale.
 import random
 import ../unfold { Range, Sensor, Unfolder, with_tolerance }
+import ./plain
 
 // The three radars of bench/scans.stet.
 pub fn radar(number: Int) -> Unfolder {
@@ -11,6 +12,11 @@ pub fn radar(number: Int) -> Unfolder {
   }
 
   Unfolder.new(sensors, Range { low: -reach, high: reach })
+}
+
+// README's radar, whose noise limit is 99.
+pub fn noisy_radar(tolerance: Int) -> Unfolder {
+  Unfolder.new(with_tolerance([1200, 1600, 2000], tolerance), Range { low: -9000, high: 9000 })
 }
 
 pub fn with_marker(unfolder: Unfolder, marker: Int?) -> Unfolder {
@@ -77,4 +83,33 @@ pub fn sweep(edit rng: random.Rng, unfolder: Unfolder, count: Size) -> List<List
   }
 
   sets
+}
+
+// Like `near_multiples`, but with one to four sensors, some of which are far noisier.
+pub fn often_ambiguous(edit rng: random.Rng, max_period: Int, max_value: Int) -> Unfolder {
+  setup = near_multiples(edit rng, max_period, max_value)
+  sensors = setup.sensors.first_items(rng.between(1, 6)).map(sensor => {
+    Sensor { ..sensor, tolerance: pick(edit rng, 0, sensor.period >> rng.between(1, 4)) }
+  })
+
+  Unfolder.new(sensors, setup.range)
+}
+
+// Most of these are up to a period or two. The others are at the limits of 16 or 64 bits.
+pub fn some_spread(edit rng: random.Rng, unfolder: Unfolder) -> Int {
+  if rng.chance(0.8) {
+    return pick(edit rng, 0, (2 * unfolder.sensors[0].period) >> rng.below(4))
+  }
+
+  [32_767, 32_768, 50_000, 65_535, 65_536, Int.max_value()][rng.below(6)]
+}
+
+// Most of these leave one end of a candidate just within the spread, or just outside it.
+pub fn some_guess(edit rng: random.Rng, unfolder: Unfolder, readings: [Int], spread: Int) -> Int {
+  run = rng.choice(plain.candidates(unfolder.sensors, unfolder.range, readings)) else unfolder.range
+  match rng.below(3) {
+    0 => (run.low - rng.below(2)).saturating_sub(spread)
+    1 => (run.high + rng.below(2)).saturating_add(spread)
+    else => pick(edit rng, unfolder.range.low, unfolder.range.high)
+  }
 }

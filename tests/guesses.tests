@@ -1,0 +1,91 @@
+// Tries guesses, one set at a time.
+import random
+import ../unfold { Answer, Range, Unfolder, max_magnitude, with_tolerance }
+import ./plain
+import ./setups { noisy_radar }
+
+fn chosen(low: Int, high: Int) -> Answer { :chosen(Range { low, high }) }
+
+// With a tolerance of 150, its candidates are -5005 to -5005, and 4695 to 4811.
+const set_a = [-55, -139, 845]
+
+fn guess_at_set_a(guess: Int, spread: Int) -> Answer {
+  noisy_radar(150).resolve_with_guess(set_a, guess, spread)
+}
+
+test "the only near candidate is chosen whole" {
+  expect guess_at_set_a(each(3195, 4000, 6311), 1500) == chosen(4695, 4811)
+  expect guess_at_set_a(-4000, 1500) == chosen(-5005, -5005)
+  expect guess_at_set_a(4700, each(0, 9704)) == chosen(4695, 4811)
+}
+
+test "a set stays ambiguous if no candidate is near, or several are" {
+  expect guess_at_set_a(each(3194, 6312, 28_000), 1500) == :ambiguous
+  expect guess_at_set_a(4700, 9705) == :ambiguous
+}
+
+test "a bad guess changes no other answer" {
+  radar = noisy_radar(150)
+  expect radar.resolve_with_guess([-55, -139, 745], -8000, 1500)
+    == :within(Range { low: 4595, high: 4811 })
+  expect radar.resolve_with_guess([0, 0, 400], -8000, 1500) == :conflict
+}
+
+test "the largest guesses and spreads don't overflow" {
+  expect guess_at_set_a(Int.max_value(), Int.max_value()) == chosen(4695, 4811)
+  expect guess_at_set_a(Int.min_value(), Int.max_value()) == chosen(-5005, -5005)
+  expect guess_at_set_a(0, Int.max_value()) == :ambiguous
+  expect guess_at_set_a(each(Int.min_value(), Int.max_value()), 0) == :ambiguous
+}
+
+test "a guess that equals the marker is no guess" {
+  expect guess_at_set_a(0, 4800) == chosen(4695, 4811)
+
+  radar = setups.with_marker(noisy_radar(150), 0)
+  expect radar.resolve_with_guess(set_a, 0, 4800) == :ambiguous
+  expect radar.resolve_with_guess(set_a, 1, 4800) == chosen(4695, 4811)
+  expect radar.resolve_with_guess([-55, 0, 845], 1, 4800) == :missing
+}
+
+test "one sensor's candidates stop at the ends of the range" {
+  unfolder = Unfolder.new(with_tolerance([10], 2), Range { low: 0, high: 99 })
+  expect unfolder.resolve_with_guess([0], -5, 5) == chosen(0, 2)
+  expect unfolder.resolve_with_guess([0], -5, 4) == :ambiguous
+  expect unfolder.resolve_with_guess([0], 14, 3) == chosen(8, 12)
+  expect unfolder.resolve_with_guess([0], 15, 3) == :ambiguous
+}
+
+// Passing the candidates below it would run into the tests' limit on steps.
+test "a guess far up a huge range chooses at once" {
+  widest = Range { low: -max_magnitude, high: max_magnitude }
+  unfolder = Unfolder.new(noisy_radar(60).sensors, widest)
+  expect unfolder.resolve_with_guess([-55, -139, 745], 240_000_000_000_004_000, 1500)
+    == chosen(240_000_000_000_004_685, 240_000_000_000_004_721)
+
+  // These errors are too large for a closed form.
+  noisier = Unfolder.new(noisy_radar(250).sensors, widest)
+  expect noisier.resolve_with_guess([-55, -139, 745], 240_000_000_000_004_000, 1500)
+    == chosen(240_000_000_000_004_495, 240_000_000_000_004_911)
+  expect noisier.resolve_with_guess([-55, -139, 745], 1 << 59, 1 << 58) == :ambiguous
+}
+
+test "guesses agree with the plain version, with the sensors in any order" (seed: u64) {
+  var rng = random.new(seed)
+  for bits in [4, 6, 10, 28, 40, 56].repeat(5) {
+    setup = setups.often_ambiguous(edit rng, 1 << bits, 16 << bits)
+    readings = setups.readings(edit rng, setup)
+    spread = setups.some_spread(edit rng, setup)
+    guess = setups.some_guess(edit rng, setup, readings, spread)
+    marker: Int? = if rng.chance(0.2) {
+      [guess, guess ^ 1, readings[0]][rng.below(3)]
+    } else {
+      none
+    }
+
+    var order = List.filled_by(readings.size, i => i)
+    rng.shuffle(edit order)
+    reordered = Unfolder.new(order.map(i => setup.sensors[i]), setup.range, marker)
+    expect reordered.resolve_with_guess(order.map(i => readings[i]), guess, spread)
+      == plain.resolve_with_guess(setup.sensors, setup.range, marker, readings, guess, spread)
+  }
+}
