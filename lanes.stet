@@ -62,7 +62,7 @@ internal fn try_resolve_all<n, T: Owned>(
 
   claim if result {
     every k in 0..results.size {
-      rules.is_converted(results[k], formula.set_at(readings, k), marker, convert)
+      rules.is_converted(results[k], formula.set_at(readings, k), marker, none, convert)
     }
   }
 
@@ -193,13 +193,13 @@ simd fn ShortFormula.resolve_all<n, T: Owned>(
   proved require @is_sound()
 
   claim every k in 0..results.size {
-    rules.is_converted(results[k], @long.set_at(readings, k), marker, convert)
+    rules.is_converted(results[k], @long.set_at(readings, k), marker, none, convert)
   }
 
   formula = copy self  // A local can stay in registers while the results are written.
   for next in 0..results.size by block_size {
     invariant every k in 0..min(next, results.size) {
-      rules.is_converted(results[k], @long.set_at(readings, k), marker, convert)
+      rules.is_converted(results[k], @long.set_at(readings, k), marker, none, convert)
     }
 
     // A last block that would be short overlaps the one before it.
@@ -212,12 +212,13 @@ simd fn ShortFormula.resolve_all<n, T: Owned>(
     formula.resolve_block(marker, block, edit results[at..at + block_size], convert)
     proof block_has_same_sets(self, readings, at)
     prove every k in at..at + block_size {
-      rules.is_converted(results[k], @long.set_at(readings, k), marker, convert)
+      rules.is_converted(results[k], @long.set_at(readings, k), marker, none, convert)
     } by {
       prove rules.is_converted(
         results[at..at + block_size][k - at],
         @long.set_at(block, k - at),
         marker,
+        none,
         convert,
       )
     }
@@ -234,7 +235,7 @@ inline fn ShortFormula.resolve_block<n, T: Owned>(
   proved require @is_sound() and block.size == block_size * (n + 1) and results.size == block_size
 
   claim every k in 0..block_size {
-    rules.is_converted(results[k], @long.set_at(block, k), marker, convert)
+    rules.is_converted(results[k], @long.set_at(block, k), marker, none, convert)
   }
 
   (counts, lows, highs) = @count_overlaps(block)
@@ -246,7 +247,7 @@ inline fn ShortFormula.resolve_block<n, T: Owned>(
     marked = find_marked<n>(block, short_marker)
     for k in 0..block_size {
       invariant every j in 0..k {
-        rules.is_converted(results[j], @long.set_at(block, j), marker, convert)
+        rules.is_converted(results[j], @long.set_at(block, j), marker, none, convert)
       }
 
       // The loop isn't vectorized if the choice is made inside one call of `convert`.
@@ -263,7 +264,7 @@ inline fn ShortFormula.resolve_block<n, T: Owned>(
 
   for k in 0..block_size {
     invariant every j in 0..k {
-      rules.is_converted(results[j], @long.set_at(block, j), marker, convert)
+      rules.is_converted(results[j], @long.set_at(block, j), marker, none, convert)
     }
 
     results[k] = convert(phases.answer(counts[k], Range { low: lows[k], high: highs[k] }))

@@ -1,6 +1,7 @@
 // What the right answer is. The package's claims are made in these terms, which call none of its
 // code.
 
+import ./guesses { Guess, Guesses }
 import ./proofs/multiples
 import ./unfold { Answer, Range, Sensor }
 
@@ -64,6 +65,45 @@ pub spec fn Observation.has_marked_answer(self, marker: Int?, answer: Answer) ->
   if @is_missing(marker) { answer is :missing } else { @has_answer(answer) }
 }
 
+// A whole unbroken run of values that fit.
+pub spec fn Observation.is_candidate(self, run: Range) -> Bool {
+  run.low <= run.high
+    and not @fits(run.low - 1)
+    and not @fits(run.high + 1)
+    and every value in run.low..run.high + 1 { @fits(value) }
+}
+
+// A candidate that has a value within the spread of the guess.
+pub spec fn Observation.is_near(self, guess: Guess, run: Range) -> Bool {
+  @is_candidate(run) and run.low - guess.spread <= guess.value <= run.high + guess.spread
+}
+
+pub spec fn Observation.is_only_near(self, guess: Guess, run: Range) -> Bool {
+  @is_near(guess, run) and every other: Range { other == run or not @is_near(guess, other) }
+}
+
+// Whether the guess changes the answer.
+pub spec fn Observation.is_decided_by(self, marker: Int?, guess: Guess) -> Bool {
+  not @is_missing(marker)
+    and marker != guess.value
+    and @is_ambiguous()
+    and any run: Range { @is_only_near(guess, run) }
+}
+
+// The right answer for a caller who may also have a guess.
+pub spec fn Observation.has_guided_answer(
+  self,
+  marker: Int?,
+  guess: Guess?,
+  answer: Answer,
+) -> Bool {
+  if guess is some(given) and @is_decided_by(marker, given) {
+    answer is :chosen(run) and @is_only_near(given, run)
+  } else {
+    @has_marked_answer(marker, answer)
+  }
+}
+
 // The observation of one set, among many whose readings follow one another.
 pub spec fn set_at(sensors: [Sensor], range: Range, readings: [i16], number: Int) -> Observation {
   claim result.sensors == sensors and result.range == range and result.readings.size == sensors.size
@@ -72,15 +112,21 @@ pub spec fn set_at(sensors: [Sensor], range: Range, readings: [i16], number: Int
   Observation { sensors, range, readings: set }
 }
 
+pub spec fn guess_at(guesses: Guesses?, number: Int) -> Guess? {
+  given = try guesses
+  Guess { value: given.values.get(number) else 0, spread: given.spread }
+}
+
 // The result is what `convert` makes of the right answer.
 pub spec fn is_converted<T>(
   stored: T,
   seen: Observation,
   marker: Int?,
+  guess: Guess?,
   convert: pure fn(Answer) -> T,
 ) -> Bool {
   any answer: Answer {
-    seen.has_marked_answer(marker, answer) and identical(stored, convert(answer))
+    seen.has_guided_answer(marker, guess, answer) and identical(stored, convert(answer))
   }
 }
 

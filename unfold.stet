@@ -5,16 +5,17 @@
 
 pub module
 
-import ./guesses { Guess }
+import ./guesses { Guesses }
 import ./lanes
 import ./phases { Formula }
 import ./proofs/multiples
-import ./rules { is_valid_setup }
+import ./rules { guess_at, is_valid_setup }
 import ./search { Plan, ValidRange }
 import ./walk
 
-// Claims describe the answers in terms of this. It's only for proofs.
+// Claims describe the answers in terms of these. A caller only needs them for proofs.
 pub type Observation = rules.Observation
+pub type Guess = guesses.Guess
 
 // The largest period, and the farthest that a range can reach from 0. The search adds up several
 // such numbers, and the sum has to fit in 64 bits.
@@ -134,12 +135,23 @@ pub fn Unfolder.resolve_with_guess(self, readings: [Int], guess: Int, spread: In
   claim never panics except ["deep recursion"]
   claim terminates
 
-  answer = @resolve(readings)
-  if answer is not :ambiguous or @marker == guess { return answer }
+  @guided(readings, Guess { value: guess, spread }, @resolve(readings))
+}
 
-  near = Guess { value: guess, spread }.near_part(@range) else return :ambiguous
-  :within(part) = @resolve_present(readings, near) else return :ambiguous
-  :chosen(walk.candidate_around(@sensors, @range, readings, part.low))
+// What becomes of the readings' own answer, if there's a guess.
+inline fn Unfolder.guided(self, readings: [Int], guess: Guess?, answer: Answer) -> Answer {
+  if answer is :ambiguous and guess is some(given) and @marker != given.value {
+    if @only_near(readings, given) is some(run) { return :chosen(run) }
+  }
+
+  answer
+}
+
+// Returns none unless exactly one candidate is near. Each one that's near leaves its own run in the
+// near part of the range, so only that part is searched.
+fn Unfolder.only_near(self, readings: [Int], guess: Guess) -> Range? {
+  :within(part) = @resolve_present(readings, try guess.near_part(@range)) else return none
+  walk.candidate_around(@sensors, @range, readings, part.low)
 }
 
 inline fn holds(readings: [Int], marker: Int?) -> Bool {
@@ -173,29 +185,66 @@ pub fn Unfolder.resolve_all<T: Owned>(
   require readings.size == results.size * @sensors.size
 
   claim every k in 0..results.size {
-    rules.is_converted(results[k], rules.set_at(@sensors, @range, readings, k), @marker, convert)
+    rules.is_converted(results[k], @set_at(readings, k), @marker, none, convert)
   }
 
-  size = @sensors.size
-  results.parallel_chunks(sets_for_a_core, (start, edit part) => {
-    proof rules.part_has_same_sets(@sensors, @range, readings, start, part.size)
-    @resolve_part(readings[start * size..(start + part.size) * size], edit part, convert)
-  })
+  @resolve_sweep(readings, none, edit results, convert)
 }
 
-fn Unfolder.resolve_part<T: Owned>(
+// Like `resolve_all`, but the answers are those of `resolve_with_guess`, with a guess for each set.
+pub fn Unfolder.resolve_all_with_guesses<T: Owned>(
   self,
   readings: [i16],
+  guesses: [i16],
+  spread: Int,
+  edit results: [T],
+  convert: pure fn(Answer) -> T,
+) {
+  require readings.size == results.size * @sensors.size, guesses.size == results.size, spread >= 0
+
+  claim every k in 0..results.size {
+    guess = Guess { value: guesses[k], spread }
+    rules.is_converted(results[k], @set_at(readings, k), @marker, guess, convert)
+  }
+
+  @resolve_sweep(readings, Guesses { values: guesses, spread }, edit results, convert)
+}
+
+fn Unfolder.resolve_sweep<T: Owned>(
+  self,
+  readings: [i16],
+  guesses: Guesses?,
   edit results: [T],
   convert: pure fn(Answer) -> T,
 ) {
   require readings.size == results.size * @sensors.size
 
   claim every k in 0..results.size {
-    rules.is_converted(results[k], rules.set_at(@sensors, @range, readings, k), @marker, convert)
+    rules.is_converted(results[k], @set_at(readings, k), @marker, guess_at(guesses, k), convert)
   }
 
-  is_done = match @method {
+  size = @sensors.size
+  results.parallel_chunks(sets_for_a_core, (start, edit part) => {
+    proof rules.part_has_same_sets(@sensors, @range, readings, start, part.size)
+    sets = readings[start * size..(start + part.size) * size]
+    @resolve_part(sets, guesses?.part(start, part.size), edit part, convert)
+  })
+}
+
+fn Unfolder.resolve_part<T: Owned>(
+  self,
+  readings: [i16],
+  guesses: Guesses?,
+  edit results: [T],
+  convert: pure fn(Answer) -> T,
+) {
+  require readings.size == results.size * @sensors.size
+
+  claim every k in 0..results.size {
+    rules.is_converted(results[k], @set_at(readings, k), @marker, guess_at(guesses, k), convert)
+  }
+
+  is_done = guesses is none and match @method {
     :two(formula) => lanes.try_resolve_all(formula, @marker, readings, edit results, convert)
     :three(formula) => lanes.try_resolve_all(formula, @marker, readings, edit results, convert)
     :four(formula) => lanes.try_resolve_all(formula, @marker, readings, edit results, convert)
@@ -204,11 +253,13 @@ fn Unfolder.resolve_part<T: Owned>(
 
   if is_done { return }
 
-  // Each call gets its own copy of the loop, so that sweeps with no marker don't pay for one.
-  if @marker is none {
-    @resolve_each(none, readings, edit results, convert)
+  // Each call gets its own copy of the loop, so that a sweep only pays for what it has.
+  if guesses is not none {
+    @resolve_each(@marker, readings, guesses, edit results, convert)
+  } else if @marker is none {
+    @resolve_each(none, readings, none, edit results, convert)
   } else {
-    @resolve_each(@marker, readings, edit results, convert)
+    @resolve_each(@marker, readings, none, edit results, convert)
   }
 }
 
@@ -216,32 +267,37 @@ inline fn Unfolder.resolve_each<T: Owned>(
   self,
   marker: Int?,
   readings: [i16],
+  guesses: Guesses?,
   edit results: [T],
   convert: pure fn(Answer) -> T,
 ) {
   require readings.size == results.size * @sensors.size
 
   claim every k in 0..results.size {
-    rules.is_converted(results[k], rules.set_at(@sensors, @range, readings, k), marker, convert)
+    rules.is_converted(results[k], @set_at(readings, k), marker, guess_at(guesses, k), convert)
   }
 
   var set = List.filled(@sensors.size, 0)
   for number in 0..results.size {
     invariant set.size == @sensors.size
     invariant every k in 0..number {
-      rules.is_converted(results[k], rules.set_at(@sensors, @range, readings, k), marker, convert)
+      rules.is_converted(results[k], @set_at(readings, k), marker, guess_at(guesses, k), convert)
     }
 
     proof multiples.product_grows(number + 1, results.size, set.size)
     for i, reading in readings.chunk(number, set.size) { set[i] = reading }
-    prove @observation(set) == rules.set_at(@sensors, @range, readings, number)
-    results[number] =
-      convert(if holds(set, marker) { :missing } else { @resolve_present(set, @range) })
+    prove @observation(set) == @set_at(readings, number)
+    answer = if holds(set, marker) { :missing } else { @resolve_present(set, @range) }
+    results[number] = convert(@guided(set, guesses?.at(number), answer))
   }
 }
 
 pub spec fn Unfolder.observation(self, readings: [Int]) -> Observation {
   Observation { sensors: @sensors, range: @range, readings }
+}
+
+pub spec fn Unfolder.set_at(self, readings: [i16], number: Int) -> Observation {
+  rules.set_at(@sensors, @range, readings, number)
 }
 
 // Whether any readings at all would be ambiguous. This is a search, so ask it once.

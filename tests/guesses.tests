@@ -72,7 +72,7 @@ test "a guess far up a huge range chooses at once" {
 test "guesses agree with the plain version, with the sensors in any order" (seed: u64) {
   var rng = random.new(seed)
   for bits in [4, 6, 10, 28, 40, 56].repeat(5) {
-    setup = setups.often_ambiguous(edit rng, 1 << bits, 16 << bits)
+    setup = setups.degraded(edit rng, setups.near_multiples(edit rng, 1 << bits, 16 << bits))
     readings = setups.readings(edit rng, setup)
     spread = setups.some_spread(edit rng, setup)
     guess = setups.some_guess(edit rng, setup, readings, spread)

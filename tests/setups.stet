@@ -19,6 +19,11 @@ pub fn noisy_radar(tolerance: Int) -> Unfolder {
   Unfolder.new(with_tolerance([1200, 1600, 2000], tolerance), Range { low: -9000, high: 9000 })
 }
 
+// A radar that's past its noise limit, but still gets vectors.
+pub fn noisy_pair() -> Unfolder {
+  Unfolder.new(with_tolerance([2400, 3200], 300), Range { low: -4799, high: 4799 })
+}
+
 pub fn with_marker(unfolder: Unfolder, marker: Int?) -> Unfolder {
   Unfolder.new(unfolder.sensors, unfolder.range, marker)
 }
@@ -85,9 +90,8 @@ pub fn sweep(edit rng: random.Rng, unfolder: Unfolder, count: Size) -> List<List
   sets
 }
 
-// Like `near_multiples`, but with one to four sensors, some of which are far noisier.
-pub fn often_ambiguous(edit rng: random.Rng, max_period: Int, max_value: Int) -> Unfolder {
-  setup = near_multiples(edit rng, max_period, max_value)
+// Makes some of the sensors far noisier, and may drop some, so that readings are often ambiguous.
+pub fn degraded(edit rng: random.Rng, setup: Unfolder) -> Unfolder {
   sensors = setup.sensors.first_items(rng.between(1, 6)).map(sensor => {
     Sensor { ..sensor, tolerance: pick(edit rng, 0, sensor.period >> rng.between(1, 4)) }
   })
@@ -112,4 +116,23 @@ pub fn some_guess(edit rng: random.Rng, unfolder: Unfolder, readings: [Int], spr
     1 => (run.high + rng.below(2)).saturating_add(spread)
     else => pick(edit rng, unfolder.range.low, unfolder.range.high)
   }
+}
+
+// Half of these name a marker.
+pub fn ambiguous_near_short_limits(edit rng: random.Rng) -> Unfolder {
+  unfolder = degraded(edit rng, near_short_limits(edit rng))
+  if rng.chance(0.5) { with_marker(unfolder, some_marker(edit rng)) } else { unfolder }
+}
+
+// A guess for each set. If the unfolder names a marker, a fifth of them are its low 16 bits.
+pub fn guesses(
+  edit rng: random.Rng,
+  unfolder: Unfolder,
+  sets: [List<Int>],
+  spread: Int,
+) -> List<i16> {
+  sets.map(set => {
+    if unfolder.marker is some(marker) and rng.chance(0.2) { return i16.wrap(marker) }
+    i16(some_guess(edit rng, unfolder, set, spread).clamp(-32_768, 32_767))
+  })
 }
