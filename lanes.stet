@@ -5,11 +5,12 @@
 
 part proofs/lanes
 
+import ./guesses { Guesses }
 import ./phases { Dial, Formula, Repeats }
 import ./proofs/multiples
 import ./proofs/scan
 import ./proofs/turns
-import ./rules { Observation }
+import ./rules { Observation, guess_at }
 import ./unfold { Answer, Range }
 
 // A block fills two of the widest vectors, so that one is worked on while the other waits.
@@ -49,11 +50,21 @@ type ShortFormula<n> {
     and base.index <= n
     and terms.all(term => term.dial.index <= n)
 
+// How many candidates each set of a block has, and how many of those are near its guess. The ends
+// are those of a near one if there is one, and otherwise of any.
+data Tally {
+  counts: Row<u16> = [0; block_size],
+  near_counts: Row<u16> = [0; block_size],
+  lows: Row<i16> = [0; block_size],
+  highs: Row<i16> = [0; block_size],
+}
+
 // Returns false, and does nothing, if there's less than a block or the formula needs more bits.
 internal fn try_resolve_all<n, T: Owned>(
   formula: Formula<n>,
   marker: Int?,
   readings: [i16],
+  guesses: Guesses?,
   edit results: [T],
   convert: pure fn(Answer) -> T,
 ) -> Bool {
@@ -62,13 +73,19 @@ internal fn try_resolve_all<n, T: Owned>(
 
   claim if result {
     every k in 0..results.size {
-      rules.is_converted(results[k], formula.set_at(readings, k), marker, none, convert)
+      rules.is_converted(
+        results[k],
+        formula.set_at(readings, k),
+        marker,
+        guess_at(guesses, k),
+        convert,
+      )
     }
   }
 
   if results.size < block_size { return false }
   short = ShortFormula.new(formula) else return false
-  short.resolve_all(marker, readings, edit results, convert)
+  short.resolve_all(marker, readings, guesses, edit results, convert)
   true
 }
 
@@ -182,10 +199,28 @@ inline fn ShortDial.phases<n>(self, block: [i16]) -> Row<u16> {
   phases
 }
 
+// The same for each sensor other than the base.
+inline fn ShortFormula.other_phases<n>(self, block: [i16]) -> [Row<u16>; n] {
+  proved require block.size == block_size * (n + 1)
+
+  claim @has_phases(result, block)
+  claim never panics
+
+  var others = [[u16(0); block_size]; n]
+  for i in 0..n {
+    invariant every j in 0..i { @terms[j].dial.has_phases(others[j], block, n + 1) }
+
+    others[i] = @terms[i].dial.phases<n>(block)
+  }
+
+  others
+}
+
 simd fn ShortFormula.resolve_all<n, T: Owned>(
   self,
   marker: Int?,
   readings: [i16],
+  guesses: Guesses?,
   edit results: [T],
   convert: pure fn(Answer) -> T,
 ) {
@@ -193,13 +228,19 @@ simd fn ShortFormula.resolve_all<n, T: Owned>(
   proved require @is_sound()
 
   claim every k in 0..results.size {
-    rules.is_converted(results[k], @long.set_at(readings, k), marker, none, convert)
+    rules.is_converted(results[k], @long.set_at(readings, k), marker, guess_at(guesses, k), convert)
   }
 
   formula = copy self  // A local can stay in registers while the results are written.
   for next in 0..results.size by block_size {
     invariant every k in 0..min(next, results.size) {
-      rules.is_converted(results[k], @long.set_at(readings, k), marker, none, convert)
+      rules.is_converted(
+        results[k],
+        @long.set_at(readings, k),
+        marker,
+        guess_at(guesses, k),
+        convert,
+      )
     }
 
     // A last block that would be short overlaps the one before it.
@@ -209,16 +250,27 @@ simd fn ShortFormula.resolve_all<n, T: Owned>(
     }
 
     block = readings[at * (n + 1)..(at + block_size) * (n + 1)]
-    formula.resolve_block(marker, block, edit results[at..at + block_size], convert)
+    if guesses?.part(at, block_size) is some(given) {
+      formula.resolve_guided_block(marker, block, given, edit results[at..at + block_size], convert)
+    } else {
+      formula.resolve_block(marker, block, edit results[at..at + block_size], convert)
+    }
+
     proof block_has_same_sets(self, readings, at)
     prove every k in at..at + block_size {
-      rules.is_converted(results[k], @long.set_at(readings, k), marker, none, convert)
+      rules.is_converted(
+        results[k],
+        @long.set_at(readings, k),
+        marker,
+        guess_at(guesses, k),
+        convert,
+      )
     } by {
       prove rules.is_converted(
         results[at..at + block_size][k - at],
         @long.set_at(block, k - at),
         marker,
-        none,
+        guess_at(guesses, k),
         convert,
       )
     }
@@ -271,6 +323,36 @@ inline fn ShortFormula.resolve_block<n, T: Owned>(
   }
 }
 
+inline fn ShortFormula.resolve_guided_block<n, T: Owned>(
+  self,
+  marker: Int?,
+  block: [i16],
+  guesses: Guesses,
+  edit results: [T],
+  convert: pure fn(Answer) -> T,
+) {
+  proved require @is_sound() and block.size == block_size * (n + 1)
+  proved require guesses.values.size == block_size and results.size == block_size
+
+  tally = @tally(block, guesses)
+  var marked = [u16(0); block_size], unguided = [u16(0); block_size]
+  if marker is some(named) and i16.of(named) is some(short_marker) {
+    marked = find_marked<n>(block, short_marker)
+    for k in 0..block_size { unguided[k] = u16(guesses.values[k] == short_marker) }
+  }
+
+  for k in 0..block_size {
+    found = Range { low: tally.lows[k], high: tally.highs[k] }
+    results[k] = if marked[k] != 0 {
+      convert(:missing)
+    } else if tally.counts[k] > 1 and tally.near_counts[k] == 1 and unguided[k] == 0 {
+      convert(:chosen(found))
+    } else {
+      convert(phases.answer(tally.counts[k], found))
+    }
+  }
+}
+
 // For each set, returns 1 if any of its readings is the marker, and otherwise 0.
 inline fn find_marked<n>(block: [i16], marker: i16) -> Row<u16> {
   proved require block.size == block_size * (n + 1)
@@ -301,13 +383,7 @@ inline fn ShortFormula.count_overlaps<n>(self, block: [i16]) -> (Row<u16>, Row<i
   claim never panics
 
   proof indexes_are_in_set(self)
-  var others = [[u16(0); block_size]; n]
-  for i in 0..n {
-    invariant every j in 0..i { @terms[j].dial.has_phases(others[j], block, n + 1) }
-
-    others[i] = @terms[i].dial.phases<n>(block)
-  }
-
+  others = @other_phases(block)
   var (starts, numbers) = @starts(@base.phases<n>(block), others, proof_only(block))
   var (lows, highs) = @overlaps(others, starts, proof_only(block))
   var counts = [u16(0); block_size]
@@ -371,6 +447,41 @@ inline fn ShortFormula.count_overlaps<n>(self, block: [i16]) -> (Row<u16>, Row<i
   }
 
   (counts, lows, highs)
+}
+
+// Goes through the same windows as `count_overlaps`, and also compares each with the guess.
+inline fn ShortFormula.tally<n>(self, block: [i16], guesses: Guesses) -> Tally {
+  proved require @is_sound() and block.size == block_size * (n + 1)
+  proved require guesses.values.size == block_size
+
+  others = @other_phases(block)
+  var (starts, _) = @starts(@base.phases<n>(block), others, proof_only(block))
+  var tally = Tally {}
+  for _ in 0..@repeats {
+    (lows, highs) = @overlaps(others, starts, proof_only(block))
+    tally.add(lows, highs, guesses)
+    for k in 0..block_size { starts[k] = starts[k].saturating_add(@stride) }
+  }
+
+  tally
+}
+
+// Counts one more candidate for each set whose low isn't above its high.
+inline fn Tally.add(edit self, lows: Row<i16>, highs: Row<i16>, guesses: Guesses) {
+  proved require guesses.values.size == block_size
+
+  spread = u16(min(guesses.spread, u16.max_value()))  // No two i16s are farther apart than this.
+  for k in 0..block_size {
+    guess = guesses.values[k]
+    distance = u16.wrap(max(lows[k], guess) -% min(highs[k], guess))
+    fits = lows[k] <= highs[k]
+    is_near = fits and distance <= spread
+    is_kept = is_near or (fits and @near_counts[k] == 0)
+    @counts[k] += u16(fits)
+    @near_counts[k] += u16(is_near)
+    @lows[k] = if is_kept { lows[k] } else { @lows[k] }
+    @highs[k] = if is_kept { highs[k] } else { @highs[k] }
+  }
 }
 
 // Where the first of the base's windows begins that could fit all the readings, and its number.

@@ -244,10 +244,13 @@ fn Unfolder.resolve_part<T: Owned>(
     rules.is_converted(results[k], @set_at(readings, k), @marker, guess_at(guesses, k), convert)
   }
 
-  is_done = guesses is none and match @method {
-    :two(formula) => lanes.try_resolve_all(formula, @marker, readings, edit results, convert)
-    :three(formula) => lanes.try_resolve_all(formula, @marker, readings, edit results, convert)
-    :four(formula) => lanes.try_resolve_all(formula, @marker, readings, edit results, convert)
+  is_done = match @method {
+    :two(formula) =>
+      lanes.try_resolve_all(formula, @marker, readings, guesses, edit results, convert)
+    :three(formula) =>
+      lanes.try_resolve_all(formula, @marker, readings, guesses, edit results, convert)
+    :four(formula) =>
+      lanes.try_resolve_all(formula, @marker, readings, guesses, edit results, convert)
     :search(_) | :whole_range => false
   }
 

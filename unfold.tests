@@ -2,16 +2,16 @@ import random
 import ./tests/plain
 import ./tests/setups
 
-fn uses_vectors(unfolder: Unfolder) -> Bool {
+fn uses_vectors(unfolder: Unfolder, guesses: Guesses? = none) -> Bool {
   readings = List<i16>.filled(64 * unfolder.sensors.size, 0)
   var answers = List<Answer>.filled(64, :conflict)
   match unfolder.method {
     :two(formula) =>
-      lanes.try_resolve_all(formula, unfolder.marker, readings, edit answers, answer => answer)
+      lanes.try_resolve_all(formula, unfolder.marker, readings, guesses, edit answers, a => a)
     :three(formula) =>
-      lanes.try_resolve_all(formula, unfolder.marker, readings, edit answers, answer => answer)
+      lanes.try_resolve_all(formula, unfolder.marker, readings, guesses, edit answers, a => a)
     :four(formula) =>
-      lanes.try_resolve_all(formula, unfolder.marker, readings, edit answers, answer => answer)
+      lanes.try_resolve_all(formula, unfolder.marker, readings, guesses, edit answers, a => a)
     :search(_) | :whole_range => false
   }
 }
@@ -27,6 +27,13 @@ test "radars with two to four sensors are resolved in vectors, with or without a
   expect uses_vectors(
     Unfolder.new(with_tolerance(periods, 24), Range { low: -10_000, high: 10_000 }, marker)
   )
+}
+
+test "a radar that gets vectors keeps them with guesses, whatever the spread" {
+  radar = each(setups.radar(0), setups.radar(1), setups.radar(2), setups.noisy_pair())
+  unfolder = setups.with_marker(radar, each(none, -32_768))
+  values = List<i16>.filled(64, 0)
+  expect uses_vectors(unfolder, Guesses { values, spread: each(0, 1500, Int.max_value()) })
 }
 
 // The smaller setups mostly get a formula, and the larger ones go to the search.
