@@ -159,7 +159,7 @@ inline fn holds(readings: [Int], marker: Int?) -> Bool {
 }
 
 // Takes none of the readings as missing, and only looks at the values in `range`.
-fn Unfolder.resolve_present(self, readings: [Int], range: ValidRange) -> Answer {
+inline fn Unfolder.resolve_present(self, readings: [Int], range: ValidRange) -> Answer {
   require readings.size == @sensors.size
   proved require rules.is_part_of(range, @range)
 
