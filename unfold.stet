@@ -312,6 +312,24 @@ pub fn Unfolder.can_be_ambiguous(self) -> Bool {
   search.can_be_ambiguous(@sensors, @range)
 }
 
+// Returns the largest spread at which two candidates can never both be near a guess. Returns none
+// if any spread will do, because no readings are ambiguous. This is a search, so ask it once.
+pub fn Unfolder.spread_limit(self) -> Int? {
+  claim never panics except ["deep recursion"]
+  claim terminates
+
+  if not @can_be_ambiguous() { return none }
+
+  // Only the distance between two candidates matters, so the values that are near a guess may as
+  // well be at the bottom of the range. From this spread up, they'd be all of it.
+  covering = (@range.high - @range.low + 1) / 2
+  safe = covering.partition_point(spread => {
+    not search.can_be_ambiguous(@sensors, Range { ..@range, high: @range.low + 2 * spread })
+  })
+
+  safe - 1
+}
+
 // Returns the largest tolerance, the same for every sensor, up to which no readings are ambiguous.
 // Returns none if even exact readings can be, because the range is longer than the common period.
 // The limit stays under half the shortest period, so that every sensor rules out something.

@@ -121,14 +121,33 @@ fn parts_that_fit(sensor: Sensor, reading: Int, range: Range) -> List<Range> {
   parts
 }
 
-// Tries every set of readings.
-pub fn can_be_ambiguous(sensors: [Sensor], range: Range) -> Bool {
+fn all_sets(sensors: [Sensor]) -> List<List<Int>> {
   var sets: List<List<Int>> = [[]]
   for sensor in sensors {
     sets = sets.flat_map(set => List.filled_by(sensor.period, reading => set + [reading]))
   }
 
-  sets.any(readings => resolve_by_windows(sensors, range, readings) is :ambiguous)
+  sets
+}
+
+// Tries every set of readings.
+pub fn can_be_ambiguous(sensors: [Sensor], range: Range) -> Bool {
+  all_sets(sensors).any(readings => resolve_by_windows(sensors, range, readings) is :ambiguous)
+}
+
+// Tries every set of readings, and every guess between two of its candidates. The limit is one
+// short of the smallest spread that reaches both.
+pub fn spread_limit(sensors: [Sensor], range: Range) -> Int? {
+  var too_large = List<Int>()
+  for readings in all_sets(sensors) {
+    runs = candidates(sensors, range, readings)
+    for i in 1..runs.size {
+      (below, above) = (runs[i - 1].high, runs[i].low)
+      for guess in below..=above { too_large.push(max(guess - below, above - guess)) }
+    }
+  }
+
+  (try too_large.min()) - 1
 }
 
 // Looks for ambiguous readings among a few suspects, so it takes periods of any size. Two answers
