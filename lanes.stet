@@ -5,12 +5,12 @@
 
 part proofs/lanes
 
-import ./guesses { Guesses }
+import ./guesses { Guess, Guesses }
 import ./phases { Dial, Formula, Repeats }
 import ./proofs/multiples
 import ./proofs/scan
 import ./proofs/turns
-import ./rules { Observation, guess_at }
+import ./rules { Observation, guess_at, nth_guess }
 import ./unfold { Answer, Range }
 
 // A block fills two of the widest vectors, so that one is worked on while the other waits.
@@ -69,6 +69,7 @@ internal fn try_resolve_all<n, T: Owned>(
   convert: pure fn(Answer) -> T,
 ) -> Bool {
   require readings.size == results.size * (n + 1)
+  proved require if guesses is some(given) { given.values.size == results.size }
   proved require formula.is_sound()
 
   claim if result {
@@ -225,6 +226,7 @@ simd fn ShortFormula.resolve_all<n, T: Owned>(
   convert: pure fn(Answer) -> T,
 ) {
   require readings.size == results.size * (n + 1), results.size >= block_size
+  proved require if guesses is some(given) { given.values.size == results.size }
   proved require @is_sound()
 
   claim every k in 0..results.size {
@@ -334,7 +336,12 @@ inline fn ShortFormula.resolve_guided_block<n, T: Owned>(
   proved require @is_sound() and block.size == block_size * (n + 1)
   proved require guesses.values.size == block_size and results.size == block_size
 
+  claim every k in 0..block_size {
+    rules.is_converted(results[k], @long.set_at(block, k), marker, nth_guess(guesses, k), convert)
+  }
+
   tally = @tally(block, guesses)
+  proof markers_are_in_block(self, marker, block)
   var marked = [u16(0); block_size], unguided = [u16(0); block_size]
   if marker is some(named) and i16.of(named) is some(short_marker) {
     marked = find_marked<n>(block, short_marker)
@@ -342,6 +349,10 @@ inline fn ShortFormula.resolve_guided_block<n, T: Owned>(
   }
 
   for k in 0..block_size {
+    invariant every j in 0..k {
+      rules.is_converted(results[j], @long.set_at(block, j), marker, nth_guess(guesses, j), convert)
+    }
+
     found = Range { low: tally.lows[k], high: tally.highs[k] }
     results[k] = if marked[k] != 0 {
       convert(:missing)
@@ -454,13 +465,43 @@ inline fn ShortFormula.tally<n>(self, block: [i16], guesses: Guesses) -> Tally {
   proved require @is_sound() and block.size == block_size * (n + 1)
   proved require guesses.values.size == block_size
 
+  claim every k in 0..block_size {
+    result.at(k).is_right(@long.set_at(block, k), nth_guess(guesses, k))
+  }
+
+  claim never panics
+
   others = @other_phases(block)
-  var (starts, _) = @starts(@base.phases<n>(block), others, proof_only(block))
+  var (starts, numbers) = @starts(@base.phases<n>(block), others, proof_only(block))
   var tally = Tally {}
-  for _ in 0..@repeats {
+  prove every k in 0..block_size {
+    @has_counted(block, nth_guess(guesses, k), k, numbers[k], 0, starts[k], tally.at(k))
+  } by {
+    count_begins(self, block, nth_guess(guesses, k), k, numbers[k], starts[k], tally.at(k))
+  }
+
+  for done in 0..@repeats {
+    invariant every k in 0..block_size { tally.near_counts[k] <= tally.counts[k] <= done }
+    invariant every k in 0..block_size {
+      @has_counted(block, nth_guess(guesses, k), k, numbers[k], done, starts[k], tally.at(k))
+    }
+
+    spec before = (starts, tally)
     (lows, highs) = @overlaps(others, starts, proof_only(block))
     tally.add(lows, highs, guesses)
     for k in 0..block_size { starts[k] = starts[k].saturating_add(@stride) }
+    prove every k in 0..block_size {
+      @has_counted(block, nth_guess(guesses, k), k, numbers[k], done + 1, starts[k], tally.at(k))
+    } by {
+      (guess, part) = (nth_guess(guesses, k), Range { low: lows[k], high: highs[k] })
+      count_goes_on(self, block, guess, k, numbers[k], done, before.0[k], before.1.at(k), part)
+    }
+  }
+
+  prove every k in 0..block_size {
+    tally.at(k).is_right(@long.set_at(block, k), nth_guess(guesses, k))
+  } by {
+    count_ends(self, block, nth_guess(guesses, k), k, numbers[k], starts[k], tally.at(k))
   }
 
   tally
@@ -469,9 +510,22 @@ inline fn ShortFormula.tally<n>(self, block: [i16], guesses: Guesses) -> Tally {
 // Counts one more candidate for each set whose low isn't above its high.
 inline fn Tally.add(edit self, lows: Row<i16>, highs: Row<i16>, guesses: Guesses) {
   proved require guesses.values.size == block_size
+  proved require every k in 0..block_size { @near_counts[k] <= @counts[k] < u16.max_value() }
+
+  claim every k in 0..block_size {
+    @at(k) == (old self).at(k).plus(Range { low: lows[k], high: highs[k] }, nth_guess(guesses, k))
+  }
+
+  claim never panics
 
   spread = u16(min(guesses.spread, u16.max_value()))  // No two i16s are farther apart than this.
   for k in 0..block_size {
+    invariant every j in 0..k {
+      @at(j) == (old self).at(j).plus(Range { low: lows[j], high: highs[j] }, nth_guess(guesses, j))
+    }
+
+    invariant every j in k..block_size { @at(j) == (old self).at(j) }
+
     guess = guesses.values[k]
     distance = u16.wrap(max(lows[k], guess) -% min(highs[k], guess))
     fits = lows[k] <= highs[k]

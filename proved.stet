@@ -1,10 +1,11 @@
 // The rules in NOTES.md, as laws about the package's public calls. Rules 1 to 3 are about sets with
-// no missing reading.
+// no missing reading and no guess.
 
+import ./proofs/candidates
 import ./proofs/multiples
 import ./rules
 import ./search
-import ./unfold { Answer, Sensor, Unfolder }
+import ./unfold { Answer, Guess, Range, Sensor, Unfolder }
 
 // The reading is the true value, plus an error that's within tolerance, plus whole periods.
 spec fn is_honest(sensor: Sensor, reading: Int, truth: Int, error: Int) -> Bool {
@@ -23,6 +24,17 @@ pub proof fn allowed_means_honest(sensor: Sensor, reading: Int, truth: Int) {
   distance = reading + sensor.tolerance - truth
   least = distance.floor_mod(sensor.period) - sensor.tolerance
   prove if rules.allows(sensor, reading, truth) { is_honest(sensor, reading, truth, least) }
+}
+
+// This ties `is_near` to the words of NOTES.md.
+pub proof fn near_means_within_spread(seen: rules.Observation, guess: Guess, run: Range) {
+  require seen.is_candidate(run)
+
+  claim seen.is_near(guess, run)
+    == any value in run.low..run.high + 1 { (value - guess.value).abs() <= guess.spread }
+
+  value = candidates.nearest(run, guess)
+  prove if seen.is_near(guess, run) { (value - guess.value).abs() <= guess.spread }
 }
 
 // Rule 1. If the true value is in range and the errors are within tolerance, it's never ruled out.
@@ -77,12 +89,20 @@ spec fn pairs(sensors: [Sensor], readings: [Int]) -> [(Sensor, Int)] {
 }
 
 // Rule 4. Listing the sensors and their readings in another order never changes the answer.
-pub proof fn order_is_ignored(one: Unfolder, readings: [Int], other: Unfolder, reordered: [Int]) {
+pub proof fn order_is_ignored(
+  one: Unfolder,
+  readings: [Int],
+  other: Unfolder,
+  reordered: [Int],
+  guess: Guess,
+) {
   require readings.size == one.sensors.size, reordered.size == other.sensors.size
   require one.range == other.range, one.marker == other.marker
   require is_permutation(pairs(one.sensors, readings), pairs(other.sensors, reordered))
 
   claim one.resolve(readings) == other.resolve(reordered)
+  claim one.resolve_with_guess(readings, guess.value, guess.spread)
+    == other.resolve_with_guess(reordered, guess.value, guess.spread)
 
   prove every value: Int {
     one.observation(readings).fits(value) == other.observation(reordered).fits(value)
@@ -99,6 +119,14 @@ pub proof fn order_is_ignored(one: Unfolder, readings: [Int], other: Unfolder, r
     other.observation(reordered),
     other.resolve(reordered),
     one.marker,
+  )
+  candidates.answer_is_unique(
+    one.observation(readings),
+    one.resolve_with_guess(readings, guess.value, guess.spread),
+    other.observation(reordered),
+    other.resolve_with_guess(reordered, guess.value, guess.spread),
+    one.marker,
+    guess,
   )
 }
 
@@ -118,7 +146,13 @@ proof fn fits_by_pairs(seen: rules.Observation, value: Int) {
 }
 
 // Rule 5. No readings are ambiguous if each sensor's tolerance is at or below the noise limit.
-pub proof fn noise_limit_is_safe(unfolder: Unfolder, periods: [Int], readings: [Int], limit: Int) {
+pub proof fn noise_limit_is_safe(
+  unfolder: Unfolder,
+  periods: [Int],
+  readings: [Int],
+  limit: Int,
+  guess: Guess,
+) {
   require readings.size == unfolder.sensors.size, periods.size == readings.size
   require unfold.noise_limit(periods, unfolder.range) returns found and found == limit
   require every i, sensor in unfolder.sensors {
@@ -126,6 +160,9 @@ pub proof fn noise_limit_is_safe(unfolder: Unfolder, periods: [Int], readings: [
   }
 
   claim unfolder.resolve(readings) is not :ambiguous
+  claim unfolder.resolve_with_guess(readings, guess.value, guess.spread) is :within(_)
+    | :conflict
+    | :missing
 
   search.more_noise_stays_ambiguous(unfolder.observation(readings), rules.all_with(periods, limit))
 }
@@ -149,11 +186,39 @@ pub fn same_among_many(unfolder: Unfolder, readings: [i16], count: Size, number:
   answers[number] == alone
 }
 
+// Rule 6, with guesses.
+pub fn same_among_many_guesses(
+  unfolder: Unfolder,
+  readings: [i16],
+  guesses: [i16],
+  spread: Int,
+  number: Size,
+) -> Bool {
+  require readings.size == guesses.size * unfolder.sensors.size, spread >= 0, number < guesses.size
+
+  claim result
+  claim never panics except ["deep recursion"]
+  claim terminates
+
+  var answers = List<Answer>.filled(guesses.size, :conflict)
+  unfolder.resolve_all_with_guesses(readings, guesses, spread, edit answers, answer => answer)
+
+  set = readings.chunk(number, unfolder.sensors.size).map(reading => Int(reading))
+  spec seen = unfolder.set_at(readings, number)
+  spec guess = Guess { value: guesses[number], spread }
+  prove unfolder.observation(set) == seen
+  alone = unfolder.resolve_with_guess(set, guesses[number], spread)
+  proof candidates.answer_is_unique(seen, answers[number], seen, alone, unfolder.marker, guess)
+  answers[number] == alone
+}
+
 // Rule 7. A set is called missing just when a marker is named, and one of its readings equals it.
-pub proof fn missing_means_marked(unfolder: Unfolder, readings: [Int]) {
+pub proof fn missing_means_marked(unfolder: Unfolder, readings: [Int], guess: Guess) {
   require readings.size == unfolder.sensors.size
 
   claim (unfolder.resolve(readings) is :missing)
+    == (unfolder.marker is some(marker) and readings.has(marker))
+  claim (unfolder.resolve_with_guess(readings, guess.value, guess.spread) is :missing)
     == (unfolder.marker is some(marker) and readings.has(marker))
 }
 
@@ -163,6 +228,7 @@ pub proof fn other_sets_are_unchanged(
   marked: Unfolder,
   marker: Int,
   readings: [Int],
+  guess: Guess,
 ) {
   spec seen = unmarked.observation(readings)
 
@@ -171,6 +237,90 @@ pub proof fn other_sets_are_unchanged(
   require readings.size == unmarked.sensors.size, not readings.has(marker)
 
   claim marked.resolve(readings) == unmarked.resolve(readings)
+  claim if guess.value != marker {
+    marked.resolve_with_guess(readings, guess.value, guess.spread)
+      == unmarked.resolve_with_guess(readings, guess.value, guess.spread)
+  }
 
   rules.answer_is_unique(seen, marked.resolve(readings), seen, unmarked.resolve(readings), marker)
+  if guess.value != marker {
+    candidates.answer_is_unique(
+      seen,
+      marked.resolve_with_guess(readings, guess.value, guess.spread),
+      seen,
+      unmarked.resolve_with_guess(readings, guess.value, guess.spread),
+      marker,
+      guess,
+    )
+  }
+}
+
+// Rule 9. If the guess is within its spread of the true value too, a chosen range contains it.
+pub proof fn choice_keeps_truth(
+  unfolder: Unfolder,
+  readings: [Int],
+  guess: Guess,
+  truth: Int,
+  errors: [Int],
+) {
+  require readings.size == unfolder.sensors.size, errors.size == readings.size
+  require unfolder.range.low <= truth <= unfolder.range.high
+  require every i, sensor in unfolder.sensors { is_honest(sensor, readings[i], truth, errors[i]) }
+  require (guess.value - truth).abs() <= guess.spread
+
+  claim if unfolder.resolve_with_guess(readings, guess.value, guess.spread) is :chosen(run) {
+    run.low <= truth <= run.high
+  }
+
+  prove every i in 0..readings.size { rules.allows(unfolder.sensors[i], readings[i], truth) }
+  prove unfolder.observation(readings).fits(truth)
+
+  if unfolder.resolve_with_guess(readings, guess.value, guess.spread) is :chosen(run) {
+    candidates.holds_all_near(unfolder.observation(readings), guess, run)
+  }
+}
+
+// Rule 10. A guess changes an answer only from ambiguous to chosen, and does so just when exactly
+// one candidate is near.
+pub proof fn guess_only_chooses(unfolder: Unfolder, readings: [Int], guess: Guess) {
+  spec seen = unfolder.observation(readings)
+
+  require readings.size == unfolder.sensors.size
+
+  spec has_one_near = unfolder.marker != guess.value
+    and any run: Range { seen.is_only_near(guess, run) }
+  claim if unfolder.resolve(readings) is :ambiguous and has_one_near {
+    unfolder.resolve_with_guess(readings, guess.value, guess.spread) is :chosen(run)
+      and seen.is_only_near(guess, run)
+  } else {
+    unfolder.resolve_with_guess(readings, guess.value, guess.spread) == unfolder.resolve(readings)
+  }
+
+  guided = unfolder.resolve_with_guess(readings, guess.value, guess.spread)
+  if not seen.is_decided_by(unfolder.marker, guess) {
+    rules.answer_is_unique(seen, guided, seen, unfolder.resolve(readings), unfolder.marker)
+  }
+}
+
+// Rule 11. At or below the spread limit, a set with a near candidate is never left ambiguous.
+pub proof fn spread_limit_is_safe(unfolder: Unfolder, readings: [Int], guess: Guess, run: Range) {
+  spec seen = unfolder.observation(readings)
+
+  require readings.size == unfolder.sensors.size
+  require unfolder.marker != guess.value, seen.is_near(guess, run)
+  require if unfolder.spread_limit() is some(limit) { guess.spread <= limit }
+
+  claim unfolder.resolve_with_guess(readings, guess.value, guess.spread) is not :ambiguous
+
+  if unfolder.spread_limit() is some(limit) {
+    widest = Guess { value: guess.value, spread: limit }
+    prove not seen.has_two_near(widest)
+    prove every other: Range {
+      if seen.is_near(guess, other) { seen.is_near(widest, other) }
+    }
+
+    prove seen.is_only_near(guess, run)
+  } else {
+    prove not seen.is_ambiguous()
+  }
 }

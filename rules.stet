@@ -112,10 +112,13 @@ pub spec fn set_at(sensors: [Sensor], range: Range, readings: [i16], number: Int
   Observation { sensors, range, readings: set }
 }
 
-pub spec fn guess_at(guesses: Guesses?, number: Int) -> Guess? {
-  given = try guesses
-  Guess { value: given.values.get(number) else 0, spread: given.spread }
+// The guess for one set of a sweep.
+pub spec fn nth_guess(guesses: Guesses, number: Int) -> Guess {
+  Guess { value: guesses.values.get(number) else 0, spread: guesses.spread }
 }
+
+// The same, for a sweep that may have no guesses.
+pub spec fn guess_at(guesses: Guesses?, number: Int) -> Guess? { nth_guess(try guesses, number) }
 
 // The result is what `convert` makes of the right answer.
 pub spec fn is_converted<T>(
@@ -132,6 +135,21 @@ pub spec fn is_converted<T>(
 
 pub spec fn can_be_ambiguous(sensors: [Sensor], range: Range) -> Bool {
   any readings: List<Int> { Observation { sensors, range, readings }.is_ambiguous() }
+}
+
+pub spec fn Observation.has_two_near(self, guess: Guess) -> Bool {
+  any one: Range {
+    @is_near(guess, one) and any other: Range { other != one and @is_near(guess, other) }
+  }
+}
+
+// Whether any readings and any guess with this spread leave two candidates near.
+pub spec fn two_can_be_near(sensors: [Sensor], range: Range, spread: Int) -> Bool {
+  any readings: List<Int> {
+    any guess: Guess {
+      guess.spread == spread and Observation { sensors, range, readings }.has_two_near(guess)
+    }
+  }
 }
 
 // A sensor for each period, all with the same tolerance.

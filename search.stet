@@ -16,7 +16,9 @@
 
 part proofs/plans, proofs/search, proofs/direct, proofs/twins
 
+import ./guesses { Guess }
 import ./modular { Divisor, Multiplier, Natural, Positive }
+import ./proofs/candidates
 import ./proofs/multiples
 import ./proofs/scan
 import ./rules { Observation }
@@ -313,9 +315,8 @@ inline fn Plan.resolve_directly(
   range: ValidRange,
   first: Range,
 ) -> Answer {
-  proved require @can_search(range)
-    and readings.size == @sensors.size
-    and @is_first(readings, range, first)
+  proved require @can_search(range) and readings.size == @sensors.size
+  proved require @is_first(readings, range, first) and first.low <= range.high
   proved require formula.is_for(@base, @joins, @checks, @reach())
 
   claim @observation(readings, range).has_answer(result)

@@ -8,6 +8,7 @@ pub module
 import ./guesses { Guesses }
 import ./lanes
 import ./phases { Formula }
+import ./proofs/candidates
 import ./proofs/multiples
 import ./rules { guess_at, is_valid_setup }
 import ./search { Plan, ValidRange }
@@ -131,6 +132,7 @@ pub fn Unfolder.resolve(self, readings: [Int]) -> Answer {
 pub fn Unfolder.resolve_with_guess(self, readings: [Int], guess: Int, spread: Int) -> Answer {
   require readings.size == @sensors.size, spread >= 0
 
+  claim @observation(readings).has_guided_answer(@marker, Guess { value: guess, spread }, result)
   claim never allocates
   claim never panics except ["deep recursion"]
   claim terminates
@@ -140,6 +142,11 @@ pub fn Unfolder.resolve_with_guess(self, readings: [Int], guess: Int, spread: In
 
 // What becomes of the readings' own answer, if there's a guess.
 inline fn Unfolder.guided(self, readings: [Int], guess: Guess?, answer: Answer) -> Answer {
+  proved require readings.size == @sensors.size
+  proved require @observation(readings).has_marked_answer(@marker, answer)
+
+  claim @observation(readings).has_guided_answer(@marker, guess, result)
+
   if answer is :ambiguous and guess is some(given) and @marker != given.value {
     if @only_near(readings, given) is some(run) { return :chosen(run) }
   }
@@ -150,8 +157,25 @@ inline fn Unfolder.guided(self, readings: [Int], guess: Guess?, answer: Answer) 
 // Returns none unless exactly one candidate is near. Each one that's near leaves its own run in the
 // near part of the range, so only that part is searched.
 fn Unfolder.only_near(self, readings: [Int], guess: Guess) -> Range? {
-  :within(part) = @resolve_present(readings, try guess.near_part(@range)) else return none
-  walk.candidate_around(@sensors, @range, readings, part.low)
+  spec seen = @observation(readings)
+  proved require readings.size == @sensors.size
+
+  claim candidates.is_choice(seen, guess, result)
+
+  near = if guess.near_part(@range) is some(part) {
+    @resolve_present(readings, part)
+  } else {
+    :conflict
+  }
+
+  :within(values) = near else {
+    proof candidates.none_is_chosen(seen, guess, near)
+    return none
+  }
+
+  run = walk.candidate_around(@sensors, @range, readings, values.low)
+  proof candidates.one_is_near(seen, guess, values, run)
+  run
 }
 
 inline fn holds(readings: [Int], marker: Int?) -> Bool {
@@ -218,6 +242,7 @@ fn Unfolder.resolve_sweep<T: Owned>(
   convert: pure fn(Answer) -> T,
 ) {
   require readings.size == results.size * @sensors.size
+  proved require if guesses is some(given) { given.values.size == results.size }
 
   claim every k in 0..results.size {
     rules.is_converted(results[k], @set_at(readings, k), @marker, guess_at(guesses, k), convert)
@@ -239,6 +264,7 @@ fn Unfolder.resolve_part<T: Owned>(
   convert: pure fn(Answer) -> T,
 ) {
   require readings.size == results.size * @sensors.size
+  proved require if guesses is some(given) { given.values.size == results.size }
 
   claim every k in 0..results.size {
     rules.is_converted(results[k], @set_at(readings, k), @marker, guess_at(guesses, k), convert)
@@ -275,6 +301,8 @@ inline fn Unfolder.resolve_each<T: Owned>(
   convert: pure fn(Answer) -> T,
 ) {
   require readings.size == results.size * @sensors.size
+  proved require marker == @marker
+  proved require if guesses is some(given) { given.values.size == results.size }
 
   claim every k in 0..results.size {
     rules.is_converted(results[k], @set_at(readings, k), marker, guess_at(guesses, k), convert)
@@ -315,6 +343,13 @@ pub fn Unfolder.can_be_ambiguous(self) -> Bool {
 // Returns the largest spread at which two candidates can never both be near a guess. Returns none
 // if any spread will do, because no readings are ambiguous. This is a search, so ask it once.
 pub fn Unfolder.spread_limit(self) -> Int? {
+  claim (result is not none) == rules.can_be_ambiguous(@sensors, @range)
+  claim if result is some(limit) {
+    limit >= 0
+      and not rules.two_can_be_near(@sensors, @range, limit)
+      and rules.two_can_be_near(@sensors, @range, limit + 1)
+  }
+
   claim never panics except ["deep recursion"]
   claim terminates
 
@@ -327,6 +362,9 @@ pub fn Unfolder.spread_limit(self) -> Int? {
     not search.can_be_ambiguous(@sensors, Range { ..@range, high: @range.low + 2 * spread })
   })
 
+  prove safe > 0
+  proof search.near_pair_is_ambiguity(@sensors, @range, safe - 1)
+  proof search.near_pair_is_ambiguity(@sensors, @range, safe)
   safe - 1
 }
 

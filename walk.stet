@@ -106,8 +106,16 @@ internal fn candidate_around(
   readings: [Int],
   value: Int,
 ) -> Range {
+  spec seen = Observation { sensors, range, readings }
+  proved require rules.is_valid_setup(sensors, range) and seen.fits(value)
+
+  claim seen.is_candidate(result) and result.low <= value <= result.high
+  claim never panics
+
   var run = range
   for i, sensor in sensors {
+    invariant is_run_around(seen, value, run, i)
+
     if has_gaps(sensor) {
       run = intersection(run, next_window(sensor, readings[i], value))
     }
@@ -123,7 +131,7 @@ fn next_window(sensor: Sensor, reading: Int, start: Int) -> Range {
     and -max_magnitude <= start <= max_magnitude
 
   claim start <= result.high and result.low <= result.high
-  claim every value in start..result.high + 2 {
+  claim every value in min(start, result.low - 1)..result.high + 2 {
     rules.allows(sensor, reading, value) == (result.low <= value <= result.high)
   }
 

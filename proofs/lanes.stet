@@ -563,3 +563,115 @@ proof fn lane_ends<n>(
     answer,
   )
 }
+
+// Going through them with a guess.
+
+spec fn Tally.at(self, k: Int) -> scan.Count {
+  if not (0 <= k < block_size) {
+    return scan.Count { all: 0, near: 0, found: Range { low: 0, high: 0 } }
+  }
+
+  scan.Count {
+    all: @counts[k],
+    near: @near_counts[k],
+    found: Range { low: @lows[k], high: @highs[k] },
+  }
+}
+
+// The first `done` repeats have been counted, and the next begins at `start`.
+spec fn ShortFormula.has_counted<n>(
+  self,
+  block: [i16],
+  guess: Guess,
+  k: Int,
+  number: Int,
+  done: Int,
+  start: Int,
+  count: scan.Count,
+) -> Bool {
+  opaque
+
+  exact = @long.start_of(@first(block, k), number, done)
+  stride = @long.cycle * @long.base.period
+  number >= 0
+    and (done == @repeats or start == saturated(exact))
+    and scan.has_counted(@long.set_at(block, k), guess, count, exact, @long.base.width, stride)
+}
+
+proof fn count_begins<n>(
+  short: ShortFormula<n>,
+  block: [i16],
+  guess: Guess,
+  k: Int,
+  number: Int,
+  start: Int,
+  count: scan.Count,
+) {
+  require short.is_sound(),
+    short.has_start(block, k, number, start),
+    count.all == 0,
+    count.near == 0
+
+  claim short.has_counted(block, guess, k, number, 0, start, count)
+
+  unfold short.is_sound()
+  unfold short.has_start(block, k, number, start)
+  lane_describes(short, block, k)
+  long = short.long
+  seen = long.set_at(block, k)
+  phases.begin_scan(long, seen, short.first(block, k), short.others(block, k), number)
+  exact = long.start_of(short.first(block, k), number, 0)
+  scan.begin_count(seen, guess, count, exact, long.base.width, long.cycle * long.base.period)
+  unfold short.has_counted(block, guess, k, number, 0, start, count)
+}
+
+proof fn count_goes_on<n>(
+  short: ShortFormula<n>,
+  block: [i16],
+  guess: Guess,
+  k: Int,
+  number: Int,
+  done: Int,
+  start: i16,
+  count: scan.Count,
+  part: Range,
+) {
+  require short.is_sound(), 0 <= done < short.repeats, short.is_overlap(block, k, start, part)
+  require short.has_counted(block, guess, k, number, done, start, count)
+
+  spec next = start.saturating_add(short.stride)
+  claim short.has_counted(block, guess, k, number, done + 1, next, count.plus(part, guess))
+
+  unfold short.is_sound()
+  unfold short.is_overlap(block, k, start, part)
+  unfold short.has_counted(block, guess, k, number, done, start, count)
+  lane_describes(short, block, k)
+  long = short.long
+  exact = long.start_of(short.first(block, k), number, done)
+  stride = long.cycle * long.base.period
+  prove stride > 0 and long.start_of(short.first(block, k), number, done + 1) == exact + stride
+  scan.step_count(long.set_at(block, k), guess, count, part, exact, long.base.width, stride)
+  unfold short.has_counted(block, guess, k, number, done + 1, next, count.plus(part, guess))
+}
+
+proof fn count_ends<n>(
+  short: ShortFormula<n>,
+  block: [i16],
+  guess: Guess,
+  k: Int,
+  number: Int,
+  start: Int,
+  count: scan.Count,
+) {
+  require short.is_sound(), short.has_counted(block, guess, k, number, short.repeats, start, count)
+
+  claim count.is_right(short.long.set_at(block, k), guess)
+
+  unfold short.is_sound()
+  unfold short.long.is_sound()
+  unfold short.has_counted(block, guess, k, number, short.repeats, start, count)
+  long = short.long
+  exact = long.start_of(short.first(block, k), number, short.repeats)
+  stride = long.cycle * long.base.period
+  scan.finish_count(long.set_at(block, k), guess, count, exact, long.base.width, stride)
+}

@@ -37,7 +37,8 @@ spec fn Comb.end_of(self, source: Source, readings: [Int], value: Int) -> Int {
 
 // The window is no wider than the base's, and begins no lower than the base's first could.
 spec fn Plan.holds(self, range: Range, window: Range) -> Bool {
-  rules.is_valid_range(range)
+  rules.is_valid_range(@range)
+    and rules.is_part_of(range, @range)
     and range.low - @base.width <= window.low <= 2 * max_magnitude
     and window.low <= window.high <= window.low + @base.width
 }

@@ -200,3 +200,78 @@ pub proof fn more_noise_stays_ambiguous(seen: Observation, noisier: [Sensor]) {
     twins_are_ambiguous(noisier, seen.range, distance)
   }
 }
+
+// The spread limit.
+
+// Two candidates can both be near a guess just if twins fit in twice its spread.
+pub proof fn near_pair_is_ambiguity(sensors: [Sensor], range: Range, spread: Int) {
+  require rules.is_valid_setup(sensors, range), sensors.size <= 1 << 48
+  require 0 <= spread <= Int.max_value()
+
+  spec bottom = Range { low: range.low, high: min(range.low + 2 * spread, range.high) }
+  claim rules.two_can_be_near(sensors, range, spread) == rules.can_be_ambiguous(sensors, bottom)
+
+  twins_are_ambiguity(sensors, bottom)
+  prove every readings: List<Int> {
+    every guess: Guess {
+      if guess.spread == spread and Observation { sensors, range, readings }.has_two_near(guess) {
+        has_twins(sensors, bottom)
+      }
+    }
+  } by {
+    near_pair_has_twins(Observation { sensors, range, readings }, guess, bottom)
+  }
+
+  prove every distance: Int {
+    if are_twins(sensors, bottom, distance) { rules.two_can_be_near(sensors, range, spread) }
+  } by {
+    twins_are_near(sensors, range, distance, spread)
+  }
+}
+
+proof fn near_pair_has_twins(seen: Observation, guess: Guess, bottom: Range) {
+  require rules.is_valid_setup(seen.sensors, seen.range), seen.has_two_near(guess)
+  require bottom.high - bottom.low == min(2 * guess.spread, seen.range.high - seen.range.low)
+
+  claim has_twins(seen.sensors, bottom)
+
+  prove every one: Range {
+    every other: Range {
+      if seen.is_near(guess, one) and seen.is_near(guess, other) and one != other {
+        has_twins(seen.sensors, bottom)
+      }
+    }
+  } by {
+    candidates.are_apart(seen, one, other)
+    (low, high) = (min(one.high, other.high), max(one.low, other.low))
+    gap_makes_twins(seen, low, low + 1, high)
+    prove are_twins(seen.sensors, bottom, high - low)
+  }
+}
+
+proof fn twins_are_near(sensors: [Sensor], range: Range, distance: Int, spread: Int) {
+  require rules.is_valid_setup(sensors, range), sensors.size <= 1 << 48
+  require are_twins(sensors, range, distance), distance <= 2 * spread, spread <= Int.max_value()
+
+  claim rules.two_can_be_near(sensors, range, spread)
+
+  readings = sensors.map(sensor => halfway(sensor, range.low, distance))
+  seen = Observation { sensors, range, readings }
+  prove every i in 0..sensors.size {
+    rules.allows(sensors[i], readings[i], range.low)
+      and rules.allows(sensors[i], readings[i], range.low + distance)
+  } by {
+    halfway_allows_both(sensors[i], range.low, distance)
+  }
+
+  one = candidates.around(seen, range.low)
+  other = candidates.around(seen, range.low + distance)
+  if sensors.find_where(sensor => can_separate(sensor, distance)) is some(i) {
+    halfway_allows_both(sensors[i], range.low, distance)
+    prove not seen.fits(readings[i] + sensors[i].tolerance + 1)
+  }
+
+  guess = Guess { value: range.low + distance / 2, spread }
+  prove one != other and seen.is_near(guess, one) and seen.is_near(guess, other)
+  prove seen.has_two_near(guess)
+}
