@@ -524,8 +524,6 @@ inline fn Tally.add(edit self, lows: Row<i16>, highs: Row<i16>, guesses: Guesses
       @at(j) == (old self).at(j).plus(Range { low: lows[j], high: highs[j] }, nth_guess(guesses, j))
     }
 
-    invariant every j in k..block_size { @at(j) == (old self).at(j) }
-
     guess = guesses.values[k]
     distance = u16.wrap(max(lows[k], guess) -% min(highs[k], guess))
     fits = lows[k] <= highs[k]

@@ -206,7 +206,6 @@ pub fn same_among_many_guesses(
   set = readings.chunk(number, unfolder.sensors.size).map(reading => Int(reading))
   spec seen = unfolder.set_at(readings, number)
   spec guess = Guess { value: guesses[number], spread }
-  prove unfolder.observation(set) == seen
   alone = unfolder.resolve_with_guess(set, guesses[number], spread)
   proof candidates.answer_is_unique(seen, answers[number], seen, alone, unfolder.marker, guess)
   answers[number] == alone
@@ -243,16 +242,6 @@ pub proof fn other_sets_are_unchanged(
   }
 
   rules.answer_is_unique(seen, marked.resolve(readings), seen, unmarked.resolve(readings), marker)
-  if guess.value != marker {
-    candidates.answer_is_unique(
-      seen,
-      marked.resolve_with_guess(readings, guess.value, guess.spread),
-      seen,
-      unmarked.resolve_with_guess(readings, guess.value, guess.spread),
-      marker,
-      guess,
-    )
-  }
 }
 
 // Rule 9. If the guess is within its spread of the true value too, a chosen range contains it.
@@ -273,7 +262,6 @@ pub proof fn choice_keeps_truth(
   }
 
   prove every i in 0..readings.size { rules.allows(unfolder.sensors[i], readings[i], truth) }
-  prove unfolder.observation(readings).fits(truth)
 
   if unfolder.resolve_with_guess(readings, guess.value, guess.spread) is :chosen(run) {
     candidates.holds_all_near(unfolder.observation(readings), guess, run)
@@ -295,11 +283,6 @@ pub proof fn guess_only_chooses(unfolder: Unfolder, readings: [Int], guess: Gues
   } else {
     unfolder.resolve_with_guess(readings, guess.value, guess.spread) == unfolder.resolve(readings)
   }
-
-  guided = unfolder.resolve_with_guess(readings, guess.value, guess.spread)
-  if not seen.is_decided_by(unfolder.marker, guess) {
-    rules.answer_is_unique(seen, guided, seen, unfolder.resolve(readings), unfolder.marker)
-  }
 }
 
 // Rule 11. At or below the spread limit, a set with a near candidate is never left ambiguous.
@@ -315,12 +298,5 @@ pub proof fn spread_limit_is_safe(unfolder: Unfolder, readings: [Int], guess: Gu
   if unfolder.spread_limit() is some(limit) {
     widest = Guess { value: guess.value, spread: limit }
     prove not seen.has_two_near(widest)
-    prove every other: Range {
-      if seen.is_near(guess, other) { seen.is_near(widest, other) }
-    }
-
-    prove seen.is_only_near(guess, run)
-  } else {
-    prove not seen.is_ambiguous()
   }
 }

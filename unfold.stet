@@ -362,6 +362,7 @@ pub fn Unfolder.spread_limit(self) -> Int? {
     not search.can_be_ambiguous(@sensors, Range { ..@range, high: @range.low + 2 * spread })
   })
 
+  // One value is never ambiguous, so 0 is safe. The search tried both sides of the limit.
   prove safe > 0
   proof search.near_pair_is_ambiguity(@sensors, @range, safe - 1)
   proof search.near_pair_is_ambiguity(@sensors, @range, safe)

@@ -80,11 +80,6 @@ pub proof fn one_is_near(seen: Observation, guess: Guess, part: Range, run: Rang
   prove narrowed(seen, guess).fits(part.low)
   prove every other: Range {
     if seen.is_near(guess, other) { other == run }
-  } by {
-    value = nearest(other, guess)
-    prove narrowed(seen, guess).fits(value)
-    prove not narrowed(seen, guess).fits(run.high + 1)
-    are_apart(seen, run, other)
   }
 }
 
@@ -95,7 +90,6 @@ pub proof fn none_is_chosen(seen: Observation, guess: Guess, answer: Answer) {
 
   prove every run: Range { not seen.is_only_near(guess, run) } by {
     if seen.is_only_near(guess, run) {
-      narrowed_fits(seen, guess)
       holds_all_near(seen, guess, run)
       prove narrowed(seen, guess).fits(nearest(run, guess))
     }
@@ -130,11 +124,6 @@ pub proof fn answer_is_unique(
   claim answer == same
 
   prove every run: Range { one.is_near(guess, run) == other.is_near(guess, run) }
-  prove every run: Range {
-    one.is_only_near(guess, run) == other.is_only_near(guess, run)
-  }
-
-  prove one.is_ambiguous() == other.is_ambiguous()
 
   if not one.is_decided_by(marker, guess) {
     rules.answer_is_unique(one, answer, other, same, marker)

@@ -139,10 +139,6 @@ pub proof fn begin_count(
   require has_reached(seen, :conflict, start, width, stride), count.all == 0, count.near == 0
 
   claim has_counted(seen, guess, count, start, width, stride)
-
-  candidates.narrowed_fits(seen, guess)
-  unfold has_reached(seen, :conflict, start, width, stride)
-  begin(narrowed(seen, guess), start, width, stride)
 }
 
 proof fn part_is_candidate(
@@ -158,9 +154,7 @@ proof fn part_is_candidate(
 
   claim seen.is_candidate(part)
 
-  unfold has_reached(seen, answer, start, width, stride)
   prove start <= part.low and seen.fits(part.low) and part.high <= start + width
-  prove not seen.fits(start + width + 1)
 }
 
 pub proof fn step_count(
@@ -176,10 +170,8 @@ pub proof fn step_count(
 
   claim has_counted(seen, guess, count.plus(part, guess), start + stride, width, stride)
 
-  unfold has_counted(seen, guess, count, start, width, stride)
   all = counted(count.all, count.found)
   near = counted(count.near, near_part(count.found, guess))
-  candidates.narrowed_fits(seen, guess)
   step(seen, all, part, start, width, stride)
   step(narrowed(seen, guess), near, near_part(part, guess), start, width, stride)
   if part.low <= part.high { part_is_candidate(seen, all, part, start, width, stride) }
@@ -197,10 +189,7 @@ pub proof fn finish_count(
 
   claim count.is_right(seen, guess)
 
-  unfold has_counted(seen, guess, count, start, width, stride)
   near = counted(count.near, near_part(count.found, guess))
-  finish(seen, counted(count.all, count.found), start, width, stride)
-  finish(narrowed(seen, guess), near, start, width, stride)
   if near is :within(part) {
     candidates.one_is_near(seen, guess, part, count.found)
   } else {

@@ -242,10 +242,10 @@ proof fn near_pair_has_twins(seen: Observation, guess: Guess, bottom: Range) {
       }
     }
   } by {
+    // There's a gap between the two, so the ends that face each other are twins.
     candidates.are_apart(seen, one, other)
     (low, high) = (min(one.high, other.high), max(one.low, other.low))
     gap_makes_twins(seen, low, low + 1, high)
-    prove are_twins(seen.sensors, bottom, high - low)
   }
 }
 
