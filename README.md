@@ -24,6 +24,7 @@ fn main() {
     :ambiguous => Console.print("the readings fit separate speeds")
     :conflict => Console.print("no speed fits the readings")
     :missing => Console.print("a reading is missing")  // Only if you name a marker, as below.
+    :chosen(_) => Console.print("a guess chose the speed")  // Only if you give one, as below.
   }
 }
 ```
@@ -42,13 +43,49 @@ fn map_wind(readings: [i16], edit winds: [i16]) {
   sensors = unfold.with_tolerance([1200, 1600, 2000], 60)
   radar = Unfolder.new(sensors, Range { low: -9000, high: 9000 }, marker: -32_768)
   radar.resolve_all(readings, edit winds, answer => match answer {
-    :within(speeds) => i16((speeds.low + speeds.high) / 2)
+    :within(speeds) | :chosen(speeds) => i16((speeds.low + speeds.high) / 2)
     :ambiguous => i16.max_value()
     :conflict => i16.max_value() - 1
     :missing => i16.min_value()
   })
 }
 ```
+
+## Choosing with a guess
+
+Past the noise limit, readings can fit several *candidates*, each a whole unbroken run of values. If you roughly know the value, give a *guess*, and a *spread* that says how far off it may be. A candidate is *near* if any of its values is within the spread of the guess, ends included.
+
+If the readings are ambiguous and exactly one candidate is near, the answer is `:chosen`, with all of that candidate. If none is near, or several are, they stay ambiguous. No other answer changes, however far off the guess is.
+
+Here each sweep's map guides the next, starting from a forecast. A guess that equals the marker means no guess, so the map stores the marker wherever it has no wind.
+
+```stet
+const no_wind: i16 = -32_768
+
+// Each sweep has three readings for each gate, and the forecast has one wind.
+fn follow_wind(sweeps: [List<i16>], forecast: [i16]) -> List<i16> {
+  sensors = unfold.with_tolerance([1200, 1600, 2000], 250)
+  radar = Unfolder.new(sensors, Range { low: -9000, high: 9000 }, marker: no_wind)
+  var last_map = copy forecast
+  for readings in sweeps {
+    var winds = List.filled(forecast.size, no_wind)
+    radar.resolve_all_with_guesses(readings, last_map, 1500, edit winds, answer => match answer {
+      :within(speeds) | :chosen(speeds) => i16((speeds.low + speeds.high) / 2)
+      :ambiguous | :conflict | :missing => no_wind
+    })
+
+    last_map = winds
+  }
+
+  last_map
+}
+```
+
+**A guess that's off by more than its spread can choose wrongly,** and nothing in the answer shows it. That wind can then misguide each later sweep. A gate that loses its wind has no guess next time, so with a radar this noisy, it stays empty. For a long run, fill the gaps from a forecast, and check chosen winds against it.
+
+- **Choose a tolerance that covers nearly all of a sensor's errors,** such as 2.5 standard deviations, even if that's past the noise limit. A smaller one loses the true candidate more often. A larger one adds candidates, and brings them closer.
+- **Choose a spread that covers nearly all of the guess's errors,** such as 3 standard deviations. For the last sweep's map, allow for its own error and the change in the wind. Too small a spread can choose wrongly, while too large a one only leaves more sets ambiguous.
+- **Up to `spread_limit()`, two candidates are never both near.** A larger spread is allowed, and is better than one that the guess can't meet. The radar above has a limit of 749. Yet with Gaussian errors of 100 in its readings and 500 in its guesses, a spread of 1500 gets 98% of gates right, and 0.1% or fewer wrong.
 
 ## Calls
 
@@ -59,6 +96,9 @@ fn map_wind(readings: [i16], edit winds: [i16]) {
 | `with_tolerance(periods, tolerance)` | Makes such a list, with one tolerance for all. |
 | `unfolder.resolve(readings)` | Takes one reading for each sensor, in their order, and returns an `Answer`. |
 | `unfolder.resolve_all(readings, edit results, convert)` | Stores `convert(answer)` for each set of readings. A long list is shared among the cores, and `STET_CORES` limits those. |
+| `unfolder.resolve_with_guess(readings, guess, spread)` | Like `resolve`, but lets the guess choose among separate answers. |
+| `unfolder.resolve_all_with_guesses(readings, guesses, spread, edit results, convert)` | Like `resolve_all`, with one 16-bit guess for each set, and one spread for all. |
+| `unfolder.spread_limit()` | Returns the largest spread at which two candidates can never both be near, for any readings and any guess. None means that there's no limit, since no readings can be ambiguous. |
 | `unfolder.can_be_ambiguous()` | Says whether any readings at all would be ambiguous. |
 | `noise_limit(periods, range)` | Returns the largest tolerance up to which no readings are ambiguous, or none if even exact readings can be. It stays under half the shortest period. |
 
@@ -67,20 +107,21 @@ A value *fits* if it's in the range, and within each sensor's tolerance of its r
 | Answer | Meaning |
 |-|-|
 | `:within(range)` | Exactly these values fit, both ends included. |
-| `:ambiguous` | Two values fit, and one between them doesn't. |
+| `:ambiguous` | Two values fit, and one between them doesn't. No guess chose among them. |
 | `:conflict` | No value fits. Some error is past its tolerance, or the true value is out of range. |
-| `:missing` | A reading equals the marker. This comes before the other three, whatever the other readings say. |
+| `:missing` | A reading equals the marker. This comes before the other answers, whatever the other readings say. |
+| `:chosen(range)` | The readings alone are ambiguous, and this is the only candidate that's near the guess. |
 
 - **Periods** are from 2 to 2^60, and needn't be coprime or share a factor. A range's ends are within 2^60 of 0. `Unfolder.new` and `noise_limit` fail with a `SetupError` otherwise, and for a negative tolerance or no sensors.
 - **For a good limit, choose periods that share a large factor.** Errors under a quarter of it are always survived, if the range stops short of the periods' least common multiple by twice the error. Periods 300 and 400 survive errors of 24 from 0 to 1151. From 0 to 1199 they survive none, because 0 and 1199 read almost alike.
 - **A fault isn't always noticed.** An error past its tolerance, or a true value out of range, can give a wrong range and not a conflict. A tolerance well under the limit catches more of those.
-- **Choose a marker that no sensor gives.** Any Int is accepted, but with a marker of 0, every real reading of 0 is missing too. A reading has to equal it exactly, so one that's whole periods away is an ordinary reading. A marker that doesn't fit in an i16 equals none of `resolve_all`'s readings: if a file's 32768 reaches it as -32768, name -32768. A marker changes nothing about `can_be_ambiguous` or `noise_limit`.
+- **Choose a marker that no sensor gives.** Any Int is accepted, but with a marker of 0, every real reading of 0 is missing too. A reading has to equal it exactly, so one that's whole periods away is an ordinary reading. A marker that doesn't fit in an i16 equals none of `resolve_all`'s readings: if a file's 32768 reaches it as -32768, name -32768. A marker changes nothing about `can_be_ambiguous`, `noise_limit` or `spread_limit`.
+- **A guess may be any Int,** in range or not, and doesn't wrap. A spread may be any Int from 0 up.
 
 ## Speed
 
-`resolve` doesn't allocate. If the periods share a factor that's over four times the tolerance, it takes a few multiplications for each sensor, however long the range is. The same goes for most setups of two to four unrelated periods that wrap only a few times. Other periods get the same exact answers, by a search.
-
-`resolve_all` works on 64 sets at once, in vectors, with or without a marker, when all of these hold. Otherwise it resolves one set at a time, as `resolve` does.
+`resolve` and `resolve_with_guess` don't allocate. If the periods share a factor that's over four times the tolerance, `resolve` takes a few multiplications for each sensor, however long the range is. The same goes for most setups of two to four unrelated periods that wrap only a few times. Other periods get the same exact answers, by a search. With a guess, an ambiguous set is resolved once more, among just the values within the spread, so the candidates below those cost nothing.
+`resolve_all` and `resolve_all_with_guesses` work on 64 sets at once, in vectors, with or without a marker, when all of these hold. Otherwise they resolve one set at a time, as `resolve` does.
 
 - There are two to four sensors that need no search, with periods up to 16,384.
 - The range, widened by twice the tolerance, fits in an i16 and is under 32,768 long.
@@ -104,6 +145,15 @@ These are for `resolve_all` with a marker named and half of the gates missing, a
 | Periods as 3:4:5 | 4.5 ms | 0.45 ns | 1.7 ns | 0.38 ns |
 | 3 unrelated periods | 5.9 ms | 0.59 ns | 2.0 ns | 0.48 ns |
 
+These are for `resolve_all_with_guesses` with a spread of 1500, from `tmp/scans 30 guesses`. A tenth of the guesses are the marker. They're from a 4-core AMD EPYC with AVX-512, on which the first table's `resolve_all` takes 0.11 to 0.14 ns a gate. With only AVX2, the second radar takes up to twice as long.
+
+| Radar | A scan | A gate | A gate, on one core |
+|-|-:|-:|-:|
+| Periods 1200, 1600 and 2000, tolerance 250, over ±9000 | 290 ms | 29 ns | 108 ns |
+| Periods 2400 and 3200, tolerance 300, over ±4799 | 2.6 ms | 0.26 ns | 0.83 ns |
+
+The first gets no vectors, with or without guesses. It's so far past its noise limit that it needs the search, unless its range, widened by twice the tolerance, is under eight times its longest period. Over ±7700, the same radar takes 4.4 ms a scan.
+
 These are for `resolve` on the same machine as the first table, with each kind at its noise limit, from bench/main.stet.
 
 | Sensors | A set takes |
@@ -117,41 +167,45 @@ These are for `resolve` on the same machine as the first table, with each kind a
 
 A search that runs long takes turns with a walk up from the bottom of the range, which jumps over the gaps. So it's quick if two answers lie near the bottom, if the sensors that wrap only a few times rule out the whole range, or if any two sensors contradict each other.
 
-Otherwise, three or more noisy periods whose range wraps millions of times can take seconds, and the time can grow exponentially with more of them. On an AMD EPYC, eight random 21-bit periods over ±2^60 took 0.6 s a set at their limit, and 27 s to find that limit. Forty 10-bit ones hadn't found it after two minutes. `noise_limit` and `can_be_ambiguous` run that search, so call them once. `Unfolder.new` doesn't.
+Otherwise, three or more noisy periods whose range wraps millions of times can take seconds, and the time can grow exponentially with more of them. On an AMD EPYC, eight random 21-bit periods over ±2^60 took 0.6 s a set at their limit, and 27 s to find that limit. Forty 10-bit ones hadn't found it after two minutes. `noise_limit`, `spread_limit` and `can_be_ambiguous` run that search, so call them once. `Unfolder.new` doesn't. A spread that spans millions of wraps can be as slow as a range that does.
 
 ## What's proved
 
-These hold for every setup, any marker or none, and all readings, whether they go to the closed form, its 16-bit version, the search or the walk. rules.stet says what the right answer is, in a page that calls none of the package's code. proved.stet states the eight rules of NOTES.md as laws, and proofs/ has the lemmas.
+These hold for every setup, any marker or none, and all readings, whether they go to the closed form, its 16-bit version, the search or the walk. rules.stet says what the right answer is, in a page that calls none of the package's code. proved.stet states the eleven rules of NOTES.md as laws, and proofs/ has the lemmas.
 
 - **`resolve`'s answer is exactly as the table says.** So for a set with no missing reading, the true value is never ruled out if it's in range and the errors are within tolerance, readings that fit separate answers are called ambiguous, and a single answer always gets its range.
-- **A set is called missing just when one of its readings is the marker that you named.**
-- **Naming a marker never changes the answer for a set that doesn't hold it.**
-- **Reordering the sensors never changes the answer.**
-- **`resolve_all` gives each set the answer that `resolve` does,** and stores it in that set's place.
+- **A set is called missing just when one of its readings is the marker that you named,** with or without a guess.
+- **Naming a marker never changes the answer for a set that doesn't hold it,** as a reading or as its guess.
+- **Reordering the sensors never changes the answer,** with or without a guess.
+- **`resolve_all` gives each set the answer that `resolve` does,** and stores it in that set's place. So does `resolve_all_with_guesses`, for `resolve_with_guess`.
+- **A guess changes an answer only from ambiguous to chosen,** and does so just when it isn't the marker and exactly one candidate is near. The range is all of that candidate.
+- **A chosen range contains the true value,** if that's in range, the errors are within tolerance and the guess is within its spread of it.
+- **At or below `spread_limit`, a set with a near candidate is never left ambiguous,** unless its guess is the marker. One more would let two candidates be near. It returns none just when no readings can be ambiguous.
 - **`can_be_ambiguous` is exact.**
 - **No readings are ambiguous at or below `noise_limit`,** even if each sensor has its own tolerance. One more would allow ambiguous readings, or leave a sensor ruling out nothing. It returns none just when exact readings can be ambiguous.
 - **`Unfolder.new` and `noise_limit` refuse exactly the setups that break the limits above,** or have an empty range.
-- **`Unfolder.new`, `resolve`, `resolve_all`, `can_be_ambiguous` and `noise_limit` end, and never overflow or index out of range.** `resolve` never allocates.
+- **`Unfolder.new`, `resolve`, `resolve_all`, their versions with guesses, `can_be_ambiguous` and both limits end, and never overflow or index out of range.** `resolve` and `resolve_with_guess` never allocate.
 
 The proofs stop here:
 
-- **Your `convert` may panic or never end.** `resolve_all` is proved for one that keeps the answer as it is, on one set or more. It's the same code for any other.
+- **Your `convert` may panic or never end.** Both kinds of sweep are proved for one that keeps the answer as it is, on one set or more. It's the same code for any other.
 - **The search recurses once for each sensor,** and isn't proved to fit on the stack. A thousand sensors are tested.
-- **Nothing is proved about time or memory,** apart from `resolve` not allocating.
+- **Nothing is proved about time or memory,** apart from those two calls not allocating.
 - **They're about the source.** They assume that the compiler's vectors and threads give what a plain loop would.
 
 ## What's checked at run time
 
-Passing the wrong number of readings is a panic.
+Passing the wrong number of readings or guesses, or a negative spread, is a panic.
 
-`stet add` says that the package has 58 unproved guards, since it doesn't run the proofs. Those checks stay in a build, but the proofs show that none fails, apart from running out of stack. `stet prove deps` runs them, in a minute or two.
+`stet add` says that the package has 61 unproved guards, since it doesn't run the proofs. Those checks stay in a build, but the proofs show that none fails, apart from running out of stack. `stet prove deps` runs them, in a minute or two.
 
 ## What's only tested
 
-- **Real builds give the same answers on any processor and number of cores.** test/sweeps.sh compares each answer with a plain version, for two to five sensors, with and without a marker, with and without AVX-512, on 1, 2, 3 and 8 threads. It only tries the machine that it runs on. test/scans.sh checks the totals of whole scans.
-- **`convert` is never given what a missing set's readings would have said.** The proofs only cover what's stored.
-- **Radars get the fast paths,** with or without a marker. The proofs would still pass if every setup went to the search.
+- **Real builds give the same answers on any processor and number of cores.** test/sweeps.sh compares each answer with a plain version, for two to five sensors, with and without a marker, with and without AVX-512, on 1, 2, 3 and 8 threads. It does the same with guesses, for one to four sensors. It only tries the machine that it runs on. test/scans.sh checks the totals of whole scans.
+- **`convert` is never given what a missing set's readings would have said,** or `:ambiguous` for a set that's chosen. The proofs only cover what's stored.
+- **Radars get the fast paths,** with or without a marker or guesses. The proofs would still pass if every setup went to the search.
 - **Easy readings are resolved quickly,** in the three cases under Speed. tests/effort.tests tries them with sensors of any size.
+- **A guess far up a huge range is quick,** and so is that range's spread limit, for a radar's periods.
 - **Which `SetupError` you get,** and its text.
 - **The figures above,** such as the limit for periods that share a factor, are only tried on examples.
 
