@@ -11,7 +11,7 @@ A *candidate* is a whole unbroken run of values that fit. It's *near* if any of 
 1. If the true value is in range and every error is within its tolerance, I'm never told that the readings conflict, and any range that I get contains the true value.
 2. If the readings fit separate answers, I'm told that they're ambiguous, and never handed one of the answers.
 3. I get a range whenever there's just one answer, and every value in it is in range and fits all the readings.
-4. Listing the sensors in another order never changes the result.
+4. Listing the sensors in another order never changes the result. A suspect is still the same sensor, in its new place.
 5. At or below the noise limit that the package states, no readings are ambiguous.
 6. A set gets the same answer alone as among many, on any processor and any number of cores.
 7. If I name a marker, I'm told that a set is missing just when one of its readings is that marker.
@@ -19,11 +19,14 @@ A *candidate* is a whole unbroken run of values that fit. It's *near* if any of 
 9. If the true value is in range, the errors are within tolerance and my guess is within its spread of the true value, any chosen range contains it.
 10. A guess changes an answer only from ambiguous to chosen, and does so just when exactly one candidate is near. The chosen range is all of that candidate.
 11. At or below the spread limit, a set with a near candidate is never left ambiguous.
+12. A sensor is named as the suspect only if the readings conflict, and the others fit some value in the range without it.
+13. If the true value is in range and every error is within its tolerance, no sensor is blamed.
 
 ## Other rules
 - A reading may be any Int. Unless it's the marker, only its remainder counts, so signed and unsigned readings both work.
 - A sensor whose tolerance covers its whole period is accepted, and rules out nothing. If all are like that, the answer is the whole range. A marker from such a sensor still makes its set missing.
 - The noise limit is never so large that the sensor with the shortest period would rule out nothing.
+- If several sensors could be the suspect, it's the one with the shortest period, then the smallest tolerance, then the smallest remainder of its reading, counted from 0 up. The owner said that any would do, but taking the first in the caller's list would break rule 4.
 
 ### Decided by the owner
 - **The caller states each sensor's tolerance.** The package states the largest one that can never be ambiguous, and a larger one is allowed.
@@ -32,3 +35,4 @@ A *candidate* is a whole unbroken run of values that fit. It's *near* if any of 
 - **Periods that have no closed form are searched exactly, with no limit on the work.** They're never refused or guessed at, even if that takes minutes or more.
 - **Missing data is recognized, if the caller names a marker.** An unfolder has at most one, for all of its sensors. It may be any Int, even one that a sensor could give. Only a reading that equals it exactly is missing, so one that doesn't fit in 16 bits equals none of `resolve_all`'s. It changes nothing about `can_be_ambiguous`, `noise_limit` or `spread_limit`.
 - **A guess may be any Int, in range or not, and doesn't wrap.** A spread may be any Int from 0 up, even past the spread limit. A negative spread is the caller's mistake, like the wrong number of readings or guesses.
+- **A conflict has a suspect whenever leaving out one sensor would end it,** even if the others then fit separate answers, or there are no others. One name is enough. A missing set has no suspect, and guesses play no part.
