@@ -12,6 +12,7 @@ import ./proofs/candidates
 import ./proofs/multiples
 import ./rules { guess_at, is_valid_setup }
 import ./search { Plan, ValidRange }
+import ./suspects
 import ./walk
 
 // Claims describe the answers in terms of these. A caller only needs them for proofs.
@@ -196,6 +197,15 @@ inline fn Unfolder.resolve_present(self, readings: [Int], range: ValidRange) -> 
     :search(plan) => plan.resolve(readings, range)
     :whole_range => :within(range)
   }
+}
+
+// If the readings conflict, returns the position of a sensor without which the others fit some
+// value in the range, if there is one. It's only a hint, since a true value that's out of range
+// makes conflicts too. This may study the sensors again for each one that it leaves out.
+pub fn Unfolder.suspect(self, readings: [Int]) -> Size? {
+  require readings.size == @sensors.size
+
+  if @resolve(readings) is :conflict { suspects.find(@sensors, @range, readings) } else { none }
 }
 
 // Resolves many sets, whose readings follow one another in `readings`, and stores what `convert`

@@ -77,6 +77,16 @@ pub fn resolve_with_guess(
   answer
 }
 
+// Every sensor that could be the suspect: the readings conflict, and the others fit without it.
+pub fn suspects(sensors: [Sensor], range: Range, marker: Int?, readings: [Int]) -> List<Int> {
+  if resolve_with_marker(sensors, range, marker, readings) is not :conflict { return [] }
+
+  List.filled_by(sensors.size, i => i).filter(i => {
+    others = sensors[..i] + sensors[i + 1..]
+    not candidates(others, range, readings[..i] + readings[i + 1..]).is_empty()
+  })
+}
+
 // Goes through the same windows from the bottom up, and stops at the second answer. It gives up
 // after `max_windows`, so it takes any range. Each sensor has to rule out some values.
 pub fn resolve_if_easy(
