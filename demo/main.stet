@@ -15,6 +15,11 @@ fn report(radar: Unfolder, readings: [Int]) {
   Console.print("  {readings}: {describe(radar.resolve(readings))}")
 }
 
+fn report_suspect(rig: Unfolder, readings: [Int]) {
+  report(rig, readings)
+  if rig.suspect(readings) is some(sensor) { Console.print("    The suspect is sensor {sensor}.") }
+}
+
 fn main() {
   // A radar that reads up to 6 m/s either way wraps around every 12 m/s.
   periods = [1200, 1600, 2000]
@@ -43,4 +48,11 @@ fn main() {
   marked_radar = Unfolder.new(unfold.with_tolerance(periods, 60), winds, marker: no_echo)
   report(marked_radar, [-55, -139, 745])
   report(marked_radar, [-55, no_echo, 745])
+
+  // It takes spare sensors to tell which one is wrong.
+  Console.print("With five sensors, allowing for errors of 90 cm/s:")
+  sensors = unfold.with_tolerance([1200, 1600, 2000, 2800, 4400], 90)
+  rig = Unfolder.new(sensors, Range { low: -6000, high: 6000 })
+  report_suspect(rig, [-90, -120, 705, -880, 290])
+  report_suspect(rig, [-90, -120, 100, -880, 290])  // The third reading is junk.
 }

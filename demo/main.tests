@@ -1,6 +1,6 @@
 import system { FakeLog, FakeStdout }
 
-test "the demo shows a limit and each kind of answer" {
+test "the demo shows a limit, each kind of answer and a suspect" {
   var stdout = FakeStdout.new()
   code = with Console = edit stdout, Log = FakeLog.new() { main() }
   expect code == 0
@@ -18,6 +18,10 @@ test "the demo shows a limit and each kind of answer" {
     Allowing for errors of 60 cm/s, with -32768 as the marker for missing data:
       [-55, -139, 745]: the wind is from 4685 to 4721 cm/s
       [-55, -32768, 745]: a reading is missing
+    With five sensors, allowing for errors of 90 cm/s:
+      [-90, -120, 705, -880, 290]: the wind is from 4630 to 4770 cm/s
+      [-90, -120, 100, -880, 290]: no speed fits them
+        The suspect is sensor 2.
 
     """
 }
