@@ -130,6 +130,98 @@ pub proof fn order_is_ignored(
   )
 }
 
+// Rule 4, for suspects. In any order, it's the same sensor, with the same reading.
+pub proof fn order_keeps_suspect(
+  one: Unfolder,
+  readings: [Int],
+  other: Unfolder,
+  reordered: [Int],
+) {
+  require readings.size == one.sensors.size, reordered.size == other.sensors.size
+  require one.range == other.range, one.marker == other.marker
+  require is_permutation(pairs(one.sensors, readings), pairs(other.sensors, reordered))
+
+  claim one.suspect(readings).map(i => (one.sensors[i], readings[i]))
+    == other.suspect(reordered).map(i => (other.sensors[i], reordered[i]))
+
+  seen = one.observation(readings)
+  shuffled = other.observation(reordered)
+  order_is_ignored(one, readings, other, reordered, Guess { value: 0, spread: 0 })
+  if one.suspect(readings) is some(named) {
+    moved = new_place(seen, shuffled, named)
+    blame_moves(seen, shuffled, one.marker, named)
+    prove shuffled.may_blame(one.marker, moved)
+    if other.suspect(reordered) is some(rival) {
+      back = new_place(shuffled, seen, rival)
+      blame_moves(shuffled, seen, one.marker, rival)
+      prove seen.may_blame(one.marker, back)
+      ranks_differ(shuffled, one.marker, moved, rival)
+    }
+  } else if other.suspect(reordered) is some(rival) {
+    blame_moves(shuffled, seen, one.marker, rival)
+    prove seen.may_blame(one.marker, new_place(shuffled, seen, rival))
+  }
+}
+
+spec fn is_reordered(one: rules.Observation, other: rules.Observation) -> Bool {
+  one.readings.size == one.sensors.size
+    and other.readings.size == other.sensors.size
+    and one.range == other.range
+    and is_permutation(pairs(one.sensors, one.readings), pairs(other.sensors, other.readings))
+}
+
+// Where a sensor is after a reordering.
+spec fn new_place(one: rules.Observation, other: rules.Observation, index: Int) -> Int {
+  require is_reordered(one, other), 0 <= index < one.sensors.size
+
+  claim 0 <= result < other.sensors.size
+  claim other.sensors[result] == one.sensors[index]
+    and other.readings[result] == one.readings[index]
+
+  pairs(other.sensors, other.readings).find((one.sensors[index], one.readings[index])) else 0
+}
+
+proof fn blame_moves(one: rules.Observation, other: rules.Observation, marker: Int?, index: Int) {
+  require is_reordered(one, other), one.may_blame(marker, index)
+
+  claim other.others_fit(new_place(one, other, index))
+
+  place = new_place(one, other, index)
+  before = pairs(one.sensors, one.readings)
+  after = pairs(other.sensors, other.readings)
+  prove every value: Int {
+    if one.fits_without(index, value) { other.fits_without(place, value) }
+  } by {
+    prove not one.fits(value)
+    prove before.count(pair => not rules.allows(pair.0, pair.1, value)) == 1
+    prove after.count(pair => not rules.allows(pair.0, pair.1, value)) == 1
+  }
+}
+
+// Sensors that rank alike allow the same values, so leaving out one of two can't end a conflict.
+proof fn ranks_differ(seen: rules.Observation, marker: Int?, one: Int, other: Int) {
+  require seen.readings.size == seen.sensors.size, rules.is_valid_setup(seen.sensors, seen.range)
+  require seen.may_blame(marker, one), seen.may_blame(marker, other)
+
+  claim one == other or seen.rank(one) != seen.rank(other)
+
+  if one != other and seen.rank(one) == seen.rank(other) {
+    prove every value: Int { not seen.fits_without(one, value) } by {
+      only_remainder_counts(seen.sensors[one], seen.readings[one], seen.readings[other], value)
+      prove not seen.fits(value)
+    }
+  }
+}
+
+proof fn only_remainder_counts(sensor: Sensor, one: Int, other: Int, value: Int) {
+  require rules.is_valid(sensor), one.floor_mod(sensor.period) == other.floor_mod(sensor.period)
+
+  claim rules.allows(sensor, one, value) == rules.allows(sensor, other, value)
+
+  shift = sensor.tolerance - value
+  multiples.same_remainder(one + shift, other + shift, sensor.period)
+}
+
 proof fn missing_by_pairs(seen: rules.Observation, marker: Int?) {
   require seen.readings.size == seen.sensors.size
 
@@ -236,6 +328,7 @@ pub proof fn other_sets_are_unchanged(
   require readings.size == unmarked.sensors.size, not readings.has(marker)
 
   claim marked.resolve(readings) == unmarked.resolve(readings)
+  claim marked.suspect(readings) == unmarked.suspect(readings)
   claim if guess.value != marker {
     marked.resolve_with_guess(readings, guess.value, guess.spread)
       == unmarked.resolve_with_guess(readings, guess.value, guess.spread)
@@ -299,4 +392,40 @@ pub proof fn spread_limit_is_safe(unfolder: Unfolder, readings: [Int], guess: Gu
     widest = Guess { value: guess.value, spread: limit }
     prove not seen.has_two_near(widest)
   }
+}
+
+// Rule 12. A sensor is named only if the readings conflict, and the others fit without it.
+pub proof fn suspect_explains_conflict(unfolder: Unfolder, readings: [Int]) {
+  require readings.size == unfolder.sensors.size
+
+  claim if unfolder.suspect(readings) is some(named) {
+    named < readings.size
+      and unfolder.resolve(readings) is :conflict
+      and unfolder.observation(readings).others_fit(named)
+  }
+}
+
+// Rule 12 would hold if no sensor were ever named. But one is, if leaving one out ends a conflict.
+pub proof fn suspect_is_found(unfolder: Unfolder, readings: [Int], left_out: Size, value: Int) {
+  require readings.size == unfolder.sensors.size, left_out < readings.size
+  require unfolder.resolve(readings) is :conflict
+  require unfolder.observation(readings).fits_without(left_out, value)
+
+  claim unfolder.suspect(readings) is not none
+}
+
+// Rule 13. If the true value is in range and the errors are within tolerance, no sensor is blamed.
+pub proof fn honest_sensors_are_not_blamed(
+  unfolder: Unfolder,
+  readings: [Int],
+  truth: Int,
+  errors: [Int],
+) {
+  require readings.size == unfolder.sensors.size, errors.size == readings.size
+  require unfolder.range.low <= truth <= unfolder.range.high
+  require every i, sensor in unfolder.sensors { is_honest(sensor, readings[i], truth, errors[i]) }
+
+  claim unfolder.suspect(readings) is none
+
+  prove every i in 0..readings.size { rules.allows(unfolder.sensors[i], readings[i], truth) }
 }

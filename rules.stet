@@ -104,6 +104,42 @@ pub spec fn Observation.has_guided_answer(
   }
 }
 
+// The value is in range, and fits every reading but the one at `left_out`.
+pub spec fn Observation.fits_without(self, left_out: Int, value: Int) -> Bool {
+  @range.low <= value <= @range.high
+    and @readings.size == @sensors.size
+    and every i in 0..@sensors.size { i == left_out or allows(@sensors[i], @readings[i], value) }
+}
+
+pub spec fn Observation.others_fit(self, left_out: Int) -> Bool {
+  any value: Int { @fits_without(left_out, value) }
+}
+
+// The readings conflict, and the others fit without this sensor's.
+pub spec fn Observation.may_blame(self, marker: Int?, index: Int) -> Bool {
+  0 <= index < @sensors.size and @has_marked_answer(marker, :conflict) and @others_fit(index)
+}
+
+// Shorter periods come first, then smaller tolerances, and then smaller remainders.
+pub spec fn Observation.rank(self, index: Int) -> (Int, Int, Int) {
+  require 0 <= index < @sensors.size, index < @readings.size, @sensors[index].period > 0
+
+  sensor = @sensors[index]
+  (sensor.period, sensor.tolerance, @readings[index].floor_mod(sensor.period))
+}
+
+// The suspect is the first in rank of the sensors that may be blamed, if there are any.
+pub spec fn Observation.has_suspect(self, marker: Int?, suspect: Int?) -> Bool {
+  require @readings.size == @sensors.size, is_valid_setup(@sensors, @range)
+
+  if suspect is some(named) {
+    @may_blame(marker, named)
+      and every i in 0..@sensors.size { not @may_blame(marker, i) or @rank(named) <= @rank(i) }
+  } else {
+    every i in 0..@sensors.size { not @may_blame(marker, i) }
+  }
+}
+
 // The observation of one set, among many whose readings follow one another.
 pub spec fn set_at(sensors: [Sensor], range: Range, readings: [i16], number: Int) -> Observation {
   claim result.sensors == sensors and result.range == range and result.readings.size == sensors.size

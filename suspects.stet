@@ -1,16 +1,31 @@
 // Finds a sensor whose reading may be the cause of a conflict.
 
-import ./rules
+import ./rules { Observation }
 import ./search { ValidRange }
 import ./unfold { Sensor }
 
 // Returns the position of a sensor without which the other readings fit some value in the range.
 internal fn find(sensors: [Sensor], range: ValidRange, readings: [Int]) -> Size? {
+  spec seen = Observation { sensors, range, readings }
   require readings.size == sensors.size
   proved require rules.is_valid_setup(sensors, range)
 
+  claim if result is some(named) { named < sensors.size and seen.others_fit(named) }
+  claim every i in 0..sensors.size {
+    if seen.others_fit(i) { result is some(named) and seen.rank(named) <= seen.rank(i) }
+  }
+
+  claim never panics except ["deep recursion"]
+  claim terminates
+
   order = List.filled_by(sensors.size, i => i).sorted_by(i => rank(sensors[i], readings[i]))
-  order.first_where(i => others_fit(sensors, range, readings, i))
+  for at, i in order {
+    invariant every j in 0..at { not seen.others_fit(order[j]) }
+
+    if others_fit(sensors, range, readings, i) { return i }
+  }
+
+  none
 }
 
 // Several sensors may qualify, and the caller's order mustn't decide among them. Two that rank
@@ -24,9 +39,22 @@ fn others_fit(sensors: [Sensor], range: ValidRange, readings: [Int], left_out: S
   require readings.size == sensors.size, left_out < sensors.size
   proved require rules.is_valid_setup(sensors, range)
 
+  claim result == Observation { sensors, range, readings }.others_fit(left_out)
+  claim never panics except ["deep recursion"]
+  claim terminates
+
   // With this tolerance, the sensor rules out nothing.
   var relaxed = copy sensors
   relaxed[left_out].tolerance = sensors[left_out].period
-  plan = search.prepare(relaxed, range) else return true
-  plan.resolve(readings, range) is not :conflict
+  spec seen = Observation { sensors, range, readings }
+  spec others = Observation { sensors: relaxed, range, readings }
+  prove every value: Int { others.fits(value) == seen.fits_without(left_out, value) }
+  plan = search.prepare(relaxed, range) else {
+    prove others.fits(range.low)
+    return true
+  }
+
+  answer = plan.resolve(readings, range)
+  prove if answer is :within(found) { others.fits(found.low) }
+  answer is not :conflict
 }

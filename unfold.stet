@@ -205,7 +205,13 @@ inline fn Unfolder.resolve_present(self, readings: [Int], range: ValidRange) -> 
 pub fn Unfolder.suspect(self, readings: [Int]) -> Size? {
   require readings.size == @sensors.size
 
-  if @resolve(readings) is :conflict { suspects.find(@sensors, @range, readings) } else { none }
+  claim @observation(readings).has_suspect(@marker, result)
+  claim never panics except ["deep recursion"]
+  claim terminates
+
+  answer = @resolve(readings)
+  prove if answer is :within(found) { @observation(readings).fits(found.low) }
+  if answer is :conflict { suspects.find(@sensors, @range, readings) } else { none }
 }
 
 // Resolves many sets, whose readings follow one another in `readings`, and stores what `convert`
