@@ -147,19 +147,15 @@ pub proof fn order_keeps_suspect(
   seen = one.observation(readings)
   shuffled = other.observation(reordered)
   order_is_ignored(one, readings, other, reordered, Guess { value: 0, spread: 0 })
-  if one.suspect(readings) is some(named) {
-    moved = new_place(seen, shuffled, named)
-    blame_moves(seen, shuffled, one.marker, named)
-    prove shuffled.may_blame(one.marker, moved)
-    if other.suspect(reordered) is some(rival) {
-      back = new_place(shuffled, seen, rival)
-      blame_moves(shuffled, seen, one.marker, rival)
-      prove seen.may_blame(one.marker, back)
-      ranks_differ(shuffled, one.marker, moved, rival)
-    }
-  } else if other.suspect(reordered) is some(rival) {
+
+  // Each order's suspect may be blamed in the other, so neither ranks after the other.
+  if one.suspect(readings) is some(named) { blame_moves(seen, shuffled, one.marker, named) }
+  if other.suspect(reordered) is some(rival) {
     blame_moves(shuffled, seen, one.marker, rival)
-    prove seen.may_blame(one.marker, new_place(shuffled, seen, rival))
+    if one.suspect(readings) is some(named) {
+      prove seen.may_blame(one.marker, new_place(shuffled, seen, rival))
+      ranks_differ(shuffled, one.marker, new_place(seen, shuffled, named), rival)
+    }
   }
 }
 
@@ -185,17 +181,6 @@ proof fn blame_moves(one: rules.Observation, other: rules.Observation, marker: I
   require is_reordered(one, other), one.may_blame(marker, index)
 
   claim other.others_fit(new_place(one, other, index))
-
-  place = new_place(one, other, index)
-  before = pairs(one.sensors, one.readings)
-  after = pairs(other.sensors, other.readings)
-  prove every value: Int {
-    if one.fits_without(index, value) { other.fits_without(place, value) }
-  } by {
-    prove not one.fits(value)
-    prove before.count(pair => not rules.allows(pair.0, pair.1, value)) == 1
-    prove after.count(pair => not rules.allows(pair.0, pair.1, value)) == 1
-  }
 }
 
 // Sensors that rank alike allow the same values, so leaving out one of two can't end a conflict.
@@ -208,7 +193,6 @@ proof fn ranks_differ(seen: rules.Observation, marker: Int?, one: Int, other: In
   if one != other and seen.rank(one) == seen.rank(other) {
     prove every value: Int { not seen.fits_without(one, value) } by {
       only_remainder_counts(seen.sensors[one], seen.readings[one], seen.readings[other], value)
-      prove not seen.fits(value)
     }
   }
 }

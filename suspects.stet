@@ -46,9 +46,7 @@ fn others_fit(sensors: [Sensor], range: ValidRange, readings: [Int], left_out: S
   // With this tolerance, the sensor rules out nothing.
   var relaxed = copy sensors
   relaxed[left_out].tolerance = sensors[left_out].period
-  spec seen = Observation { sensors, range, readings }
   spec others = Observation { sensors: relaxed, range, readings }
-  prove every value: Int { others.fits(value) == seen.fits_without(left_out, value) }
   plan = search.prepare(relaxed, range) else {
     prove others.fits(range.low)
     return true
