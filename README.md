@@ -29,7 +29,7 @@ fn main() {
 }
 ```
 
-demo/main.stet shows each kind of answer. Build it with `stet build demo/main.stet -o tmp/demo`.
+demo/main.stet shows each kind of answer, and a suspect. Build it with `stet build demo/main.stet -o tmp/demo`.
 
 ## Many sets at once
 
@@ -87,6 +87,29 @@ fn follow_wind(sweeps: [List<i16>], forecast: [i16]) -> List<i16> {
 - **Choose a spread that covers nearly all of the guess's errors,** such as 3 standard deviations. For the last sweep's map, allow for its own error and the change in the wind. Too small a spread can choose wrongly, while too large a one only leaves more sets ambiguous.
 - **Up to `spread_limit()`, two candidates are never both near.** A larger spread is allowed, and is better than one that the guess can't meet. The radar above has a limit of 749. Yet with Gaussian errors of 100 in its readings and 500 in its guesses, a spread of 1500 gets 98% of gates right, and 0.1% or fewer wrong.
 
+## Which sensor to suspect
+
+When readings conflict, `suspect` names a sensor whose reading, if left out, lets all the others fit some value in the range. They needn't fit only one answer. There's no suspect if no such sensor exists, or if the set has a range, is ambiguous or is missing. A lone sensor that conflicts is the suspect.
+
+```stet
+// Each set has five readings. For [-90, -120, 100, -880, 290], the suspect is sensor 2.
+fn count_blame(conflicts: [List<Int>]) -> List<Int> {
+  sensors = unfold.with_tolerance([1200, 1600, 2000, 2800, 4400], 90)
+  rig = Unfolder.new(sensors, Range { low: -6000, high: 6000 })
+  var blame = List.filled(sensors.size, 0)
+  for readings in conflicts {
+    if rig.suspect(readings) is some(sensor) { blame[sensor] += 1 }
+  }
+
+  blame
+}
+```
+
+**A suspect is a hint, since a true value out of range also makes conflicts.** The first example's radar blames sensor 0 for exact readings of 9600, though nothing is wrong with it.
+
+- **If several sensors qualify, the one with the shortest period is named.** A tie goes to the smaller tolerance, and then to the reading with the smaller remainder, counted from 0 up. So it's the same sensor in whatever order you list them.
+- **It takes spare sensors to tell which one is bad.** If one of the five above reads junk, it's named in about 98% of the conflicts, or more. With the first example's three, junk from sensor 2 is blamed on it only half the time, and on sensor 0 a third of the time. With two, either can usually be left out, so the suspect says little.
+
 ## Calls
 
 | Call | What it does |
@@ -98,6 +121,7 @@ fn follow_wind(sweeps: [List<i16>], forecast: [i16]) -> List<i16> {
 | `unfolder.resolve_all(readings, edit results, convert)` | Stores `convert(answer)` for each set of readings. A long list is shared among the cores, and `STET_CORES` limits those. |
 | `unfolder.resolve_with_guess(readings, guess, spread)` | Like `resolve`, but lets the guess choose among separate answers. |
 | `unfolder.resolve_all_with_guesses(readings, guesses, spread, edit results, convert)` | Like `resolve_all`, with one 16-bit guess for each set, and one spread for all. |
+| `unfolder.suspect(readings)` | If the readings conflict, returns the place of a sensor without which the others fit, counted from 0. Returns none if they don't conflict, or there's no such sensor. |
 | `unfolder.spread_limit()` | Returns the largest spread at which two candidates can never both be near, for any readings and any guess. None means that there's no limit, since no readings can be ambiguous. |
 | `unfolder.can_be_ambiguous()` | Says whether any readings at all would be ambiguous. |
 | `noise_limit(periods, range)` | Returns the largest tolerance up to which no readings are ambiguous, or none if even exact readings can be. It stays under half the shortest period. |
@@ -169,9 +193,11 @@ A search that runs long takes turns with a walk up from the bottom of the range,
 
 Otherwise, three or more noisy periods whose range wraps millions of times can take seconds, and the time can grow exponentially with more of them. On an AMD EPYC, eight random 21-bit periods over ±2^60 took 0.6 s a set at their limit, and 27 s to find that limit. Forty 10-bit ones hadn't found it after two minutes. `noise_limit`, `spread_limit` and `can_be_ambiguous` run that search, so call them once. `Unfolder.new` doesn't. A spread that spans millions of wraps can be as slow as a range that does.
 
+For a conflict, `suspect` allocates, and studies and resolves the other sensors once for each one that it tries leaving out. On an AMD EPYC, that took 0.3 to 1.3 µs for the five sensors above, and up to 1 s for a thousand. It's slow wherever resolving those others would be, even if the conflict itself was found at once.
+
 ## What's proved
 
-These hold for every setup, any marker or none, and all readings, whether they go to the closed form, its 16-bit version, the search or the walk. rules.stet says what the right answer is, in a page that calls none of the package's code. proved.stet states the eleven rules of NOTES.md as laws, and proofs/ has the lemmas.
+These hold for every setup, any marker or none, and all readings, whether they go to the closed form, its 16-bit version, the search or the walk. rules.stet says what the right answer is, in a page that calls none of the package's code. proved.stet states the thirteen rules of NOTES.md as laws, and proofs/ has the lemmas.
 
 - **`resolve`'s answer is exactly as the table says.** So for a set with no missing reading, the true value is never ruled out if it's in range and the errors are within tolerance, readings that fit separate answers are called ambiguous, and a single answer always gets its range.
 - **A set is called missing just when one of its readings is the marker that you named,** with or without a guess.
@@ -181,10 +207,13 @@ These hold for every setup, any marker or none, and all readings, whether they g
 - **A guess changes an answer only from ambiguous to chosen,** and does so just when it isn't the marker and exactly one candidate is near. The range is all of that candidate.
 - **A chosen range contains the true value,** if that's in range, the errors are within tolerance and the guess is within its spread of it.
 - **At or below `spread_limit`, a set with a near candidate is never left ambiguous,** unless its guess is the marker. One more would let two candidates be near. It returns none just when no readings can be ambiguous.
+- **A sensor is named as the suspect only if the readings conflict, and the others fit without it.** If there's such a sensor, one is always named, and it's the first by period, tolerance and remainder.
+- **No sensor is blamed if the true value is in range and the errors are within tolerance.**
+- **Reordering the sensors never changes which one is the suspect,** and nor does naming a marker that the set doesn't hold.
 - **`can_be_ambiguous` is exact.**
 - **No readings are ambiguous at or below `noise_limit`,** even if each sensor has its own tolerance. One more would allow ambiguous readings, or leave a sensor ruling out nothing. It returns none just when exact readings can be ambiguous.
 - **`Unfolder.new` and `noise_limit` refuse exactly the setups that break the limits above,** or have an empty range.
-- **`Unfolder.new`, `resolve`, `resolve_all`, their versions with guesses, `can_be_ambiguous` and both limits end, and never overflow or index out of range.** `resolve` and `resolve_with_guess` never allocate.
+- **`Unfolder.new`, `resolve`, `resolve_all`, their versions with guesses, `suspect`, `can_be_ambiguous` and both limits end, and never overflow or index out of range.** `resolve` and `resolve_with_guess` never allocate.
 
 The proofs stop here:
 
@@ -197,7 +226,7 @@ The proofs stop here:
 
 Passing the wrong number of readings or guesses, or a negative spread, is a panic.
 
-`stet add` says that the package has 61 unproved guards, since it doesn't run the proofs. Those checks stay in a build, but the proofs show that none fails, apart from running out of stack. `stet prove deps` runs them, in a minute or two.
+`stet add` says that the package has 66 unproved guards, since it doesn't run the proofs. Those checks stay in a build, but the proofs show that none fails, apart from running out of stack. `stet prove deps` runs them, in a minute or two.
 
 ## What's only tested
 
@@ -206,6 +235,7 @@ Passing the wrong number of readings or guesses, or a negative spread, is a pani
 - **Radars get the fast paths,** with or without a marker or guesses. The proofs would still pass if every setup went to the search.
 - **Easy readings are resolved quickly,** in the three cases under Speed. tests/effort.tests tries them with sensors of any size.
 - **A guess far up a huge range is quick,** and so is that range's spread limit, for a radar's periods.
+- **A suspect is found quickly in a huge range,** for a radar's periods, and it's usually the bad one of the five sensors above.
 - **Which `SetupError` you get,** and its text.
 - **The figures above,** such as the limit for periods that share a factor, are only tried on examples.
 

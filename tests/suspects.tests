@@ -143,3 +143,18 @@ test "no sensor is blamed for errors that are within tolerance" (seed: u64) {
     expect unfolder.suspect(readings) is none
   }
 }
+
+test "over a sweep, nearly all of the blame goes to the rig's bad member" {
+  unfolder = rig()
+  bad = each(0..5)
+  var rng = random.new(1), conflicts = 0, blamed = 0
+  for _ in 0..2000 {
+    value = rng.between(-6000, 6000)
+    var readings = unfolder.sensors.map(_ => value + rng.between(-90, 90))
+    if rng.chance(0.25) { readings[bad] = rng.below(unfolder.sensors[bad].period) }
+    conflicts += Int(unfolder.resolve(readings) is :conflict)
+    blamed += Int(unfolder.suspect(readings) == bad)
+  }
+
+  expect conflicts > 300 and 100 * blamed >= 95 * conflicts
+}
