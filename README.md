@@ -197,30 +197,47 @@ For a conflict, `suspect` allocates, and studies and resolves the other sensors 
 
 ## What's proved
 
-These hold for every setup, any marker or none, and all readings, whether they go to the closed form, its 16-bit version, the search or the walk. rules.stet says what the right answer is, in a page that calls none of the package's code. proved.stet states the thirteen rules of NOTES.md as laws, and proofs/ has the lemmas.
+These hold for every setup and all readings, with or without a marker. Below, a set is *sound* if its true value is in range, every error is within tolerance and no reading is missing.
 
-- **`resolve`'s answer is exactly as the table says.** So for a set with no missing reading, the true value is never ruled out if it's in range and the errors are within tolerance, readings that fit separate answers are called ambiguous, and a single answer always gets its range.
-- **A set is called missing just when one of its readings is the marker that you named,** with or without a guess.
-- **Naming a marker never changes the answer for a set that doesn't hold it,** as a reading or as its guess.
-- **Reordering the sensors never changes the answer,** with or without a guess.
-- **`resolve_all` gives each set the answer that `resolve` does,** and stores it in that set's place. So does `resolve_all_with_guesses`, for `resolve_with_guess`.
-- **A guess changes an answer only from ambiguous to chosen,** and does so just when it isn't the marker and exactly one candidate is near. The range is all of that candidate.
-- **A chosen range contains the true value,** if that's in range, the errors are within tolerance and the guess is within its spread of it.
-- **At or below `spread_limit`, a set with a near candidate is never left ambiguous,** unless its guess is the marker. One more would let two candidates be near. It returns none just when no readings can be ambiguous.
-- **A sensor is named as the suspect only if the readings conflict, and the others fit without it.** If there's such a sensor, one is always named, and it's the first by period, tolerance and remainder.
-- **No sensor is blamed if the true value is in range and the errors are within tolerance.**
-- **Reordering the sensors never changes which one is the suspect,** and nor does naming a marker that the set doesn't hold.
-- **`can_be_ambiguous` is exact.**
-- **No readings are ambiguous at or below `noise_limit`,** even if each sensor has its own tolerance. One more would allow ambiguous readings, or leave a sensor ruling out nothing. It returns none just when exact readings can be ambiguous.
-- **`Unfolder.new` and `noise_limit` refuse exactly the setups that break the limits above,** or have an empty range.
-- **`Unfolder.new`, `resolve`, `resolve_all`, their versions with guesses, `suspect`, `can_be_ambiguous` and both limits end, and never overflow or index out of range.** `resolve` and `resolve_with_guess` never allocate.
+**Answers**
+
+- `resolve` answers just as the table of answers says. So a sound set never conflicts, and any range that it gets contains the true value. Readings that fit separate answers are called ambiguous, and a single answer always gets its range.
+- A set is called missing just when one of its readings is your marker, with or without a guess.
+- Naming a marker changes neither the answer nor the suspect, unless a reading or the guess equals it.
+- Reordering the sensors never changes the answer, with or without a guess, or which sensor is the suspect.
+- `resolve_all` gives each set the answer that `resolve` does, and stores it in that set's place. `resolve_all_with_guesses` matches `resolve_with_guess` in the same way.
+
+**Guesses**
+
+- A guess can only turn an ambiguous answer into a chosen one. It does so just when exactly one candidate is near, and you get all of that candidate. A guess that equals the marker changes nothing.
+- A chosen range contains the true value, if the set is sound and the guess is off by no more than its spread.
+
+**Suspects**
+
+- A sensor is named only if the readings conflict, and the others fit without it. It isn't always the faulty one.
+- If any sensor qualifies, one is named. Among several, it's the first by period, then tolerance, then remainder.
+- A sound set has no suspect.
+
+**Limits**
+
+- No readings are ambiguous if each sensor's tolerance is at or below `noise_limit`. Giving them all one more would allow ambiguous readings, or leave a sensor ruling out nothing. It returns none just when even exact readings can be ambiguous.
+- With a spread at or below `spread_limit`, a set with a near candidate is never left ambiguous, unless its guess is the marker. One more would let two candidates be near. It returns none just when no readings can be ambiguous.
+- `can_be_ambiguous` is true just when some readings would be ambiguous.
+- `Unfolder.new` and `noise_limit` refuse a setup just when it has no sensors, a period that isn't from 2 to 2^60, a negative tolerance, or a range that's empty or reaches farther than 2^60 from 0.
+
+**Crashes**
+
+- `Unfolder.new`, the four calls that resolve, `suspect`, `can_be_ambiguous` and both limits always end, and never overflow or index out of range.
+- `resolve` and `resolve_with_guess` never allocate.
 
 The proofs stop here:
 
-- **Your `convert` may panic or never end.** Both kinds of sweep are proved for one that keeps the answer as it is, on one set or more. It's the same code for any other.
-- **The search recurses once for each sensor,** and isn't proved to fit on the stack. A thousand sensors are tested.
-- **Nothing is proved about time or memory,** apart from those two calls not allocating.
-- **They're about the source.** They assume that the compiler's vectors and threads give what a plain loop would.
+- **Nothing is proved about how long a call takes,** and some take minutes or more, as Speed says. Nor is there a proved limit on memory.
+- **A search isn't proved to fit on the stack.** It goes one call deeper for each sensor, and a thousand sensors are tested.
+- **Your `convert` isn't covered, and may panic or never end.** The two `resolve_all` calls are proved for one set or more, with a `convert` that returns the answer unchanged. The same code runs for any other.
+- **The proofs are about the source.** They assume that the compiler's vectors and threads give what a plain loop would.
+
+To read the claims, start with rules.stet, which says what the right answer is without calling the package's code. proved.stet states the thirteen rules of NOTES.md, and proofs/ has the lemmas.
 
 ## What's checked at run time
 
@@ -233,7 +250,7 @@ Passing the wrong number of readings or guesses, or a negative spread, is a pani
 - **Real builds give the same answers on any processor and number of cores.** test/sweeps.sh compares each answer with a plain version, for two to five sensors, with and without a marker, with and without AVX-512, on 1, 2, 3 and 8 threads. It does the same with guesses, for one to four sensors. It only tries the machine that it runs on. test/scans.sh checks the totals of whole scans.
 - **`convert` is never given what a missing set's readings would have said,** or `:ambiguous` for a set that's chosen. The proofs only cover what's stored.
 - **Radars get the fast paths,** with or without a marker or guesses. The proofs would still pass if every setup went to the search.
-- **Easy readings are resolved quickly,** in the three cases under Speed. tests/effort.tests tries them with sensors of any size.
+- **Easy readings are resolved quickly,** in the three cases under Speed. tests/effort.tests tries them with sensors of any size. But its two contradicting sensors always disagree about every value, in range or not. Two that would agree on a value outside the range can take minutes, which is the bug in REVIEWS.md.
 - **A guess far up a huge range is quick,** and so is that range's spread limit, for a radar's periods.
 - **A suspect is found quickly in a huge range,** for a radar's periods, and it's usually the bad one of the five sensors above.
 - **Which `SetupError` you get,** and its text.
