@@ -1,0 +1,77 @@
+// Tries conflicts that a few of the sensors have among themselves. A search through the windows of
+// all the sensors runs into the tests' limit on steps.
+import ../unfold { Answer, Range, Sensor, Unfolder, max_magnitude }
+
+// A sensor's period and tolerance, and its reading.
+type Report = (Int, Int, Int)
+
+fn unfolder_for(reports: [Report], range: Range) -> Unfolder {
+  Unfolder.new(reports.map(((period, tolerance, _)) => Sensor { period, tolerance }), range)
+}
+
+fn readings_of(reports: [Report]) -> List<Int> { reports.map(report => report.2) }
+
+fn all_orders(reports: [Report]) -> List<List<Report>> {
+  var orders: List<List<Report>> = [[]]
+  for report in reports {
+    orders = orders.flat_map(order => {
+      List.filled_by(order.size + 1, at => order[..at] + [report] + order[at..])
+    })
+  }
+
+  orders
+}
+
+fn expect_answer(reports: [Report], high: Int, answer: Answer) {
+  for order in all_orders(reports) {
+    expect unfolder_for(order, Range { low: 0, high }).resolve(readings_of(order)) == answer
+  }
+}
+
+fn expect_suspect(reports: [Report], high: Int, suspect: Report?) {
+  for order in all_orders(reports) {
+    unfolder = unfolder_for(order, Range { low: 0, high })
+    expect unfolder.suspect(readings_of(order)).map(at => order[at]) == suspect
+  }
+}
+
+// Two clocks that wrap about every 2 s, in nanoseconds, and a fine one.
+fn clocks(second_reading: Int) -> List<Report> {
+  [(2_000_000_000, 20_000_000, 0), (2_000_000_001, 20_000_000, second_reading), (1000, 2, 0)]
+}
+
+test "two clocks that agree only outside the range conflict beside a fine one" {
+  expect_answer(clocks(1_000_000_000), 10.pow(18), :conflict)
+  expect_answer(clocks(0), 10.pow(18), :ambiguous)
+}
+
+test "two such sensors conflict in a range of 2^60" {
+  reports: List<Report> = each(
+    [(1 << 31, 1 << 26, 0), ((1 << 31) + 1, 1 << 26, 1 << 29), (1000, 2, 0)],
+    [
+      (3_048_244_339, 10_884_855, 1_807_261_869),
+      (3_048_244_338, 253_577, 733_744_681),
+      (5415, 0, 5307),
+    ],
+  )
+
+  expect_answer(reports, max_magnitude, :conflict)
+}
+
+test "one of those two clocks is the suspect" {
+  expect_suspect(clocks(1_000_000_000), 10.pow(18), (2_000_000_000, 20_000_000, 0))
+}
+
+test "there's no suspect if two fine sensors conflict as well" {
+  reports = clocks(1_000_000_000) + [(1000, 2, 500)]
+  expect_answer(reports, 10.pow(18), :conflict)
+  expect_suspect(reports, 10.pow(18), none)
+}
+
+test "a conflict ends just where the range reaches a value that fits" {
+  reports: List<Report> = [(200_000, 2000, 0), (200_001, 2000, 100_000), (10, 0, 0)]
+  first = 19_200_198_000
+  expect_answer(reports, first - 1, :conflict)
+  expect_answer(reports, first, :within(Range { low: first, high: first }))
+  expect_answer(reports, 19_200_398_000, :ambiguous)
+}
