@@ -56,6 +56,24 @@ fn mixed_sensors(edit rng: random.Rng, count: Size) -> List<Sensor> {
   sensors
 }
 
+// Puts the given sensors and readings anywhere among `count` others, whose readings are junk.
+fn among_others(
+  edit rng: random.Rng,
+  given: [Sensor],
+  given_readings: [Int],
+  count: Size,
+) -> (List<Sensor>, List<Int>) {
+  var sensors = mixed_sensors(edit rng, count)
+  var readings = sensors.map(_ => Int.wrap(rng.next()))
+  for i, sensor in given {
+    at = rng.below(sensors.size + 1)
+    sensors.insert(at, sensor)
+    readings.insert(at, given_readings[i])
+  }
+
+  (sensors, readings)
+}
+
 test "what's easy for the plain version is easy for the package" (seed: u64) {
   var rng = random.new(seed), easy_cases = 0
   while easy_cases < 10 {
@@ -90,16 +108,65 @@ test "two sensors that conflict by themselves are easy among any others" (seed: 
       continue
     }
 
-    var sensors = mixed_sensors(edit rng, rng.between(1, 3))
-    var readings = sensors.map(_ => Int.wrap(rng.next()))
-    for i, sensor in pair {
-      at = rng.below(sensors.size + 1)
-      sensors.insert(at, sensor)
-      readings.insert(at, pair_readings[i])
-    }
-
+    (sensors, readings) = among_others(edit rng, pair, pair_readings, rng.between(1, 3))
     range = Range { low: 0, high: rng.below(max_magnitude >> rng.below(20)) }
     expect Unfolder.new(sensors, range).resolve(readings) == :conflict
     conflicts += 1
+  }
+}
+
+// Makes two sensors whose periods are near multiples of one factor, and their readings. Modulo that
+// factor, their windows drift toward each other, but only meet outside the range.
+fn drifting_pair(edit rng: random.Rng, range: Range) -> (List<Sensor>, List<Int>) {
+  drift = rng.between(-3, 3)
+  factor = (16 + rng.below(16)) * ((range.high - range.low).isqrt() + 16) / 4
+  sensors = [0, drift].map(extra => {
+    Sensor {
+      period: factor * rng.between(1, 3) + extra,
+      tolerance: rng.below(factor / 8) >> rng.below(8),
+    }
+  })
+
+  start = range.low + rng.below(factor)
+  (sensors, [start, start + factor / 2])
+}
+
+fn long_range(edit rng: random.Rng) -> Range {
+  span = rng.below((2 * max_magnitude) >> rng.below(8))
+  low = pick(edit rng, -max_magnitude, max_magnitude - span)
+  Range { low, high: low + span }
+}
+
+test "two sensors that conflict only within the range are easy among any others" (seed: u64) {
+  var rng = random.new(seed)
+  for _ in 0..10 {
+    range = long_range(edit rng)
+    (pair, pair_readings) = drifting_pair(edit rng, range)
+    (sensors, readings) = among_others(edit rng, pair, pair_readings, rng.between(0, 8))
+    expect Unfolder.new(sensors, range).resolve(readings) == :conflict
+  }
+}
+
+test "with one sensor beside two that conflict, it's easy to see that it isn't the suspect" (
+  seed: u64,
+) {
+  var rng = random.new(seed)
+  for _ in 0..10 {
+    range = long_range(edit rng)
+    (pair, pair_readings) = drifting_pair(edit rng, range)
+    (sensors, readings) = among_others(edit rng, pair, pair_readings, 1)
+    if Unfolder.new(sensors, range).suspect(readings) is some(named) {
+      expect pair.has(sensors[named])
+    }
+  }
+}
+
+test "two pairs that each conflict have no suspect, and are easy among any others" (seed: u64) {
+  var rng = random.new(seed)
+  for _ in 0..10 {
+    range = long_range(edit rng)
+    (one, other) = (drifting_pair(edit rng, range), drifting_pair(edit rng, range))
+    (sensors, readings) = among_others(edit rng, one.0 + other.0, one.1 + other.1, rng.below(8))
+    expect Unfolder.new(sensors, range).suspect(readings) is none
   }
 }
