@@ -21,6 +21,8 @@ A *candidate* is a whole unbroken run of values that fit. It's *near* if any of 
 11. At or below the spread limit, a set with a near candidate is never left ambiguous.
 12. A sensor is named as the suspect only if the readings conflict, and the others fit some value in the range without it.
 13. If the true value is in range and every error is within its tolerance, no sensor is blamed.
+14. I'm told of a conflict only if no value in the range fits all the readings.
+15. If two of my sensors conflict by themselves, adding others never makes me wait much longer to hear it.
 
 ## Other rules
 - A reading may be any Int. Unless it's the marker, only its remainder counts, so signed and unsigned readings both work.

@@ -104,6 +104,18 @@ pub spec fn Observation.has_guided_answer(
   }
 }
 
+// The value is in range, and fits the reading at `index`.
+pub spec fn Observation.fits_one(self, index: Int, value: Int) -> Bool {
+  @range.low <= value <= @range.high
+    and 0 <= index < @sensors.size == @readings.size
+    and allows(@sensors[index], @readings[index], value)
+}
+
+// These two sensors don't conflict by themselves.
+pub spec fn Observation.both_fit(self, one: Int, other: Int) -> Bool {
+  any value: Int { @fits_one(one, value) and @fits_one(other, value) }
+}
+
 // The value is in range, and fits every reading but the one at `left_out`.
 pub spec fn Observation.fits_without(self, left_out: Int, value: Int) -> Bool {
   @range.low <= value <= @range.high

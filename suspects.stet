@@ -1,5 +1,6 @@
 // Finds a sensor whose reading may be the cause of a conflict.
 
+import ./pairs
 import ./rules { Observation }
 import ./search { ValidRange }
 import ./unfold { Sensor }
@@ -18,10 +19,13 @@ internal fn find(sensors: [Sensor], range: ValidRange, readings: [Int]) -> Size?
   claim never panics except ["deep recursion"]
   claim terminates
 
+  // If two sensors conflict by themselves, leaving out any other can't help.
+  pair = pairs.find_conflict(sensors, range, readings)
   order = List.filled_by(sensors.size, i => i).sorted_by(i => rank(sensors[i], readings[i]))
   for at, i in order {
     invariant every j in 0..at { not seen.others_fit(order[j]) }
 
+    if pair is some((one, other)) and i != one and i != other { continue }
     if others_fit(sensors, range, readings, i) { return i }
   }
 
@@ -42,6 +46,10 @@ fn others_fit(sensors: [Sensor], range: ValidRange, readings: [Int], left_out: S
   claim result == Observation { sensors, range, readings }.others_fit(left_out)
   claim never panics except ["deep recursion"]
   claim terminates
+
+  if sensors.size == 3 {
+    return pairs.both_fit(sensors, range, readings, (left_out + 1) % 3, (left_out + 2) % 3)
+  }
 
   // With this tolerance, the sensor rules out nothing.
   var relaxed = copy sensors

@@ -5,12 +5,13 @@
 // stretch that a fine one cuts into billions of windows. Which is quicker depends on the readings,
 // so the two take turns, and the first to finish gives the answer.
 //
-// Two fine sensors that disagree would be slow for both, since they'd find that out again in each
-// window. So the first steps also compare the sensors in pairs.
+// Two sensors that conflict by themselves could be slow for both, since they'd find that out again
+// in each window of the others. So the first steps also compare the sensors in pairs.
 
 part proofs/walk
 
 import ./modular { Positive }
+import ./pairs
 import ./proofs/multiples
 import ./rules { Observation }
 import ./search { ValidRange, has_gaps, intersection }
@@ -63,7 +64,10 @@ fn Walk.step(edit self, sensors: [Sensor], readings: [Int]) fails Finished {
   claim never panics
 
   if @compared < sensors.size {
-    if disagrees_with_earlier(sensors, readings, @compared) { fail Finished { answer: :conflict } }
+    if pairs.find_earlier(sensors, @range, readings, @compared) is not none {
+      fail Finished { answer: :conflict }
+    }
+
     @compared += 1
   }
 
@@ -140,31 +144,4 @@ fn next_window(sensor: Sensor, reading: Int, start: Int) -> Range {
   end = start + (reading % sensor.period + sensor.tolerance - start).floor_mod(sensor.period)
   proof window_is_next(sensor, reading, start, end)
   Range { low: end - 2 * sensor.tolerance, high: end }
-}
-
-// Whether the sensor at `last` and one before it can't both be right. Modulo a factor that their
-// periods share, their readings should differ only by their errors.
-fn disagrees_with_earlier(sensors: [Sensor], readings: [Int], last: Size) -> Bool {
-  proved require last < sensors.size and readings.size == sensors.size
-  proved require every sensor in sensors { rules.is_valid(sensor) }
-
-  claim if result {
-    every value: Int {
-      any i in 0..sensors.size { not rules.allows(sensors[i], readings[i], value) }
-    }
-  }
-
-  claim never panics
-  claim terminates
-
-  for i in 0..last {
-    factor = sensors[i].period.gcd(sensors[last].period)
-    slack = i128(sensors[i].tolerance) + sensors[last].tolerance
-    if (i128(readings[i]) - readings[last] + slack).floor_mod(factor) > 2 * slack {
-      proof none_fits_both(sensors[i], readings[i], sensors[last], readings[last], factor)
-      return true
-    }
-  }
-
-  false
 }

@@ -57,23 +57,3 @@ proof fn window_is_next(sensor: Sensor, reading: Int, start: Int, end: Int) {
     }
   }
 }
-
-proof fn none_fits_both(one: Sensor, reading: Int, other: Sensor, other_reading: Int, factor: Int) {
-  spec slack = one.tolerance + other.tolerance
-
-  require rules.is_valid(one), rules.is_valid(other)
-  require factor > 0, one.period % factor == 0, other.period % factor == 0
-  require (reading - other_reading + slack).floor_mod(factor) > 2 * slack
-
-  claim every value: Int {
-    not (rules.allows(one, reading, value) and rules.allows(other, other_reading, value))
-  } by {
-    distance = reading + one.tolerance - value
-    other_distance = other_reading + other.tolerance - value
-    multiples.same_remainder(
-      reading - other_reading + slack,
-      distance.floor_mod(one.period) - other_distance.floor_mod(other.period) + 2 * other.tolerance,
-      factor,
-    )
-  }
-}

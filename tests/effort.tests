@@ -170,3 +170,16 @@ test "two pairs that each conflict have no suspect, and are easy among any other
     expect Unfolder.new(sensors, range).suspect(readings) is none
   }
 }
+
+test "two pairs that each conflict are easy among a thousand others" {
+  var rng = random.new(1)
+  range = Range { low: 0, high: max_magnitude }
+  (one, other) = (drifting_pair(edit rng, range), drifting_pair(edit rng, range))
+
+  // The others agree on a value, and come first, so the pairs are the last to be compared.
+  others = List.filled_by(1000, i => Sensor { period: 500 + i, tolerance: 200 })
+  readings = others.map(_ => 0) + one.1 + other.1
+  unfolder = Unfolder.new(others + one.0 + other.0, range)
+  expect unfolder.resolve(readings) == :conflict
+  expect unfolder.suspect(readings) is none
+}

@@ -1,0 +1,3 @@
+// Why the test of two readings is exact.
+
+part of pairs
