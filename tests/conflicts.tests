@@ -75,3 +75,16 @@ test "a conflict ends just where the range reaches a value that fits" {
   expect_answer(reports, first, :within(Range { low: first, high: first }))
   expect_answer(reports, 19_200_398_000, :ambiguous)
 }
+
+// Three fine sensors and a coarse counter, in nanoseconds.
+fn with_counter(first: Int, second: Int, third: Int) -> List<Report> {
+  counter = (1 << 48, 3_600_000_000_000, 21_600_000_000_000)
+  [(1200, 70, first), (1600, 70, second), (2000, 70, third), counter]
+}
+
+test "three fine sensors conflict beside a coarse counter, though every two agree" {
+  month = 2_592_000_000_000_000
+  expect_answer(with_counter(0, 133, 266), month, :conflict)
+  expect_suspect(with_counter(0, 133, 266), month, (1200, 70, 0))
+  expect_answer(with_counter(0, 0, 0), month, :ambiguous)
+}
