@@ -183,3 +183,38 @@ test "two pairs that each conflict are easy among a thousand others" {
   expect unfolder.resolve(readings) == :conflict
   expect unfolder.suspect(readings) is none
 }
+
+// Makes `count` sensors whose periods are multiples of one factor, and their readings. Modulo that
+// factor, their windows are spread so evenly that every two overlap, but no value is in them all.
+fn fine_ring(edit rng: random.Rng, count: Size) -> (List<Sensor>, List<Int>) {
+  spacing = 20 + rng.below(1 << rng.between(1, 12))
+  factor = count * spacing
+  sensors = List.filled_by(count, _ => {
+    gap = spacing + 2 + rng.below(spacing / 4)
+    Sensor { period: factor * rng.between(1, 6), tolerance: (factor - gap) / 2 }
+  })
+
+  start = rng.below(max_magnitude)
+  (sensors, List.filled_by(count, i => start + i * spacing))
+}
+
+test "up to eight fine sensors that conflict are easy among any coarser ones" (seed: u64) {
+  var rng = random.new(seed)
+  for count in 3..=8 {
+    range = long_range(edit rng)
+    var (sensors, readings) = fine_ring(edit rng, count)
+    longest = sensors.map(sensor => sensor.period).max() else panic("there are sensors")
+    expect Unfolder.new(sensors, range).resolve(readings) == :conflict
+
+    // These agree on a value, so that they can't end the search by themselves.
+    value = pick(edit rng, range.low, range.high)
+    for _ in 0..rng.between(1, 6) {
+      period = longest + 1 + rng.below(1 << rng.between(1, 59))
+      at = rng.below(sensors.size + 1)
+      sensors.insert(at, Sensor { period, tolerance: rng.below(period / 2) >> rng.below(24) })
+      readings.insert(at, value)
+    }
+
+    expect Unfolder.new(sensors, range).resolve(readings) == :conflict
+  }
+}
