@@ -23,7 +23,10 @@ import ./proofs/multiples
 import ./proofs/scan
 import ./rules { Observation }
 import ./unfold { Answer, Range, Sensor, max_magnitude }
-import ./walk { Finished, Walk }
+import ./walk { Finished, Walk, head_start, may_answer }
+
+// Up to this many of the finest sensors are also searched by themselves. Each count needs a plan.
+const max_finest = 8
 
 // A window's last value minus its first.
 type Width = Int where 0 <= it < max_magnitude
@@ -64,7 +67,8 @@ pub type Plan {
   checks: List<Source>,
   formula: Formula?,
   max_tries: Int,  // A limit on the windows that the search can come to, for comparing plans.
-  sensors: List<Sensor>,
+  pub readonly sensors: List<Sensor>,
+  finest: List<Plan> = [],  // For the three sensors with the shortest periods, the four, and so on.
 }
 
 // The joins in closed form, for a plan that never has a second overlap to try. The number of base
@@ -128,6 +132,51 @@ internal fn prepare(sensors: [Sensor], range: ValidRange) -> Plan? {
   claim never panics
   claim terminates
 
+  var plan = try best_plan(sensors, range)
+  if plan.max_tries > head_start { plan.finest = plans_for_finest(sensors, range) }
+  plan
+}
+
+// A plan that starts from a coarse sensor would find the fine ones' conflict again in each of their
+// windows. The walk compares pairs, so these plans begin with three sensors.
+fn plans_for_finest(sensors: [Sensor], range: ValidRange) -> List<Plan> {
+  proved require rules.is_valid_setup(sensors, range)
+
+  claim every plan in result { plan.is_for_some_of(sensors, range) }
+  claim never panics
+  claim terminates
+
+  periods = sensors.filter(has_gaps).map(sensor => sensor.period).sorted()
+  var plans = List<Plan>()
+  for count in 3..min(periods.size, max_finest + 1) {
+    // Sensors with the same period go together.
+    if periods[count - 1] == periods[count] { continue }
+
+    relaxed = sensors.map(sensor => {
+      if sensor.period < periods[count] { sensor } else { left_out(sensor) }
+    })
+
+    if best_plan(relaxed, range) is some(plan) { plans.push(plan) }
+  }
+
+  plans
+}
+
+// With this tolerance, the sensor rules out nothing.
+pub fn left_out(sensor: Sensor) -> Sensor { Sensor { ..sensor, tolerance: sensor.period } }
+
+fn best_plan(sensors: [Sensor], range: ValidRange) -> Plan? {
+  proved require rules.is_valid_setup(sensors, range)
+
+  claim if result is some(plan) {
+    plan.is_for(sensors, range) and plan.finest.is_empty()
+  } else {
+    not sensors.any(has_gaps)
+  }
+
+  claim never panics
+  claim terminates
+
   var sources = List<Source>()
   for index, sensor in sensors {
     invariant are_from(sources, sensors) and sources.size <= index
@@ -153,7 +202,7 @@ fn Plan.new(sources: [Source], first: Size, range: ValidRange, sensors: [Sensor]
   proved require are_from(sources, sensors)
   proved require every i in 0..sensors.size { not has_gaps(sensors[i]) or has_index(sources, i) }
 
-  claim result.is_for(sensors, range)
+  claim result.is_for(sensors, range) and result.finest.is_empty()
   claim never panics
   claim terminates
 
@@ -296,16 +345,45 @@ internal inline fn Plan.resolve(self, readings: [Int], range: ValidRange) -> Ans
   claim never panics except ["deep recursion"]
   claim terminates
 
+  @search(readings, range, none)
+}
+
+// Given a limit on the walk's steps, this may give up and say :ambiguous.
+inline fn Plan.search(self, readings: [Int], range: ValidRange, max_steps: Int?) -> Answer {
+  proved require @can_search(range) and readings.size == @sensors.size
+
+  claim may_answer(@observation(readings, range), max_steps, result)
+  claim never panics except ["deep recursion"]
+  claim terminates
+
   proof plan_can_read(self, readings)
   end = @base.next_end(readings, range.low)
   window = Range { low: end - @base.width, high: end }
   proof search_begins(self, readings, range, window)
   if window.low > range.high { return :conflict }
-  if @formula is some(formula) { return @resolve_directly(formula, readings, range, window) }
+  if @formula is some(formula) {
+    return @resolve_directly(formula, readings, range, window, max_steps)
+  }
 
-  var answer = Answer.conflict, walk = Walk.new(range)
+  var answer = Answer.conflict, walk = Walk.new(range, max_steps)
   @join(@joins, readings, window, edit answer, edit walk) catch done { return done.answer }
   answer
+}
+
+// Whether a few of the finest sensors are found to conflict by themselves, in so many steps in all.
+internal fn Plan.finest_conflict(self, readings: [Int], range: ValidRange, steps: Int) -> Bool {
+  proved require @can_search(range) and readings.size == @sensors.size
+
+  claim if result { @observation(readings, range).has_answer(:conflict) }
+  claim never panics except ["deep recursion"]
+  claim terminates
+
+  if steps < @finest.size { return false }
+  for plan in @finest {
+    if plan.search(readings, range, steps / @finest.size) is :conflict { return true }
+  }
+
+  false
 }
 
 inline fn Plan.resolve_directly(
@@ -314,13 +392,14 @@ inline fn Plan.resolve_directly(
   readings: [Int],
   range: ValidRange,
   first: Range,
+  max_steps: Int?,
 ) -> Answer {
   proved require @can_search(range) and readings.size == @sensors.size
   proved require @is_first(readings, range, first) and first.low <= range.high
   proved require formula.is_for(@base, @joins, @checks, @reach())
 
-  claim @observation(readings, range).has_answer(result)
-  claim never panics
+  claim may_answer(@observation(readings, range), max_steps, result)
+  claim never panics except ["deep recursion"]
   claim terminates
 
   spec seen = @observation(readings, range)
@@ -333,14 +412,14 @@ inline fn Plan.resolve_directly(
 
   spec whole = comb(window, @stride)
   spec width = window.high - window.low
-  var answer = Answer.conflict, walk = Walk.new(range)
+  var answer = Answer.conflict, walk = Walk.new(range, max_steps)
   proof scan.begin(seen, window.low, width, @stride)
   while window.low <= range.high {
     // The answer is right for the values below this window.
     invariant scan.has_reached(seen, answer, window.low, width, @stride)
     decreases range.high + @stride - window.low
 
-    walk.keep_up(@sensors, readings) catch done { return done.answer }
+    walk.keep_up(self, readings) catch done { return done.answer }
     part = @check_directly(readings, range, window)
     proof checked_is_part(seen, whole, @checks, window, part)
     proof scan.step(seen, answer, part, window.low, width, @stride)
@@ -439,7 +518,7 @@ fn Plan.join(
   decreases joins.size
 
   claim if fails Finished(done) {
-    seen.has_answer(done.answer)
+    may_answer(seen, (old walk).max_steps, done.answer)
   } else {
     has_searched(seen, :all(whole), old answer, answer) and walk.is_right(seen)
   }
@@ -460,7 +539,7 @@ fn Plan.join(
     invariant has_searched(seen, :ending_below(whole, join.source, end), old answer, answer)
     decreases window.high + join.source.width + join.spacing.value - end
 
-    walk.keep_up(@sensors, readings)
+    walk.keep_up(self, readings)
     spec earlier = answer
     spec part = join.part(whole, end, strides, @reach())
     proof join_splits(seen, join, whole, end, strides, @reach())
@@ -492,7 +571,7 @@ fn Plan.visit_repeats(self, readings: [Int], first: Range, edit answer: Answer, 
     and walk.is_right(seen)
 
   claim if fails Finished(done) {
-    seen.has_answer(done.answer)
+    may_answer(seen, (old walk).max_steps, done.answer)
   } else {
     has_searched(seen, :all(whole), old answer, answer) and walk.is_right(seen)
   }
@@ -506,7 +585,7 @@ fn Plan.visit_repeats(self, readings: [Int], first: Range, edit answer: Answer, 
     invariant has_searched(seen, :below(whole, window.low), old answer, answer)
     decreases walk.range.high + @stride - window.low
 
-    walk.keep_up(@sensors, readings)
+    walk.keep_up(self, readings)
     spec earlier = answer
     inside = intersection(window, walk.range)
     proof repeat_is_ready(seen, whole, @checks, window, inside, old answer, answer)
@@ -536,7 +615,7 @@ fn Plan.check(
   decreases checks.size
 
   claim if fails Finished(done) {
-    seen.has_answer(done.answer)
+    may_answer(seen, (old walk).max_steps, done.answer)
   } else {
     has_searched(seen, :all(whole), old answer, answer) and walk.is_right(seen)
   }
@@ -559,7 +638,7 @@ fn Plan.check(
     invariant has_searched(seen, :ending_below(whole, source, end), old answer, answer)
     decreases window.high + source.width + source.period.value - end
 
-    walk.keep_up(@sensors, readings)
+    walk.keep_up(self, readings)
     spec earlier = answer
     part = overlap(window, source, end)
     proof check_splits(seen, source, window, end, part)

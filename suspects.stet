@@ -51,9 +51,8 @@ fn others_fit(sensors: [Sensor], range: ValidRange, readings: [Int], left_out: S
     return pairs.both_fit(sensors, range, readings, (left_out + 1) % 3, (left_out + 2) % 3)
   }
 
-  // With this tolerance, the sensor rules out nothing.
   var relaxed = copy sensors
-  relaxed[left_out].tolerance = sensors[left_out].period
+  relaxed[left_out] = search.left_out(sensors[left_out])
   spec others = Observation { sensors: relaxed, range, readings }
   plan = search.prepare(relaxed, range) else {
     prove others.fits(range.low)

@@ -6,51 +6,82 @@
 // so the two take turns, and the first to finish gives the answer.
 //
 // Two sensors that conflict by themselves could be slow for both, since they'd find that out again
-// in each window of the others. So the first steps also compare the sensors in pairs.
+// in each window of the others. So the first steps also compare the sensors in pairs. The same
+// goes for a few fine sensors that conflict, so a search of just those gets turns as well.
 
 part proofs/walk
 
-import ./modular { Positive }
+import ./modular { Natural, Positive }
 import ./pairs
 import ./proofs/multiples
 import ./rules { Observation }
-import ./search { ValidRange, has_gaps, intersection }
+import ./search { Plan, ValidRange, has_gaps, intersection }
 import ./unfold { Answer, Range, Sensor, max_magnitude }
 
 // Most searches are over before the walk begins.
-const head_start = 1000
+internal const head_start = 1000
 
 // The search gets this many tries for each sensor between steps, so the walk adds little to it.
 const tries_for_a_sensor = 32
+
+// The searches of the finest sensors share one step for this many of the walk's, and add little.
+const finest_share = 32
 
 pub type Walk {
   pub readonly range: ValidRange,
   next: Int,
   answer: Answer,  // For the values below `next`.
-  compared: Size,  // This many sensors have been compared with each other.
+  steps: Natural,
   tries_left: Positive,
+
+  // A walk that has this limit only looks for a conflict. It gives up by saying :ambiguous.
+  pub readonly max_steps: Int?,
 }
 
 // Stops the search, since the walk got there first.
 pub data Finished { answer: Answer }
 
-pub fn Walk.new(range: ValidRange) -> Walk {
-  Walk { range, next: range.low, answer: :conflict, compared: 0, tries_left: head_start }
+pub fn Walk.new(range: ValidRange, max_steps: Int?) -> Walk {
+  Walk { range, next: range.low, answer: :conflict, steps: 0, tries_left: head_start, max_steps }
 }
 
-// Counts one of the search's tries, and takes a step if it's the walk's turn.
-internal inline fn Walk.keep_up(edit self, sensors: [Sensor], readings: [Int]) fails Finished {
-  spec seen = Observation { sensors, range: old @range, readings }
-  proved require @is_right(seen)
+// Counts one of the search's tries, and gives the others a turn if one is due.
+internal inline fn Walk.keep_up(edit self, plan: Plan, readings: [Int]) fails Finished {
+  spec seen = plan.observation(readings, old @range)
+  proved require plan.can_search(@range) and @is_right(seen)
 
-  claim if fails Finished(done) { seen.has_answer(done.answer) } else { @is_right(seen) }
-  claim never panics
-
-  if @tries_left > 1 {
-    @tries_left -= 1
+  claim if fails Finished(done) {
+    may_answer(seen, old @max_steps, done.answer)
   } else {
-    @tries_left = tries_for_a_sensor * sensors.size
-    @step(sensors, readings)
+    @is_right(seen)
+  }
+
+  claim never panics except ["deep recursion"]
+  claim terminates
+
+  if @tries_left > 1 { @tries_left -= 1 } else { @take_turn(plan, readings) }
+}
+
+fn Walk.take_turn(edit self, plan: Plan, readings: [Int]) fails Finished {
+  spec seen = plan.observation(readings, old @range)
+  proved require plan.can_search(@range) and @is_right(seen)
+
+  claim if fails Finished(done) {
+    may_answer(seen, old @max_steps, done.answer)
+  } else {
+    @is_right(seen)
+  }
+
+  claim never panics except ["deep recursion"]
+  claim terminates
+
+  @tries_left = tries_for_a_sensor * plan.sensors.size
+  @step(plan.sensors, readings)
+  if @max_steps == @steps { fail Finished { answer: :ambiguous } }
+
+  // The finest sensors' searches start again each time that the steps double, and go twice as far.
+  if @steps.count_ones() == 1 and plan.finest_conflict(readings, @range, @steps / finest_share) {
+    fail Finished { answer: :conflict }
   }
 }
 
@@ -63,14 +94,11 @@ fn Walk.step(edit self, sensors: [Sensor], readings: [Int]) fails Finished {
   claim if fails Finished(done) { seen.has_answer(done.answer) } else { @is_right(seen) }
   claim never panics
 
-  if @compared < sensors.size {
-    if pairs.find_earlier(sensors, @range, readings, @compared) is not none {
-      fail Finished { answer: :conflict }
-    }
-
-    @compared += 1
+  if @steps < sensors.size and pairs.find_earlier(sensors, @range, readings, @steps) is not none {
+    fail Finished { answer: :conflict }
   }
 
+  @steps += 1
   part = next_part(sensors, @range, readings, @next)
   if part.low <= part.high {
     prove if @answer is :within(found) { seen.fits(found.high) and seen.is_ambiguous() }

@@ -107,6 +107,10 @@ proof fn chain_grows(joins: [Join], join: Join, first: Int, reach: Int) {
 spec fn Plan.reach(self) -> Int { @range.high - @range.low + @base.width }
 
 pub spec fn Plan.is_sound(self) -> Bool {
+  @is_sound_alone() and every plan in @finest { plan.is_for_some_of(@sensors, @range) }
+}
+
+spec fn Plan.is_sound_alone(self) -> Bool {
   opaque
 
   rules.is_valid_setup(@sensors, @range)
@@ -117,6 +121,15 @@ pub spec fn Plan.is_sound(self) -> Bool {
 
 pub spec fn Plan.is_for(self, sensors: [Sensor], range: Range) -> Bool {
   @is_sound() and @sensors == sensors and @range == range
+}
+
+// It has these sensors, or leaves some of them out, and has no finer plans of its own.
+spec fn Plan.is_for_some_of(self, sensors: [Sensor], range: Range) -> Bool {
+  @is_sound_alone()
+    and @finest.size == 0
+    and @range == range
+    and @sensors.size == sensors.size
+    and every i in 0..sensors.size { @sensors[i] == sensors[i] or not has_gaps(@sensors[i]) }
 }
 
 pub spec fn Plan.can_search(self, range: Range) -> Bool {
@@ -140,7 +153,7 @@ proof fn plan_can_read(plan: Plan, readings: [Int]) {
     formula.is_for(plan.base, plan.joins, plan.checks, plan.reach())
   }
 
-  unfold plan.is_sound()
+  unfold plan.is_sound_alone()
 }
 
 // No sensor that matters is left out of a plan.
