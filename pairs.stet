@@ -3,10 +3,11 @@
 
 part proofs/pairs
 
+import ./modular { Natural }
 import ./proofs/multiples
 import ./rules { Observation }
 import ./search { ValidRange }
-import ./unfold { Sensor, max_magnitude }
+import ./unfold { Range, Sensor, max_magnitude }
 
 // Returns the positions of two sensors that conflict by themselves, if there are any.
 internal fn find_conflict(sensors: [Sensor], range: ValidRange, readings: [Int]) -> (Size, Size)? {
@@ -15,12 +16,20 @@ internal fn find_conflict(sensors: [Sensor], range: ValidRange, readings: [Int])
 
   claim if result is some((one, other)) {
     one < other < sensors.size and not seen.both_fit(one, other)
+  } else {
+    every other in 0..sensors.size {
+      every one in 0..other { seen.both_fit(one, other) }
+    }
   }
 
   claim never panics
   claim terminates
 
-  for last in 1..sensors.size {
+  for last in 0..sensors.size {
+    invariant every other in 0..last {
+      every one in 0..other { seen.both_fit(one, other) }
+    }
+
     if find_earlier(sensors, range, readings, last) is some(earlier) { return (earlier, last) }
   }
 
@@ -48,6 +57,8 @@ internal fn find_earlier(
   claim terminates
 
   for i in 0..last {
+    invariant every j in 0..i { seen.both_fit(j, last) }
+
     if not both_fit(sensors, range, readings, i, last) { return i }
   }
 
@@ -72,6 +83,9 @@ internal fn both_fit(
   one = Windows.new(sensors[first], readings[first], range)
   other = Windows.new(sensors[second], readings[second], range)
 
+  proof fits_both_windows(Observation { sensors, range, readings }, first, second, one, other)
+  proof runs_have_ends(one, other, range)
+
   // A run of values that fit ends at the top of the range, or else where some window ends.
   (one.to_end <= one.width and other.to_end <= other.width)
     or one.has_end_in(other, range)
@@ -88,16 +102,22 @@ data Windows {
 fn Windows.new(sensor: Sensor, reading: Int, range: ValidRange) -> Windows {
   proved require rules.is_valid(sensor)
 
+  claim every value: Int {
+    result.has(range, value) == rules.allows(sensor, reading, value)
+  }
+
   claim never panics
 
   // A tolerance of one period already allows every value.
   tolerance = min(sensor.tolerance, sensor.period)
   to_end = (reading % sensor.period + tolerance - range.high).floor_mod(sensor.period)
+  proof windows_are_allowed(sensor, reading, range, tolerance, to_end)
   Windows { period: sensor.period, width: 2 * tolerance, to_end }
 }
 
 // Whether one of these windows ends below the top of the range, and inside one of the other's.
 fn Windows.has_end_in(self, other: Windows, range: ValidRange) -> Bool {
+  claim result == any number: Int { @is_end_in(other, range, number) }
   claim never panics
   claim terminates
 
@@ -109,6 +129,7 @@ fn Windows.has_end_in(self, other: Windows, range: ValidRange) -> Bool {
     count: (range.high - range.low + @to_end) / @period,
   }
 
+  proof hops_are_ends(self, other, range, hops)
   hops.lands_within(other.width)
 }
 
@@ -116,26 +137,35 @@ fn Windows.has_end_in(self, other: Windows, range: ValidRange) -> Bool {
 data Hops { start: Int, step: Int, modulus: Int, count: Int }
 
 // Whether any of the hops lands from 0 to `width`.
-fn Hops.lands_within(self, width: Int) -> Bool {
+fn Hops.lands_within(self, width: Natural) -> Bool {
+  proved require @is_valid()
+
+  claim result == @has_landing(width)
   claim never panics
   claim terminates
 
   var hops = self
   while hops.count > 0 {
+    invariant hops.is_valid() and hops.has_landing(width) == @has_landing(width)
     decreases hops.step
 
+    proof first_hop(hops, width)
     if hops.start <= width { return true }
     if hops.step == 0 { return false }
 
     // Each lap's first hop is its lowest, so only those matter. Measured down from `width`, they
     // move on by the modulus from one lap to the next, modulo the step.
-    hops = Hops {
+    laps = Hops {
       start: (width - hops.start + hops.modulus) % hops.step,
       step: hops.modulus % hops.step,
       modulus: hops.step,
       count: (hops.start + (hops.count - 1) * hops.step) / hops.modulus,
     }
+
+    proof laps_land_alike(hops, laps, width)
+    hops = laps
   }
 
+  proof first_hop(hops, width)
   false
 }

@@ -1,7 +1,6 @@
 import random
 import ./tests/plain
 import ./tests/setups { pick }
-import ./unfold { Range }
 
 test "two readings fit just when the plain version finds a value" (seed: u64) {
   var rng = random.new(seed)

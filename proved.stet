@@ -1,5 +1,5 @@
 // The rules in NOTES.md, as laws about the package's public calls. Rules 1 to 3 are about sets with
-// no missing reading and no guess.
+// no missing reading and no guess. Rule 15 is about time, and is only tested.
 
 import ./proofs/candidates
 import ./proofs/multiples
@@ -412,4 +412,12 @@ pub proof fn honest_sensors_are_not_blamed(
   claim unfolder.suspect(readings) is none
 
   prove every i in 0..readings.size { rules.allows(unfolder.sensors[i], readings[i], truth) }
+}
+
+// Rule 14. Readings that some value in the range fits are never said to conflict.
+pub proof fn conflicts_are_real(unfolder: Unfolder, readings: [Int], guess: Guess, value: Int) {
+  require readings.size == unfolder.sensors.size, unfolder.observation(readings).fits(value)
+
+  claim unfolder.resolve(readings) is not :conflict
+  claim unfolder.resolve_with_guess(readings, guess.value, guess.spread) is not :conflict
 }

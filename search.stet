@@ -68,7 +68,8 @@ pub type Plan {
   formula: Formula?,
   max_tries: Int,  // A limit on the windows that the search can come to, for comparing plans.
   pub readonly sensors: List<Sensor>,
-  finest: List<Plan> = [],  // For the three sensors with the shortest periods, the four, and so on.
+  // For the three sensors with the shortest periods, the four, and so on.
+  pub readonly finest: List<Plan> = [],
 }
 
 // The joins in closed form, for a plan that never has a second overlap to try. The number of base
@@ -352,6 +353,9 @@ internal inline fn Plan.resolve(self, readings: [Int], range: ValidRange) -> Ans
 inline fn Plan.search(self, readings: [Int], range: ValidRange, max_steps: Int?) -> Answer {
   proved require @can_search(range) and readings.size == @sensors.size
 
+  // A finest plan has none of its own, and within one plan, the calls only go down these levels.
+  decreases (@finest.size, 6, 0)
+
   claim may_answer(@observation(readings, range), max_steps, result)
   claim never panics except ["deep recursion"]
   claim terminates
@@ -373,13 +377,15 @@ inline fn Plan.search(self, readings: [Int], range: ValidRange, max_steps: Int?)
 // Whether a few of the finest sensors are found to conflict by themselves, in so many steps in all.
 internal fn Plan.finest_conflict(self, readings: [Int], range: ValidRange, steps: Int) -> Bool {
   proved require @can_search(range) and readings.size == @sensors.size
+  decreases (@finest.size, 0, 0)
 
   claim if result { @observation(readings, range).has_answer(:conflict) }
   claim never panics except ["deep recursion"]
   claim terminates
 
   if steps < @finest.size { return false }
-  for plan in @finest {
+  for i, plan in @finest {
+    proof finest_is_weaker(self, i, readings, range)
     if plan.search(readings, range, steps / @finest.size) is :conflict { return true }
   }
 
@@ -397,6 +403,7 @@ inline fn Plan.resolve_directly(
   proved require @can_search(range) and readings.size == @sensors.size
   proved require @is_first(readings, range, first) and first.low <= range.high
   proved require formula.is_for(@base, @joins, @checks, @reach())
+  decreases (@finest.size, 5, 0)
 
   claim may_answer(@observation(readings, range), max_steps, result)
   claim never panics except ["deep recursion"]
@@ -512,10 +519,11 @@ fn Plan.join(
   spec seen = @observation(readings, (old walk).range)
   spec whole = comb(window, first_stride(joins, @stride))
   spec rest = sources_of(joins) + @checks
+  proved require @can_search(walk.range)
   proved require @holds(walk.range, window) and window.low <= walk.range.high
   proved require is_chain(joins, whole.stride, @stride, @reach())
   proved require is_ready(seen, whole, rest) and is_new(seen, whole, answer) and walk.is_right(seen)
-  decreases joins.size
+  decreases (@finest.size, 5, joins.size)
 
   claim if fails Finished(done) {
     may_answer(seen, (old walk).max_steps, done.answer)
@@ -526,6 +534,7 @@ fn Plan.join(
   claim never panics except ["deep recursion"]
   claim terminates
 
+  // allow(deep-input): A turn can start the search of a finest plan, but that one starts no other.
   join = joins.first() else return @visit_repeats(readings, window, edit answer, edit walk)
 
   proof first_join(seen, joins, @checks, whole, @stride, @reach())
@@ -565,10 +574,11 @@ fn Plan.join(
 fn Plan.visit_repeats(self, readings: [Int], first: Range, edit answer: Answer, edit walk: Walk) {
   spec seen = @observation(readings, (old walk).range)
   spec whole = comb(first, @stride)
-  proved require @holds(walk.range, first)
+  proved require @can_search(walk.range) and @holds(walk.range, first)
   proved require is_ready(seen, whole, @checks)
     and is_new(seen, whole, answer)
     and walk.is_right(seen)
+  decreases (@finest.size, 4, 0)
 
   claim if fails Finished(done) {
     may_answer(seen, (old walk).max_steps, done.answer)
@@ -608,11 +618,12 @@ fn Plan.check(
   spec seen = @observation(readings, (old walk).range)
   spec whole = single(window)
   require -max_magnitude <= window.low <= window.high <= max_magnitude
+  proved require @can_search(walk.range)
   proved require walk.range.low <= window.low and window.high <= walk.range.high
   proved require is_ready(seen, whole, checks)
     and is_new(seen, whole, answer)
     and walk.is_right(seen)
-  decreases checks.size
+  decreases (@finest.size, 3, checks.size)
 
   claim if fails Finished(done) {
     may_answer(seen, (old walk).max_steps, done.answer)

@@ -49,6 +49,7 @@ pub fn Walk.new(range: ValidRange, max_steps: Int?) -> Walk {
 internal inline fn Walk.keep_up(edit self, plan: Plan, readings: [Int]) fails Finished {
   spec seen = plan.observation(readings, old @range)
   proved require plan.can_search(@range) and @is_right(seen)
+  decreases (plan.finest.size, 2, 0)
 
   claim if fails Finished(done) {
     may_answer(seen, old @max_steps, done.answer)
@@ -65,6 +66,7 @@ internal inline fn Walk.keep_up(edit self, plan: Plan, readings: [Int]) fails Fi
 fn Walk.take_turn(edit self, plan: Plan, readings: [Int]) fails Finished {
   spec seen = plan.observation(readings, old @range)
   proved require plan.can_search(@range) and @is_right(seen)
+  decreases (plan.finest.size, 1, 0)
 
   claim if fails Finished(done) {
     may_answer(seen, old @max_steps, done.answer)

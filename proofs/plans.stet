@@ -107,6 +107,8 @@ proof fn chain_grows(joins: [Join], join: Join, first: Int, reach: Int) {
 spec fn Plan.reach(self) -> Int { @range.high - @range.low + @base.width }
 
 pub spec fn Plan.is_sound(self) -> Bool {
+  opaque
+
   @is_sound_alone() and every plan in @finest { plan.is_for_some_of(@sensors, @range) }
 }
 
@@ -153,6 +155,7 @@ proof fn plan_can_read(plan: Plan, readings: [Int]) {
     formula.is_for(plan.base, plan.joins, plan.checks, plan.reach())
   }
 
+  unfold plan.is_sound()
   unfold plan.is_sound_alone()
 }
 
@@ -178,4 +181,22 @@ proof fn plan_fits(plan: Plan, readings: [Int], range: Range, value: Int) {
       cases has_gaps(plan.sensors[i])
     }
   }
+}
+
+// Any value that fits all the sensors fits the finest ones.
+proof fn finest_is_weaker(plan: Plan, at: Int, readings: [Int], range: Range) {
+  require plan.can_search(range), 0 <= at < plan.finest.size, readings.size == plan.sensors.size
+
+  spec finest = plan.finest[at]
+  claim finest.can_search(range) and finest.finest.size == 0
+  claim finest.sensors.size == plan.sensors.size
+  claim every value: Int {
+    if plan.observation(readings, range).fits(value) {
+      finest.observation(readings, range).fits(value)
+    }
+  }
+
+  unfold plan.is_sound()
+  unfold finest.is_sound()
+  unfold finest.is_sound_alone()
 }
