@@ -26,10 +26,6 @@ internal fn find_conflict(sensors: [Sensor], range: ValidRange, readings: [Int])
   claim terminates
 
   for last in 0..sensors.size {
-    invariant every other in 0..last {
-      every one in 0..other { seen.both_fit(one, other) }
-    }
-
     if find_earlier(sensors, range, readings, last) is some(earlier) { return (earlier, last) }
   }
 
@@ -57,8 +53,6 @@ internal fn find_earlier(
   claim terminates
 
   for i in 0..last {
-    invariant every j in 0..i { seen.both_fit(j, last) }
-
     if not both_fit(sensors, range, readings, i, last) { return i }
   }
 
@@ -83,7 +77,6 @@ internal fn both_fit(
   one = Windows.new(sensors[first], readings[first], range)
   other = Windows.new(sensors[second], readings[second], range)
 
-  proof fits_both_windows(Observation { sensors, range, readings }, first, second, one, other)
   proof runs_have_ends(one, other, range)
 
   // A run of values that fit ends at the top of the range, or else where some window ends.
@@ -149,7 +142,6 @@ fn Hops.lands_within(self, width: Natural) -> Bool {
     invariant hops.is_valid() and hops.has_landing(width) == @has_landing(width)
     decreases hops.step
 
-    proof first_hop(hops, width)
     if hops.start <= width { return true }
     if hops.step == 0 { return false }
 
@@ -166,6 +158,5 @@ fn Hops.lands_within(self, width: Natural) -> Bool {
     hops = laps
   }
 
-  proof first_hop(hops, width)
   false
 }

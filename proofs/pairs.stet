@@ -42,26 +42,6 @@ proof fn windows_are_allowed(
   }
 }
 
-proof fn fits_both_windows(
-  seen: Observation,
-  first: Int,
-  second: Int,
-  one: Windows,
-  other: Windows,
-) {
-  require seen.readings.size == seen.sensors.size
-  require 0 <= first < seen.sensors.size, 0 <= second < seen.sensors.size
-  require every value: Int {
-    one.has(seen.range, value) == rules.allows(seen.sensors[first], seen.readings[first], value)
-  }
-
-  require every value: Int {
-    other.has(seen.range, value) == rules.allows(seen.sensors[second], seen.readings[second], value)
-  }
-
-  claim seen.both_fit(first, second) == any value: Int { is_in_both(one, other, seen.range, value) }
-}
-
 proof fn runs_have_ends(one: Windows, other: Windows, range: Range) {
   require range.low <= range.high
 
@@ -72,8 +52,6 @@ proof fn runs_have_ends(one: Windows, other: Windows, range: Range) {
 
   prove is_in_both(one, other, range, range.high)
     == (one.to_end <= one.width and other.to_end <= other.width)
-  ends_fit(one, other, range)
-  ends_fit(other, one, range)
   prove every value: Int {
     if is_in_both(one, other, range, value) { has_end }
   } by {
@@ -87,14 +65,6 @@ proof fn runs_have_ends(one: Windows, other: Windows, range: Range) {
   }
 }
 
-proof fn ends_fit(one: Windows, other: Windows, range: Range) {
-  claim every number: Int {
-    if one.is_end_in(other, range, number) { is_in_both(one, other, range, one.end(range, number)) }
-  } by {
-    multiples.divide((number + 1) * one.period, one.period, number + 1, 0)
-  }
-}
-
 // Going up from a value that fits, one of these windows ends before the other's does.
 proof fn run_ends(one: Windows, other: Windows, range: Range, value: Int) {
   require is_in_both(one, other, range, value)
@@ -103,25 +73,6 @@ proof fn run_ends(one: Windows, other: Windows, range: Range, value: Int) {
   spec number = (range.high + one.to_end - value).floor_div(one.period) - 1
   claim (one.to_end <= one.width and other.to_end <= other.width)
     or one.is_end_in(other, range, number)
-
-  rise = min(one.to_end_from(range, value), range.high - value)
-  stays_in_window(one, range, value, rise)
-  stays_in_window(other, range, value, rise)
-  prove one.end(range, number) == value + one.to_end_from(range, value)
-}
-
-proof fn stays_in_window(windows: Windows, range: Range, value: Int, rise: Int) {
-  require 0 <= rise <= windows.to_end_from(range, value)
-
-  claim windows.to_end_from(range, value + rise) == windows.to_end_from(range, value) - rise
-
-  distance = range.high + windows.to_end - value
-  multiples.divide(
-    distance - rise,
-    windows.period,
-    distance.floor_div(windows.period),
-    distance.floor_mod(windows.period) - rise,
-  )
 }
 
 // The hops.
@@ -151,7 +102,6 @@ proof fn hops_are_ends(one: Windows, other: Windows, range: ValidRange, hops: Ho
   claim hops.is_valid()
   claim hops.has_landing(other.width) == any number: Int { one.is_end_in(other, range, number) }
 
-  unfold hops.has_landing(other.width)
   prove every number: Int {
     hops.lands(other.width, number) == one.is_end_in(other, range, number)
   } by {
@@ -160,19 +110,7 @@ proof fn hops_are_ends(one: Windows, other: Windows, range: ValidRange, hops: Ho
       range.high + other.to_end - one.end(range, number),
       other.period,
     )
-    prove (number < hops.count) == (one.end(range, number) >= range.low)
   }
-}
-
-proof fn first_hop(hops: Hops, width: Int) {
-  require hops.is_valid()
-
-  claim if hops.count == 0 or hops.step == 0 or hops.start <= width {
-    hops.has_landing(width) == (hops.count > 0 and hops.start <= width)
-  }
-
-  unfold hops.has_landing(width)
-  prove hops.lands(width, 0) == (hops.count > 0 and hops.start <= width)
 }
 
 spec fn are_laps(hops: Hops, laps: Hops, width: Int) -> Bool {
@@ -191,10 +129,7 @@ proof fn laps_land_alike(hops: Hops, laps: Hops, width: Int) {
 
   claim laps.is_valid() and laps.has_landing(width) == hops.has_landing(width)
 
-  unfold hops.has_landing(width)
-  unfold laps.has_landing(width)
   prove (laps.count - 1) * hops.modulus <= 2 * max_magnitude
-  prove laps.is_valid()
   prove every hop: Int {
     if hops.lands(width, hop) { laps.has_landing(width) }
   } by {
@@ -211,15 +146,12 @@ proof fn laps_land_alike(hops: Hops, laps: Hops, width: Int) {
 // How far `width` in this lap is above the start.
 spec fn Hops.to_top(self, width: Int, lap: Int) -> Int { (lap + 1) * @modulus + width - @start }
 
+// The laps give how far below `width` the nearest hop is, in each lap after the first.
 proof fn lap_is_top(hops: Hops, laps: Hops, width: Int, lap: Int) {
   require are_laps(hops, laps, width)
 
   claim (laps.start + lap * laps.step).floor_mod(hops.step)
     == hops.to_top(width, lap).floor_mod(hops.step)
-
-  steps = (width - hops.start + hops.modulus) / hops.step + lap * (hops.modulus / hops.step)
-  multiples.is_multiple(hops.to_top(width, lap) - (laps.start + lap * laps.step), steps, hops.step)
-  multiples.same_remainder(hops.to_top(width, lap), laps.start + lap * laps.step, hops.step)
 }
 
 proof fn hop_has_lap(hops: Hops, laps: Hops, width: Int, hop: Int) {
@@ -230,10 +162,6 @@ proof fn hop_has_lap(hops: Hops, laps: Hops, width: Int, hop: Int) {
   claim laps.lands(width, lap)
 
   lap_is_top(hops, laps, width, lap)
-  multiples.product_grows(hop, hops.count - 1, hops.step)
-  prove 0 <= lap < laps.count
-  below = width - place.floor_mod(hops.modulus)
-  multiples.divide(hops.to_top(width, lap), hops.step, hop + below / hops.step, below % hops.step)
 }
 
 proof fn lap_has_hop(hops: Hops, laps: Hops, width: Int, lap: Int) {
@@ -245,8 +173,6 @@ proof fn lap_has_hop(hops: Hops, laps: Hops, width: Int, lap: Int) {
 
   lap_is_top(hops, laps, width, lap)
   multiples.product_grows(lap + 1, laps.count, hops.modulus)
-  multiples.product_grows(hop, hops.to_top(width, lap).floor_div(hops.step), hops.step)
   place = hops.start + hop * hops.step
   prove hop >= 0 and 0 <= place - (lap + 1) * hops.modulus <= width
-  multiples.divide(place, hops.modulus, lap + 1, place - (lap + 1) * hops.modulus)
 }

@@ -155,7 +155,6 @@ proof fn plan_can_read(plan: Plan, readings: [Int]) {
     formula.is_for(plan.base, plan.joins, plan.checks, plan.reach())
   }
 
-  unfold plan.is_sound()
   unfold plan.is_sound_alone()
 }
 
@@ -195,8 +194,4 @@ proof fn finest_is_weaker(plan: Plan, at: Int, readings: [Int], range: Range) {
       finest.observation(readings, range).fits(value)
     }
   }
-
-  unfold plan.is_sound()
-  unfold finest.is_sound()
-  unfold finest.is_sound_alone()
 }
