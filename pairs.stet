@@ -127,7 +127,7 @@ fn Windows.has_end_in(self, other: Windows, range: ValidRange) -> Bool {
 }
 
 // The first `count` of start, start + step, start + 2 * step and so on, modulo `modulus`.
-data Hops { start: Int, step: Int, modulus: Int, count: Int }
+data Hops { start: Int, step: Natural, modulus: Int, count: Int }
 
 // Whether any of the hops lands from 0 to `width`.
 fn Hops.lands_within(self, width: Natural) -> Bool {
