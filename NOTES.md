@@ -1,7 +1,9 @@
 # Notes
 
 ## Open questions about the spec
-None. The owner's answers to the earlier ones are under "Decided by the owner".
+- **Should `suspect` ever give up?** The owner wants a suspect about as soon as two conflicting sensors alone give their conflict, but also wants exact answers and no limit on the work. With four sensors or more, those can clash: whether one of the two is the suspect depends on a search of all the rest, which can take minutes. The answer is kept exact, so that call can be slow. Rule 15 holds for the conflict itself.
+
+The owner's answers to the earlier ones are under "Decided by the owner".
 
 ## Rules that must always hold
 Rules 1 to 3 are about sets with no missing reading and no guess. The others hold for all sets, with or without a guess. A guess that equals the marker is no guess, so nothing is near it.
@@ -23,6 +25,7 @@ A *candidate* is a whole unbroken run of values that fit. It's *near* if any of 
 13. If the true value is in range and every error is within its tolerance, no sensor is blamed.
 14. I'm told of a conflict only if no value in the range fits all the readings.
 15. If two of my sensors conflict by themselves, adding others never makes me wait much longer to hear it.
+16. Every promise in README.md about time or wrong answers is true as it's written.
 
 ## Other rules
 - A reading may be any Int. Unless it's the marker, only its remainder counts, so signed and unsigned readings both work.

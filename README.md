@@ -33,7 +33,7 @@ demo/main.stet shows each kind of answer, and a suspect. Build it with `stet bui
 
 ## Many sets at once
 
-For a whole ray or sweep, call `resolve_all`, which is dozens of times quicker than a loop over `resolve`. It takes 16-bit readings, one set after another, and stores what your function makes of each answer.
+For a whole ray or sweep, call `resolve_all`, which for most radars is dozens of times quicker than a loop over `resolve`, as Speed says. It takes 16-bit readings, one set after another, and stores what your function makes of each answer.
 
 Radar files mark a gate that gave no echo with a number such as -32768. Name that marker, or it's taken as a reading: the radar above turns three of them into a wind of -87.68 m/s.
 
@@ -189,11 +189,25 @@ These are for `resolve` on the same machine as the first table, with each kind a
 | 8 periods with a common factor, over ±2^60 | 55 ns |
 | 3 periods with errors past their common factor, over ±2^60 | 140 ns |
 
-A search that runs long takes turns with a walk up from the bottom of the range, which jumps over the gaps. So it's quick if two answers lie near the bottom, if the sensors that wrap only a few times rule out the whole range, or if any two sensors contradict each other.
+### Which searches are quick
 
-Otherwise, three or more noisy periods whose range wraps millions of times can take seconds, and the time can grow exponentially with more of them. On an AMD EPYC, eight random 21-bit periods over ±2^60 took 0.6 s a set at their limit, and 27 s to find that limit. Forty 10-bit ones hadn't found it after two minutes. `noise_limit`, `spread_limit` and `can_be_ambiguous` run that search, so call them once. `Unfolder.new` doesn't. A spread that spans millions of wraps can be as slow as a range that does.
+A search is exact, and has no limit on its work. It's quick in these cases, whatever other sensors there are, and in any order:
 
-For a conflict, `suspect` allocates, and studies and resolves the other sensors once for each one that it tries leaving out. On an AMD EPYC, that took 0.3 to 1.3 µs for the five sensors above, and up to 1 s for a thousand. It's slow wherever resolving those others would be, even if the conflict itself was found at once.
+1. **Some two readings conflict by themselves,** so that no value in the range fits both.
+2. **Three to eight fine sensors conflict at once by themselves, and all the others have longer periods.** Those are also searched alone, with a small share of the time. So the conflict can take a few hundred times as long as it does without the others, and microseconds can become milliseconds.
+3. **Two separate answers lie near the bottom of the range,** within a thousand or so of the shortest period.
+4. **The sensors that wrap only a few times rule out the whole range.**
+
+Those times still grow with the number of sensors, and in the first case, with its square. On an AMD EPYC, two sensors that conflict took under 0.1 ms among ten others, 2 ms among a hundred, and up to 0.15 s among a few thousand.
+
+**Any other search can take minutes or more, even with three or four sensors,** if its range wraps millions of times. Take periods 8,000,000, 8,000,002 and 8,000,004, with tolerances of 1,600,000, 160,000 and 1,600,000, from 0 to 10^18. On the same machine, the readings 2,400,000, 4,000,000 and 1,600,000 took 142 s to conflict, since every two of them agree. Two sensors alone took up to 3 s if they didn't conflict.
+
+The time can grow exponentially with more sensors. Eight random 21-bit periods over ±2^60 took 0.6 s a set at their limit, and 27 s to find that limit. Forty 10-bit ones hadn't found it after two minutes. `noise_limit`, `spread_limit` and `can_be_ambiguous` run that search, so call them once. `Unfolder.new` doesn't. A spread that spans millions of wraps can be as slow as a range that does.
+
+`suspect` resolves the readings first. For a conflict, it then allocates, and studies and resolves the other sensors once for each one that it tries leaving out. If two readings conflict by themselves, it only tries those two. On an AMD EPYC, that took 0.5 to 1 µs for the five sensors above, and about 1 ms for each one that it tried of a thousand.
+
+- **Once the conflict is found, the rest is quick with three sensors.** It's also quick if two pairs with no sensor in common each conflict.
+- **Otherwise it's slow wherever resolving those others would be,** even if the conflict itself was found at once. Leaving out one of two sensors that conflict can leave a search that takes minutes, and only that search can say whether the sensor is the suspect.
 
 ## What's proved
 
@@ -201,7 +215,7 @@ These hold for every setup and all readings, with or without a marker. Below, a 
 
 **Answers**
 
-- `resolve` answers just as the table of answers says. So a sound set never conflicts, and any range that it gets contains the true value. Readings that fit separate answers are called ambiguous, and a single answer always gets its range.
+- `resolve` answers just as the table of answers says. So readings conflict only if no value in the range fits them all. A sound set never conflicts, and any range that it gets contains the true value. Readings that fit separate answers are called ambiguous, and a single answer always gets its range.
 - A set is called missing just when one of its readings is your marker, with or without a guess.
 - Naming a marker changes neither the answer nor the suspect, unless a reading or the guess equals it.
 - Reordering the sensors never changes the answer, with or without a guess, or which sensor is the suspect.
@@ -233,24 +247,24 @@ These hold for every setup and all readings, with or without a marker. Below, a 
 The proofs stop here:
 
 - **Nothing is proved about how long a call takes,** and some take minutes or more, as Speed says. Nor is there a proved limit on memory.
-- **A search isn't proved to fit on the stack.** It goes one call deeper for each sensor, and a thousand sensors are tested.
+- **A search isn't proved to fit on the stack.** It goes about one call deeper for each sensor, and a thousand sensors are tested.
 - **Your `convert` isn't covered, and may panic or never end.** The two `resolve_all` calls are proved for one set or more, with a `convert` that returns the answer unchanged. The same code runs for any other.
 - **The proofs are about the source.** They assume that the compiler's vectors and threads give what a plain loop would.
 
-To read the claims, start with rules.stet, which says what the right answer is without calling the package's code. proved.stet states the thirteen rules of NOTES.md, and proofs/ has the lemmas.
+To read the claims, start with rules.stet, which says what the right answer is without calling the package's code. proved.stet states rules 1 to 14 of NOTES.md, and proofs/ has the lemmas.
 
 ## What's checked at run time
 
 Passing the wrong number of readings or guesses, or a negative spread, is a panic.
 
-`stet add` says that the package has 66 unproved guards, since it doesn't run the proofs. Those checks stay in a build, but the proofs show that none fails, apart from running out of stack. `stet prove deps` runs them, in a minute or two.
+`stet add` says that the package has 75 unproved guards, since it doesn't run the proofs. Those checks stay in a build, but the proofs show that none fails, apart from running out of stack. `stet prove deps` runs them, in a minute or two.
 
 ## What's only tested
 
 - **Real builds give the same answers on any processor and number of cores.** test/sweeps.sh compares each answer with a plain version, for two to five sensors, with and without a marker, with and without AVX-512, on 1, 2, 3 and 8 threads. It does the same with guesses, for one to four sensors. It only tries the machine that it runs on. test/scans.sh checks the totals of whole scans.
 - **`convert` is never given what a missing set's readings would have said,** or `:ambiguous` for a set that's chosen. The proofs only cover what's stored.
 - **Radars get the fast paths,** with or without a marker or guesses. The proofs would still pass if every setup went to the search.
-- **Easy readings are resolved quickly,** in the three cases under Speed. tests/effort.tests tries them with sensors of any size. But its two contradicting sensors always disagree about every value, in range or not. Two that would agree on a value outside the range can take minutes, which is the bug in REVIEWS.md.
+- **The four quick cases under Speed are quick,** and so is finding a suspect in the two cases given there. tests/effort.tests draws them with sensors of any size, and tests/conflicts.tests tries examples in every order. They only show that each stays within the tests' limit on steps, which is some seconds' work.
 - **A guess far up a huge range is quick,** and so is that range's spread limit, for a radar's periods.
 - **A suspect is found quickly in a huge range,** for a radar's periods, and it's usually the bad one of the five sensors above.
 - **Which `SetupError` you get,** and its text.

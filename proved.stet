@@ -1,5 +1,5 @@
 // The rules in NOTES.md, as laws about the package's public calls. Rules 1 to 3 are about sets with
-// no missing reading and no guess. Rule 15 is about time, and is only tested.
+// no missing reading and no guess. Rules 15 and 16 are about time and README.md, and have no law.
 
 import ./proofs/candidates
 import ./proofs/multiples
