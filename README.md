@@ -84,8 +84,9 @@ fn follow_wind(sweeps: [List<i16>], forecast: [i16]) -> List<i16> {
 **A guess that's off by more than its spread can choose wrongly,** and nothing in the answer shows it. That wind can then misguide each later sweep. A gate that loses its wind has no guess next time, so with a radar this noisy, it stays empty. For a long run, fill the gaps from a forecast, and check chosen winds against it.
 
 - **Choose a tolerance that covers nearly all of a sensor's errors,** such as 2.5 standard deviations, even if that's past the noise limit. A smaller one loses the true candidate more often. A larger one adds candidates, and brings them closer.
-- **Choose a spread that covers nearly all of the guess's errors,** such as 3 standard deviations. For the last sweep's map, allow for its own error and the change in the wind. Too small a spread can choose wrongly, while too large a one only leaves more sets ambiguous.
-- **Up to `spread_limit()`, two candidates are never both near.** A larger spread is allowed, and is better than one that the guess can't meet. The radar above has a limit of 749. Yet with Gaussian errors of 100 in its readings and 500 in its guesses, a spread of 1500 gets 98% of gates right, and 0.1% or fewer wrong.
+- **Choose a spread that covers nearly all of the guess's errors,** such as 3 standard deviations. For the last sweep's map, allow for its own error and the change in the wind. Too small a spread can choose wrongly.
+- **Too large a spread can choose wrongly too.** It's only sure to be safe if the true value is in range, every error is within its tolerance and the guess is within the spread. Then a chosen range always contains the true value, and a larger spread only leaves more sets ambiguous. But one error past its tolerance can remove the true candidate, and a larger spread may then reach a false one. For a wind of 4700, the radar above might read -350, -330 and 960, where the last is off by 260. With a guess of exactly 4700, that's ambiguous at a spread of 1500, but a spread of 3000 chooses 3000 to 3120, which is 16 m/s off.
+- **Up to `spread_limit()`, two candidates are never both near.** A larger spread is allowed, and is usually better than one that the guess can't meet. The radar above has a limit of 749. Yet with Gaussian errors of 100 in its readings and 500 in its guesses, a spread of 1500 gives 98% of gates a wind whose middle is within 5 m/s of the truth, and about 0.04% one that's farther off. With 3000, those are 94% and 0.07%. Nearly 4% of those gates have an error past the tolerance, so any range that they get misses the true value, though mostly by a little.
 
 ## Which sensor to suspect
 

@@ -2,7 +2,7 @@
 import random
 import ../unfold { Answer, Range, Unfolder, max_magnitude, with_tolerance }
 import ./plain
-import ./setups { noisy_radar }
+import ./setups { gaussian, noisy_radar }
 
 fn chosen(low: Int, high: Int) -> Answer { :chosen(Range { low, high }) }
 
@@ -22,6 +22,30 @@ test "the only near candidate is chosen whole" {
 test "a set stays ambiguous if no candidate is near, or several are" {
   expect guess_at_set_a(each(3194, 6312, 28_000), 1500) == :ambiguous
   expect guess_at_set_a(4700, 9705) == :ambiguous
+}
+
+// The wind is 4700, and the last reading is off by 260.
+test "if an error is past its tolerance, a larger spread can choose wrongly" {
+  radar = noisy_radar(250)
+  expect radar.resolve_with_guess([-350, -330, 960], 4700, 1500) == :ambiguous
+  expect radar.resolve_with_guess([-350, -330, 960], 4700, 3000) == chosen(3000, 3120)
+}
+
+test "README's shares of good and bad winds hold for Gaussian errors" {
+  (spread, percent_good, bad_in_100_000) = each((1500, 98, 40), (3000, 94, 70))
+  radar = noisy_radar(250)
+  var rng = random.new(1), good = 0, bad = 0
+  for _ in 0..100_000 {
+    wind = rng.between(-9000, 9000)
+    readings = radar.sensors.map(_ => wind + gaussian(edit rng, 100.0))
+    answer = radar.resolve_with_guess(readings, wind + gaussian(edit rng, 500.0), spread)
+    if answer is :within(found) | :chosen(found) {
+      if ((found.low + found.high) / 2 - wind).abs() <= 500 { good += 1 } else { bad += 1 }
+    }
+  }
+
+  expect (good + 500) / 1000 == percent_good
+  expect (bad - bad_in_100_000).abs() <= 20  // That's two or three standard deviations.
 }
 
 test "a bad guess changes no other answer" {

@@ -37,6 +37,10 @@ pub fn pick(edit rng: random.Rng, low: Int, high: Int) -> Int {
   }
 }
 
+pub fn gaussian(edit rng: random.Rng, deviation: F64) -> Int {
+  (rng.normal() * deviation).round().to_int() else panic("the error is finite")
+}
+
 // The periods are at or near multiples of one factor, and at most `max_period`. The range wraps a
 // few dozen times at most, and stays within `max_value` of 0.
 pub fn near_multiples(edit rng: random.Rng, max_period: Int, max_value: Int) -> Unfolder {
