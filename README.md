@@ -83,6 +83,8 @@ fn follow_wind(sweeps: [List<i16>], forecast: [i16]) -> List<i16> {
 
 **A guess that's off by more than its spread can choose wrongly,** and nothing in the answer shows it. That wind can then misguide each later sweep. A gate that loses its wind has no guess next time, so with a radar this noisy, it stays empty. For a long run, fill the gaps from a forecast, and check chosen winds against it.
 
+**With a guess, pure noise can become a believable wind, so first mark every gate that has no real echo as missing.** Readings alone can't tell noise from wind, so use something else, such as the echo's strength, and put the marker in one of that gate's readings. Of a million gates of random readings, with a spread of 1500, the radar above chose a wind for 46%. Each was near its guess, and so seemed to confirm the forecast. None conflicted, so none had a suspect.
+
 - **Choose a tolerance that covers nearly all of a sensor's errors,** such as 2.5 standard deviations, even if that's past the noise limit. A smaller one loses the true candidate more often. A larger one adds candidates, and brings them closer.
 - **Choose a spread that covers nearly all of the guess's errors,** such as 3 standard deviations. For the last sweep's map, allow for its own error and the change in the wind. Too small a spread can choose wrongly.
 - **Too large a spread can choose wrongly too.** It's only sure to be safe if the true value is in range, every error is within its tolerance and the guess is within the spread. Then a chosen range always contains the true value, and a larger spread only leaves more sets ambiguous. But one error past its tolerance can remove the true candidate, and a larger spread may then reach a false one. For a wind of 4700, the radar above might read -350, -330 and 960, where the last is off by 260. With a guess of exactly 4700, that's ambiguous at a spread of 1500, but a spread of 3000 chooses 3000 to 3120, which is 16 m/s off.
@@ -139,7 +141,7 @@ A value *fits* if it's in the range, and within each sensor's tolerance of its r
 
 - **Periods** are from 2 to 2^60, and needn't be coprime or share a factor. A range's ends are within 2^60 of 0. `Unfolder.new` and `noise_limit` fail with a `SetupError` otherwise, and for a negative tolerance or no sensors.
 - **For a good limit, choose periods that share a large factor.** Errors under a quarter of it are always survived, if the range stops short of the periods' least common multiple by twice the error. Periods 300 and 400 survive errors of 24 from 0 to 1151. From 0 to 1199 they survive none, because 0 and 1199 read almost alike.
-- **A fault isn't always noticed.** An error past its tolerance, or a true value out of range, can give a wrong range and not a conflict. A tolerance well under the limit catches more of those.
+- **A fault isn't always noticed.** An error past its tolerance, or a true value out of range, can give a wrong range and not a conflict. The first example's radar gives a range to a fifth of all random readings. A tolerance well under the limit catches more of those.
 - **Choose a marker that no sensor gives.** Any Int is accepted, but with a marker of 0, every real reading of 0 is missing too. A reading has to equal it exactly, so one that's whole periods away is an ordinary reading. A marker that doesn't fit in an i16 equals none of `resolve_all`'s readings: if a file's 32768 reaches it as -32768, name -32768. A marker changes nothing about `can_be_ambiguous`, `noise_limit` or `spread_limit`.
 - **A guess may be any Int,** in range or not, and doesn't wrap. A spread may be any Int from 0 up.
 

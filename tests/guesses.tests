@@ -48,6 +48,26 @@ test "README's shares of good and bad winds hold for Gaussian errors" {
   expect (bad - bad_in_100_000).abs() <= 20  // That's two or three standard deviations.
 }
 
+test "readings that are only noise can be chosen, and then have no suspect" {
+  expect noisy_radar(250).resolve_with_guess([100, 900, 1700], -3000, 1500) == chosen(-2550, -2050)
+  expect noisy_radar(250).suspect([100, 900, 1700]) is none
+}
+
+test "README's shares of noise that becomes a wind hold" {
+  (noisy, quiet) = (noisy_radar(250), noisy_radar(60))
+  var rng = random.new(1), guided = 0, unguided = 0
+  for _ in 0..100_000 {
+    readings = noisy.sensors.map(sensor => rng.below(sensor.period))
+    answer = noisy.resolve_with_guess(readings, rng.between(-9000, 9000), 1500)
+    expect answer is not :conflict
+    guided += Int(answer is :chosen(_))
+    unguided += Int(quiet.resolve(readings) is :within(_))
+  }
+
+  expect (guided + 500) / 1000 == 46
+  expect 20_000 <= unguided <= 21_000
+}
+
 test "a bad guess changes no other answer" {
   radar = noisy_radar(150)
   expect radar.resolve_with_guess([-55, -139, 745], -8000, 1500)
