@@ -111,7 +111,9 @@ fn count_blame(conflicts: [List<Int>]) -> List<Int> {
 **A suspect is a hint, since a true value out of range also makes conflicts.** The first example's radar blames sensor 0 for exact readings of 9600, though nothing is wrong with it.
 
 - **If several sensors qualify, the one with the shortest period is named.** A tie goes to the smaller tolerance, and then to the reading with the smaller remainder, counted from 0 up. So it's the same sensor in whatever order you list them.
-- **It takes spare sensors to tell which one is bad.** If one of the five above reads junk, it's named in about 98% of the conflicts, or more. With the first example's three, junk from sensor 2 is blamed on it only half the time, and on sensor 0 a third of the time. With two, either can usually be left out, so the suspect says little.
+- **It takes spare sensors to tell which one is bad.** If one of the five above reads junk, it's named in about 98% of the conflicts, or more. That figure is for junk, and not for a small bias. With the first example's three, junk from sensor 2 is blamed on it only half the time, and on sensor 0 a third of the time. With two, either can usually be left out, so the suspect says little.
+- **The sensor that's blamed most may be sound.** A reading that's only a little off can often be reconciled by leaving out another sensor. Give the first example's radar errors spread evenly over ±60, and let sensor 2 also read 50 too high. Then sensors 0, 1 and 2 get 42%, 42% and 16% of the blame, so the bad one looks best. With errors over ±90 on the five above, the same bias in sensor 4 gets it just 28%.
+- **A count of blame leans to short periods,** since those are named whenever several sensors qualify. If all five are sound, with Gaussian errors of 36, sensor 0 gets about 37% of the blame for their rare conflicts, and sensor 4 gets 2%. So check a sensor against a known value before you replace it.
 
 ## Calls
 

@@ -158,3 +158,25 @@ test "over a sweep, nearly all of the blame goes to the rig's bad member" {
 
   expect conflicts > 300 and 100 * blamed >= 95 * conflicts
 }
+
+test "a small error in the last reading can get the first sensor blamed" {
+  expect_conflict(noisy_radar(60), [-30, 0, 100], 0)
+}
+
+// Each sensor's percentage of the blame, if the last one reads 50 too high.
+fn blame_for_bias(unfolder: Unfolder) -> List<Int> {
+  var rng = random.new(1), blame = List.filled(unfolder.sensors.size, 0)
+  while blame.sum() < 200_000 {
+    value = rng.between(unfolder.range.low, unfolder.range.high)
+    var readings = unfolder.sensors.map(s => value + rng.between(-s.tolerance, s.tolerance))
+    readings[readings.size - 1] += 50
+    if unfolder.suspect(readings) is some(named) { blame[named] += 1 }
+  }
+
+  blame.map(count => (count + 1000) / 2000)
+}
+
+test "README's shares of the blame for a small bias hold" {
+  expect blame_for_bias(noisy_radar(60)) == [42, 42, 16]
+  expect blame_for_bias(rig())[4] == 28
+}
