@@ -199,7 +199,7 @@ These are for `resolve` on the same machine as the first table, with each kind a
 A search is exact, and has no limit on its work. It's quick in these cases, whatever other sensors there are, and in any order:
 
 1. **Some two readings conflict by themselves,** so that no value in the range fits both.
-2. **Three to eight fine sensors conflict at once by themselves, and all the others have longer periods.** Those are also searched alone, with a small share of the time. So the conflict can take a few hundred times as long as it does without the others, and microseconds can become milliseconds.
+2. **Three to eight fine sensors conflict at once by themselves, and all the others have longer periods.** Those are also searched alone, with a small share of the time. So if they need a long search by themselves, the others can make it several hundred times longer. Of 20,000 random setups whose fine sensors conflicted within a millisecond, the slowest took 2 ms.
 3. **Two separate answers lie near the bottom of the range,** within a thousand or so of the shortest period.
 4. **The sensors that wrap only a few times rule out the whole range.**
 
