@@ -200,7 +200,7 @@ A search is exact, and has no limit on its work. It's quick in these cases, what
 
 1. **Some two readings conflict by themselves,** so that no value in the range fits both.
 2. **Three to eight fine sensors conflict at once by themselves, and all the others have longer periods.** Those are also searched alone, with a small share of the time. So if they need a long search by themselves, the others can make it several hundred times longer. Of 20,000 random setups whose fine sensors conflicted within a millisecond, the slowest took 2 ms.
-3. **Two separate answers lie near the bottom of the range,** within a thousand or so of the shortest period.
+3. **Two separate answers lie near the bottom of the range,** within about a thousand wraps of the shortest period.
 4. **The sensors that wrap only a few times rule out the whole range.**
 
 Those times still grow with the number of sensors, and in the first case, with its square. On an AMD EPYC, two sensors that conflict took under 0.1 ms among ten others, 2 ms among a hundred, and up to 0.15 s among a few thousand.
