@@ -256,7 +256,7 @@ The proofs stop here:
 - **Your `convert` isn't covered, and may panic or never end.** The two `resolve_all` calls are proved for one set or more, with a `convert` that returns the answer unchanged. The same code runs for any other.
 - **The proofs are about the source.** They assume that the compiler's vectors and threads give what a plain loop would.
 
-To read the claims, start with rules.stet, which says what the right answer is without calling the package's code. proved.stet states rules 1 to 14 of NOTES.md, and proofs/ has the lemmas.
+To read the claims, start with rules.stet, which says what the right answer is without calling the package's code. proved.stet states rules 1 to 11 of NOTES.md, and proofs/ has the lemmas.
 
 ## What's checked at run time
 

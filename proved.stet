@@ -1,5 +1,5 @@
-// The rules in NOTES.md, as laws about the package's public calls. Rules 1 to 3 are about sets with
-// no missing reading and no guess. Rules 15 and 16 are about time and README.md, and have no law.
+// The rules in NOTES.md, as laws about the package's public calls. Rules 12 and 13 are about time
+// and README.md, and have no law.
 
 import ./proofs/candidates
 import ./proofs/multiples
@@ -26,7 +26,7 @@ pub proof fn allowed_means_honest(sensor: Sensor, reading: Int, truth: Int) {
   prove if rules.allows(sensor, reading, truth) { is_honest(sensor, reading, truth, least) }
 }
 
-// This ties `is_near` to the words of NOTES.md.
+// This ties `is_near` to the words of README.md.
 pub proof fn near_means_within_spread(seen: rules.Observation, guess: Guess, run: Range) {
   require seen.is_candidate(run)
 
@@ -37,7 +37,15 @@ pub proof fn near_means_within_spread(seen: rules.Observation, guess: Guess, run
   prove if seen.is_near(guess, run) { (value - guess.value).abs() <= guess.spread }
 }
 
-// Rule 1. If the true value is in range and the errors are within tolerance, it's never ruled out.
+// Rule 1. Readings that some value in the range fits are never said to conflict.
+pub proof fn conflicts_are_real(unfolder: Unfolder, readings: [Int], guess: Guess, value: Int) {
+  require readings.size == unfolder.sensors.size, unfolder.observation(readings).fits(value)
+
+  claim unfolder.resolve(readings) is not :conflict
+  claim unfolder.resolve_with_guess(readings, guess.value, guess.spread) is not :conflict
+}
+
+// Rule 1, for a true value in range and errors within tolerance. That value is never ruled out.
 pub proof fn truth_is_kept(unfolder: Unfolder, readings: [Int], truth: Int, errors: [Int]) {
   require readings.size == unfolder.sensors.size, errors.size == readings.size
   require unfolder.range.low <= truth <= unfolder.range.high
@@ -46,6 +54,22 @@ pub proof fn truth_is_kept(unfolder: Unfolder, readings: [Int], truth: Int, erro
 
   claim unfolder.resolve(readings) is :within(_) | :ambiguous
   claim if unfolder.resolve(readings) is :within(found) { found.low <= truth <= found.high }
+
+  prove every i in 0..readings.size { rules.allows(unfolder.sensors[i], readings[i], truth) }
+}
+
+// Rule 1, for suspects. No sensor is blamed for such readings.
+pub proof fn honest_sensors_are_not_blamed(
+  unfolder: Unfolder,
+  readings: [Int],
+  truth: Int,
+  errors: [Int],
+) {
+  require readings.size == unfolder.sensors.size, errors.size == readings.size
+  require unfolder.range.low <= truth <= unfolder.range.high
+  require every i, sensor in unfolder.sensors { is_honest(sensor, readings[i], truth, errors[i]) }
+
+  claim unfolder.suspect(readings) is none
 
   prove every i in 0..readings.size { rules.allows(unfolder.sensors[i], readings[i], truth) }
 }
@@ -297,7 +321,7 @@ pub proof fn missing_means_marked(unfolder: Unfolder, readings: [Int], guess: Gu
     == (unfolder.marker is some(marker) and readings.has(marker))
 }
 
-// Rule 8. Naming a marker never changes the answer for a set that doesn't hold it.
+// Rule 7, for other sets. Naming a marker never changes the answer for a set that doesn't hold it.
 pub proof fn other_sets_are_unchanged(
   unmarked: Unfolder,
   marked: Unfolder,
@@ -321,7 +345,7 @@ pub proof fn other_sets_are_unchanged(
   rules.answer_is_unique(seen, marked.resolve(readings), seen, unmarked.resolve(readings), marker)
 }
 
-// Rule 9. If the guess is within its spread of the true value too, a chosen range contains it.
+// Rule 8. If the guess is within its spread of the true value too, a chosen range contains it.
 pub proof fn choice_keeps_truth(
   unfolder: Unfolder,
   readings: [Int],
@@ -345,7 +369,7 @@ pub proof fn choice_keeps_truth(
   }
 }
 
-// Rule 10. A guess changes an answer only from ambiguous to chosen, and does so just when exactly
+// Rule 9. A guess changes an answer only from ambiguous to chosen, and does so just when exactly
 // one candidate is near.
 pub proof fn guess_only_chooses(unfolder: Unfolder, readings: [Int], guess: Guess) {
   spec seen = unfolder.observation(readings)
@@ -362,7 +386,7 @@ pub proof fn guess_only_chooses(unfolder: Unfolder, readings: [Int], guess: Gues
   }
 }
 
-// Rule 11. At or below the spread limit, a set with a near candidate is never left ambiguous.
+// Rule 10. At or below the spread limit, a set with a near candidate is never left ambiguous.
 pub proof fn spread_limit_is_safe(unfolder: Unfolder, readings: [Int], guess: Guess, run: Range) {
   spec seen = unfolder.observation(readings)
 
@@ -378,7 +402,7 @@ pub proof fn spread_limit_is_safe(unfolder: Unfolder, readings: [Int], guess: Gu
   }
 }
 
-// Rule 12. A sensor is named only if the readings conflict, and the others fit without it.
+// Rule 11. A sensor is named only if the readings conflict, and the others fit without it.
 pub proof fn suspect_explains_conflict(unfolder: Unfolder, readings: [Int]) {
   require readings.size == unfolder.sensors.size
 
@@ -389,35 +413,11 @@ pub proof fn suspect_explains_conflict(unfolder: Unfolder, readings: [Int]) {
   }
 }
 
-// Rule 12 would hold if no sensor were ever named. But one is, if leaving one out ends a conflict.
+// Rule 11 would hold if no sensor were ever named. But one is, if leaving one out ends a conflict.
 pub proof fn suspect_is_found(unfolder: Unfolder, readings: [Int], left_out: Size, value: Int) {
   require readings.size == unfolder.sensors.size, left_out < readings.size
   require unfolder.resolve(readings) is :conflict
   require unfolder.observation(readings).fits_without(left_out, value)
 
   claim unfolder.suspect(readings) is not none
-}
-
-// Rule 13. If the true value is in range and the errors are within tolerance, no sensor is blamed.
-pub proof fn honest_sensors_are_not_blamed(
-  unfolder: Unfolder,
-  readings: [Int],
-  truth: Int,
-  errors: [Int],
-) {
-  require readings.size == unfolder.sensors.size, errors.size == readings.size
-  require unfolder.range.low <= truth <= unfolder.range.high
-  require every i, sensor in unfolder.sensors { is_honest(sensor, readings[i], truth, errors[i]) }
-
-  claim unfolder.suspect(readings) is none
-
-  prove every i in 0..readings.size { rules.allows(unfolder.sensors[i], readings[i], truth) }
-}
-
-// Rule 14. Readings that some value in the range fits are never said to conflict.
-pub proof fn conflicts_are_real(unfolder: Unfolder, readings: [Int], guess: Guess, value: Int) {
-  require readings.size == unfolder.sensors.size, unfolder.observation(readings).fits(value)
-
-  claim unfolder.resolve(readings) is not :conflict
-  claim unfolder.resolve_with_guess(readings, guess.value, guess.spread) is not :conflict
 }
