@@ -1,39 +1,7 @@
 // Tries conflicts that a few of the sensors have among themselves. A search through the windows of
 // all the sensors runs into the tests' limit on steps.
-import ../unfold { Answer, Range, Sensor, Unfolder, max_magnitude }
-
-// A sensor's period and tolerance, and its reading.
-type Report = (Int, Int, Int)
-
-fn unfolder_for(reports: [Report], range: Range) -> Unfolder {
-  Unfolder.new(reports.map(((period, tolerance, _)) => Sensor { period, tolerance }), range)
-}
-
-fn readings_of(reports: [Report]) -> List<Int> { reports.map(report => report.2) }
-
-fn all_orders(reports: [Report]) -> List<List<Report>> {
-  var orders: List<List<Report>> = [[]]
-  for report in reports {
-    orders = orders.flat_map(order => {
-      List.filled_by(order.size + 1, at => order[..at] + [report] + order[at..])
-    })
-  }
-
-  orders
-}
-
-fn expect_answer(reports: [Report], high: Int, answer: Answer) {
-  for order in all_orders(reports) {
-    expect unfolder_for(order, Range { low: 0, high }).resolve(readings_of(order)) == answer
-  }
-}
-
-fn expect_suspect(reports: [Report], high: Int, suspect: Report?) {
-  for order in all_orders(reports) {
-    unfolder = unfolder_for(order, Range { low: 0, high })
-    expect unfolder.suspect(readings_of(order)).map(at => order[at]) == suspect
-  }
-}
+import ../unfold { max_magnitude }
+import ./expectations { Report, expect_answer, expect_suspect, up_to, within }
 
 // Two clocks that wrap about every 2 s, in nanoseconds, and a fine one.
 fn clocks(second_reading: Int) -> List<Report> {
@@ -41,8 +9,8 @@ fn clocks(second_reading: Int) -> List<Report> {
 }
 
 test "two clocks that agree only outside the range conflict beside a fine one" {
-  expect_answer(clocks(1_000_000_000), 10.pow(18), :conflict)
-  expect_answer(clocks(0), 10.pow(18), :ambiguous)
+  expect_answer(clocks(1_000_000_000), up_to(10.pow(18)), :conflict)
+  expect_answer(clocks(0), up_to(10.pow(18)), :ambiguous)
 }
 
 test "two such sensors conflict in a range of 2^60" {
@@ -55,25 +23,25 @@ test "two such sensors conflict in a range of 2^60" {
     ],
   )
 
-  expect_answer(reports, max_magnitude, :conflict)
+  expect_answer(reports, up_to(max_magnitude), :conflict)
 }
 
 test "one of those two clocks is the suspect" {
-  expect_suspect(clocks(1_000_000_000), 10.pow(18), (2_000_000_000, 20_000_000, 0))
+  expect_suspect(clocks(1_000_000_000), up_to(10.pow(18)), (2_000_000_000, 20_000_000, 0))
 }
 
 test "there's no suspect if two fine sensors conflict as well" {
   reports = clocks(1_000_000_000) + [(1000, 2, 500)]
-  expect_answer(reports, 10.pow(18), :conflict)
-  expect_suspect(reports, 10.pow(18), none)
+  expect_answer(reports, up_to(10.pow(18)), :conflict)
+  expect_suspect(reports, up_to(10.pow(18)), none)
 }
 
 test "a conflict ends just where the range reaches a value that fits" {
   reports: List<Report> = [(200_000, 2000, 0), (200_001, 2000, 100_000), (10, 0, 0)]
   first = 19_200_198_000
-  expect_answer(reports, first - 1, :conflict)
-  expect_answer(reports, first, :within(Range { low: first, high: first }))
-  expect_answer(reports, 19_200_398_000, :ambiguous)
+  expect_answer(reports, up_to(first - 1), :conflict)
+  expect_answer(reports, up_to(first), within(first, first))
+  expect_answer(reports, up_to(19_200_398_000), :ambiguous)
 }
 
 // Three fine sensors and a coarse counter, in nanoseconds.
@@ -84,7 +52,7 @@ fn with_counter(first: Int, second: Int, third: Int) -> List<Report> {
 
 test "three fine sensors conflict beside a coarse counter, though every two agree" {
   month = 2_592_000_000_000_000
-  expect_answer(with_counter(0, 133, 266), month, :conflict)
-  expect_suspect(with_counter(0, 133, 266), month, (1200, 70, 0))
-  expect_answer(with_counter(0, 0, 0), month, :ambiguous)
+  expect_answer(with_counter(0, 133, 266), up_to(month), :conflict)
+  expect_suspect(with_counter(0, 133, 266), up_to(month), (1200, 70, 0))
+  expect_answer(with_counter(0, 0, 0), up_to(month), :ambiguous)
 }
