@@ -1,8 +1,9 @@
-// What a caller roughly knows about the true values.
+// What a caller roughly knows about the true values, and the candidate that it leads to.
 
 import ./proofs/candidates
-import ./search { ValidRange }
-import ./unfold { Range }
+import ./rules { Observation }
+import ./unfold { Range, Sensor }
+import ./windows { ValidRange, has_gaps, intersection, next_window }
 
 // The spread is how far off the value may be.
 pub data Guess { value: Int, spread: Int where it >= 0 }
@@ -28,4 +29,29 @@ internal inline fn Guesses.at(self, number: Size) -> Guess {
 
 internal inline fn Guesses.part(self, start: Size, count: Size) -> Guesses {
   Guesses { values: @values[start..start + count], spread: @spread }
+}
+
+// The whole run of values that fit, around one that does.
+internal fn candidate_around(
+  sensors: [Sensor],
+  range: Range,
+  readings: [Int],
+  value: Int,
+) -> Range {
+  spec seen = Observation { sensors, range, readings }
+  proved require rules.is_valid_setup(sensors, range) and seen.fits(value)
+
+  claim seen.is_candidate(result) and result.low <= value <= result.high
+  claim never panics
+
+  var run = range
+  for i, sensor in sensors {
+    invariant candidates.is_run_around(seen, value, run, i)
+
+    if has_gaps(sensor) {
+      run = intersection(run, next_window(sensor, readings[i], value))
+    }
+  }
+
+  run
 }

@@ -6,8 +6,8 @@ part proofs/pairs
 import ./modular { Natural }
 import ./proofs/multiples
 import ./rules { Observation }
-import ./search { ValidRange }
 import ./unfold { Range, Sensor, max_magnitude }
+import ./windows { ValidRange }
 
 // Returns the positions of two sensors that conflict by themselves, if there are any.
 internal fn find_conflict(sensors: [Sensor], range: ValidRange, readings: [Int]) -> (Size, Size)? {

@@ -24,6 +24,7 @@ import ./proofs/scan
 import ./rules { Observation }
 import ./unfold { Answer, Range, Sensor, max_magnitude }
 import ./walk { Finished, Walk, head_start, may_answer }
+import ./windows { ValidRange, has_gaps, intersection, left_out }
 
 // Up to this many of the finest sensors are also searched by themselves. Each count needs a plan.
 const max_finest = 8
@@ -37,8 +38,6 @@ type Stride = Int where 1 <= it <= 3 * max_magnitude
 
 // Somewhere from the lowest window that reaches a range, up to the top of that range.
 type Place = Int where -2 * max_magnitude <= it <= max_magnitude
-
-pub type ValidRange = Range where -max_magnitude <= it.low <= it.high <= max_magnitude
 
 // What the search knows of a sensor.
 type Source {
@@ -122,9 +121,6 @@ fn Source.max_overlaps(self, width: Width, spacing: Positive) -> Int {
   (width + @width) / spacing + 1
 }
 
-// Windows that leave no gap allow every value, and aren't separate answers.
-pub fn has_gaps(sensor: Sensor) -> Bool { sensor.tolerance < sensor.period / 2 }
-
 // Returns none if no sensor can rule out any value.
 internal fn prepare(sensors: [Sensor], range: ValidRange) -> Plan? {
   proved require rules.is_valid_setup(sensors, range)
@@ -162,9 +158,6 @@ fn plans_for_finest(sensors: [Sensor], range: ValidRange) -> List<Plan> {
 
   plans
 }
-
-// With this tolerance, the sensor rules out nothing.
-pub fn left_out(sensor: Sensor) -> Sensor { Sensor { ..sensor, tolerance: sensor.period } }
 
 fn best_plan(sensors: [Sensor], range: ValidRange) -> Plan? {
   proved require rules.is_valid_setup(sensors, range)
@@ -677,11 +670,6 @@ fn Plan.check(
 // The part of `window` that's also in the sensor's window that ends at `end`.
 inline fn overlap(window: Range, source: Source, end: Int) -> Range {
   intersection(window, Range { low: end - source.width, high: end })
-}
-
-// If they have nothing in common, the result's low is above its high.
-internal fn intersection(a: Range, b: Range) -> Range {
-  Range { low: max(a.low, b.low), high: min(a.high, b.high) }
 }
 
 inline fn moved_up(window: Range, distance: Int) -> Range {

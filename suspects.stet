@@ -2,8 +2,9 @@
 
 import ./pairs
 import ./rules { Observation }
-import ./search { ValidRange }
+import ./search
 import ./unfold { Sensor }
+import ./windows { ValidRange }
 
 // Returns the position of a sensor without which the other readings fit some value in the range.
 internal fn find(sensors: [Sensor], range: ValidRange, readings: [Int]) -> Size? {
@@ -52,7 +53,7 @@ fn others_fit(sensors: [Sensor], range: ValidRange, readings: [Int], left_out: S
   }
 
   var relaxed = copy sensors
-  relaxed[left_out] = search.left_out(sensors[left_out])
+  relaxed[left_out] = windows.left_out(sensors[left_out])
   spec others = Observation { sensors: relaxed, range, readings }
   plan = search.prepare(relaxed, range) else {
     prove others.fits(range.low)

@@ -5,15 +5,15 @@
 
 pub module
 
-import ./guesses { Guesses }
+import ./guesses { Guesses, candidate_around }
 import ./lanes
 import ./phases { Formula }
 import ./proofs/candidates
 import ./proofs/multiples
 import ./rules { guess_at, is_valid_setup }
-import ./search { Plan, ValidRange }
+import ./search { Plan }
 import ./suspects
-import ./walk
+import ./windows { ValidRange }
 
 // Claims describe the answers in terms of these. A caller only needs them for proofs.
 pub type Observation = rules.Observation
@@ -79,7 +79,7 @@ spec fn Method.is_for(self, sensors: [Sensor], range: Range) -> Bool {
     :three(formula) => formula.is_for(sensors, range)
     :four(formula) => formula.is_for(sensors, range)
     :search(plan) => plan.is_for(sensors, range)
-    :whole_range => not sensors.any(search.has_gaps)
+    :whole_range => not sensors.any(windows.has_gaps)
   }
 }
 
@@ -174,7 +174,7 @@ fn Unfolder.only_near(self, readings: [Int], guess: Guess) -> Range? {
     return none
   }
 
-  run = walk.candidate_around(@sensors, @range, readings, values.low)
+  run = candidate_around(@sensors, @range, readings, values.low)
   proof candidates.one_is_near(seen, guess, values, run)
   run
 }

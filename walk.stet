@@ -13,10 +13,10 @@ part proofs/walk
 
 import ./modular { Natural, Positive }
 import ./pairs
-import ./proofs/multiples
 import ./rules { Observation }
-import ./search { Plan, ValidRange, has_gaps, intersection }
-import ./unfold { Answer, Range, Sensor, max_magnitude }
+import ./search { Plan }
+import ./unfold { Answer, Range, Sensor }
+import ./windows { ValidRange, has_gaps, intersection, next_window }
 
 // Most searches are over before the walk begins.
 internal const head_start = 1000
@@ -131,47 +131,4 @@ fn next_part(sensors: [Sensor], range: Range, readings: [Int], start: Int) -> Ra
   }
 
   part
-}
-
-// The whole run of values that fit, around one that does.
-internal fn candidate_around(
-  sensors: [Sensor],
-  range: Range,
-  readings: [Int],
-  value: Int,
-) -> Range {
-  spec seen = Observation { sensors, range, readings }
-  proved require rules.is_valid_setup(sensors, range) and seen.fits(value)
-
-  claim seen.is_candidate(result) and result.low <= value <= result.high
-  claim never panics
-
-  var run = range
-  for i, sensor in sensors {
-    invariant is_run_around(seen, value, run, i)
-
-    if has_gaps(sensor) {
-      run = intersection(run, next_window(sensor, readings[i], value))
-    }
-  }
-
-  run
-}
-
-// The sensor's first window that doesn't end below `start`.
-fn next_window(sensor: Sensor, reading: Int, start: Int) -> Range {
-  proved require rules.is_valid(sensor)
-    and has_gaps(sensor)
-    and -max_magnitude <= start <= max_magnitude
-
-  claim start <= result.high and result.low <= result.high
-  claim every value in min(start, result.low - 1)..result.high + 2 {
-    rules.allows(sensor, reading, value) == (result.low <= value <= result.high)
-  }
-
-  claim never panics
-
-  end = start + (reading % sensor.period + sensor.tolerance - start).floor_mod(sensor.period)
-  proof window_is_next(sensor, reading, start, end)
-  Range { low: end - 2 * sensor.tolerance, high: end }
 }

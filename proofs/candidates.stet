@@ -52,6 +52,16 @@ pub spec fn around(seen: Observation, value: Int) -> Range {
   Range { low: run_start(seen, value), high: run_end(seen, value) }
 }
 
+// The first `count` sensors allow the values in the run, and no value fits just outside it.
+pub spec fn is_run_around(seen: Observation, middle: Int, run: Range, count: Int) -> Bool {
+  seen.range.low <= run.low <= middle <= run.high <= seen.range.high
+    and not seen.fits(run.low - 1)
+    and not seen.fits(run.high + 1)
+    and every value in run.low..run.high + 1 {
+      every i in 0..count { rules.allows(seen.sensors[i], seen.readings[i], value) }
+    }
+}
+
 pub proof fn are_apart(seen: Observation, one: Range, other: Range) {
   require seen.is_candidate(one), seen.is_candidate(other)
 

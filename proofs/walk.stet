@@ -37,29 +37,3 @@ spec fn is_next_part(seen: Observation, start: Int, part: Range, count: Int) -> 
       every i in 0..count { rules.allows(seen.sensors[i], seen.readings[i], value) }
     }
 }
-
-// The first `count` sensors allow the values in the run, and no value fits just outside it.
-spec fn is_run_around(seen: Observation, middle: Int, run: Range, count: Int) -> Bool {
-  seen.range.low <= run.low <= middle <= run.high <= seen.range.high
-    and not seen.fits(run.low - 1)
-    and not seen.fits(run.high + 1)
-    and every value in run.low..run.high + 1 {
-      every i in 0..count { rules.allows(seen.sensors[i], seen.readings[i], value) }
-    }
-}
-
-proof fn window_is_next(sensor: Sensor, reading: Int, start: Int, end: Int) {
-  require 0 <= 2 * sensor.tolerance < sensor.period - 1
-  require end
-    == start + (reading % sensor.period + sensor.tolerance - start).floor_mod(sensor.period)
-
-  claim every value in min(start, end - 2 * sensor.tolerance - 1)..end + 2 {
-    rules.allows(sensor, reading, value) == (end - 2 * sensor.tolerance <= value <= end)
-  } by {
-    period = sensor.period
-    periods = reading / period + (reading % period + sensor.tolerance - start).floor_div(period)
-    if value <= end {
-      multiples.divide(reading + sensor.tolerance - value, period, periods, end - value)
-    }
-  }
-}
