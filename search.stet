@@ -12,7 +12,7 @@
 // - After the joins, each repeat that's in range has a known place, and a check just compares it
 //   with the sensor's windows there.
 //
-// Some readings would keep that busy for hours, so each loop gives turns to walk.stet.
+// Some readings would keep that busy for hours, so each loop counts its tries for schedule.stet.
 
 part proofs/plans, proofs/search, proofs/direct, proofs/twins
 
@@ -22,8 +22,8 @@ import ./proofs/candidates
 import ./proofs/multiples
 import ./proofs/scan
 import ./rules { Observation }
+import ./schedule { Outcome, Schedule, head_start }
 import ./unfold { Answer, Range, Sensor, max_magnitude }
-import ./walk { Finished, Walk, head_start, may_answer }
 import ./windows { ValidRange, has_gaps, intersection, left_out }
 
 // Up to this many of the finest sensors are also searched by themselves. Each count needs a plan.
@@ -135,7 +135,7 @@ internal fn prepare(sensors: [Sensor], range: ValidRange) -> Plan? {
 }
 
 // A plan that starts from a coarse sensor would find the fine ones' conflict again in each of their
-// windows. The walk compares pairs, so these plans begin with three sensors.
+// windows. The schedule compares pairs, so these plans begin with three sensors.
 fn plans_for_finest(sensors: [Sensor], range: ValidRange) -> List<Plan> {
   proved require rules.is_valid_setup(sensors, range)
 
@@ -339,17 +339,20 @@ internal inline fn Plan.resolve(self, readings: [Int], range: ValidRange) -> Ans
   claim never panics except ["deep recursion"]
   claim terminates
 
-  @search(readings, range, none)
+  match @search(readings, range, none) {
+    :answered(answer) => answer
+    :gave_up => panic("a search with no limit never gives up")
+  }
 }
 
-// Given a limit on the walk's steps, this may give up and say :ambiguous.
-inline fn Plan.search(self, readings: [Int], range: ValidRange, max_steps: Int?) -> Answer {
+// Given a limit on the schedule's turns, this may give up.
+inline fn Plan.search(self, readings: [Int], range: ValidRange, max_turns: Int?) -> Outcome {
   proved require @can_search(range) and readings.size == @sensors.size
 
   // A finest plan has none of its own, and within one plan, the calls only go down these levels.
   decreases (@finest.size, 6, 0)
 
-  claim may_answer(@observation(readings, range), max_steps, result)
+  claim result.is_right(@observation(readings, range), max_turns)
   claim never panics except ["deep recursion"]
   claim terminates
 
@@ -357,18 +360,18 @@ inline fn Plan.search(self, readings: [Int], range: ValidRange, max_steps: Int?)
   end = @base.next_end(readings, range.low)
   window = Range { low: end - @base.width, high: end }
   proof search_begins(self, readings, range, window)
-  if window.low > range.high { return :conflict }
+  if window.low > range.high { return :answered(:conflict) }
   if @formula is some(formula) {
-    return @resolve_directly(formula, readings, range, window, max_steps)
+    return @resolve_directly(formula, readings, range, window, max_turns)
   }
 
-  var answer = Answer.conflict, walk = Walk.new(range, max_steps)
-  @join(@joins, readings, window, edit answer, edit walk) catch done { return done.answer }
-  answer
+  var answer = Answer.conflict, schedule = Schedule.new(range, max_turns)
+  @join(@joins, readings, window, edit answer, edit schedule) catch outcome { return outcome }
+  :answered(answer)
 }
 
-// Whether a few of the finest sensors are found to conflict by themselves, in so many steps in all.
-internal fn Plan.finest_conflict(self, readings: [Int], range: ValidRange, steps: Int) -> Bool {
+// Whether a few of the finest sensors are found to conflict by themselves, in so many turns in all.
+internal fn Plan.finest_conflict(self, readings: [Int], range: ValidRange, turns: Int) -> Bool {
   proved require @can_search(range) and readings.size == @sensors.size
   decreases (@finest.size, 0, 0)
 
@@ -376,10 +379,10 @@ internal fn Plan.finest_conflict(self, readings: [Int], range: ValidRange, steps
   claim never panics except ["deep recursion"]
   claim terminates
 
-  if steps < @finest.size { return false }
+  if turns < @finest.size { return false }
   for i, plan in @finest {
     proof finest_is_weaker(self, i, readings, range)
-    if plan.search(readings, range, steps / @finest.size) is :conflict { return true }
+    if plan.search(readings, range, turns / @finest.size) is :answered(:conflict) { return true }
   }
 
   false
@@ -391,14 +394,14 @@ inline fn Plan.resolve_directly(
   readings: [Int],
   range: ValidRange,
   first: Range,
-  max_steps: Int?,
-) -> Answer {
+  max_turns: Int?,
+) -> Outcome {
   proved require @can_search(range) and readings.size == @sensors.size
   proved require @is_first(readings, range, first) and first.low <= range.high
   proved require formula.is_for(@base, @joins, @checks, @reach())
   decreases (@finest.size, 5, 0)
 
-  claim may_answer(@observation(readings, range), max_steps, result)
+  claim result.is_right(@observation(readings, range), max_turns)
   claim never panics except ["deep recursion"]
   claim terminates
 
@@ -406,25 +409,25 @@ inline fn Plan.resolve_directly(
   proof plan_can_read(self, readings)
   var (window, periods) = @join_directly(formula, readings, first)
   proof joined_is_all(self, readings, range, first, window, periods)
-  if window.low > window.high or periods > formula.max_periods { return :conflict }
+  if window.low > window.high or periods > formula.max_periods { return :answered(:conflict) }
   proof multiples.product_grows(periods, formula.max_periods, @base.period.value)
   window = moved_up(window, periods * @base.period.value)
 
   spec whole = comb(window, @stride)
   spec width = window.high - window.low
-  var answer = Answer.conflict, walk = Walk.new(range, max_steps)
+  var answer = Answer.conflict, schedule = Schedule.new(range, max_turns)
   proof scan.begin(seen, window.low, width, @stride)
   while window.low <= range.high {
     // The answer is right for the values below this window.
     invariant scan.has_reached(seen, answer, window.low, width, @stride)
     decreases range.high + @stride - window.low
 
-    walk.keep_up(self, readings) catch done { return done.answer }
+    schedule.count_try(self, readings) catch outcome { return outcome }
     part = @check_directly(readings, range, window)
     proof checked_is_part(seen, whole, @checks, window, part)
     proof scan.step(seen, answer, part, window.low, width, @stride)
     if part.low <= part.high {
-      if answer is not :conflict { return :ambiguous }
+      if answer is not :conflict { return :answered(:ambiguous) }
 
       answer = :within(part)
     }
@@ -434,7 +437,7 @@ inline fn Plan.resolve_directly(
 
   // No value is left above the range.
   proof scan.finish(seen, answer, window.low, width, @stride)
-  answer
+  :answered(answer)
 }
 
 // Returns what the joins leave of the base's first window, and how many periods to move that up.
@@ -500,35 +503,37 @@ inline fn Plan.check_directly(self, readings: [Int], range: ValidRange, window: 
 }
 
 // Adds to `answer` what's left of the window and its repeats after these joins and all the checks.
-// The range comes from the walk, since one more argument would slow the recursion by a tenth.
+// The range comes from the schedule, since one more argument would slow the recursion by a tenth.
 fn Plan.join(
   self,
   joins: [Join],
   readings: [Int],
   window: Range,
   edit answer: Answer,
-  edit walk: Walk,
+  edit schedule: Schedule,
 ) {
-  spec seen = @observation(readings, (old walk).range)
+  spec seen = @observation(readings, (old schedule).range())
   spec whole = comb(window, first_stride(joins, @stride))
   spec rest = sources_of(joins) + @checks
-  proved require @can_search(walk.range)
-  proved require @holds(walk.range, window) and window.low <= walk.range.high
+  proved require @can_search(schedule.range())
+  proved require @holds(schedule.range(), window) and window.low <= schedule.range().high
   proved require is_chain(joins, whole.stride, @stride, @reach())
-  proved require is_ready(seen, whole, rest) and is_new(seen, whole, answer) and walk.is_right(seen)
+  proved require is_ready(seen, whole, rest)
+    and is_new(seen, whole, answer)
+    and schedule.is_right(seen)
   decreases (@finest.size, 5, joins.size)
 
-  claim if fails Finished(done) {
-    may_answer(seen, (old walk).max_steps, done.answer)
+  claim if fails Outcome(outcome) {
+    outcome.is_right(seen, (old schedule).max_turns)
   } else {
-    has_searched(seen, :all(whole), old answer, answer) and walk.is_right(seen)
+    has_searched(seen, :all(whole), old answer, answer) and schedule.is_right(seen)
   }
 
   claim never panics except ["deep recursion"]
   claim terminates
 
   // allow(deep-input): A turn can start the search of a finest plan, but that one starts no other.
-  join = joins.first() else return @visit_repeats(readings, window, edit answer, edit walk)
+  join = joins.first() else return @visit_repeats(readings, window, edit answer, edit schedule)
 
   proof first_join(seen, joins, @checks, whole, @stride, @reach())
   var (end, strides) = join.next_end(readings, window.low)
@@ -541,7 +546,7 @@ fn Plan.join(
     invariant has_searched(seen, :ending_below(whole, join.source, end), old answer, answer)
     decreases window.high + join.source.width + join.spacing.value - end
 
-    walk.keep_up(self, readings)
+    schedule.count_try(self, readings)
     spec earlier = answer
     spec part = join.part(whole, end, strides, @reach())
     proof join_splits(seen, join, whole, end, strides, @reach())
@@ -550,7 +555,9 @@ fn Plan.join(
       moved = moved_up(overlap(window, join.source, end), strides * join.stride)
 
       // allow(deep-input): Each call has one join fewer, so the depth is the sensor count.
-      if moved.low <= walk.range.high { @join(joins[1..], readings, moved, edit answer, edit walk) }
+      if moved.low <= schedule.range().high {
+        @join(joins[1..], readings, moved, edit answer, edit schedule)
+      }
     }
 
     proof join_is_aligned(seen, join, whole, end, strides)
@@ -564,35 +571,43 @@ fn Plan.join(
   proof ends_finish(seen, whole, rest, end, old answer, answer)
 }
 
-fn Plan.visit_repeats(self, readings: [Int], first: Range, edit answer: Answer, edit walk: Walk) {
-  spec seen = @observation(readings, (old walk).range)
+fn Plan.visit_repeats(
+  self,
+  readings: [Int],
+  first: Range,
+  edit answer: Answer,
+  edit schedule: Schedule,
+) {
+  spec seen = @observation(readings, (old schedule).range())
   spec whole = comb(first, @stride)
-  proved require @can_search(walk.range) and @holds(walk.range, first)
+  proved require @can_search(schedule.range()) and @holds(schedule.range(), first)
   proved require is_ready(seen, whole, @checks)
     and is_new(seen, whole, answer)
-    and walk.is_right(seen)
+    and schedule.is_right(seen)
   decreases (@finest.size, 4, 0)
 
-  claim if fails Finished(done) {
-    may_answer(seen, (old walk).max_steps, done.answer)
+  claim if fails Outcome(outcome) {
+    outcome.is_right(seen, (old schedule).max_turns)
   } else {
-    has_searched(seen, :all(whole), old answer, answer) and walk.is_right(seen)
+    has_searched(seen, :all(whole), old answer, answer) and schedule.is_right(seen)
   }
 
   claim never panics except ["deep recursion"]
   claim terminates
 
   var window = first
-  while window.low <= walk.range.high and answer is not :ambiguous {
+  while window.low <= schedule.range().high and answer is not :ambiguous {
     // The answer has the values that are in the earlier repeats.
     invariant has_searched(seen, :below(whole, window.low), old answer, answer)
-    decreases walk.range.high + @stride - window.low
+    decreases schedule.range().high + @stride - window.low
 
-    walk.keep_up(self, readings)
+    schedule.count_try(self, readings)
     spec earlier = answer
-    inside = intersection(window, walk.range)
+    inside = intersection(window, schedule.range())
     proof repeat_is_ready(seen, whole, @checks, window, inside, old answer, answer)
-    if inside.low <= inside.high { @check(@checks, readings, inside, edit answer, edit walk) }
+    if inside.low <= inside.high {
+      @check(@checks, readings, inside, edit answer, edit schedule)
+    }
 
     proof repeats_go_on(seen, whole, window, inside, old answer, earlier, answer)
     window = moved_up(window, @stride)
@@ -606,22 +621,22 @@ fn Plan.check(
   readings: [Int],
   window: Range,
   edit answer: Answer,
-  edit walk: Walk,
+  edit schedule: Schedule,
 ) {
-  spec seen = @observation(readings, (old walk).range)
+  spec seen = @observation(readings, (old schedule).range())
   spec whole = single(window)
   require -max_magnitude <= window.low <= window.high <= max_magnitude
-  proved require @can_search(walk.range)
-  proved require walk.range.low <= window.low and window.high <= walk.range.high
+  proved require @can_search(schedule.range())
+  proved require schedule.range().low <= window.low and window.high <= schedule.range().high
   proved require is_ready(seen, whole, checks)
     and is_new(seen, whole, answer)
-    and walk.is_right(seen)
+    and schedule.is_right(seen)
   decreases (@finest.size, 3, checks.size)
 
-  claim if fails Finished(done) {
-    may_answer(seen, (old walk).max_steps, done.answer)
+  claim if fails Outcome(outcome) {
+    outcome.is_right(seen, (old schedule).max_turns)
   } else {
-    has_searched(seen, :all(whole), old answer, answer) and walk.is_right(seen)
+    has_searched(seen, :all(whole), old answer, answer) and schedule.is_right(seen)
   }
 
   claim never panics except ["deep recursion"]
@@ -642,14 +657,14 @@ fn Plan.check(
     invariant has_searched(seen, :ending_below(whole, source, end), old answer, answer)
     decreases window.high + source.width + source.period.value - end
 
-    walk.keep_up(self, readings)
+    schedule.count_try(self, readings)
     spec earlier = answer
     part = overlap(window, source, end)
     proof check_splits(seen, source, window, end, part)
     proof part_is_ready(seen, whole, checks, end, single(part), old answer, answer)
 
     // allow(deep-input): Each call has one check fewer, so the depth is the sensor count.
-    @check(checks[1..], readings, part, edit answer, edit walk)
+    @check(checks[1..], readings, part, edit answer, edit schedule)
     proof ends_go_on(
       seen,
       whole,

@@ -9,7 +9,6 @@ pub spec fn Walk.is_right(self, seen: Observation) -> Bool {
     and seen.readings.size == seen.sensors.size
     and seen.range == @range
     and seen.range.low <= @next <= seen.range.high
-    and @steps <= @next - seen.range.low
     and match @answer {
       :within(found) => found.low <= found.high < @next
         and not seen.fits(found.high + 1)
@@ -19,11 +18,6 @@ pub spec fn Walk.is_right(self, seen: Observation) -> Bool {
       :ambiguous | :missing | :chosen(_) => false
       :conflict => every value: Int { value >= @next or not seen.fits(value) }
     }
-}
-
-// The answer is right, unless the search had a limit and gave up.
-pub spec fn may_answer(seen: Observation, max_steps: Int?, answer: Answer) -> Bool {
-  seen.has_answer(answer) or (max_steps is not none and answer is :ambiguous)
 }
 
 // The first `count` sensors allow the values in the part. No value fits from `start` up to the
