@@ -3,23 +3,24 @@
 part of search
 
 // The joins in closed form, for a plan that never has a second overlap to try. The number of base
-// periods to move up is the sum of a term for each joined sensor, modulo `cycle`. No term depends
+// periods to move up is the sum of a jump for each joined sensor, modulo `cycle`. No jump depends
 // on another, so the processor works on them all at once.
-type Formula { terms: List<Term>, cycle: Positive, max_periods: Int }
+type Shortcut { jumps: List<Jump>, cycle: Positive, max_periods: Int }
 
-type Term { source: Source, spacing: Divisor, weight: Multiplier }
+// One joined sensor's share of that move.
+type Jump { source: Source, spacing: Divisor, weight: Multiplier }
 
 // Returns none if the plan needs a search, or its cycle doesn't fit in an Int.
-fn Formula.new(
+fn Shortcut.new(
   base: Source,
   joins: [Join],
   checks: [Source],
   reach: Distance,
   stride: ProofOnly<Int>,
-) -> Formula? {
+) -> Shortcut? {
   proved require is_chain(joins, base.period.value, stride, reach)
 
-  claim if result is some(formula) { formula.is_for(base, joins, checks, reach) }
+  claim if result is some(shortcut) { shortcut.is_for(base, joins, checks, reach) }
   claim never panics
   claim terminates
 
@@ -38,9 +39,9 @@ fn Formula.new(
   }
 
   // A weight moves its own sensor's window by one spacing, and the others' by whole periods.
-  var terms = List<Term>()
+  var jumps = List<Jump>()
   for i, join in joins {
-    invariant terms.size == i and every j in 0..i { terms[j].is_for(base.period.value, joins, j) }
+    invariant jumps.size == i and every j in 0..i { jumps[j].is_for(base.period.value, joins, j) }
 
     proof has_inverse(base, joins, stride, reach, i)
     own_cycle = join.inverse.modulus
@@ -49,15 +50,15 @@ fn Formula.new(
     undo = modular.inverse(spacings, own_cycle)
     proof weight_moves_one(base, joins, stride, reach, i, undo)
     weight = Multiplier.new(others * undo, cycle)
-    terms.push(Term { source: join.source, spacing: join.spacing, weight })
+    jumps.push(Jump { source: join.source, spacing: join.spacing, weight })
   }
 
-  Formula { terms, cycle, max_periods: reach / base.period.value }
+  Shortcut { jumps, cycle, max_periods: reach / base.period.value }
 }
 
 inline fn Plan.resolve_directly(
   self,
-  formula: Formula,
+  shortcut: Shortcut,
   readings: [Int],
   range: ValidRange,
   first: Range,
@@ -65,7 +66,7 @@ inline fn Plan.resolve_directly(
 ) -> Outcome {
   proved require @can_search(range) and readings.size == @sensors.size
   proved require @is_first(readings, range, first) and first.low <= range.high
-  proved require formula.is_for(@base, @joins, @checks, @reach())
+  proved require shortcut.is_for(@base, @joins, @checks, @reach())
   decreases (@finest.size, 5, 0)
 
   claim result.is_right(@observation(readings, range), max_turns)
@@ -74,10 +75,10 @@ inline fn Plan.resolve_directly(
 
   spec seen = @observation(readings, range)
   proof plan_can_read(self, readings)
-  var (window, periods) = @join_directly(formula, readings, first)
+  var (window, periods) = @join_directly(shortcut, readings, first)
   proof joined_is_all(self, readings, range, first, window, periods)
-  if window.low > window.high or periods > formula.max_periods { return :answered(:conflict) }
-  proof multiples.product_grows(periods, formula.max_periods, @base.period.value)
+  if window.low > window.high or periods > shortcut.max_periods { return :answered(:conflict) }
+  proof multiples.product_grows(periods, shortcut.max_periods, @base.period.value)
   window = moved_up(window, periods * @base.period.value)
 
   spec whole = comb(window, @stride)
@@ -110,28 +111,28 @@ inline fn Plan.resolve_directly(
 // Returns what the joins leave of the base's first window, and how many periods to move that up.
 inline fn Plan.join_directly(
   self,
-  formula: Formula,
+  shortcut: Shortcut,
   readings: [Int],
   first: Range,
 ) -> (Range, Int) {
   proved require @is_sound() and readings.size == @sensors.size
   proved require -2 * max_magnitude <= first.low <= max_magnitude
-  proved require formula.is_for(@base, @joins, @checks, @reach())
+  proved require shortcut.is_for(@base, @joins, @checks, @reach())
 
   claim @has_joined(readings, first, @joins.size, result.0, result.1)
   claim never panics
 
   proof plan_can_read(self, readings)
   var window = first, periods = 0
-  for i, term in formula.terms {
-    invariant @has_joined(readings, first, i, window, periods) and 0 <= periods < formula.cycle
+  for i, jump in shortcut.jumps {
+    invariant @has_joined(readings, first, i, window, periods) and 0 <= periods < shortcut.cycle
 
-    prove term.is_for(@base.period.value, @joins, i) and @joins[i].is_direct(@base)
-    distance = term.source.distance_to_an_end(readings, first.low)
-    (spacings, rest) = term.spacing.divide(distance)
-    narrower = overlap(window, term.source, first.low + rest)
-    more = add_modulo(periods, term.weight.times(spacings), formula.cycle)
-    proof joining_goes_on(self, term, readings, first, i, window, periods, distance, narrower, more)
+    prove jump.is_for(@base.period.value, @joins, i) and @joins[i].is_direct(@base)
+    distance = jump.source.distance_to_an_end(readings, first.low)
+    (spacings, rest) = jump.spacing.divide(distance)
+    narrower = overlap(window, jump.source, first.low + rest)
+    more = add_modulo(periods, jump.weight.times(spacings), shortcut.cycle)
+    proof joining_goes_on(self, jump, readings, first, i, window, periods, distance, narrower, more)
     (window, periods) = (narrower, more)
   }
 

@@ -201,11 +201,11 @@ fn Choice.new<n>(sensors: [Sensor], base: Size, range: SmallRange) -> Choice<n>?
     invariant cycle == cycle_of(ratios[..i]) and 1 <= cycle and cycle * period <= max_stride
 
     other = sensors[other_than(base, i)]
-    spread = 2 * (sensors[base].tolerance + other.tolerance)
-    if spread >= other.period { return none }
+    error_span = 2 * (sensors[base].tolerance + other.tolerance)
+    if error_span >= other.period { return none }
     if cycle > last_window { continue }
 
-    finest = finest_ratio(period, other.period, spread, last_window)
+    finest = finest_ratio(period, other.period, error_span, last_window)
     longer_cycle = cycle / cycle.gcd(finest.sectors) * finest.sectors
     if longer_cycle <= max_stride / period { (ratios[i], cycle) = (finest, longer_cycle) }
   }
@@ -214,9 +214,9 @@ fn Choice.new<n>(sensors: [Sensor], base: Size, range: SmallRange) -> Choice<n>?
 }
 
 // Goes through the continued fraction of `base / other`, until a ratio tells all the windows apart.
-// Returns the last whose sectors each hold the spread of the errors, and the drift over the range.
-fn finest_ratio(base: Period, other: Period, spread: Units, last_window: Windows) -> Ratio {
-  claim result.is_reduced() and result.suits(base, other, spread, last_window)
+// Returns the last whose sectors each hold the span of the errors, and the drift over the range.
+fn finest_ratio(base: Period, other: Period, error_span: Units, last_window: Windows) -> Ratio {
+  claim result.is_reduced() and result.suits(base, other, error_span, last_window)
   claim never panics
   claim terminates
 
@@ -236,11 +236,11 @@ fn finest_ratio(base: Period, other: Period, spread: Units, last_window: Windows
     }
 
     (earlier, ratio) = (ratio, next)
-    if ratio.sectors * (spread + 1) > other { break }
+    if ratio.sectors * (error_span + 1) > other { break }
 
     proof neighbor_is_reduced(earlier, ratio, base, other, last_window)
     room = other - max(ratio.drift * last_window, 0)
-    if ratio.sectors * (ratio.head_start(last_window) + spread + 1) <= room { finest = ratio }
+    if ratio.sectors * (ratio.head_start(last_window) + error_span + 1) <= room { finest = ratio }
   }
 
   finest

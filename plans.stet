@@ -37,7 +37,7 @@ pub type Plan {
   joins: List<Join>,
   stride: Stride,  // How often a window repeats after all the joins.
   checks: List<Source>,
-  formula: Formula?,
+  shortcut: Shortcut?,
   max_tries: Int,  // A limit on the windows that the search can come to, for comparing plans.
   pub readonly sensors: List<Sensor>,
   // For the three sensors with the shortest periods, the four, and so on.
@@ -185,14 +185,14 @@ fn Plan.new(sources: [Source], first: Size, range: ValidRange, sensors: [Sensor]
     width = min(width, source.width)
   }
 
-  formula = Formula.new(base, joins, checks, reach, proof_only(stride))
+  shortcut = Shortcut.new(base, joins, checks, reach, proof_only(stride))
   plan = Plan {
     range: proof_only(range),
     base,
     joins,
     stride,
     checks,
-    formula,
+    shortcut,
     max_tries: tries,
     sensors,
   }

@@ -60,8 +60,8 @@ inline fn Plan.search(self, readings: [Int], range: ValidRange, max_turns: Int?)
   window = Range { low: end - @base.width, high: end }
   proof search_begins(self, readings, range, window)
   if window.low > range.high { return :answered(:conflict) }
-  if @formula is some(formula) {
-    return @resolve_directly(formula, readings, range, window, max_turns)
+  if @shortcut is some(shortcut) {
+    return @resolve_directly(shortcut, readings, range, window, max_turns)
   }
 
   var answer = Answer.conflict, schedule = Schedule.new(range, max_turns)

@@ -1,4 +1,4 @@
-// Why a plan's formula does what its joins would.
+// Why a plan's shortcut does what its joins would.
 
 part of search
 
@@ -16,7 +16,7 @@ spec fn Join.is_direct(self, base: Source) -> Bool {
   base.width + @source.width < @spacing.value and base.period.value % @spacing.value == 0
 }
 
-spec fn Term.is_for(self, period: Int, joins: [Join], i: Int) -> Bool {
+spec fn Jump.is_for(self, period: Int, joins: [Join], i: Int) -> Bool {
   0 <= i < joins.size
     and @source == joins[i].source
     and @spacing == joins[i].spacing
@@ -35,12 +35,12 @@ spec fn moves_one(weight: Int, period: Int, joins: [Join], i: Int) -> Bool {
   }
 }
 
-spec fn Formula.is_for(self, base: Source, joins: [Join], checks: [Source], reach: Int) -> Bool {
+spec fn Shortcut.is_for(self, base: Source, joins: [Join], checks: [Source], reach: Int) -> Bool {
   @cycle == cycle_of(joins, joins.size)
     and @max_periods == reach / base.period.value
-    and @terms.size == joins.size
+    and @jumps.size == joins.size
     and (every i in 0..joins.size {
-      joins[i].is_direct(base) and @terms[i].is_for(base.period.value, joins, i)
+      joins[i].is_direct(base) and @jumps[i].is_for(base.period.value, joins, i)
     })
     and every source in checks { base.width + source.width < source.period.value }
 }
@@ -212,7 +212,7 @@ proof fn cycle_is_least(
   }
 }
 
-// Adding up the terms.
+// Adding up the jumps.
 
 // The only place near `low` where its window can end, as seen from the base's first window.
 spec fn Join.only_end(self, readings: [Int], low: Int) -> Int {
@@ -273,7 +273,7 @@ spec fn Plan.is_direct(self) -> Bool {
 
 proof fn joining_goes_on(
   plan: Plan,
-  term: Term,
+  jump: Jump,
   readings: [Int],
   first: Range,
   i: Int,
@@ -284,34 +284,34 @@ proof fn joining_goes_on(
   more: Int,
 ) {
   require plan.is_direct(),
-    term.is_for(plan.base.period.value, plan.joins, i),
+    jump.is_for(plan.base.period.value, plan.joins, i),
     plan.has_joined(readings, first, i, window, periods)
   require distance >= 0,
-    (distance - (term.source.end(readings) - first.low)) % term.source.period.value == 0
+    (distance - (jump.source.end(readings) - first.low)) % jump.source.period.value == 0
 
-  spec end = first.low + distance % term.spacing.value
-  spec sum = periods + distance / term.spacing.value * term.weight.factor % term.weight.modulus
+  spec end = first.low + distance % jump.spacing.value
+  spec sum = periods + distance / jump.spacing.value * jump.weight.factor % jump.weight.modulus
 
-  require narrower.low == max(window.low, end - term.source.width),
+  require narrower.low == max(window.low, end - jump.source.width),
     narrower.high == min(window.high, end)
-  require 0 <= more < term.weight.modulus, more == sum or more == sum - term.weight.modulus
+  require 0 <= more < jump.weight.modulus, more == sum or more == sum - jump.weight.modulus
 
   claim plan.has_joined(readings, first, i + 1, narrower, more)
 
   join = plan.joins[i]
   period = plan.base.period.value
-  spacings = distance / term.spacing.value
-  extra = distance - (term.source.end(readings) - first.low)
+  spacings = distance / jump.spacing.value
+  extra = distance - (jump.source.end(readings) - first.low)
   prove join.is_exact()
   prove end == join.only_end(readings, first.low)
 
-  dropped = more - periods - spacings * term.weight.factor
+  dropped = more - periods - spacings * jump.weight.factor
   multiples.is_multiple(
     dropped,
-    -(spacings * term.weight.factor / term.weight.modulus) - Int(more != sum),
-    term.weight.modulus,
+    -(spacings * jump.weight.factor / jump.weight.modulus) - Int(more != sum),
+    jump.weight.modulus,
   )
-  unfold moves_one(term.weight.factor, period, plan.joins, i)
+  unfold moves_one(jump.weight.factor, period, plan.joins, i)
   prove every j in 0..plan.joins.size {
     other = plan.joins[j]
     (
@@ -332,9 +332,9 @@ proof fn joining_goes_on(
     }
 
     effect = if j == i { other.spacing.value } else { 0 }
-    term_moves(
+    jump_moves(
       periods * period - moved,
-      term.weight.factor * period - effect,
+      jump.weight.factor * period - effect,
       spacings,
       dropped * period,
       if j == i { extra } else { 0 },
@@ -343,7 +343,7 @@ proof fn joining_goes_on(
   }
 }
 
-proof fn term_moves(earlier: Int, each: Int, times: Int, dropped: Int, extra: Int, period: Int) {
+proof fn jump_moves(earlier: Int, each: Int, times: Int, dropped: Int, extra: Int, period: Int) {
   require period > 0,
     earlier % period == 0,
     each % period == 0,

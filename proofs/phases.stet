@@ -31,13 +31,13 @@ pub spec fn Ratio.exact_head_start(self, last_window: Int) -> Int {
   if @sectors < 1 { 0 } else { (max(-@drift * last_window, 0) + @sectors - 1) / @sectors }
 }
 
-// Each sector holds the spread of the errors, and the drift over the range.
-pub spec fn Ratio.suits(self, base: Int, other: Int, spread: Int, last_window: Int) -> Bool {
+// Each sector holds the span of the errors, and the drift over the range.
+pub spec fn Ratio.suits(self, base: Int, other: Int, error_span: Int, last_window: Int) -> Bool {
   1 <= @sectors <= other
     and 0 <= @exact_head_start(last_window) <= other
     and (@sectors == 1
       or (@sectors * base == @turns * other + @drift
-        and @sectors * (@exact_head_start(last_window) + spread + 1)
+        and @sectors * (@exact_head_start(last_window) + error_span + 1)
           <= other - max(@drift * last_window, 0)))
 }
 
@@ -67,11 +67,11 @@ pub spec fn Formula.head_start<n>(self, i: Int) -> Int {
 pub spec fn Formula.has_sound_term<n>(self, i: Int) -> Bool {
   if not (0 <= i < n) { return false }
   term = @terms[i]
-  spread = @base.width + term.dial.width
+  error_span = @base.width + term.dial.width
   term.dial.is_for(@sensors, 0)
     and term.dial.index == index_of_other(@base.index, i)
-    and spread < term.dial.period
-    and @ratios[i].suits(@base.period, term.dial.period, spread, @last_window())
+    and error_span < term.dial.period
+    and @ratios[i].suits(@base.period, term.dial.period, error_span, @last_window())
     and term.is_from(@ratios[i], @last_window(), @weights[i], @cycle)
 }
 
@@ -483,13 +483,13 @@ proof fn drift_stays_in_sector(
   ratio: Ratio,
   base: Int,
   other: Int,
-  spread: Int,
+  error_span: Int,
   last_window: Int,
   window: Int,
   offset: Int,
 ) {
-  require ratio.suits(base, other, spread, last_window), ratio.sectors > 1
-  require 0 <= window <= last_window, 0 <= offset <= spread
+  require ratio.suits(base, other, error_span, last_window), ratio.sectors > 1
+  require 0 <= window <= last_window, 0 <= offset <= error_span
 
   spec distance = offset + ratio.exact_head_start(last_window) + window * base
   claim window * ratio.turns * other <= distance * ratio.sectors

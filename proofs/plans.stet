@@ -118,7 +118,7 @@ spec fn Plan.is_sound_alone(self) -> Bool {
   rules.is_valid_setup(@sensors, @range)
     and shares_out(@sensors, @base, sources_of(@joins) + @checks, [])
     and is_chain(@joins, @base.period.value, @stride, @reach())
-    and if @formula is some(formula) { formula.is_for(@base, @joins, @checks, @reach()) }
+    and if @shortcut is some(shortcut) { shortcut.is_for(@base, @joins, @checks, @reach()) }
 }
 
 pub spec fn Plan.is_for(self, sensors: [Sensor], range: Range) -> Bool {
@@ -151,8 +151,8 @@ proof fn plan_can_read(plan: Plan, readings: [Int]) {
   claim every source in plan.checks { source.can_read(readings) }
   claim is_chain(plan.joins, plan.base.period.value, plan.stride, plan.reach())
     and plan.stride <= 3 * max_magnitude
-  claim if plan.formula is some(formula) {
-    formula.is_for(plan.base, plan.joins, plan.checks, plan.reach())
+  claim if plan.shortcut is some(shortcut) {
+    shortcut.is_for(plan.base, plan.joins, plan.checks, plan.reach())
   }
 
   unfold plan.is_sound_alone()

@@ -5,8 +5,10 @@ part of phases
 spec fn Ratio.is_reduced(self) -> Bool { @sectors >= 1 and @turns.gcd(@sectors) == 1 }
 
 spec fn Ratio.joins(self, base: Sensor, other: Sensor, last_window: Int) -> Bool {
-  spread = 2 * (base.tolerance + other.tolerance)
-  spread < other.period and @is_reduced() and @suits(base.period, other.period, spread, last_window)
+  error_span = 2 * (base.tolerance + other.tolerance)
+  error_span < other.period
+    and @is_reduced()
+    and @suits(base.period, other.period, error_span, last_window)
 }
 
 spec fn Choice.suits<n>(self, sensors: [Sensor], range: Range) -> Bool {
