@@ -1,10 +1,10 @@
 // The rules in NOTES.md, as laws about the package's public calls. Rules 12 and 13 are about time
 // and README.md, and have no law.
 
+import ./ambiguity
 import ./proofs/candidates
 import ./proofs/multiples
 import ./rules
-import ./search
 import ./unfold { Answer, Guess, Range, Sensor, Unfolder }
 
 // The reading is the true value, plus an error that's within tolerance, plus whole periods.
@@ -264,7 +264,10 @@ pub proof fn noise_limit_is_safe(
     | :conflict
     | :missing
 
-  search.more_noise_stays_ambiguous(unfolder.observation(readings), rules.all_with(periods, limit))
+  ambiguity.more_noise_stays_ambiguous(
+    unfolder.observation(readings),
+    rules.all_with(periods, limit),
+  )
 }
 
 // Rule 6. A set gets the same answer among many as it does alone.

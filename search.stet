@@ -16,11 +16,9 @@
 //
 // Some readings would keep that busy for hours, so each loop counts its tries for schedule.stet.
 
-part plans, direct, proofs/plans, proofs/search, proofs/direct, proofs/twins
+part plans, direct, proofs/plans, proofs/search, proofs/direct
 
-import ./guesses { Guess }
 import ./modular { Divisor, Multiplier, Natural, Positive }
-import ./proofs/candidates
 import ./proofs/multiples
 import ./proofs/scan
 import ./rules { Observation }
@@ -30,6 +28,25 @@ import ./windows { ValidRange, has_gaps, intersection, left_out }
 
 // Somewhere from the lowest window that reaches a range, up to the top of that range.
 type Place = Int where -2 * max_magnitude <= it <= max_magnitude
+
+// Whether any value in the range fits all the readings. It makes a plan for just this question.
+internal fn any_value_fits(sensors: [Sensor], range: ValidRange, readings: [Int]) -> Bool {
+  spec seen = Observation { sensors, range, readings }
+  proved require rules.is_valid_setup(sensors, range) and readings.size == sensors.size
+
+  claim result == any value: Int { seen.fits(value) }
+  claim never panics except ["deep recursion"]
+  claim terminates
+
+  plan = prepare(sensors, range) else {
+    prove seen.fits(range.low)
+    return true
+  }
+
+  answer = plan.resolve(readings, range)
+  prove if answer is :within(found) { seen.fits(found.low) }
+  answer is not :conflict
+}
 
 internal inline fn Plan.resolve(self, readings: [Int], range: ValidRange) -> Answer {
   proved require @can_search(range) and readings.size == @sensors.size
@@ -312,36 +329,4 @@ inline fn overlap(window: Range, source: Source, end: Int) -> Range {
 
 inline fn moved_up(window: Range, distance: Int) -> Range {
   Range { low: window.low + distance, high: window.high + distance }
-}
-
-// Two values can fit the same reading if one is within twice the tolerance of the other, give or
-// take whole periods. They can have a gap between them if they're far enough apart to be in
-// different windows of some sensor. Only their distance matters, so put one at the bottom of the
-// range, and search for the other.
-internal fn can_be_ambiguous(sensors: [Sensor], range: ValidRange) -> Bool {
-  proved require rules.is_valid_setup(sensors, range)
-
-  claim result == rules.can_be_ambiguous(sensors, range)
-  claim never panics except ["deep recursion"]
-  claim terminates
-
-  proof twins_are_ambiguity(sensors, range)
-  useful = sensors.filter(has_gaps)
-  nearest = useful.map(sensor => sensor.period - 2 * sensor.tolerance).min() else return false
-  prove is_nearest(sensors, nearest)
-  if nearest > range.high - range.low { return false }
-
-  doubled = useful.map(sensor => Sensor { ..sensor, tolerance: 2 * sensor.tolerance })
-  farther = Range { low: range.low + nearest, high: range.high }
-  readings = List.filled(doubled.size, range.low)
-  spec seen = Observation { sensors: doubled, range: farther, readings }
-  proof twins_fit(sensors, range, nearest, seen)
-  plan = prepare(doubled, farther) else {
-    prove seen.fits(farther.low)
-    return true
-  }
-
-  answer = plan.resolve(readings, farther)
-  prove if answer is :within(found) { seen.fits(found.low) }
-  answer is not :conflict
 }

@@ -48,19 +48,12 @@ fn others_fit(sensors: [Sensor], range: ValidRange, readings: [Int], left_out: S
   claim never panics except ["deep recursion"]
   claim terminates
 
+  // A search of the two that are left can take seconds, but comparing them is always quick.
   if sensors.size == 3 {
     return pairs.both_fit(sensors, range, readings, (left_out + 1) % 3, (left_out + 2) % 3)
   }
 
   var relaxed = copy sensors
   relaxed[left_out] = windows.left_out(sensors[left_out])
-  spec others = Observation { sensors: relaxed, range, readings }
-  plan = search.prepare(relaxed, range) else {
-    prove others.fits(range.low)
-    return true
-  }
-
-  answer = plan.resolve(readings, range)
-  prove if answer is :within(found) { others.fits(found.low) }
-  answer is not :conflict
+  search.any_value_fits(relaxed, range, readings)
 }

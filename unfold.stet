@@ -5,6 +5,7 @@
 
 pub module
 
+import ./ambiguity
 import ./guesses { Guesses, candidate_around }
 import ./lanes
 import ./phases { Formula }
@@ -353,7 +354,7 @@ pub fn Unfolder.can_be_ambiguous(self) -> Bool {
   claim never panics except ["deep recursion"]
   claim terminates
 
-  search.can_be_ambiguous(@sensors, @range)
+  ambiguity.can_be_ambiguous(@sensors, @range)
 }
 
 // Returns the largest spread at which two candidates can never both be near a guess. Returns none
@@ -375,13 +376,13 @@ pub fn Unfolder.spread_limit(self) -> Int? {
   // well be at the bottom of the range. From this spread up, they'd be all of it.
   covering = (@range.high - @range.low + 1) / 2
   safe = covering.partition_point(spread => {
-    not search.can_be_ambiguous(@sensors, Range { ..@range, high: @range.low + 2 * spread })
+    not ambiguity.can_be_ambiguous(@sensors, Range { ..@range, high: @range.low + 2 * spread })
   })
 
   // One value is never ambiguous, so 0 is safe. The search tried both sides of the limit.
   prove safe > 0
-  proof search.near_pair_is_ambiguity(@sensors, @range, safe - 1)
-  proof search.near_pair_is_ambiguity(@sensors, @range, safe)
+  proof ambiguity.near_pair_is_ambiguity(@sensors, @range, safe - 1)
+  proof ambiguity.near_pair_is_ambiguity(@sensors, @range, safe)
   safe - 1
 }
 
@@ -412,7 +413,7 @@ pub fn noise_limit(periods: [Int], range: Range) -> Int? fails SetupError {
   // removes an ambiguity, so the safe ones come first.
   tolerances = (try periods.min()) / 2
   safe = tolerances.partition_point(tolerance => {
-    not search.can_be_ambiguous(with_tolerance(periods, tolerance), range)
+    not ambiguity.can_be_ambiguous(with_tolerance(periods, tolerance), range)
   })
 
   if safe == 0 { none } else { safe - 1 }

@@ -1,6 +1,6 @@
 // Why one search can tell whether any readings at all are ambiguous.
 
-part of search
+part of ambiguity
 
 // Two values this far apart can both fit one reading of the sensor.
 spec fn looks_alike(sensor: Sensor, distance: Int) -> Bool {
