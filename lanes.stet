@@ -10,7 +10,7 @@ import ./phases { Dial, Formula, Repeats }
 import ./proofs/multiples
 import ./proofs/scan
 import ./proofs/turns
-import ./rules { Observation, guess_at, nth_guess }
+import ./rules { Observation, guess_at }
 import ./unfold { Answer, Range }
 
 // A block fills two of the widest vectors, so that one is worked on while the other waits.
@@ -51,13 +51,8 @@ type ShortFormula<n> {
     and terms.all(term => term.dial.index <= n)
 
 // How many candidates each set of a block has, and how many of those are near its guess. The ends
-// are those of a near one if there is one, and otherwise of any.
-data Tally {
-  counts: Row<u16> = [0; block_size],
-  near_counts: Row<u16> = [0; block_size],
-  lows: Row<i16> = [0; block_size],
-  highs: Row<i16> = [0; block_size],
-}
+// are those of a near one if there is one, and otherwise of any. With no guesses, none is near.
+data Tally { counts: Row<u16>, near_counts: Row<u16>, lows: Row<i16>, highs: Row<i16> }
 
 // Returns false, and does nothing, if there's less than a block or the formula needs more bits.
 internal fn try_resolve_all<n, T: Owned>(
@@ -252,10 +247,15 @@ simd fn ShortFormula.resolve_all<n, T: Owned>(
     }
 
     block = readings[at * (n + 1)..(at + block_size) * (n + 1)]
+
+    // Each call gets its own copy of the code, so that a sweep only pays for what it has. With only
+    // AVX2, sharing the last two made a plain sweep 4% slower, and sharing all three up to 20%.
     if guesses?.part(at, block_size) is some(given) {
-      formula.resolve_guided_block(marker, block, given, edit results[at..at + block_size], convert)
+      formula.resolve_block(marker, block, given, edit results[at..at + block_size], convert)
+    } else if marker is none {
+      formula.resolve_block(none, block, none, edit results[at..at + block_size], convert)
     } else {
-      formula.resolve_block(marker, block, edit results[at..at + block_size], convert)
+      formula.resolve_block(marker, block, none, edit results[at..at + block_size], convert)
     }
 
     proof block_has_same_sets(self, readings, at)
@@ -283,76 +283,35 @@ inline fn ShortFormula.resolve_block<n, T: Owned>(
   self,
   marker: Int?,
   block: [i16],
-  edit results: [T],
-  convert: pure fn(Answer) -> T,
-) {
-  proved require @is_sound() and block.size == block_size * (n + 1) and results.size == block_size
-
-  claim every k in 0..block_size {
-    rules.is_converted(results[k], @long.set_at(block, k), marker, none, convert)
-  }
-
-  (counts, lows, highs) = @count_overlaps(block)
-  proof markers_are_in_block(self, marker, block)
-
-  // This has its own loop, so that sweeps with no marker don't pay for it. A marker that doesn't
-  // fit in 16 bits equals no reading.
-  if marker is some(named) and i16.of(named) is some(short_marker) {
-    marked = find_marked<n>(block, short_marker)
-    for k in 0..block_size {
-      invariant every j in 0..k {
-        rules.is_converted(results[j], @long.set_at(block, j), marker, none, convert)
-      }
-
-      // The loop isn't vectorized if the choice is made inside one call of `convert`.
-      found = Range { low: lows[k], high: highs[k] }
-      results[k] = if marked[k] != 0 {
-        convert(:missing)
-      } else {
-        convert(phases.answer(counts[k], found))
-      }
-    }
-
-    return
-  }
-
-  for k in 0..block_size {
-    invariant every j in 0..k {
-      rules.is_converted(results[j], @long.set_at(block, j), marker, none, convert)
-    }
-
-    results[k] = convert(phases.answer(counts[k], Range { low: lows[k], high: highs[k] }))
-  }
-}
-
-inline fn ShortFormula.resolve_guided_block<n, T: Owned>(
-  self,
-  marker: Int?,
-  block: [i16],
-  guesses: Guesses,
+  guesses: Guesses?,
   edit results: [T],
   convert: pure fn(Answer) -> T,
 ) {
   proved require @is_sound() and block.size == block_size * (n + 1)
-  proved require guesses.values.size == block_size and results.size == block_size
+  proved require are_for_block(guesses) and results.size == block_size
 
   claim every k in 0..block_size {
-    rules.is_converted(results[k], @long.set_at(block, k), marker, nth_guess(guesses, k), convert)
+    rules.is_converted(results[k], @long.set_at(block, k), marker, guess_at(guesses, k), convert)
   }
 
   tally = @tally(block, guesses)
   proof markers_are_in_block(self, marker, block)
-  var marked = [u16(0); block_size], unguided = [u16(0); block_size]
+
+  // A marker that doesn't fit in 16 bits equals no reading and no guess.
+  var marked = [u16(0); block_size], unguided = [u16(guesses is none); block_size]
   if marker is some(named) and i16.of(named) is some(short_marker) {
     marked = find_marked<n>(block, short_marker)
-    for k in 0..block_size { unguided[k] = u16(guesses.values[k] == short_marker) }
+    if guesses is some(given) {
+      for k in 0..block_size { unguided[k] = u16(given.values[k] == short_marker) }
+    }
   }
 
   for k in 0..block_size {
     invariant every j in 0..k {
-      rules.is_converted(results[j], @long.set_at(block, j), marker, nth_guess(guesses, j), convert)
+      rules.is_converted(results[j], @long.set_at(block, j), marker, guess_at(guesses, j), convert)
     }
 
+    // The loop isn't vectorized if the choice is made inside one call of `convert`.
     found = Range { low: tally.lows[k], high: tally.highs[k] }
     results[k] = if marked[k] != 0 {
       convert(:missing)
@@ -382,158 +341,127 @@ inline fn find_marked<n>(block: [i16], marker: i16) -> Row<u16> {
   marked
 }
 
-// For each set, returns how many windows have values that fit, and the ends of those in one of
-// them.
-inline fn ShortFormula.count_overlaps<n>(self, block: [i16]) -> (Row<u16>, Row<i16>, Row<i16>) {
-  proved require @is_sound() and block.size == block_size * (n + 1)
+// Goes through the repeats of each set's window, and counts those that have values that fit.
+inline fn ShortFormula.tally<n>(self, block: [i16], guesses: Guesses?) -> Tally {
+  proved require @is_sound() and block.size == block_size * (n + 1) and are_for_block(guesses)
 
   claim every k in 0..block_size {
-    @long.set_at(block, k).has_answer(answer_at(result.0, result.1, result.2, k))
+    result.at(k).is_right(@long.set_at(block, k), lane_guess(guesses, k))
   }
 
   claim never panics
 
-  proof indexes_are_in_set(self)
   others = @other_phases(block)
   var (starts, numbers) = @starts(@base.phases<n>(block), others, proof_only(block))
   var (lows, highs) = @overlaps(others, starts, proof_only(block))
-  var counts = [u16(0); block_size]
-  for k in 0..block_size { counts[k] = u16(lows[k] <= highs[k]) }
+  var tally = Tally.new(lows, highs, guesses)
   prove every k in 0..block_size {
-    @has_scanned(block, k, numbers[k], 1, starts[k], answer_at(counts, lows, highs, k))
+    @has_counted(block, lane_guess(guesses, k), k, numbers[k], 1, starts[k], tally.at(k))
   } by {
-    lane_begins(self, block, k, numbers[k], starts[k], Range { low: lows[k], high: highs[k] })
+    count_begins(
+      self,
+      block,
+      lane_guess(guesses, k),
+      k,
+      numbers[k],
+      starts[k],
+      part_at(lows, highs, k),
+    )
   }
 
   for done in 1..@repeats {
-    invariant every k in 0..block_size {
-      counts[k] <= done
-        and @has_scanned(block, k, numbers[k], done, starts[k], answer_at(counts, lows, highs, k))
-    }
-
-    spec before = (starts, counts, lows, highs)
-    for k in 0..block_size { starts[k] = starts[k].saturating_add(@stride) }
-    (next_lows, next_highs) = @overlaps(others, starts, proof_only(block))
-    for k in 0..block_size {
-      invariant every j in 0..k {
-        counts[j] <= done + 1
-          and answer_at(counts, lows, highs, j)
-            == scan.with_part(answer_at(before.1, before.2, before.3, j), Range {
-              low: next_lows[j],
-              high: next_highs[j],
-            })
-      }
-
-      invariant every j in k..block_size {
-        counts[j] == before.1[j] and lows[j] == before.2[j] and highs[j] == before.3[j]
-      }
-
-      fits = next_lows[k] <= next_highs[k]
-      counts[k] += u16(fits)
-      lows[k] = if fits { next_lows[k] } else { lows[k] }
-      highs[k] = if fits { next_highs[k] } else { highs[k] }
-    }
-
-    prove every k in 0..block_size {
-      @has_scanned(block, k, numbers[k], done + 1, starts[k], answer_at(counts, lows, highs, k))
-    } by {
-      lane_goes_on(
-        self,
-        block,
-        k,
-        numbers[k],
-        done,
-        before.0[k],
-        answer_at(before.1, before.2, before.3, k),
-        starts[k],
-        Range { low: next_lows[k], high: next_highs[k] },
-      )
-    }
-  }
-
-  prove every k in 0..block_size {
-    @long.set_at(block, k).has_answer(answer_at(counts, lows, highs, k))
-  } by {
-    lane_ends(self, block, k, numbers[k], starts[k], answer_at(counts, lows, highs, k))
-  }
-
-  (counts, lows, highs)
-}
-
-// Goes through the same windows as `count_overlaps`, and also compares each with the guess.
-inline fn ShortFormula.tally<n>(self, block: [i16], guesses: Guesses) -> Tally {
-  proved require @is_sound() and block.size == block_size * (n + 1)
-  proved require guesses.values.size == block_size
-
-  claim every k in 0..block_size {
-    result.at(k).is_right(@long.set_at(block, k), nth_guess(guesses, k))
-  }
-
-  claim never panics
-
-  others = @other_phases(block)
-  var (starts, numbers) = @starts(@base.phases<n>(block), others, proof_only(block))
-  var tally = Tally {}
-  prove every k in 0..block_size {
-    @has_counted(block, nth_guess(guesses, k), k, numbers[k], 0, starts[k], tally.at(k))
-  } by {
-    count_begins(self, block, nth_guess(guesses, k), k, numbers[k], starts[k], tally.at(k))
-  }
-
-  for done in 0..@repeats {
     invariant every k in 0..block_size { tally.near_counts[k] <= tally.counts[k] <= done }
+    invariant guesses is not none or every k in 0..block_size { tally.near_counts[k] == 0 }
     invariant every k in 0..block_size {
-      @has_counted(block, nth_guess(guesses, k), k, numbers[k], done, starts[k], tally.at(k))
+      @has_counted(block, lane_guess(guesses, k), k, numbers[k], done, starts[k], tally.at(k))
     }
 
     spec before = (starts, tally)
+    for k in 0..block_size { starts[k] = starts[k].saturating_add(@stride) }
     (lows, highs) = @overlaps(others, starts, proof_only(block))
     tally.add(lows, highs, guesses)
-    for k in 0..block_size { starts[k] = starts[k].saturating_add(@stride) }
     prove every k in 0..block_size {
-      @has_counted(block, nth_guess(guesses, k), k, numbers[k], done + 1, starts[k], tally.at(k))
+      @has_counted(block, lane_guess(guesses, k), k, numbers[k], done + 1, starts[k], tally.at(k))
     } by {
-      (guess, part) = (nth_guess(guesses, k), Range { low: lows[k], high: highs[k] })
+      (guess, part) = (lane_guess(guesses, k), part_at(lows, highs, k))
       count_goes_on(self, block, guess, k, numbers[k], done, before.0[k], before.1.at(k), part)
     }
   }
 
   prove every k in 0..block_size {
-    tally.at(k).is_right(@long.set_at(block, k), nth_guess(guesses, k))
+    tally.at(k).is_right(@long.set_at(block, k), lane_guess(guesses, k))
   } by {
-    count_ends(self, block, nth_guess(guesses, k), k, numbers[k], starts[k], tally.at(k))
+    count_ends(self, block, lane_guess(guesses, k), k, numbers[k], starts[k], tally.at(k))
   }
 
   tally
 }
 
-// Counts one more candidate for each set whose low isn't above its high.
-inline fn Tally.add(edit self, lows: Row<i16>, highs: Row<i16>, guesses: Guesses) {
-  proved require guesses.values.size == block_size
-  proved require every k in 0..block_size { @near_counts[k] <= @counts[k] < u16.max_value() }
+// Counts each set's first window. Adding it to an empty tally made sweeps up to a tenth slower.
+inline fn Tally.new(lows: Row<i16>, highs: Row<i16>, guesses: Guesses?) -> Tally {
+  proved require are_for_block(guesses)
 
   claim every k in 0..block_size {
-    @at(k) == (old self).at(k).plus(Range { low: lows[k], high: highs[k] }, nth_guess(guesses, k))
+    result.at(k) == first_count(part_at(lows, highs, k), lane_guess(guesses, k))
   }
 
   claim never panics
 
-  spread = u16(min(guesses.spread, u16.max_value()))  // No two i16s are farther apart than this.
+  var counts = [u16(0); block_size]
+  for k in 0..block_size { counts[k] = u16(lows[k] <= highs[k]) }
+  Tally { counts, near_counts: find_near(lows, highs, guesses), lows, highs }
+}
+
+// Counts one more candidate for each set whose low isn't above its high.
+inline fn Tally.add(edit self, lows: Row<i16>, highs: Row<i16>, guesses: Guesses?) {
+  proved require are_for_block(guesses)
+  proved require every k in 0..block_size { @near_counts[k] <= @counts[k] < u16.max_value() }
+  proved require guesses is not none or every k in 0..block_size { @near_counts[k] == 0 }
+
+  claim every k in 0..block_size {
+    @at(k) == (old self).at(k).plus(part_at(lows, highs, k), lane_guess(guesses, k))
+  }
+
+  claim never panics
+
+  near = find_near(lows, highs, guesses)
   for k in 0..block_size {
     invariant every j in 0..k {
-      @at(j) == (old self).at(j).plus(Range { low: lows[j], high: highs[j] }, nth_guess(guesses, j))
+      @at(j) == (old self).at(j).plus(part_at(lows, highs, j), lane_guess(guesses, j))
     }
 
-    guess = guesses.values[k]
-    distance = u16.wrap(max(lows[k], guess) -% min(highs[k], guess))
+    // The compiler can't see that none is near without guesses, and finding out costs up to 5%.
+    has_near = guesses is not none and @near_counts[k] != 0
     fits = lows[k] <= highs[k]
-    is_near = fits and distance <= spread
-    is_kept = is_near or (fits and @near_counts[k] == 0)
+    is_kept = near[k] != 0 or (fits and not has_near)
     @counts[k] += u16(fits)
-    @near_counts[k] += u16(is_near)
+    @near_counts[k] += near[k]
     @lows[k] = if is_kept { lows[k] } else { @lows[k] }
     @highs[k] = if is_kept { highs[k] } else { @highs[k] }
   }
+}
+
+// For each set, returns 1 if any value from its low to its high is near its guess, and otherwise 0.
+inline fn find_near(lows: Row<i16>, highs: Row<i16>, guesses: Guesses?) -> Row<u16> {
+  proved require are_for_block(guesses)
+
+  claim every k in 0..block_size {
+    result[k] == first_count(part_at(lows, highs, k), lane_guess(guesses, k)).near
+  }
+
+  claim never panics
+
+  var near = [u16(0); block_size]
+  if guesses is some(given) {
+    spread = u16(min(given.spread, u16.max_value()))  // No two i16s are farther apart than this.
+    for k in 0..block_size {
+      guess = given.values[k]
+      distance = u16.wrap(max(lows[k], guess) -% min(highs[k], guess))
+      near[k] = u16(lows[k] <= highs[k] and distance <= spread)
+    }
+  }
+
+  near
 }
 
 // Where the first of the base's windows begins that could fit all the readings, and its number.

@@ -400,28 +400,65 @@ proof fn offsets_end<n>(
   })
 }
 
-// Going through the repeats of that window.
+// Counting the candidates in the repeats of that window.
 
-spec fn answer_at(counts: Row<u16>, lows: Row<i16>, highs: Row<i16>, k: Int) -> Answer {
-  if not (0 <= k < block_size) { return :conflict }
-  phases.answer(counts[k], Range { low: lows[k], high: highs[k] })
+spec fn Tally.at(self, k: Int) -> scan.Count {
+  if not (0 <= k < block_size) {
+    return scan.Count { all: 0, near: 0, found: Range { low: 0, high: 0 } }
+  }
+
+  scan.Count {
+    all: @counts[k],
+    near: @near_counts[k],
+    found: Range { low: @lows[k], high: @highs[k] },
+  }
 }
 
-// The last of the `done` repeats began at `start`.
-spec fn ShortFormula.has_scanned<n>(
+spec fn are_for_block(guesses: Guesses?) -> Bool {
+  if guesses is some(given) { given.values.size == block_size }
+}
+
+// Having no guess is like having one that no 16-bit value is near.
+spec fn lane_guess(guesses: Guesses?, k: Int) -> Guess {
+  guess_at(guesses, k) else Guess { value: 1 << 16, spread: 0 }
+}
+
+spec fn part_at(lows: Row<i16>, highs: Row<i16>, k: Int) -> Range {
+  Range { low: lows.get(k) else 0, high: highs.get(k) else 0 }
+}
+
+spec fn first_count(part: Range, guess: Guess) -> scan.Count {
+  scan.Count { all: 0, near: 0, found: part }.plus(part, guess)
+}
+
+// The first `done` repeats have been counted, and the last of them began at `start`.
+spec fn ShortFormula.has_counted<n>(
   self,
   block: [i16],
+  guess: Guess,
   k: Int,
   number: Int,
   done: Int,
   start: Int,
-  answer: Answer,
+  count: scan.Count,
 ) -> Bool {
   opaque
 
   number >= 0
     and start == saturated(@long.start_of(@first(block, k), number, done - 1))
-    and @long.has_scanned(@long.set_at(block, k), @first(block, k), number, done, answer)
+    and @has_counted_below(block, guess, k, @long.start_of(@first(block, k), number, done), count)
+}
+
+spec fn ShortFormula.has_counted_below<n>(
+  self,
+  block: [i16],
+  guess: Guess,
+  k: Int,
+  start: Int,
+  count: scan.Count,
+) -> Bool {
+  stride = @long.cycle * @long.base.period
+  scan.has_counted(@long.set_at(block, k), guess, count, start, @long.base.width, stride)
 }
 
 proof fn lane_describes<n>(short: ShortFormula<n>, block: [i16], k: Int) {
@@ -455,147 +492,47 @@ proof fn lane_describes<n>(short: ShortFormula<n>, block: [i16], k: Int) {
 }
 
 // A start that saturated is above the range, and so is the true one.
-proof fn lane_steps<n>(
+proof fn count_steps<n>(
   short: ShortFormula<n>,
-  block: [i16],
-  k: Int,
-  number: Int,
-  done: Int,
-  answer: Answer,
-  part: Range,
-) {
-  spec first = short.first(block, k)
-  spec start = saturated(short.long.start_of(first, number, done))
-
-  require short.is_sound(), number >= 0, short.is_overlap(block, k, start, part)
-  require short.long.has_scanned(short.long.set_at(block, k), first, number, done, answer)
-
-  claim short.has_scanned(block, k, number, done + 1, start, scan.with_part(answer, part))
-
-  unfold short.is_sound()
-  unfold short.is_overlap(block, k, start, part)
-  lane_describes(short, block, k)
-  phases.step_scan(
-    short.long,
-    short.long.set_at(block, k),
-    first,
-    short.others(block, k),
-    number,
-    done,
-    answer,
-    part,
-  )
-  unfold short.has_scanned(block, k, number, done + 1, start, scan.with_part(answer, part))
-}
-
-proof fn lane_begins<n>(
-  short: ShortFormula<n>,
-  block: [i16],
-  k: Int,
-  number: Int,
-  start: Int,
-  part: Range,
-) {
-  require short.is_sound(),
-    short.has_start(block, k, number, start),
-    short.is_overlap(block, k, start, part)
-
-  claim short.has_scanned(block, k, number, 1, start, scan.with_part(:conflict, part))
-
-  unfold short.is_sound()
-  unfold short.has_start(block, k, number, start)
-  lane_describes(short, block, k)
-  phases.begin_scan(
-    short.long,
-    short.long.set_at(block, k),
-    short.first(block, k),
-    short.others(block, k),
-    number,
-  )
-  lane_steps(short, block, k, number, 0, :conflict, part)
-}
-
-proof fn lane_goes_on<n>(
-  short: ShortFormula<n>,
-  block: [i16],
-  k: Int,
-  number: Int,
-  done: Int,
-  start: i16,
-  answer: Answer,
-  next: Int,
-  part: Range,
-) {
-  require short.is_sound(),
-    1 <= done < short.repeats,
-    short.has_scanned(block, k, number, done, start, answer)
-  require next == start.saturating_add(short.stride), short.is_overlap(block, k, next, part)
-
-  claim short.has_scanned(block, k, number, done + 1, next, scan.with_part(answer, part))
-
-  unfold short.is_sound()
-  unfold short.has_scanned(block, k, number, done, start, answer)
-  prove short.stride > 0
-  prove next == saturated(short.long.start_of(short.first(block, k), number, done))
-  lane_steps(short, block, k, number, done, answer, part)
-}
-
-proof fn lane_ends<n>(
-  short: ShortFormula<n>,
-  block: [i16],
-  k: Int,
-  number: Int,
-  start: Int,
-  answer: Answer,
-) {
-  require short.is_sound(), short.has_scanned(block, k, number, short.repeats, start, answer)
-
-  claim short.long.set_at(block, k).has_answer(answer)
-
-  unfold short.is_sound()
-  unfold short.has_scanned(block, k, number, short.repeats, start, answer)
-  phases.finish_scan(
-    short.long,
-    short.long.set_at(block, k),
-    short.first(block, k),
-    number,
-    short.repeats,
-    answer,
-  )
-}
-
-// Going through them with a guess.
-
-spec fn Tally.at(self, k: Int) -> scan.Count {
-  if not (0 <= k < block_size) {
-    return scan.Count { all: 0, near: 0, found: Range { low: 0, high: 0 } }
-  }
-
-  scan.Count {
-    all: @counts[k],
-    near: @near_counts[k],
-    found: Range { low: @lows[k], high: @highs[k] },
-  }
-}
-
-// The first `done` repeats have been counted, and the next begins at `start`.
-spec fn ShortFormula.has_counted<n>(
-  self,
   block: [i16],
   guess: Guess,
   k: Int,
   number: Int,
   done: Int,
-  start: Int,
   count: scan.Count,
-) -> Bool {
-  opaque
+  part: Range,
+) {
+  spec exact = short.long.start_of(short.first(block, k), number, done)
 
-  exact = @long.start_of(@first(block, k), number, done)
-  stride = @long.cycle * @long.base.period
-  number >= 0
-    and (done == @repeats or start == saturated(exact))
-    and scan.has_counted(@long.set_at(block, k), guess, count, exact, @long.base.width, stride)
+  require short.is_sound(), number >= 0, short.is_overlap(block, k, saturated(exact), part)
+  require short.has_counted_below(block, guess, k, exact, count)
+
+  claim short.has_counted(
+    block,
+    guess,
+    k,
+    number,
+    done + 1,
+    saturated(exact),
+    count.plus(part, guess),
+  )
+
+  unfold short.is_sound()
+  unfold short.is_overlap(block, k, saturated(exact), part)
+  lane_describes(short, block, k)
+  long = short.long
+  stride = long.cycle * long.base.period
+  prove stride > 0 and long.start_of(short.first(block, k), number, done + 1) == exact + stride
+  scan.step_count(long.set_at(block, k), guess, count, part, exact, long.base.width, stride)
+  unfold short.has_counted(
+    block,
+    guess,
+    k,
+    number,
+    done + 1,
+    saturated(exact),
+    count.plus(part, guess),
+  )
 }
 
 proof fn count_begins<n>(
@@ -605,14 +542,13 @@ proof fn count_begins<n>(
   k: Int,
   number: Int,
   start: Int,
-  count: scan.Count,
+  part: Range,
 ) {
   require short.is_sound(),
     short.has_start(block, k, number, start),
-    count.all == 0,
-    count.near == 0
+    short.is_overlap(block, k, start, part)
 
-  claim short.has_counted(block, guess, k, number, 0, start, count)
+  claim short.has_counted(block, guess, k, number, 1, start, first_count(part, guess))
 
   unfold short.is_sound()
   unfold short.has_start(block, k, number, start)
@@ -621,8 +557,9 @@ proof fn count_begins<n>(
   seen = long.set_at(block, k)
   phases.begin_scan(long, seen, short.first(block, k), short.others(block, k), number)
   exact = long.start_of(short.first(block, k), number, 0)
-  scan.begin_count(seen, guess, count, exact, long.base.width, long.cycle * long.base.period)
-  unfold short.has_counted(block, guess, k, number, 0, start, count)
+  empty = scan.Count { all: 0, near: 0, found: part }
+  scan.begin_count(seen, guess, empty, exact, long.base.width, long.cycle * long.base.period)
+  count_steps(short, block, guess, k, number, 0, empty, part)
 }
 
 proof fn count_goes_on<n>(
@@ -636,22 +573,18 @@ proof fn count_goes_on<n>(
   count: scan.Count,
   part: Range,
 ) {
-  require short.is_sound(), 0 <= done < short.repeats, short.is_overlap(block, k, start, part)
+  spec next = start.saturating_add(short.stride)
+
+  require short.is_sound(), 1 <= done < short.repeats, short.is_overlap(block, k, next, part)
   require short.has_counted(block, guess, k, number, done, start, count)
 
-  spec next = start.saturating_add(short.stride)
   claim short.has_counted(block, guess, k, number, done + 1, next, count.plus(part, guess))
 
   unfold short.is_sound()
-  unfold short.is_overlap(block, k, start, part)
   unfold short.has_counted(block, guess, k, number, done, start, count)
-  lane_describes(short, block, k)
-  long = short.long
-  exact = long.start_of(short.first(block, k), number, done)
-  stride = long.cycle * long.base.period
-  prove stride > 0 and long.start_of(short.first(block, k), number, done + 1) == exact + stride
-  scan.step_count(long.set_at(block, k), guess, count, part, exact, long.base.width, stride)
-  unfold short.has_counted(block, guess, k, number, done + 1, next, count.plus(part, guess))
+  prove short.stride > 0
+  prove next == saturated(short.long.start_of(short.first(block, k), number, done))
+  count_steps(short, block, guess, k, number, done, count, part)
 }
 
 proof fn count_ends<n>(
