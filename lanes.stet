@@ -9,6 +9,7 @@ import ./guesses { Guess, Guesses }
 import ./phases { Dial, Formula, Repeats }
 import ./proofs/multiples
 import ./proofs/scan
+import ./proofs/sweeps
 import ./proofs/turns
 import ./rules { Observation, guess_at }
 import ./unfold { Answer, Range }

@@ -1,7 +1,10 @@
 // The rules in NOTES.md, as laws about the package's public calls. Rules 12 and 13 are about time
 // and README.md, and have no law.
 
+part proofs/orders
+
 import ./ambiguity
+import ./proofs/answers { answer_is_unique, guided_answer_is_unique }
 import ./proofs/candidates
 import ./proofs/multiples
 import ./rules
@@ -137,14 +140,14 @@ pub proof fn order_is_ignored(
 
   missing_by_pairs(one.observation(readings), one.marker)
   missing_by_pairs(other.observation(reordered), one.marker)
-  rules.answer_is_unique(
+  answer_is_unique(
     one.observation(readings),
     one.resolve(readings),
     other.observation(reordered),
     other.resolve(reordered),
     one.marker,
   )
-  candidates.answer_is_unique(
+  guided_answer_is_unique(
     one.observation(readings),
     one.resolve_with_guess(readings, guess.value, guess.spread),
     other.observation(reordered),
@@ -181,68 +184,6 @@ pub proof fn order_keeps_suspect(
       ranks_differ(shuffled, one.marker, new_place(seen, shuffled, named), rival)
     }
   }
-}
-
-spec fn is_reordered(one: rules.Observation, other: rules.Observation) -> Bool {
-  one.readings.size == one.sensors.size
-    and other.readings.size == other.sensors.size
-    and one.range == other.range
-    and is_permutation(pairs(one.sensors, one.readings), pairs(other.sensors, other.readings))
-}
-
-// Where a sensor is after a reordering.
-spec fn new_place(one: rules.Observation, other: rules.Observation, index: Int) -> Int {
-  require is_reordered(one, other), 0 <= index < one.sensors.size
-
-  claim 0 <= result < other.sensors.size
-  claim other.sensors[result] == one.sensors[index]
-    and other.readings[result] == one.readings[index]
-
-  pairs(other.sensors, other.readings).find((one.sensors[index], one.readings[index])) else 0
-}
-
-proof fn blame_moves(one: rules.Observation, other: rules.Observation, marker: Int?, index: Int) {
-  require is_reordered(one, other), one.may_blame(marker, index)
-
-  claim other.others_fit(new_place(one, other, index))
-}
-
-// Sensors that rank alike allow the same values, so leaving out one of two can't end a conflict.
-proof fn ranks_differ(seen: rules.Observation, marker: Int?, one: Int, other: Int) {
-  require seen.readings.size == seen.sensors.size, rules.is_valid_setup(seen.sensors, seen.range)
-  require seen.may_blame(marker, one), seen.may_blame(marker, other)
-
-  claim one == other or seen.rank(one) != seen.rank(other)
-
-  if one != other and seen.rank(one) == seen.rank(other) {
-    prove every value: Int { not seen.fits_without(one, value) } by {
-      only_remainder_counts(seen.sensors[one], seen.readings[one], seen.readings[other], value)
-    }
-  }
-}
-
-proof fn only_remainder_counts(sensor: Sensor, one: Int, other: Int, value: Int) {
-  require rules.is_valid(sensor), one.floor_mod(sensor.period) == other.floor_mod(sensor.period)
-
-  claim rules.allows(sensor, one, value) == rules.allows(sensor, other, value)
-
-  shift = sensor.tolerance - value
-  multiples.same_remainder(one + shift, other + shift, sensor.period)
-}
-
-proof fn missing_by_pairs(seen: rules.Observation, marker: Int?) {
-  require seen.readings.size == seen.sensors.size
-
-  claim seen.is_missing(marker)
-    == any pair in pairs(seen.sensors, seen.readings) { marker == pair.1 }
-}
-
-proof fn fits_by_pairs(seen: rules.Observation, value: Int) {
-  require seen.readings.size == seen.sensors.size
-
-  claim seen.fits(value)
-    == (seen.range.low <= value <= seen.range.high
-      and every pair in pairs(seen.sensors, seen.readings) { rules.allows(pair.0, pair.1, value) })
 }
 
 // Rule 5. No readings are ambiguous if each sensor's tolerance is at or below the noise limit.
@@ -285,7 +226,7 @@ pub fn same_among_many(unfolder: Unfolder, readings: [i16], count: Size, number:
   set = readings.chunk(number, size).map(reading => Int(reading))
   spec seen = rules.set_at(unfolder.sensors, unfolder.range, readings, number)
   alone = unfolder.resolve(set)
-  proof rules.answer_is_unique(seen, answers[number], seen, alone, unfolder.marker)
+  proof answer_is_unique(seen, answers[number], seen, alone, unfolder.marker)
   answers[number] == alone
 }
 
@@ -310,7 +251,7 @@ pub fn same_among_many_guesses(
   spec seen = unfolder.set_at(readings, number)
   spec guess = Guess { value: guesses[number], spread }
   alone = unfolder.resolve_with_guess(set, guesses[number], spread)
-  proof candidates.answer_is_unique(seen, answers[number], seen, alone, unfolder.marker, guess)
+  proof guided_answer_is_unique(seen, answers[number], seen, alone, unfolder.marker, guess)
   answers[number] == alone
 }
 
@@ -345,7 +286,7 @@ pub proof fn other_sets_are_unchanged(
       == unmarked.resolve_with_guess(readings, guess.value, guess.spread)
   }
 
-  rules.answer_is_unique(seen, marked.resolve(readings), seen, unmarked.resolve(readings), marker)
+  answer_is_unique(seen, marked.resolve(readings), seen, unmarked.resolve(readings), marker)
 }
 
 // Rule 8. If the guess is within its spread of the true value too, a chosen range contains it.

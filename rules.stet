@@ -2,7 +2,6 @@
 // code.
 
 import ./guesses { Guess, Guesses }
-import ./proofs/multiples
 import ./unfold { Answer, Range, Sensor }
 
 pub spec fn is_valid(sensor: Sensor) -> Bool {
@@ -206,46 +205,4 @@ pub spec fn all_with(periods: [Int], tolerance: Int) -> [Sensor] {
   claim every i in 0..periods.size { result[i] == Sensor { period: periods[i], tolerance } }
 
   periods.map(period => Sensor { period, tolerance })
-}
-
-pub proof fn gap_is_ambiguous(seen: Observation, low: Int, gap: Int, high: Int) {
-  require low < gap < high, seen.fits(low), not seen.fits(gap), seen.fits(high)
-
-  claim seen.is_ambiguous()
-}
-
-// The answer depends on nothing but which values fit, and whether a reading is missing.
-pub proof fn answer_is_unique(
-  one: Observation,
-  answer: Answer,
-  other: Observation,
-  same: Answer,
-  marker: Int?,
-) {
-  require one.has_marked_answer(marker, answer), other.has_marked_answer(marker, same)
-  require one.is_missing(marker) == other.is_missing(marker)
-  require every value: Int { one.fits(value) == other.fits(value) }
-
-  claim answer == same
-
-  if answer is :within(found) { prove one.fits(found.low) and one.fits(found.high) }
-  if same is :within(found) { prove other.fits(found.low) and other.fits(found.high) }
-}
-
-// Cutting some sets out of a list only changes their numbers.
-pub proof fn part_has_same_sets(
-  sensors: [Sensor],
-  range: Range,
-  readings: [i16],
-  start: Int,
-  count: Int,
-) {
-  require start >= 0, count >= 0, (start + count) * sensors.size <= readings.size
-
-  spec size = sensors.size
-  claim 0 <= start * size <= (start + count) * size
-  claim every k in start..start + count {
-    set_at(sensors, range, readings, k)
-      == set_at(sensors, range, readings[start * size..(start + count) * size], k - start)
-  }
 }

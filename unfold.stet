@@ -11,6 +11,7 @@ import ./lanes
 import ./phases { Formula }
 import ./proofs/candidates
 import ./proofs/multiples
+import ./proofs/sweeps
 import ./rules { guess_at, is_valid_setup }
 import ./search { Plan }
 import ./suspects
@@ -267,7 +268,7 @@ fn Unfolder.resolve_sweep<T: Owned>(
 
   size = @sensors.size
   results.parallel_chunks(sets_for_a_core, (start, edit part) => {
-    proof rules.part_has_same_sets(@sensors, @range, readings, start, part.size)
+    proof sweeps.part_has_same_sets(@sensors, @range, readings, start, part.size)
     sets = readings[start * size..(start + part.size) * size]
     @resolve_part(sets, guesses?.part(start, part.size), edit part, convert)
   })

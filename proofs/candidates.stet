@@ -117,25 +117,3 @@ pub proof fn holds_all_near(seen: Observation, guess: Guess, run: Range) {
     prove seen.is_near(guess, around(seen, value))
   }
 }
-
-// Like `rules.answer_is_unique`, with a guess.
-pub proof fn answer_is_unique(
-  one: Observation,
-  answer: Answer,
-  other: Observation,
-  same: Answer,
-  marker: Int?,
-  guess: Guess,
-) {
-  require one.has_guided_answer(marker, guess, answer), other.has_guided_answer(marker, guess, same)
-  require one.is_missing(marker) == other.is_missing(marker)
-  require every value: Int { one.fits(value) == other.fits(value) }
-
-  claim answer == same
-
-  prove every run: Range { one.is_near(guess, run) == other.is_near(guess, run) }
-
-  if not one.is_decided_by(marker, guess) {
-    rules.answer_is_unique(one, answer, other, same, marker)
-  }
-}

@@ -161,7 +161,7 @@ proof fn block_has_same_sets<n>(short: ShortFormula<n>, readings: [i16], at: Int
   }
 
   indexes_are_in_set(short)
-  rules.part_has_same_sets(short.long.sensors, short.long.range(), readings, at, block_size)
+  sweeps.part_has_same_sets(short.long.sensors, short.long.range(), readings, at, block_size)
 }
 
 proof fn markers_are_in_block<n>(short: ShortFormula<n>, marker: Int?, block: [i16]) {
