@@ -1,6 +1,6 @@
 import random
 import ./tests/plain
-import ./tests/setups { pick }
+import ./tests/setups { pick, widest_range }
 
 test "two readings fit just when the plain version finds a value" (seed: u64) {
   var rng = random.new(seed)
@@ -22,12 +22,11 @@ test "two readings fit just when the plain version finds a value" (seed: u64) {
 // Neighbors in the Fibonacci sequence take Euclid's algorithm the longest.
 test "the one value that fits is found at either end of the widest range" {
   sensors = unfold.with_tolerance([420_196_140_727_489_673, 679_891_637_638_612_258], 0)
-  widest = Range { low: -max_magnitude, high: max_magnitude }
-  value = each(widest.low, widest.high)
-  expect both_fit(sensors, widest, [value, value], 0, 1)
+  value = each(widest_range.low, widest_range.high)
+  expect both_fit(sensors, widest_range, [value, value], 0, 1)
   expect not both_fit(
     sensors,
-    Range { low: widest.low + 1, high: widest.high - 1 },
+    Range { low: widest_range.low + 1, high: widest_range.high - 1 },
     [value, value],
     0,
     1,

@@ -19,8 +19,8 @@ fn uses_vectors(unfolder: Unfolder, guesses: Guesses? = none) -> Bool {
 // The proofs and the other tests would pass if every setup went to the search.
 test "radars with two to four sensors are resolved in vectors, with or without a marker" {
   marker: Int? = each(none, -32_768, 32_768)
-  for number in 0..3 {
-    expect uses_vectors(setups.with_marker(setups.radar(number), marker))
+  for kind in setups.Radar.all {
+    expect uses_vectors(setups.with_marker(setups.radar(kind), marker))
   }
 
   periods: List<Int> = each([200, 300, 500, 700], [1327, 1619, 2003, 2477])
@@ -30,7 +30,12 @@ test "radars with two to four sensors are resolved in vectors, with or without a
 }
 
 test "a radar that gets vectors keeps them with guesses, whatever the spread" {
-  radar = each(setups.radar(0), setups.radar(1), setups.radar(2), setups.noisy_pair())
+  radar = each(
+    setups.radar(:three_four),
+    setups.radar(:three_four_five),
+    setups.radar(:unrelated),
+    setups.noisy_pair(),
+  )
   unfolder = setups.with_marker(radar, each(none, -32_768))
   values = List<i16>.filled(64, 0)
   expect uses_vectors(unfolder, Guesses { values, spread: each(0, 1500, Int.max_value()) })

@@ -51,8 +51,8 @@ fn check_sweeps(edit rng: random.Rng, unfolder: Unfolder, marker: Int, count: Si
 
 fn main() {
   var rng = random.new(Env.args().first()?.to_u64() else 0)
-  for number in 0..3 {
-    check_sweeps(edit rng, setups.radar(number), -32_768, long_sweep)
+  for kind in setups.Radar.all {
+    check_sweeps(edit rng, setups.radar(kind), -32_768, long_sweep)
   }
 
   // Four sensors with one window to check, four with repeats, and five that need the search.
@@ -71,7 +71,7 @@ fn main() {
     check_sweeps(edit rng, unfolder, setups.some_marker(edit rng), rng.between(64, 200))
   }
 
-  for radar in [setups.noisy_radar(250), setups.noisy_pair(), setups.radar(2)] {
+  for radar in [setups.example_radar(250), setups.noisy_pair(), setups.radar(:unrelated)] {
     check_guesses(edit rng, setups.with_marker(radar, -32_768), 1500, long_sweep)
   }
 

@@ -1,16 +1,15 @@
 // Tries guesses, one set at a time.
 import random
-import ../unfold { Answer, Range, Unfolder, max_magnitude, with_tolerance }
+import ../unfold { Answer, Range, Unfolder, with_tolerance }
+import ./expectations { chosen }
 import ./plain
-import ./setups { gaussian, noisy_radar }
-
-fn chosen(low: Int, high: Int) -> Answer { :chosen(Range { low, high }) }
+import ./setups { example_radar, gaussian, widest_range }
 
 // With a tolerance of 150, its candidates are -5005 to -5005, and 4695 to 4811.
 const set_a = [-55, -139, 845]
 
 fn guess_at_set_a(guess: Int, spread: Int) -> Answer {
-  noisy_radar(150).resolve_with_guess(set_a, guess, spread)
+  example_radar(150).resolve_with_guess(set_a, guess, spread)
 }
 
 test "the only near candidate is chosen whole" {
@@ -26,14 +25,14 @@ test "a set stays ambiguous if no candidate is near, or several are" {
 
 // The wind is 4700, and the last reading is off by 260.
 test "if an error is past its tolerance, a larger spread can choose wrongly" {
-  radar = noisy_radar(250)
+  radar = example_radar(250)
   expect radar.resolve_with_guess([-350, -330, 960], 4700, 1500) == :ambiguous
   expect radar.resolve_with_guess([-350, -330, 960], 4700, 3000) == chosen(3000, 3120)
 }
 
 test "README's shares of good and bad winds hold for Gaussian errors" {
   (spread, percent_good, bad_in_100_000) = each((1500, 98, 40), (3000, 94, 70))
-  radar = noisy_radar(250)
+  radar = example_radar(250)
   var rng = random.new(1), good = 0, bad = 0
   for _ in 0..100_000 {
     wind = rng.between(-9000, 9000)
@@ -49,12 +48,13 @@ test "README's shares of good and bad winds hold for Gaussian errors" {
 }
 
 test "readings that are only noise can be chosen, and then have no suspect" {
-  expect noisy_radar(250).resolve_with_guess([100, 900, 1700], -3000, 1500) == chosen(-2550, -2050)
-  expect noisy_radar(250).suspect([100, 900, 1700]) is none
+  expect example_radar(250).resolve_with_guess([100, 900, 1700], -3000, 1500)
+    == chosen(-2550, -2050)
+  expect example_radar(250).suspect([100, 900, 1700]) is none
 }
 
 test "README's shares of noise that becomes a wind hold" {
-  (noisy, quiet) = (noisy_radar(250), noisy_radar(60))
+  (noisy, quiet) = (example_radar(250), example_radar(60))
   var rng = random.new(1), guided = 0, unguided = 0
   for _ in 0..100_000 {
     readings = noisy.sensors.map(sensor => rng.below(sensor.period))
@@ -69,7 +69,7 @@ test "README's shares of noise that becomes a wind hold" {
 }
 
 test "a bad guess changes no other answer" {
-  radar = noisy_radar(150)
+  radar = example_radar(150)
   expect radar.resolve_with_guess([-55, -139, 745], -8000, 1500)
     == :within(Range { low: 4595, high: 4811 })
   expect radar.resolve_with_guess([0, 0, 400], -8000, 1500) == :conflict
@@ -85,7 +85,7 @@ test "the largest guesses and spreads don't overflow" {
 test "a guess that equals the marker is no guess" {
   expect guess_at_set_a(0, 4800) == chosen(4695, 4811)
 
-  radar = setups.with_marker(noisy_radar(150), 0)
+  radar = example_radar(150, marker: 0)
   expect radar.resolve_with_guess(set_a, 0, 4800) == :ambiguous
   expect radar.resolve_with_guess(set_a, 1, 4800) == chosen(4695, 4811)
   expect radar.resolve_with_guess([-55, 0, 845], 1, 4800) == :missing
@@ -101,13 +101,12 @@ test "one sensor's candidates stop at the ends of the range" {
 
 // Passing the candidates below it would run into the tests' limit on steps.
 test "a guess far up a huge range chooses at once" {
-  widest = Range { low: -max_magnitude, high: max_magnitude }
-  unfolder = Unfolder.new(noisy_radar(60).sensors, widest)
+  unfolder = Unfolder.new(example_radar(60).sensors, widest_range)
   expect unfolder.resolve_with_guess([-55, -139, 745], 240_000_000_000_004_000, 1500)
     == chosen(240_000_000_000_004_685, 240_000_000_000_004_721)
 
   // These errors are too large for a closed form.
-  noisier = Unfolder.new(noisy_radar(250).sensors, widest)
+  noisier = Unfolder.new(example_radar(250).sensors, widest_range)
   expect noisier.resolve_with_guess([-55, -139, 745], 240_000_000_000_004_000, 1500)
     == chosen(240_000_000_000_004_495, 240_000_000_000_004_911)
   expect noisier.resolve_with_guess([-55, -139, 745], 1 << 59, 1 << 58) == :ambiguous

@@ -22,7 +22,7 @@ fn expect_long_sweep(radar: Unfolder, set: [i16], upper: Range, lower: Range) {
 
 test "each set of a long sweep gets its own guess, with three sensors" {
   (upper, lower) = (Range { low: 4495, high: 4911 }, Range { low: -5105, high: -5005 })
-  expect_long_sweep(setups.noisy_radar(250), [-55, -139, 745], upper, lower)
+  expect_long_sweep(setups.example_radar(250), [-55, -139, 745], upper, lower)
 }
 
 test "each set of a long sweep gets its own guess, with two sensors" {
@@ -59,7 +59,7 @@ test "convert never sees that a chosen set was ambiguous" {
   expect not results.has(false)
 }
 
-fn expect_plain_answers(edit rng: random.Rng, unfolder: Unfolder, count: Size) {
+fn expect_plain_guided_answers(edit rng: random.Rng, unfolder: Unfolder, count: Size) {
   sets = setups.sweep(edit rng, unfolder, count)
   spread = setups.some_spread(edit rng, unfolder)
   guesses = setups.guesses(edit rng, unfolder, sets, spread)
@@ -72,12 +72,16 @@ fn expect_plain_answers(edit rng: random.Rng, unfolder: Unfolder, count: Size) {
 
 test "guided rays agree with the plain version, whatever their length" {
   var rng = random.new(1)
-  radar = each(setups.noisy_pair(), setups.noisy_radar(250), setups.radar(2))
+  radar = each(setups.noisy_pair(), setups.example_radar(250), setups.radar(:unrelated))
   marker: Int? = each(none, -32_768, 0)
-  expect_plain_answers(edit rng, setups.with_marker(radar, marker), each(0, 1, 63, 64, 65, 300))
+  expect_plain_guided_answers(
+    edit rng,
+    setups.with_marker(radar, marker),
+    each(0, 1, 63, 64, 65, 300),
+  )
 }
 
 test "guided sweeps agree with the plain version" (seed: u64) {
   var rng = random.new(seed)
-  expect_plain_answers(edit rng, setups.ambiguous_near_short_limits(edit rng), 65)
+  expect_plain_guided_answers(edit rng, setups.ambiguous_near_short_limits(edit rng), 65)
 }

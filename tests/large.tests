@@ -2,9 +2,7 @@
 import random
 import ../unfold { Range, Sensor, Unfolder, max_magnitude }
 import ./plain
-import ./setups { pick }
-
-const widest_range = Range { low: -max_magnitude, high: max_magnitude }
+import ./setups { pick, widest_range }
 
 fn noisy_readings(edit rng: random.Rng, sensors: [Sensor], value: Int) -> List<Int> {
   sensors.map(sensor => {

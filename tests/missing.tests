@@ -1,17 +1,12 @@
 // Tries markers for missing data.
 import random
 import ../unfold { Answer, Range, Unfolder, with_tolerance }
+import ./expectations { within }
 import ./plain
-import ./setups
-
-fn radar(marker: Int?) -> Unfolder {
-  Unfolder.new(with_tolerance([1200, 1600, 2000], 60), Range { low: -9000, high: 9000 }, marker)
-}
-
-fn between(low: Int, high: Int) -> Answer { :within(Range { low, high }) }
+import ./setups { example_radar }
 
 // Tries the set alone, and in a sweep that's long enough for vectors.
-fn expect_answer(unfolder: Unfolder, readings: [Int], expected: Answer) {
+fn expect_both_ways(unfolder: Unfolder, readings: [Int], expected: Answer) {
   expect unfolder.resolve(readings) == expected
 
   var answers = List<Answer?>.filled(70, none)
@@ -21,61 +16,65 @@ fn expect_answer(unfolder: Unfolder, readings: [Int], expected: Answer) {
 }
 
 test "a set of markers is missing only if the marker is named" {
-  expect_answer(radar(-32_768), [-32_768, -32_768, -32_768], :missing)
-  expect_answer(radar(none), [-32_768, -32_768, -32_768], between(-8828, -8708))
+  expect_both_ways(example_radar(60, marker: -32_768), [-32_768, -32_768, -32_768], :missing)
+  expect_both_ways(example_radar(60), [-32_768, -32_768, -32_768], within(-8828, -8708))
 }
 
 test "one marker makes a set missing, whatever the other readings say" {
-  expect_answer(radar(-32_768), [-55, -32_768, 745], :missing)
-  expect_answer(radar(none), [-55, -32_768, 745], between(-7228, -7195))
-  expect_answer(radar(-32_768), [-32_768, -139, 745], :missing)
-  expect_answer(radar(none), [-32_768, -139, 745], :conflict)
+  expect_both_ways(example_radar(60, marker: -32_768), [-55, -32_768, 745], :missing)
+  expect_both_ways(example_radar(60), [-55, -32_768, 745], within(-7228, -7195))
+  expect_both_ways(example_radar(60, marker: -32_768), [-32_768, -139, 745], :missing)
+  expect_both_ways(example_radar(60), [-32_768, -139, 745], :conflict)
 }
 
 test "a set without the marker keeps its answer" {
-  expect_answer(radar(-32_768), [-55, -139, 745], between(4685, 4721))
-  expect_answer(radar(-32_768), [-55, -139, 545], :conflict)
+  expect_both_ways(example_radar(60, marker: -32_768), [-55, -139, 745], within(4685, 4721))
+  expect_both_ways(example_radar(60, marker: -32_768), [-55, -139, 545], :conflict)
 }
 
 test "a reading that's whole periods from the marker is an ordinary one" {
-  expect_answer(radar(-32_768), [-31_568, -31_168, -30_768], between(-8828, -8708))
+  expect_both_ways(
+    example_radar(60, marker: -32_768),
+    [-31_568, -31_168, -30_768],
+    within(-8828, -8708),
+  )
 }
 
 test "a marker that doesn't fit in 16 bits equals no 16-bit reading" {
   marker = each(32_768, -32_769, 65_536, Int.min_value(), Int.max_value())
-  expect radar(marker).resolve([marker, marker, marker]) == :missing
-  expect_answer(radar(marker), [-32_768, -32_768, -32_768], between(-8828, -8708))
+  expect example_radar(60, marker).resolve([marker, marker, marker]) == :missing
+  expect_both_ways(example_radar(60, marker), [-32_768, -32_768, -32_768], within(-8828, -8708))
 
   // These are what the markers would wrap or clamp to.
   for reading in [-1, 0, 32_767] {
     readings = [reading, reading, reading]
-    expect_answer(radar(marker), readings, radar(none).resolve(readings))
+    expect_both_ways(example_radar(60, marker), readings, example_radar(60).resolve(readings))
   }
 }
 
 test "a marker may be a reading that a sensor could give" {
-  expect_answer(radar(0), [0, 0, 0], :missing)
-  expect_answer(radar(0), [1200, 1600, 2000], between(-60, 60))
+  expect_both_ways(example_radar(60, marker: 0), [0, 0, 0], :missing)
+  expect_both_ways(example_radar(60, marker: 0), [1200, 1600, 2000], within(-60, 60))
 }
 
 test "a marker counts even if its sensor rules out nothing" {
   range = Range { low: 0, high: 99 }
   alone = Unfolder.new(with_tolerance([10], 5), range, marker: -1)
-  expect_answer(alone, [-1], :missing)
-  expect_answer(alone, [9], between(0, 99))
+  expect_both_ways(alone, [-1], :missing)
+  expect_both_ways(alone, [9], within(0, 99))
 
   beside_another = Unfolder.new(with_tolerance([10, 200], 5), range, marker: -1)
-  expect_answer(beside_another, [-1, 50], :missing)
-  expect_answer(beside_another, [9, 50], between(45, 55))
+  expect_both_ways(beside_another, [-1, 50], :missing)
+  expect_both_ways(beside_another, [9, 50], within(45, 55))
 }
 
 test "any one of five sensors can make a set missing" {
   sensors = with_tolerance([1200, 1600, 2000, 2800, 4400], 90)
   unfolder = Unfolder.new(sensors, Range { low: -6000, high: 6000 }, marker: -32_768)
   var readings = List.filled(5, 100)
-  expect_answer(unfolder, readings, between(10, 190))
+  expect_both_ways(unfolder, readings, within(10, 190))
   readings[each(0..5)] = -32_768
-  expect_answer(unfolder, readings, :missing)
+  expect_both_ways(unfolder, readings, :missing)
 }
 
 test "each set of a long sweep is missing or not in its own place" {
@@ -85,20 +84,20 @@ test "each set of a long sweep is missing or not in its own place" {
     [-32_768, -139, 745],
     [-55, -139, 545],
   ]
-  expected: List<Answer> = [between(4685, 4721), :missing, :missing, :conflict]
+  expected: List<Answer> = [within(4685, 4721), :missing, :missing, :conflict]
   var answers = List<Answer>.filled(100_001, :ambiguous)
   readings = List.filled_by(3 * answers.size, i => sets[i / 3 % 4][i % 3])
-  radar(-32_768).resolve_all(readings, edit answers, answer => answer)
+  example_radar(60, marker: -32_768).resolve_all(readings, edit answers, answer => answer)
   expect answers.size.all_below(i => answers[i] == expected[i % 4])
   expect answers.count(answer => answer is :missing) == 50_000
   expect answers.count(answer => answer is :conflict) == 25_000
-  expect answers.last() == between(4685, 4721)
+  expect answers.last() == within(4685, 4721)
 }
 
 test "convert never sees what a missing set's readings would have said" {
   var results = List.filled(each(1, 70), false)
   readings = List<i16>.filled(3 * results.size, -32_768)
-  radar(-32_768).resolve_all(readings, edit results, answer => {
+  example_radar(60, marker: -32_768).resolve_all(readings, edit results, answer => {
     if answer is not :missing { panic("a marker became a wind") }
     true
   })

@@ -1,9 +1,8 @@
 import random
 import ../unfold { Range, Sensor, Unfolder, max_magnitude, noise_limit, with_tolerance }
+import ./expectations { up_to }
 import ./plain
-import ./setups
-
-fn up_to(high: Int) -> Range { Range { low: 0, high } }
+import ./setups { widest_range }
 
 test "errors under a quarter of the common factor are survived" {
   expect noise_limit([300, 400], up_to(1100)) == 24
@@ -32,9 +31,8 @@ test "the limit stops where the shortest sensor would rule out nothing" {
 }
 
 test "the limit is found for the widest range" {
-  range = Range { low: -max_magnitude, high: max_magnitude }
-  expect noise_limit([201 * ((1 << 27) - 1), 201 << 27], range) == 50
-  expect noise_limit([max_magnitude, max_magnitude / 4 * 3], range) == (1 << 56) - 1
+  expect noise_limit([201 * ((1 << 27) - 1), 201 << 27], widest_range) == 50
+  expect noise_limit([max_magnitude, max_magnitude / 4 * 3], widest_range) == (1 << 56) - 1
 }
 
 test "a setup that makes no sense has no limit" {

@@ -11,8 +11,8 @@ fn expect_plain_answer(unfolder: Unfolder, readings: [Int]) {
 
 test "three weather radars agree with the plain version" (seed: u64) {
   var rng = random.new(seed)
-  for number in 0..3 {
-    unfolder = setups.radar(number)
+  for kind in setups.Radar.all {
+    unfolder = setups.radar(kind)
     for _ in 0..20 {
       expect_plain_answer(unfolder, setups.readings(edit rng, unfolder))
     }

@@ -1,28 +1,35 @@
 // Makes setups and readings like a radar's, at any scale.
 import random
-import ../unfold { Range, Sensor, Unfolder, with_tolerance }
+import ../unfold { Range, Sensor, Unfolder, max_magnitude, with_tolerance }
 import ./plain
 
-// The three radars of bench/scans.stet.
-pub fn radar(number: Int) -> Unfolder {
-  (sensors, reach) = match number {
-    0 => (with_tolerance([2400, 3200], 150), 4500)
-    1 => ([1200, 1600, 2000].map(period => Sensor { period, tolerance: period / 20 }), 9000)
-    else => (with_tolerance([1327, 1619, 2003], 60), 6000)
-  }
-
-  Unfolder.new(sensors, Range { low: -reach, high: reach })
-}
+pub const widest_range = Range { low: -max_magnitude, high: max_magnitude }
 
 // README's radar, whose noise limit is 99.
-pub fn noisy_radar(tolerance: Int) -> Unfolder {
-  Unfolder.new(with_tolerance([1200, 1600, 2000], tolerance), Range { low: -9000, high: 9000 })
+pub fn example_radar(tolerance: Int, marker: Int? = none) -> Unfolder {
+  Unfolder.new(with_tolerance([1200, 1600, 2000], tolerance), either_way(9000), marker)
 }
 
 // A radar that's past its noise limit, but still gets vectors.
 pub fn noisy_pair() -> Unfolder {
-  Unfolder.new(with_tolerance([2400, 3200], 300), Range { low: -4799, high: 4799 })
+  Unfolder.new(with_tolerance([2400, 3200], 300), either_way(4799))
 }
+
+// The three radars of bench/scans.stet, by how their periods compare.
+pub type Radar = three_four | three_four_five | unrelated
+
+pub fn radar(kind: Radar) -> Unfolder {
+  (sensors, reach) = match kind {
+    :three_four => (with_tolerance([2400, 3200], 150), 4500)
+    :three_four_five =>
+      ([1200, 1600, 2000].map(period => Sensor { period, tolerance: period / 20 }), 9000)
+    :unrelated => (with_tolerance([1327, 1619, 2003], 60), 6000)
+  }
+
+  Unfolder.new(sensors, either_way(reach))
+}
+
+fn either_way(reach: Int) -> Range { Range { low: -reach, high: reach } }
 
 pub fn with_marker(unfolder: Unfolder, marker: Int?) -> Unfolder {
   Unfolder.new(unfolder.sensors, unfolder.range, marker)

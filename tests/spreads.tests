@@ -2,15 +2,13 @@
 import random
 import ../unfold { Range, Sensor, Unfolder, max_magnitude, with_tolerance }
 import ./plain
-import ./setups { noisy_radar }
-
-const widest_range = Range { low: -max_magnitude, high: max_magnitude }
+import ./setups { example_radar, widest_range }
 
 test "more noise brings candidates closer" {
-  expect noisy_radar(99).spread_limit() is none
-  expect noisy_radar(100).spread_limit() == 3099
-  expect noisy_radar(150).spread_limit() == 3049
-  expect noisy_radar(250).spread_limit() == 749
+  expect example_radar(99).spread_limit() is none
+  expect example_radar(100).spread_limit() == 3099
+  expect example_radar(150).spread_limit() == 3049
+  expect example_radar(250).spread_limit() == 749
   expect setups.noisy_pair().spread_limit() == 1299
 }
 
@@ -25,14 +23,14 @@ test "the limit is 0 for a gap of one value, and there's none without a gap" {
 }
 
 test "the spread limit is found for the widest range" {
-  expect Unfolder.new(noisy_radar(60).sensors, widest_range).spread_limit() == 11_939
+  expect Unfolder.new(example_radar(60).sensors, widest_range).spread_limit() == 11_939
 
   sensors = with_tolerance([max_magnitude / 2, max_magnitude / 4 * 3], 0)
   expect Unfolder.new(sensors, widest_range).spread_limit() == max_magnitude / 4 * 3 - 1
 }
 
 test "a marker doesn't change the spread limit" {
-  expect setups.with_marker(noisy_radar(150), each(0, -32_768)).spread_limit() == 3049
+  expect example_radar(150, marker: each(0, -32_768)).spread_limit() == 3049
 
   // The only guess that could be within 3 of two candidates is the marker.
   unfolder = Unfolder.new(with_tolerance([10], 2), Range { low: 0, high: 6 }, marker: 3)

@@ -2,9 +2,7 @@
 import random
 import ../unfold { Range, Sensor, Unfolder, max_magnitude, with_tolerance }
 import ./plain
-import ./setups { noisy_radar, pick }
-
-const widest_range = Range { low: -max_magnitude, high: max_magnitude }
+import ./setups { example_radar, pick, widest_range }
 
 fn rig() -> Unfolder {
   Unfolder.new(with_tolerance([1200, 1600, 2000, 2800, 4400], 90), Range { low: -6000, high: 6000 })
@@ -31,7 +29,7 @@ test "a conflict that no one sensor explains has no suspect" {
 }
 
 test "the other readings may fit separate answers" {
-  radar = noisy_radar(60)
+  radar = example_radar(60)
   expect radar.resolve([0, 0, 120]) == :within(Range { low: 60, high: 60 })
   expect radar.suspect([0, 0, 120]) is none
   expect_conflict(radar, [0, 0, 121], 2)
@@ -39,12 +37,12 @@ test "the other readings may fit separate answers" {
 }
 
 test "ambiguous readings have no suspect" {
-  expect noisy_radar(150).resolve([-55, -139, 845]) == :ambiguous
-  expect noisy_radar(150).suspect([-55, -139, 845]) is none
+  expect example_radar(150).resolve([-55, -139, 845]) == :ambiguous
+  expect example_radar(150).suspect([-55, -139, 845]) is none
 }
 
 test "a missing set has no suspect, though its readings would conflict" {
-  radar = setups.with_marker(noisy_radar(60), 200)
+  radar = example_radar(60, marker: 200)
   expect radar.resolve([0, 0, 200]) == :missing
   expect radar.suspect([0, 0, 200]) is none
   expect_conflict(radar, [0, 0, 2200], 2)
@@ -65,7 +63,7 @@ test "a sensor that rules out nothing is never the suspect" {
 
 // Going through the windows would run into the tests' limit on steps.
 test "the widest range is answered at once" {
-  unfolder = Unfolder.new(noisy_radar(60).sensors, widest_range)
+  unfolder = Unfolder.new(example_radar(60).sensors, widest_range)
   expect_conflict(unfolder, [0, 200, 0], 1)
   expect_conflict(unfolder, [0, 133, 266], none)
 }
@@ -92,7 +90,7 @@ test "among several, the period decides, then the tolerance, then the reading's 
 
 test "a true value that's out of range can get a sound sensor blamed" {
   // These are exact readings of 9600.
-  expect_conflict(noisy_radar(60), [0, 0, 1600], 0)
+  expect_conflict(example_radar(60), [0, 0, 1600], 0)
 }
 
 // Some sensors are listed twice, and some readings are junk.
@@ -160,7 +158,7 @@ test "over a sweep, nearly all of the blame goes to the rig's bad member" {
 }
 
 test "a small error in the last reading can get the first sensor blamed" {
-  expect_conflict(noisy_radar(60), [-30, 0, 100], 0)
+  expect_conflict(example_radar(60), [-30, 0, 100], 0)
 }
 
 // Each sensor's percentage of the blame, if the last one reads 50 too high.
@@ -177,6 +175,6 @@ fn blame_for_bias(unfolder: Unfolder) -> List<Int> {
 }
 
 test "README's shares of the blame for a small bias hold" {
-  expect blame_for_bias(noisy_radar(60)) == [42, 42, 16]
+  expect blame_for_bias(example_radar(60)) == [42, 42, 16]
   expect blame_for_bias(rig())[4] == 28
 }

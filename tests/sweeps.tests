@@ -16,7 +16,11 @@ fn expect_plain_answers(edit rng: random.Rng, unfolder: Unfolder, count: Size) {
 
 test "each radar's rays agree with the plain version, whatever their length" {
   var rng = random.new(1)
-  expect_plain_answers(edit rng, setups.radar(each(0..3)), each(0, 1, 31, 32, 33, 63, 64, 65, 1000))
+  expect_plain_answers(
+    edit rng,
+    setups.radar(each(setups.Radar.all)),
+    each(0, 1, 31, 32, 33, 63, 64, 65, 1000),
+  )
 }
 
 test "periods near multiples of a factor agree with the plain version" (seed: u64) {
@@ -26,7 +30,7 @@ test "periods near multiples of a factor agree with the plain version" (seed: u6
 
 test "rays with missing gates agree with the plain version, whatever their length" {
   var rng = random.new(1)
-  unfolder = setups.with_marker(setups.radar(each(0..3)), -32_768)
+  unfolder = setups.with_marker(setups.radar(each(setups.Radar.all)), -32_768)
   expect_plain_answers(edit rng, unfolder, each(0, 1, 63, 64, 65, 1000))
 }
 
