@@ -125,10 +125,8 @@ test "guesses agree with the plain version, with the sensors in any order" (seed
       none
     }
 
-    var order = List.filled_by(readings.size, i => i)
-    rng.shuffle(edit order)
-    reordered = Unfolder.new(order.map(i => setup.sensors[i]), setup.range, marker)
-    expect reordered.resolve_with_guess(order.map(i => readings[i]), guess, spread)
+    other = setups.shuffled(edit rng, setups.with_marker(setup, marker), readings)
+    expect other.unfolder.resolve_with_guess(other.readings, guess, spread)
       == plain.resolve_with_guess(setup.sensors, setup.range, marker, readings, guess, spread)
   }
 }

@@ -2,13 +2,7 @@
 import random
 import ../unfold { Range, Sensor, Unfolder, max_magnitude }
 import ./plain
-import ./setups { pick, widest_range }
-
-fn noisy_readings(edit rng: random.Rng, sensors: [Sensor], value: Int) -> List<Int> {
-  sensors.map(sensor => {
-    (value + pick(edit rng, -sensor.tolerance, sensor.tolerance)).floor_mod(sensor.period)
-  })
-}
+import ./setups { honest_readings, pick, widest_range }
 
 test "huge periods and readings agree with the plain version" (seed: u64) {
   var rng = random.new(seed)
@@ -21,7 +15,7 @@ test "huge periods and readings agree with the plain version" (seed: u64) {
       Sensor { period, tolerance: pick(edit rng, 0, (period / 2 - 1) >> rng.below(64)) }
     })
 
-    var readings = noisy_readings(edit rng, sensors, pick(edit rng, range.low, range.high))
+    var readings = honest_readings(edit rng, sensors, pick(edit rng, range.low, range.high))
     if rng.chance(0.3) {
       readings[0] = [Int.min_value(), Int.max_value(), Int.wrap(rng.next())][rng.below(3)]
     }
@@ -40,7 +34,7 @@ test "unrelated periods that wrap a hundred times agree with the plain version" 
     })
 
     range = Range { low: -rng.below(100 * scale), high: rng.below(100 * scale) }
-    var readings = noisy_readings(edit rng, sensors, pick(edit rng, range.low, range.high))
+    var readings = honest_readings(edit rng, sensors, pick(edit rng, range.low, range.high))
     if rng.chance(0.3) { readings[0] += rng.below(100) }
     expect Unfolder.new(sensors, range).resolve(readings)
       == plain.resolve_by_windows(sensors, range, readings)
@@ -60,7 +54,7 @@ test "the widest range is unfolded from coprime multiples of a factor" (seed: u6
   for list in multiples {
     sensors = list.map(multiple => Sensor { period: 201 * multiple, tolerance: 50 })
     value = pick(edit rng, widest_range.low, widest_range.high)
-    readings = noisy_readings(edit rng, sensors, value)
+    readings = honest_readings(edit rng, sensors, value)
     near = Range {
       low: max(value - 100, widest_range.low),
       high: min(value + 100, widest_range.high),
@@ -86,7 +80,7 @@ test "a ladder of unrelated periods is climbed down from the coarsest" (seed: u6
   })
 
   range = Range { low: 0, high: 9 * 10.pow(16) }
-  var readings = noisy_readings(edit rng, sensors, pick(edit rng, range.low, range.high))
+  var readings = honest_readings(edit rng, sensors, pick(edit rng, range.low, range.high))
   if rng.chance(0.3) { readings[rng.below(16)] = 0 }
   expect Unfolder.new(sensors, range).resolve(readings)
     == plain.resolve_by_windows(sensors, range, readings)
@@ -113,7 +107,7 @@ test "a thousand sensors agree with the plain version" {
   var rng = random.new(1)
   sensors = List.filled_by(1000, i => Sensor { period: 500 + i, tolerance: 200 })
   range = Range { low: -50_000, high: 50_000 }
-  readings = noisy_readings(edit rng, sensors, 31_415)
+  readings = honest_readings(edit rng, sensors, 31_415)
   expect Unfolder.new(sensors, range).resolve(readings)
     == plain.resolve_by_windows(sensors, range, readings)
 }

@@ -119,10 +119,8 @@ test "sets with a marker agree with the plain version, in any order" (seed: u64)
     i = rng.below(readings.size)
     marker = readings[i] + [0, 0, 1, setup.sensors[i].period, 1 << 32][rng.below(5)]
 
-    var order = List.filled_by(readings.size, j => j)
-    rng.shuffle(edit order)
-    reordered = Unfolder.new(order.map(j => setup.sensors[j]), setup.range, marker)
-    expect reordered.resolve(order.map(j => readings[j]))
+    other = setups.shuffled(edit rng, setups.with_marker(setup, marker), readings)
+    expect other.unfolder.resolve(other.readings)
       == plain.resolve_with_marker(setup.sensors, setup.range, marker, readings)
   }
 }

@@ -2,6 +2,7 @@
 import random
 import ../unfold { Range, Sensor, Unfolder }
 import ./plain
+import ./setups
 
 // Near 0, most small setups have a formula in phases. Out here, they all go to the search.
 const far_away = 1 << 40
@@ -38,16 +39,12 @@ fn small_case(edit rng: random.Rng, origin: Int) -> Case {
   low = origin + rng.below(400) - 300
   range = Range { low, high: low + rng.below(1 << rng.below(11)) }
   value = low + rng.below(range.high - low + 1)
-  var sensors = List<Sensor>(), readings = List<Int>()
-  for _ in 0..1 + rng.below(5) {
+  sensors = List.filled_by(1 + rng.below(5), _ => {
     period = factor * (2 + rng.below(11)) + Int(rng.chance(0.1))
-    tolerance = rng.below(1 + (period >> (1 + rng.below(5))))
-    error = rng.below(2 * tolerance + 1) - tolerance
-    sensors.push(Sensor { period, tolerance })
-    readings.push((value + error).floor_mod(period) - period * rng.below(2))
-  }
+    Sensor { period, tolerance: rng.below(1 + (period >> (1 + rng.below(5)))) }
+  })
 
-  Case { sensors, range, value, readings }
+  Case { sensors, range, value, readings: setups.honest_readings(edit rng, sensors, value) }
 }
 
 test "up to five sensors agree with the plain version, even if one is faulty" (seed: u64) {
@@ -78,10 +75,8 @@ test "reordering the sensors never changes the answer" (seed: u64) {
   for origin in [0, far_away].repeat(20) {
     var case = small_case(edit rng, origin)
     if rng.chance(0.5) { case.readings[0] = rng.below(200) }
-    var order = List.filled_by(case.sensors.size, i => i)
-    rng.shuffle(edit order)
-    reordered = Unfolder.new(order.map(i => case.sensors[i]), case.range)
-    expect reordered.resolve(order.map(i => case.readings[i]))
-      == Unfolder.new(case.sensors, case.range).resolve(case.readings)
+    unfolder = Unfolder.new(case.sensors, case.range)
+    other = setups.shuffled(edit rng, unfolder, case.readings)
+    expect other.unfolder.resolve(other.readings) == unfolder.resolve(case.readings)
   }
 }

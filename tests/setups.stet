@@ -63,6 +63,27 @@ pub fn near_multiples(edit rng: random.Rng, max_period: Int, max_value: Int) -> 
   Unfolder.new(sensors, Range { low, high: low + span })
 }
 
+// Readings of `value` whose errors are within tolerance, and often at it. Half are negative.
+pub fn honest_readings(edit rng: random.Rng, sensors: [Sensor], value: Int) -> List<Int> {
+  sensors.map(sensor => {
+    error = pick(edit rng, -sensor.tolerance, sensor.tolerance)
+    (value + error).floor_mod(sensor.period) - sensor.period * rng.below(2)
+  })
+}
+
+// The same sensors and readings in another order. `old_places` says where each one came from.
+pub data Shuffled { unfolder: Unfolder, readings: List<Int>, old_places: List<Int> }
+
+pub fn shuffled(edit rng: random.Rng, unfolder: Unfolder, readings: [Int]) -> Shuffled {
+  var order = List.filled_by(readings.size, i => i)
+  rng.shuffle(edit order)
+  Shuffled {
+    unfolder: Unfolder.new(order.map(i => unfolder.sensors[i]), unfolder.range, unfolder.marker),
+    readings: order.map(i => readings[i]),
+    old_places: order,
+  }
+}
+
 // Signed readings of a value in or just outside the range. Errors are often at their tolerance,
 // and some are just past it or only noise.
 pub fn readings(edit rng: random.Rng, unfolder: Unfolder) -> List<Int> {

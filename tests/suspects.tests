@@ -121,10 +121,8 @@ test "reordering the sensors never changes which one is the suspect" (seed: u64)
   var rng = random.new(seed)
   for bits in [4, 6, 10, 28, 40, 56].repeat(4) {
     (unfolder, readings) = faulty_case(edit rng, bits)
-    var order = List.filled_by(readings.size, i => i)
-    rng.shuffle(edit order)
-    reordered = Unfolder.new(order.map(i => unfolder.sensors[i]), unfolder.range, unfolder.marker)
-    expect reordered.suspect(order.map(i => readings[i])).map(at => order[at])
+    other = setups.shuffled(edit rng, unfolder, readings)
+    expect other.unfolder.suspect(other.readings).map(at => other.old_places[at])
       == unfolder.suspect(readings)
   }
 }
@@ -134,11 +132,7 @@ test "no sensor is blamed for errors that are within tolerance" (seed: u64) {
   for bits in [4, 6, 10, 28, 40, 56].repeat(4) {
     unfolder = setups.near_multiples(edit rng, 1 << bits, 16 << bits)
     value = pick(edit rng, unfolder.range.low, unfolder.range.high)
-    readings = unfolder.sensors.map(sensor => {
-      (value + pick(edit rng, -sensor.tolerance, sensor.tolerance)).floor_mod(sensor.period)
-    })
-
-    expect unfolder.suspect(readings) is none
+    expect unfolder.suspect(setups.honest_readings(edit rng, unfolder.sensors, value)) is none
   }
 }
 
