@@ -269,7 +269,7 @@ Passing the wrong number of readings or guesses, or a negative spread, is a pani
 - **Real builds give the same answers on any processor and number of cores.** test/sweeps.sh compares each answer with a plain version, for two to five sensors, with and without a marker, with and without AVX-512, on 1, 2, 3 and 8 threads. It does the same with guesses, for one to four sensors. It only tries the machine that it runs on. test/scans.sh checks the totals of whole scans.
 - **`convert` is never given what a missing set's readings would have said,** or `:ambiguous` for a set that's chosen. The proofs only cover what's stored.
 - **Radars get the fast paths,** with or without a marker or guesses. The proofs would still pass if every setup went to the search.
-- **The four quick cases under Speed are quick,** and so is finding a suspect in the two cases given there. tests/effort.tests draws them with sensors of any size, and tests/conflicts.tests tries examples in every order. They only show that each stays within the tests' limit on steps, which is some seconds' work.
+- **The four quick cases under Speed are quick,** and so is finding a suspect in the two cases given there. tests/conflicts.tests tries the first two and the suspects, and tests/effort.tests tries the other two. They only show that each stays within the tests' limit on steps, which is some seconds' work.
 - **A guess far up a huge range is quick,** and so is that range's spread limit, for a radar's periods.
 - **A suspect is found quickly in a huge range,** for a radar's periods, and it's usually the bad one of the five sensors above.
 - **Which `SetupError` you get,** and its text.

@@ -5,6 +5,13 @@ import ./plain
 
 pub const widest_range = Range { low: -max_magnitude, high: max_magnitude }
 
+// These times are in nanoseconds.
+pub const minute = 60 * 1_000_000_000
+pub const hour = 60 * minute
+pub const day = 24 * hour
+
+// With errors of 1, values that are one period apart already read alike.
+
 // README's radar, whose noise limit is 99.
 pub fn example_radar(tolerance: Int, marker: Int? = none) -> Unfolder {
   Unfolder.new(with_tolerance([1200, 1600, 2000], tolerance), either_way(9000), marker)
@@ -61,6 +68,22 @@ pub fn near_multiples(edit rng: random.Rng, max_period: Int, max_value: Int) -> 
   span = rng.below(min(factor << rng.between(3, 7), 2 * max_value) + 1)
   low = pick(edit rng, -max_value, max_value - span)
   Unfolder.new(sensors, Range { low, high: low + span })
+}
+
+// Makes sensors of any size and any noise. Some have nearly the same period as the one before.
+pub fn mixed_sensors(edit rng: random.Rng, count: Size) -> List<Sensor> {
+  var sensors = List<Sensor>()
+  for _ in 0..count {
+    period = if sensors.last() is some(last) and rng.chance(0.4) {
+      max(last.period + rng.between(-3, 3), 2)
+    } else {
+      2 + rng.below(1 << rng.between(1, 56))
+    }
+
+    sensors.push(Sensor { period, tolerance: rng.below(period / 2) >> rng.below(8) })
+  }
+
+  sensors
 }
 
 // Readings of `value` whose errors are within tolerance, and often at it. Half are negative.
