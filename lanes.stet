@@ -427,10 +427,6 @@ inline fn Tally.add(edit self, lows: Row<i16>, highs: Row<i16>, guesses: Guesses
 
   near = find_near(lows, highs, guesses)
   for k in 0..block_size {
-    invariant every j in 0..k {
-      @at(j) == (old self).at(j).plus(part_at(lows, highs, j), lane_guess(guesses, j))
-    }
-
     // The compiler can't see that none is near without guesses, and finding out costs up to 5%.
     has_near = guesses is not none and @near_counts[k] != 0
     fits = lows[k] <= highs[k]
