@@ -18,5 +18,4 @@ Rules 2 and 3 are about sets with no missing reading and no guess. The others ho
 13. Every promise in README.md about time or wrong answers is true as it's written.
 
 ## Other rules
-- A reading may be any Int. Unless it's the marker, only its remainder counts, so signed and unsigned readings both work.
 - A sensor whose tolerance covers its whole period is accepted, and rules out nothing. If all are like that, the answer is the whole range. A marker from such a sensor still makes its set missing.

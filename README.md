@@ -1,10 +1,20 @@
 # unfold
 
-Recovers a large measurement from several noisy readings that wrap around, by a robust Chinese remainder method, and says how much noise it can survive.
+This package recovers a large measurement from several noisy readings that wrap around, and says how much noise it can survive. It uses a robust Chinese remainder method.
 
 A weather radar that reads up to 6 m/s either way reports a wind of 47 m/s as -1 m/s, since its readings repeat every 12 m/s. With two more radars that repeat every 16 and 20 m/s, the true speed can be found, even though each reading is a little off.
 
-Add the package with `stet add DIR local/unfold`, where DIR is this folder.
+## A first example
+
+Make a program and add the package to it, where DIR is the full path of this folder.
+
+```sh
+stet new winds tool empty
+cd winds
+stet add DIR local/unfold
+```
+
+Replace src/main.stet with this, and run it with `stet run`.
 
 ```stet
 import local/unfold { Range, Unfolder }
@@ -15,12 +25,12 @@ fn main() {
   winds = Range { low: -9000, high: 9000 }
 
   limit = unfold.noise_limit(periods, winds) else panic("the range is too long for these periods")
-  Console.print("errors of up to {limit} are never ambiguous")  // 99
+  Console.print("errors of up to {limit} are never ambiguous")
 
   // Study the sensors once, and then resolve as many sets of readings as you like.
   radar = Unfolder.new(unfold.with_tolerance(periods, 60), winds)
   match radar.resolve([-55, -139, 745]) {
-    :within(speeds) => Console.print("from {speeds.low} to {speeds.high}")  // 4685 to 4721
+    :within(speeds) => Console.print("from {speeds.low} to {speeds.high}")
     :ambiguous => Console.print("the readings fit separate speeds")
     :conflict => Console.print("no speed fits the readings")
     :missing => Console.print("a reading is missing")  // Only if you name a marker, as below.
@@ -29,13 +39,57 @@ fn main() {
 }
 ```
 
-demo/main.stet shows each kind of answer, and a suspect. Build it with `stet build demo/main.stet -o tmp/demo`.
+It prints these lines, so the wind is about 47 m/s.
 
-## Many sets at once
+```text
+errors of up to 99 are never ambiguous
+from 4685 to 4721
+```
 
-For a whole ray or sweep, call `resolve_all`, which for most radars is dozens of times quicker than a loop over `resolve`, as Speed says. It takes 16-bit readings, one set after another, and stores what your function makes of each answer.
+To see each kind of answer, run `stet run demo/main.stet` in this folder.
 
-Radar files mark a gate that gave no echo with a number such as -32768. Name that marker, or it's taken as a reading: the radar above turns three of them into a wind of -87.68 m/s.
+## Readings and answers
+
+A sensor has a *period*, after which its readings repeat, and a *tolerance*, which is the largest error that you allow it either way. You also give the *range* that the true value lies in, with both ends included. All of these are whole numbers, so choose a unit that's fine enough.
+
+A *set* has one reading from each sensor. A reading may be any Int, signed or unsigned, since only its remainder counts. A value *fits* a set if it's in the range, and within each sensor's tolerance of its reading, give or take whole periods. `resolve` gives one of the first three answers below. The last two need a marker or a guess, which later sections explain.
+
+| Answer | Meaning |
+|-|-|
+| `:within(range)` | Exactly these values fit, both ends included. |
+| `:ambiguous` | Two values fit, and one between them doesn't. No guess chose among them. |
+| `:conflict` | No value fits. Some error is past its tolerance, or the true value is out of range. |
+| `:missing` | A reading equals the marker. This comes before the other answers, whatever the other readings say. |
+| `:chosen(range)` | The readings alone are ambiguous, and this is the only candidate that's near the guess. |
+
+The *noise limit* is the largest tolerance up to which no readings are ambiguous. You may choose a larger one. Some sets can then be ambiguous, while the others get their answers as usual.
+
+- **A fault isn't always noticed.** An error past its tolerance, or a true value out of range, can give a wrong range and not a conflict. The first example's radar gives a range to a fifth of all random readings. A tolerance well under the limit catches more of those.
+- **For a good limit, choose periods that share a large factor.** Errors under a quarter of it are always survived, if the range stops short of the periods' least common multiple by twice the error. Periods 300 and 400 survive errors of 24 from 0 to 1151. From 0 to 1199 they survive none, because 0 and 1199 read almost alike.
+- **Periods are from 2 to 2^60,** and needn't be coprime or share a factor. A range's ends are within 2^60 of 0. `Unfolder.new` and `noise_limit` fail with a `SetupError` otherwise, and for a negative tolerance or no sensors.
+- **Some setups can take minutes or more,** if the range wraps millions of times. A radar's range is far too short for that. The section on speed says which setups are quick.
+
+## Calls
+
+| Call | What it does |
+|-|-|
+| `Unfolder.new(sensors, range)` | Studies a list of `Sensor { period, tolerance }`. Each may have its own tolerance. |
+| `Unfolder.new(sensors, range, marker: m)` | Does the same, and takes any sensor's reading that equals `m` as missing. |
+| `with_tolerance(periods, tolerance)` | Makes such a list, with one tolerance for all. |
+| `unfolder.resolve(readings)` | Takes one reading for each sensor, in their order, and returns an `Answer`. |
+| `unfolder.resolve_all(readings, edit results, convert)` | Stores `convert(answer)` for each set of readings. A long list is shared among the cores, and `STET_CORES` limits those. |
+| `unfolder.resolve_with_guess(readings, guess, spread)` | Works like `resolve`, but lets the guess choose among separate answers. |
+| `unfolder.resolve_all_with_guesses(readings, guesses, spread, edit results, convert)` | Works like `resolve_all`, with one 16-bit guess for each set, and one spread for all. |
+| `unfolder.suspect(readings)` | If the readings conflict, returns the place of a sensor without which the others fit, counted from 0. Returns none if they don't conflict, or there's no such sensor. |
+| `unfolder.spread_limit()` | Returns the largest spread at which two candidates can never both be near, for any readings and any guess. None means that there's no limit, since no readings can be ambiguous. |
+| `unfolder.can_be_ambiguous()` | Says whether any readings at all would be ambiguous. |
+| `noise_limit(periods, range)` | Returns the largest tolerance up to which no readings are ambiguous, or none if even exact readings can be. It stays under half the shortest period. |
+
+## Many sets, and missing readings
+
+For a whole ray or sweep, call `resolve_all`, which for most radars is over ten times quicker than a loop over `resolve`, as Speed says. It takes 16-bit readings, one set after another, and stores what your function makes of each answer.
+
+Radar files mark a gate that gave no echo with a number such as -32768. Name that *marker*, or it's taken as a reading: the first example's radar turns three of them into a wind of -87.68 m/s.
 
 ```stet
 // readings has three numbers for each gate, and winds has one.
@@ -51,11 +105,13 @@ fn map_wind(readings: [i16], edit winds: [i16]) {
 }
 ```
 
+**Choose a marker that no sensor gives.** Any Int is accepted, but with a marker of 0, every real reading of 0 is missing too. A reading has to equal it exactly, so one that's whole periods away is an ordinary reading. A marker that doesn't fit in an i16 equals none of `resolve_all`'s readings: if a file's 32768 reaches it as -32768, name -32768. A marker plays no part in `can_be_ambiguous` or the limits.
+
 ## Choosing with a guess
 
 Past the noise limit, readings can fit several *candidates*, each a whole unbroken run of values. If you roughly know the value, give a *guess*, and a *spread* that says how far off it may be. A candidate is *near* if any of its values is within the spread of the guess, ends included.
 
-If the readings are ambiguous and exactly one candidate is near, the answer is `:chosen`, with all of that candidate. If none is near, or several are, they stay ambiguous. No other answer changes, however far off the guess is.
+If the readings are ambiguous and exactly one candidate is near, the answer is `:chosen`, with all of that candidate. If none is near, or several are, they stay ambiguous. No other answer changes, however far off the guess is. A guess may be any Int, in range or not, and doesn't wrap. A spread may be any Int from 0 up.
 
 Here each sweep's map guides the next, starting from a forecast. A guess that equals the marker means no guess, so the map stores the marker wherever it has no wind.
 
@@ -115,101 +171,46 @@ fn count_blame(conflicts: [List<Int>]) -> List<Int> {
 - **The sensor that's blamed most may be sound.** A reading that's only a little off can often be reconciled by leaving out another sensor. Give the first example's radar errors spread evenly over ±60, and let sensor 2 also read 50 too high. Then sensors 0, 1 and 2 get 42%, 42% and 16% of the blame, so the bad one looks best. With errors over ±90 on the five above, the same bias in sensor 4 gets it just 28%.
 - **A count of blame leans to short periods,** since those are named whenever several sensors qualify. If all five are sound, with Gaussian errors of 36, sensor 0 gets about 37% of the blame for their rare conflicts, and sensor 4 gets 2%. So check a sensor against a known value before you replace it.
 
-## Calls
-
-| Call | What it does |
-|-|-|
-| `Unfolder.new(sensors, range)` | Studies a list of `Sensor { period, tolerance }`. Each may have its own tolerance. |
-| `Unfolder.new(sensors, range, marker: m)` | Does the same, and takes any sensor's reading that equals `m` as missing. |
-| `with_tolerance(periods, tolerance)` | Makes such a list, with one tolerance for all. |
-| `unfolder.resolve(readings)` | Takes one reading for each sensor, in their order, and returns an `Answer`. |
-| `unfolder.resolve_all(readings, edit results, convert)` | Stores `convert(answer)` for each set of readings. A long list is shared among the cores, and `STET_CORES` limits those. |
-| `unfolder.resolve_with_guess(readings, guess, spread)` | Like `resolve`, but lets the guess choose among separate answers. |
-| `unfolder.resolve_all_with_guesses(readings, guesses, spread, edit results, convert)` | Like `resolve_all`, with one 16-bit guess for each set, and one spread for all. |
-| `unfolder.suspect(readings)` | If the readings conflict, returns the place of a sensor without which the others fit, counted from 0. Returns none if they don't conflict, or there's no such sensor. |
-| `unfolder.spread_limit()` | Returns the largest spread at which two candidates can never both be near, for any readings and any guess. None means that there's no limit, since no readings can be ambiguous. |
-| `unfolder.can_be_ambiguous()` | Says whether any readings at all would be ambiguous. |
-| `noise_limit(periods, range)` | Returns the largest tolerance up to which no readings are ambiguous, or none if even exact readings can be. It stays under half the shortest period. |
-
-A value *fits* if it's in the range, and within each sensor's tolerance of its reading, give or take whole periods.
-
-| Answer | Meaning |
-|-|-|
-| `:within(range)` | Exactly these values fit, both ends included. |
-| `:ambiguous` | Two values fit, and one between them doesn't. No guess chose among them. |
-| `:conflict` | No value fits. Some error is past its tolerance, or the true value is out of range. |
-| `:missing` | A reading equals the marker. This comes before the other answers, whatever the other readings say. |
-| `:chosen(range)` | The readings alone are ambiguous, and this is the only candidate that's near the guess. |
-
-- **Periods** are from 2 to 2^60, and needn't be coprime or share a factor. A range's ends are within 2^60 of 0. `Unfolder.new` and `noise_limit` fail with a `SetupError` otherwise, and for a negative tolerance or no sensors.
-- **For a good limit, choose periods that share a large factor.** Errors under a quarter of it are always survived, if the range stops short of the periods' least common multiple by twice the error. Periods 300 and 400 survive errors of 24 from 0 to 1151. From 0 to 1199 they survive none, because 0 and 1199 read almost alike.
-- **A fault isn't always noticed.** An error past its tolerance, or a true value out of range, can give a wrong range and not a conflict. The first example's radar gives a range to a fifth of all random readings. A tolerance well under the limit catches more of those.
-- **Choose a marker that no sensor gives.** Any Int is accepted, but with a marker of 0, every real reading of 0 is missing too. A reading has to equal it exactly, so one that's whole periods away is an ordinary reading. A marker that doesn't fit in an i16 equals none of `resolve_all`'s readings: if a file's 32768 reaches it as -32768, name -32768. A marker changes nothing about `can_be_ambiguous`, `noise_limit` or `spread_limit`.
-- **A guess may be any Int,** in range or not, and doesn't wrap. A spread may be any Int from 0 up.
-
 ## Speed
 
 `resolve` and `resolve_with_guess` don't allocate. If the periods share a factor that's over four times the tolerance, `resolve` takes a few multiplications for each sensor, however long the range is. The same goes for most setups of two to four unrelated periods that wrap only a few times. Other periods get the same exact answers, by a search. With a guess, an ambiguous set is resolved once more, among just the values within the spread, so the candidates below those cost nothing.
+
 `resolve_all` and `resolve_all_with_guesses` work on 64 sets at once, in vectors, with or without a marker, when all of these hold. Otherwise they resolve one set at a time, as `resolve` does.
 
 - There are two to four sensors that need no search, with periods up to 16,384.
 - The range, widened by twice the tolerance, fits in an i16 and is under 32,768 long.
 - The periods' ratios are close to fractions of small numbers, as a radar's are.
 
-These times are for one gate of bench/scans.stet, on a busy 4-core Xeon with AVX-512. They include studying the sensors for each sweep of 720,000 gates, and using every answer. With only AVX2 they're up to a third longer. Build it with `stet build bench/scans.stet -o tmp/scans`.
+Every time below was measured on one day, on a 4-core AMD EPYC with AVX-512. The table gives the time for one set, as the median of 11 runs. With only AVX2, the rows that use vectors take up to twice as long.
 
-| Radar | `resolve_all` | On one core | A loop over `resolve` |
-|-|-:|-:|-:|
-| Periods as 3:4 | 0.33 ns | 1.2 ns | 19 ns |
-| Periods as 3:4:5 | 0.46 ns | 1.6 ns | 25 ns |
-| 3 unrelated periods | 0.56 ns | 1.8 ns | 37 ns |
+| Call | Sensors | One core | Four cores |
+|-|-|-:|-:|
+| `resolve` | Periods 1200, 1600 and 2000 | 9 ns | |
+| `resolve` | Eight periods with a common factor, over ±2^60 | 32 ns | |
+| `resolve_all` | Periods 1200, 1600 and 2000, with or without a marker | 0.5 ns | 0.15 ns |
+| `resolve_all_with_guesses` | Periods 2400 and 3200, tolerance 300, over ±4799 | 0.8 ns | 0.3 ns |
+| `resolve_all_with_guesses` | Periods 1200, 1600 and 2000, tolerance 250, over ±9000 | 100 ns | 26 ns |
 
-That run peaks at 60 MB, of which 59 MB is the caller's scan and map. The threads add about 1 MB to a program that calls `resolve_all`.
+The last radar gets no vectors, with or without guesses. It's so far past its noise limit that it needs the search, unless its range, widened by twice the tolerance, is under eight times its longest period.
 
-These are for `resolve_all` with a marker named and half of the gates missing, at random, from `tmp/scans 60 missing`. A scan is 14 sweeps, or about 10 million gates. They were measured later than the table above, so the last column has the time with no marker on that day. With only AVX2 they're up to two thirds longer.
-
-| Radar | A scan | A gate | A gate, on one core | A gate, with no marker |
-|-|-:|-:|-:|-:|
-| Periods as 3:4 | 3.0 ms | 0.30 ns | 1.2 ns | 0.26 ns |
-| Periods as 3:4:5 | 4.5 ms | 0.45 ns | 1.7 ns | 0.38 ns |
-| 3 unrelated periods | 5.9 ms | 0.59 ns | 2.0 ns | 0.48 ns |
-
-These are for `resolve_all_with_guesses` with a spread of 1500, from `tmp/scans 30 guesses`. A tenth of the guesses are the marker. They're from a 4-core AMD EPYC with AVX-512, on which the first table's `resolve_all` takes 0.11 to 0.14 ns a gate. With only AVX2, the second radar takes up to twice as long.
-
-| Radar | A scan | A gate | A gate, on one core |
-|-|-:|-:|-:|
-| Periods 1200, 1600 and 2000, tolerance 250, over ±9000 | 290 ms | 29 ns | 108 ns |
-| Periods 2400 and 3200, tolerance 300, over ±4799 | 2.6 ms | 0.26 ns | 0.83 ns |
-
-The first gets no vectors, with or without guesses. It's so far past its noise limit that it needs the search, unless its range, widened by twice the tolerance, is under eight times its longest period. Over ±7700, the same radar takes 4.4 ms a scan.
-
-These are for `resolve` on the same machine as the first table, with each kind at its noise limit, from bench/main.stet.
-
-| Sensors | A set takes |
-|-|-:|
-| Radar, periods as 3:4 | 16 ns |
-| Radar, periods as 3:4:5 | 22 ns |
-| Radar, 3 unrelated periods | 26 ns |
-| 2 unrelated periods that wrap 2,000 times | 21 ns |
-| 8 periods with a common factor, over ±2^60 | 55 ns |
-| 3 periods with errors past their common factor, over ±2^60 | 140 ns |
+To time your own machine, build bench/main.stet for `resolve`, and bench/scans.stet for the others, as in `stet build bench/scans.stet -o tmp/scans`. Then run `tmp/scans 30`, `tmp/scans 30 missing` or `tmp/scans 2 guesses`.
 
 ### Which searches are quick
 
 A search is exact, and has no limit on its work. It's quick in these cases, whatever other sensors there are, and in any order:
 
 1. **Some two readings conflict by themselves,** so that no value in the range fits both.
-2. **Three to eight fine sensors conflict at once by themselves, and all the others have longer periods.** Those are also searched alone, with a small share of the time. So if they need a long search by themselves, the others can make it several hundred times longer. Of 20,000 random setups whose fine sensors conflicted within a millisecond, the slowest took 2 ms.
+2. **Three to eight fine sensors conflict at once by themselves, and all the others have longer periods.** Those are also searched alone, with a small share of the time. So if they need a long search by themselves, the others can make it several hundred times longer.
 3. **Two separate answers lie near the bottom of the range,** within about a thousand wraps of the shortest period.
 4. **The sensors that wrap only a few times rule out the whole range.**
 
-Those times still grow with the number of sensors, and in the first case, with its square. On an AMD EPYC, two sensors that conflict took under 0.1 ms among ten others, 2 ms among a hundred, and up to 0.15 s among a few thousand.
+Their time still grows with the number of sensors, and in the first case, with its square.
 
-**Any other search can take minutes or more, even with three or four sensors,** if its range wraps millions of times. Take periods 8,000,000, 8,000,002 and 8,000,004, with tolerances of 1,600,000, 160,000 and 1,600,000, from 0 to 10^18. On the same machine, the readings 2,400,000, 4,000,000 and 1,600,000 took 142 s to conflict, since every two of them agree. Two sensors alone took up to 3 s if they didn't conflict.
+**Any other search can take minutes or more, even with three or four sensors,** if its range wraps millions of times. Take periods 8,000,000, 8,000,002 and 8,000,004, with tolerances of 1,600,000, 160,000 and 1,600,000, from 0 to 10^18. The readings 2,400,000, 4,000,000 and 1,600,000 took 150 s to conflict, since every two of them agree. Even two sensors alone can take seconds, if they don't conflict.
 
-The time can grow exponentially with more sensors. Eight random 21-bit periods over ±2^60 took 0.6 s a set at their limit, and 27 s to find that limit. Forty 10-bit ones hadn't found it after two minutes. `noise_limit`, `spread_limit` and `can_be_ambiguous` run that search, so call them once. `Unfolder.new` doesn't. A spread that spans millions of wraps can be as slow as a range that does.
+The time can grow exponentially with more sensors. Over ±2^60, finding the noise limit of eight random 21-bit periods took 33 s, and each of their sets needs a long search too. For forty 10-bit ones, it hadn't finished after two minutes. `noise_limit`, `spread_limit` and `can_be_ambiguous` all search, so call them once. `Unfolder.new` doesn't. A spread that spans millions of wraps can be as slow as a range that does.
 
-`suspect` resolves the readings first. For a conflict, it then allocates, and studies and resolves the other sensors once for each one that it tries leaving out. If two readings conflict by themselves, it only tries those two. On an AMD EPYC, that took 0.5 to 1 µs for the five sensors above, and about 1 ms for each one that it tried of a thousand.
+`suspect` resolves the readings first. For a conflict, it then allocates, and studies and resolves the other sensors once for each one that it tries leaving out. If two readings conflict by themselves, it only tries those two. It's always exact, and never gives up.
 
 - **Once the conflict is found, the rest is quick with three sensors.** It's also quick if two pairs with no sensor in common each conflict.
 - **Otherwise it's slow wherever resolving those others would be,** even if the conflict itself was found at once. Leaving out one of two sensors that conflict can leave a search that takes minutes, and only that search can say whether the sensor is the suspect.
@@ -262,7 +263,7 @@ To read the claims, start with rules.stet, which says what the right answer is w
 
 Passing the wrong number of readings or guesses, or a negative spread, is a panic.
 
-`stet add` says that the package has 75 unproved guards, since it doesn't run the proofs. Those checks stay in a build, but the proofs show that none fails, apart from running out of stack. `stet prove deps` runs them, in a minute or two.
+`stet add` says that the package has 76 unproved guards and one call of `panic`, since it doesn't run the proofs. Those checks stay in a build, but the proofs show that none fails, apart from running out of stack. `stet prove deps` runs them, in a minute or two.
 
 ## What's only tested
 
@@ -271,8 +272,19 @@ Passing the wrong number of readings or guesses, or a negative spread, is a pani
 - **Radars get the fast paths,** with or without a marker or guesses. The proofs would still pass if every setup went to the search.
 - **The four quick cases under Speed are quick,** and so is finding a suspect in the two cases given there. tests/conflicts.tests tries the first two and the suspects, and tests/effort.tests tries the other two. They only show that each stays within the tests' limit on steps, which is some seconds' work.
 - **A guess far up a huge range is quick,** and so is that range's spread limit, for a radar's periods.
-- **A suspect is found quickly in a huge range,** for a radar's periods, and it's usually the bad one of the five sensors above.
+- **A suspect is found quickly in a huge range,** for a radar's periods, and it's usually the bad one of the five sensors in `count_blame`.
 - **Which `SetupError` you get,** and its text.
 - **The figures above,** such as the limit for periods that share a factor, are only tried on examples.
 
 The tests also check what's proved, against the plain versions in tests/plain.stet. Those share nothing with rules.stet, so a slip in either would show.
+
+## Where things are
+
+| Files | What they do |
+|-|-|
+| unfold.stet | It has the public calls, and chooses how to resolve a setup. |
+| phases.stet, lanes.stet | They resolve two to four sensors in closed form, for one set or in vectors. |
+| search.stet, plans.stet, direct.stet | They plan and run the search, which takes any setup. |
+| schedule.stet, walk.stet, pairs.stet | They give a long search other ways to finish. |
+| guesses.stet, suspects.stet, ambiguity.stet | They find a chosen candidate, a suspect, and whether any readings can be ambiguous. |
+| windows.stet, modular.stet | They hold the arithmetic that the others share. |
