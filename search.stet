@@ -30,7 +30,7 @@ import ./windows { ValidRange, has_gaps, intersection, left_out }
 type Place = Int where -2 * max_magnitude <= it <= max_magnitude
 
 // Whether any value in the range fits all the readings. It makes a plan for just this question.
-internal fn any_value_fits(sensors: [Sensor], range: ValidRange, readings: [Int]) -> Bool {
+internal inline fn any_value_fits(sensors: [Sensor], range: ValidRange, readings: [Int]) -> Bool {
   spec seen = Observation { sensors, range, readings }
   proved require rules.is_valid_setup(sensors, range) and readings.size == sensors.size
 
